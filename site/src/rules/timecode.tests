@@ -1,0 +1,37 @@
+expect Rate.fps_24.read("01:02:03:04") == 89_356
+expect Rate.fps_25.read("10:00:00:24") == 900_024
+expect Rate.fps_24.write(89_356) == "01:02:03:04"
+
+test "a timecode can be typed on a number pad" {
+  expect Rate.fps_24.read(each("01020304", "1020304", "1.2.3.4", " 01:02:03;04 ")) == 89_356
+}
+
+test "a timecode needs four whole numbers" {
+  text = each("", "1:30", "0130", "1:2:3", "1:2:3:4:5", "1:2::4", "-1:0:0:0", "1:0:0:1.5", "soon")
+  expect Rate.fps_24.read(text) fails :malformed
+}
+
+test "a frame that doesn't exist is refused" {
+  expect Rate.fps_24.read("00:00:00:24") fails :no_such_frame
+  expect Rate.fps_24.read(each("24:00:00:00", "00:60:00:00", "00:00:60:00")) fails :no_such_time
+  expect Rate.fps_29_97_df.read(each("00:01:00;00", "00:01:00;01")) fails :dropped_frame
+}
+
+test "drop-frame skips two numbers a minute, but not at the tenth" {
+  rate = Rate.fps_29_97_df
+  expect rate.write(1799) == "00:00:59;29" and rate.write(1800) == "00:01:00;02"
+  expect rate.write(17_981) == "00:09:59;29" and rate.write(17_982) == "00:10:00;00"
+  expect rate.read("01:00:00;00") == 107_892
+  expect Rate.fps_29_97.read("01:00:00:00") == 108_000
+}
+
+test "a length can be a count of frames" {
+  expect Rate.fps_24.read_length(each("60f", "60 f", "00:00:02:12")) == 60
+  expect Rate.fps_24.read_length(each("f", "1.5f", "-2f", "60")) fails :malformed
+  expect Rate.fps_24.read_length("9999999f") fails :no_such_time
+}
+
+test "what's written reads back as the same frame" (rate: Rate, count: Frames) {
+  frame = count % rate.frames_per_day()
+  expect rate.read(rate.write(frame)) == frame
+}
