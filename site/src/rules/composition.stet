@@ -1,0 +1,74 @@
+// A piece of music, and the people whom it pays.
+
+// Percentages are exact to the hundredth, so 33.33 three times is 99.99 and is never rounded up.
+pub type Percent = Decimal(2)
+pub type Share = Percent where 0 < it <= 100
+
+pub type Side = writers | publishers
+
+pub table Role  | label: Str      | side: Side {
+  composer      | "Composer"      | :writers
+  lyricist      | "Lyricist"      | :writers
+  arranger      | "Arranger"      | :writers
+  publisher     | "Publisher"     | :publishers
+  sub_publisher | "Sub-publisher" | :publishers
+}
+
+// `society` is the one that collects their royalties, such as ASCAP, or is empty if they have none.
+pub data Credit { name: Text, role: Role, society: Text, share: Share }
+
+pub data WrongTotal { total: Percent }
+
+// How one side's royalties are divided.
+pub type Split { pub readonly credits: List<Credit> }
+  claim @credits.sum(credit => credit.share.units) == 100_00
+
+pub fn Split.new(take credits: List<Credit>) -> Split {
+  claim succeeds == (credits.sum(credit => credit.share.units) == 100_00)
+  claim if succeeds { result.credits == credits }
+
+  total = Percent.units(credits.sum(credit => credit.share.units))
+  if total != 100 { fail WrongTotal { total } }
+  Split { credits }
+}
+
+pub data Composition { title: Text, writers: Split, publishers: Split }
+
+pub fn Composition.credits(self, side: Side) -> [Credit] {
+  match side {
+    :writers => @writers.credits
+    :publishers => @publishers.credits
+  }
+}
+
+// Divides 100% as evenly as hundredths allow. Those listed first get what's left over.
+pub fn even_shares(count: Size) -> List<Percent> {
+  require count > 0
+  claim result.size == count
+  claim result.sum(share => share.units) == 100_00
+  claim every a in result {
+    every b in result { a.units - b.units <= 1 }
+  }
+
+  least = 100_00 / count
+  left_over = 100_00 % count
+  var shares = List<Percent>()
+  for index in 0..count {
+    invariant shares.sum(share => share.units) == least * index + min(index, left_over)
+
+    shares.push(Percent.units(if index < left_over { least + 1 } else { least }))
+  }
+
+  shares
+}
+
+// Reads a share such as 50, 33.33, 12,5 or 25%.
+pub fn read_share(text: Str) -> Share? {
+  number = text.trim().strip_suffix("%") else text
+  Share.of(try Percent.read(number.trim().replace(",", ".")))
+}
+
+// Writes a percentage without its sign, and without decimals if it's whole.
+pub fn write_percent(percent: Percent) -> Text {
+  if percent.units % 100 == 0 { "{percent.units / 100}" } else { percent.text() }
+}
