@@ -12,7 +12,7 @@ pub table Rate | label: Str             | per_second: Int | drops_frames: Bool {
 }
 
 // Timecode starts over after 24 hours, and this is how many frames those have at the fastest rate.
-const max_frames = 24 * 60 * 60 * 30
+pub const max_frames = 24 * 60 * 60 * 30
 
 // A length, or a position that's counted from 00:00:00:00.
 pub type Frames = Int where 0 <= it <= max_frames

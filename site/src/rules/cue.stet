@@ -1,0 +1,48 @@
+// One use of a composition in the episode, and what a recut does to it.
+import ./recut { Recut }
+import ./span { Span }
+
+pub table Usage           | code: Str | label: Str {
+  background_instrumental | "BI"      | "Background instrumental"
+  background_vocal        | "BV"      | "Background vocal"
+  visual_instrumental     | "VI"      | "Visual instrumental"
+  visual_vocal            | "VV"      | "Visual vocal"
+  main_title              | "MT"      | "Main title theme"
+  end_title               | "ET"      | "End title theme"
+  logo                    | "LG"      | "Logo"
+}
+
+// `confirmed` is the cue's span just before it was queried, and `recuts` are those that have
+// crossed it since.
+pub data Query { confirmed: Span, recuts: List<Recut> }
+
+// A cue with no query is confirmed. One that was trimmed away altogether stays, with no length,
+// until someone decides what became of it.
+pub data Cue { composition_id: Int, usage: Usage, span: Span, query: Query? = none }
+  where query is not none or span.length() > 0
+
+pub fn Cue.is_queried(self) -> Bool { @query is not none }
+
+pub fn Cue.after(self, recut: Recut) -> Cue {
+  require recut.has_room_for(@span)
+  claim result.composition_id == @composition_id and result.usage == @usage
+  claim result.span == recut.conform(@span)
+  claim match recut.place_of(@span) {
+    :before => result == self
+    :across => result.is_queried()
+    :after => result.span.start == @span.start + recut.shift()
+      and result.span.length() == @span.length()
+      and result.query == @query
+  }
+
+  // Nobody's paid time changes without a query, and a later recut never hides an earlier query.
+  claim result.span.length() == @span.length() or result.is_queried()
+  claim if @is_queried() { result.is_queried() }
+
+  span = recut.conform(@span)
+  if recut.place_of(@span) != :across { return Cue { ..self, span } }
+
+  var query = @query else Query { confirmed: @span, recuts: [] }
+  query.recuts.push(recut)
+  Cue { ..self, span, query }
+}

@@ -1,0 +1,12 @@
+import ./timecode { Frames }
+
+// A run of frames. As in an editor's change list, `end` is the first frame that's not in it.
+pub data Span { start: Frames, end: Frames } where start <= end
+
+pub fn Span.length(self) -> Frames { @end - @start }
+
+pub fn Span.has(self, frame: Int) -> Bool { @start <= frame < @end }
+
+pub fn Span.contains(self, other: Span) -> Bool { @start <= other.start and other.end <= @end }
+
+pub fn Span.overlaps(self, other: Span) -> Bool { max(@start, other.start) < min(@end, other.end) }
