@@ -1,4 +1,5 @@
 // A piece of music, and the people whom it pays.
+import json { Json }
 
 // Percentages are exact to the hundredth, so 33.33 three times is 99.99 and is never rounded up.
 pub type Percent = Decimal(2)
@@ -22,6 +23,8 @@ pub data WrongTotal { total: Percent }
 // How one side's royalties are divided.
 pub type Split { pub readonly credits: List<Credit> }
   claim @credits.sum(credit => credit.share.units) == 100_00
+
+pub Split is Json
 
 pub fn Split.new(take credits: List<Credit>) -> Split {
   claim succeeds == (credits.sum(credit => credit.share.units) == 100_00)

@@ -40,9 +40,9 @@ pub fn Cue.after(self, recut: Recut) -> Cue {
   claim if @is_queried() { result.is_queried() }
 
   span = recut.conform(@span)
-  if recut.place_of(@span) != :across { return Cue { ..self, span } }
+  if recut.place_of(@span) != :across { return Cue { ..copy self, span } }
 
-  var query = @query else Query { confirmed: @span, recuts: [] }
+  var query = copy @query else Query { confirmed: @span, recuts: [] }
   query.recuts.push(recut)
   Cue { ..self, span, query }
 }

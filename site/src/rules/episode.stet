@@ -1,0 +1,164 @@
+// An episode's whole delivery form. Other files can only change it through the methods here, so
+// no handler can break its claims.
+import json { Json }
+import ./composition { Composition }
+import ./cue { Cue }
+import ./recut { Recut }
+import ./span { Span }
+import ./timecode { Rate }
+
+// What heads the sheet.
+pub data Details {
+  series: Text = "",
+  title: Text = "",
+  number: Text = "",
+  company: Text = "",
+  prepared_by: Text = "",
+}
+
+pub type Refusal =
+  | no_such_cue
+  | no_such_composition
+  | composition_in_use
+  | outside_picture
+  | no_picture_left
+  | past_midnight
+  | cue_left_outside
+  | rate_is_fixed
+
+// Cues and compositions are kept by id. The recuts are in the order that they were made.
+pub type Episode {
+  pub details: Details,
+  pub readonly rate: Rate,
+  pub readonly picture: Span,
+  pub readonly compositions: Map<Int, Composition> = Map(),
+  pub readonly cues: Map<Int, Cue> = Map(),
+  pub readonly recuts: List<Recut> = [],
+  next_id: Int = 1,
+}
+  claim @picture.length() > 0 and @picture.end < @rate.frames_per_day()
+  // Every cue lies within the picture, and has a composition that says whom to pay.
+  claim every _, cue in @cues {
+    @picture.contains(cue.span) and @compositions.has(cue.composition_id)
+  }
+  claim every id, _ in @cues { id < @next_id }
+  claim every id, _ in @compositions { id < @next_id }
+
+pub Episode is Json
+
+pub fn Episode.new(take details: Details, rate: Rate, picture: Span) -> Episode {
+  check_picture(rate, picture)
+  Episode { details, rate, picture }
+}
+
+fn check_picture(rate: Rate, picture: Span) {
+  if picture.length() == 0 { fail Refusal.no_picture_left }
+  if picture.end >= rate.frames_per_day() { fail Refusal.past_midnight }
+}
+
+// Another rate would give a different timecode to every frame that has been entered.
+pub fn Episode.is_rate_fixed(self) -> Bool { @cues.size > 0 or @recuts.size > 0 }
+
+// Corrects the picture's entry. Unlike a recut, this moves no cue.
+pub fn Episode.set_picture(edit self, rate: Rate, picture: Span) {
+  claim identical(@cues, old @cues)
+
+  check_picture(rate, picture)
+  if rate != @rate and @is_rate_fixed() { fail Refusal.rate_is_fixed }
+  if @cues.any((_, cue) => not picture.contains(cue.span)) { fail Refusal.cue_left_outside }
+  @rate = rate
+  @picture = picture
+}
+
+pub fn Episode.composition_of(self, cue: Cue) -> read Composition {
+  @compositions.get(cue.composition_id) else panic("the cue is from another episode")
+}
+
+pub fn Episode.add_composition(edit self, take composition: Composition) -> ignorable Int {
+  claim not (old @compositions).has(result) and @compositions.get(result) == composition
+
+  @compositions[@next_id] = composition
+  @next_id += 1
+  @next_id - 1
+}
+
+pub fn Episode.replace_composition(edit self, id: Int, take composition: Composition) {
+  if not @compositions.has(id) { fail Refusal.no_such_composition }
+  @compositions[id] = composition
+}
+
+pub fn Episode.remove_composition(edit self, id: Int) {
+  if @cues.any((_, cue) => cue.composition_id == id) { fail Refusal.composition_in_use }
+  _ = @compositions.swap_remove(id) else fail Refusal.no_such_composition
+}
+
+fn Episode.check_cue(self, cue: Cue) {
+  if not @compositions.has(cue.composition_id) { fail Refusal.no_such_composition }
+  if not @picture.contains(cue.span) { fail Refusal.outside_picture }
+}
+
+pub fn Episode.add_cue(edit self, take cue: Cue) -> ignorable Int {
+  claim succeeds == (@compositions.has(cue.composition_id) and @picture.contains(cue.span))
+  claim if succeeds { @cues.get(result) == cue } else { identical(self, old self) }
+  claim every id, other in old @cues { @cues.get(id) == other }
+
+  @check_cue(cue)
+  @cues[@next_id] = cue
+  @next_id += 1
+  @next_id - 1
+}
+
+pub fn Episode.replace_cue(edit self, id: Int, take cue: Cue) {
+  claim if succeeds { @cues.get(id) == cue } else { identical(self, old self) }
+  claim every other_id, other in old @cues { other_id == id or @cues.get(other_id) == other }
+
+  if not @cues.has(id) { fail Refusal.no_such_cue }
+  @check_cue(cue)
+  @cues[id] = cue
+}
+
+pub fn Episode.remove_cue(edit self, id: Int) {
+  _ = @cues.swap_remove(id) else fail Refusal.no_such_cue
+}
+
+fn Episode.check_recut(self, recut: Recut) {
+  match recut.kind {
+    :trim => {
+      if not @picture.contains(recut.span) { fail Refusal.outside_picture }
+      if recut.span == @picture { fail Refusal.no_picture_left }
+    }
+    :insert => {
+      if not (@picture.start <= recut.span.start <= @picture.end) { fail Refusal.outside_picture }
+      if @picture.end + recut.shift() >= @rate.frames_per_day() { fail Refusal.past_midnight }
+    }
+  }
+}
+
+pub fn Episode.record(edit self, recut: Recut) {
+  spec picture = old @picture
+  claim succeeds == match recut.kind {
+    :trim => picture.contains(recut.span) and recut.span.length() < picture.length()
+    :insert => picture.start <= recut.span.start <= picture.end
+      and picture.end + recut.span.length() < @rate.frames_per_day()
+  }
+
+  claim if fails { identical(self, old self) }
+  claim if succeeds {
+    @picture.start == picture.start and @picture.end == picture.end + recut.shift()
+  }
+
+  claim if succeeds {
+    every id, cue in old @cues { @cues.get(id) == cue.after(recut) }
+  }
+
+  // A recut never loses a cue, makes one up, or changes who is paid.
+  claim @cues.size == old @cues.size and identical(@compositions, old @compositions)
+
+  @check_recut(recut)
+  for _, edit cue in @cues { cue = cue.after(recut) }
+  @picture = Span { start: @picture.start, end: @picture.end + recut.shift() }
+  @recuts.push(recut)
+}
+
+// A series uses its themes again, so its next episode starts with the same compositions.
+pub fn Episode.without_cues(self) -> Episode { Episode { ..self, cues: Map(), recuts: [] } }

@@ -1,0 +1,54 @@
+import ./examples { cue_at, episode_with, frames, insert, trim }
+
+test "a recut leaves earlier cues, queries those that it crosses and moves the rest" {
+  var episode = episode_with([cue_at(1800, 2000), cue_at(1000, 1100), cue_at(1400, 1600)])
+  episode.record(trim(1500, 1700))
+  cues = episode.cues.values()
+  expect cues.map(cue => cue.span) == [frames(1600, 1800), frames(1000, 1100), frames(1400, 1500)]
+  expect cues.map(cue => cue.is_queried()) == [false, false, true]
+  expect episode.picture == frames(1000, 1800)
+}
+
+test "a scene can go in at either end of the picture, and no further out" {
+  var episode = episode_with([cue_at(1000, 2000)])
+  expect episode.record(insert(999, 1009)) fails :outside_picture
+  expect episode.record(insert(2001, 2011)) fails :outside_picture
+  episode.record(insert(2000, 2010))
+  episode.record(insert(1000, 1005))
+  expect episode.picture == frames(1000, 2015)
+  expect episode.cues.values() == [cue_at(1005, 2005)]
+}
+
+test "a recut has to leave a picture that timecode can name" {
+  var episode = episode_with([])
+  expect episode.record(trim(1990, 2001)) fails :outside_picture
+  expect episode.record(trim(1000, 2000)) fails :no_picture_left
+  expect episode.record(insert(2000, 2_073_600)) fails :past_midnight
+}
+
+test "a cue keeps its composition and its picture" {
+  var episode = episode_with([cue_at(1100, 1900)])
+  expect episode.add_cue(cue_at(1900, 2001)) fails :outside_picture
+  expect episode.remove_composition(1) fails :composition_in_use
+  expect episode.set_picture(:fps_24, frames(1000, 1899)) fails :cue_left_outside
+  expect episode.set_picture(:fps_25, frames(1000, 2000)) fails :rate_is_fixed
+  episode.remove_composition(2)
+  expect episode.replace_cue(3, cue_at(1100, 1900, composition_id: 2)) fails :no_such_composition
+}
+
+test "a saved episode that breaks a rule isn't read" {
+  episode = episode_with([cue_at(1100, 1900)])
+  saved = json.encode(episode)
+  expect json.try_decode<Episode>(saved) == episode
+
+  (sound, broken) = each(
+    (`"share":100.00`, `"share":99.99`),
+    (`"end":1900`, `"end":2001`),
+    (`"end":1900`, `"end":1100`),
+    (`"end":1900`, `"end":1899.5`),
+    (`"composition_id":1`, `"composition_id":9`),
+    (`"next_id":4`, `"next_id":3`),
+  )
+  expect saved.contains(sound)
+  expect json.try_decode<Episode>(saved.replace(sound, broken)) is none
+}
