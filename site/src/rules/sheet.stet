@@ -1,0 +1,139 @@
+// The lines and totals of the cue sheet. The screen, the printout and the CSV all show these.
+import fields
+import ./composition { Credit }
+import ./cue { Usage }
+import ./episode { Episode }
+import ./span { Span }
+import ./timecode { Frames }
+
+pub data CueLine {
+  key id: Int,
+  number: Int,
+  composition_id: Int,
+  title: Text,
+  usage: Usage,
+  span: Span,
+  length: Frames,
+  is_queried: Bool,
+  writers: List<Credit>,
+  publishers: List<Credit>,
+}
+
+pub CueLine is fields.Fields
+
+// A total `is_queried` if any cue in it is.
+pub data Total {
+  key composition_id: Int,
+  title: Text,
+  cue_count: Size,
+  frames: Size,
+  is_queried: Bool,
+  writers: List<Credit>,
+  publishers: List<Credit>,
+}
+
+pub Total is fields.Fields
+
+// Numbers the cues in the order that they're heard.
+pub fn cue_lines(episode: Episode) -> List<CueLine> {
+  claim is_permutation(result.map(line => line.id), episode.cues.keys())
+  claim every i in 1..result.size { result[i - 1].span.start <= result[i].span.start }
+
+  ids = episode.cues.keys().sorted_by(id => (episode.cues[id].span.start, id))
+  List.filled_by(ids.size, index => line_for(episode, ids[index], index + 1))
+}
+
+fn line_for(episode: Episode, id: Int, number: Int) -> CueLine {
+  cue = episode.cues[id]
+  composition = episode.composition_of(cue)
+  CueLine {
+    id,
+    number,
+    composition_id: cue.composition_id,
+    title: composition.title,
+    usage: cue.usage,
+    span: cue.span,
+    length: cue.span.length(),
+    is_queried: cue.is_queried(),
+    writers: composition.writers.credits,
+    publishers: composition.publishers.credits,
+  }
+}
+
+// Cues that overlap each count in full, since each is owed its royalty.
+pub fn music_frames(episode: Episode) -> Size {
+  episode.cues.values().sum(cue => Int(cue.span.length()))
+}
+
+fn frames_by_composition(episode: Episode) -> Map<Int, Int> {
+  claim every id: Int { (result.get(id) else 0) == frames_heard(episode, id) }
+
+  // No frame of music goes unpaid, or is paid to two compositions.
+  claim result.values().sum() == music_frames(episode)
+
+  var frames = Map<Int, Int>()
+  cues = episode.cues.values()
+  for index, cue in cues {
+    invariant frames.values().sum() == cues[..index].sum(done => Int(done.span.length()))
+
+    frames.get_or_insert(cue.composition_id, 0) += cue.span.length()
+  }
+
+  frames
+}
+
+spec fn frames_heard(episode: Episode, composition_id: Int) -> Int {
+  episode.cues.values().sum(cue => if cue.composition_id == composition_id {
+    cue.span.end - cue.span.start
+  } else {
+    0
+  })
+}
+
+// Has a total for every composition, including those that no cue uses.
+pub fn totals(episode: Episode) -> List<Total> {
+  claim result.map(total => total.composition_id) == episode.compositions.keys()
+  claim every total in result { total.frames == frames_heard(episode, total.composition_id) }
+
+  frames = frames_by_composition(episode)
+  episode.compositions.keys().map(id => total_for(episode, id, frames.get(id) else 0))
+}
+
+fn total_for(episode: Episode, id: Int, frames: Size) -> Total {
+  composition = episode.compositions[id]
+  Total {
+    composition_id: id,
+    title: composition.title,
+    cue_count: episode.cues.count((_, cue) => cue.composition_id == id),
+    frames,
+    is_queried: episode.cues.any((_, cue) => cue.composition_id == id and cue.is_queried()),
+    writers: composition.writers.credits,
+    publishers: composition.publishers.credits,
+  }
+}
+
+pub type Standing = no_cues | queried(count: Size) | ready
+
+pub fn standing(episode: Episode) -> Standing {
+  claim (result == :ready)
+    == (episode.cues.size > 0 and every _, cue in episode.cues { cue.query is none })
+
+  // A sheet is never delivered with a cue that has been cut out of the picture.
+  claim if result == :ready {
+    every _, cue in episode.cues { cue.span.start < cue.span.end }
+  }
+
+  if episode.cues.size == 0 { return :no_cues }
+  count = episode.cues.count((_, cue) => cue.is_queried())
+  if count > 0 { :queried(count) } else { :ready }
+}
+
+// Returns the numbers of the other cues that play during this one. That's right for a crossfade,
+// but it's also how a cue that was entered twice shows.
+pub fn overlapping(line: CueLine, lines: [CueLine]) -> List<Int> {
+  lines.filter_map(other => if other.id != line.id and other.span.overlaps(line.span) {
+    other.number
+  } else {
+    none
+  })
+}

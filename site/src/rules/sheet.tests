@@ -1,0 +1,28 @@
+import ./examples { cue_at, episode_with, trim }
+
+test "cues are numbered as they're heard, and a tie goes to the one entered first" {
+  episode = episode_with([cue_at(1500, 1900), cue_at(1000, 1100), cue_at(1500, 1600)])
+  expect cue_lines(episode).map(line => (line.number, line.id)) == [(1, 4), (2, 3), (3, 5)]
+}
+
+test "a composition's total adds up its own cues, even where they overlap" {
+  galop = cue_at(1050, 1057, composition_id: 2)
+  episode = episode_with([cue_at(1000, 1100), galop, cue_at(1090, 1120)])
+  expect totals(episode).map(total => (total.cue_count, total.frames)) == [(2, 130), (1, 7)]
+  expect music_frames(episode) == 137
+}
+
+test "cues that only meet don't overlap" {
+  lines = cue_lines(episode_with([cue_at(1000, 1100), cue_at(1100, 1200), cue_at(1199, 1300)]))
+  expect lines.map(line => overlapping(line, lines)) == [[], [3], [2]]
+}
+
+test "a query holds up the sheet, and marks only its own composition's total" {
+  expect standing(episode_with([])) == :no_cues
+
+  var episode = episode_with([cue_at(1000, 1100), cue_at(1100, 1200, composition_id: 2)])
+  expect standing(episode) == :ready
+  episode.record(trim(1010, 1020))
+  expect standing(episode) == :queried(1)
+  expect totals(episode).map(total => total.is_queried) == [true, false]
+}
