@@ -1,0 +1,60 @@
+import extra/data_table { column }
+import ../desk
+import ../rules/sheet { CueLine, overlapping }
+import ./parts { Length, Title }
+import ./whole_table { WholeTable }
+
+pub view CueTable() {
+  live columns = [
+    column("number", "Cue"),
+    column("title", "Composition", cell_class: "wrap card-top", also_shows: ["writers"]),
+    column("usage", "Use"),
+    column("span.start", "Start", searchable: false),
+    column("span.end", "End", searchable: false),
+    column("length", "Length", searchable: false),
+    column("is_queried", "Status", searchable: false),
+  ]
+  live table = data_table.table(
+    desk.lines,
+    line => "{line.id}",
+    @columns,
+    default_sort: "number",
+    is_paged: false,
+  )
+
+  <div class="row"><data_table.Search table={@table} label="Search cues"/></div>
+  <WholeTable
+    rows={@table}
+    label="Cues"
+    id="cues"
+    empty="No cues yet. Add the first piece of music that's heard."
+  >
+    view cell(line, field) {
+      match field {
+        "number" => <b>"{line.number}"</b>
+        "title" => {
+          <Title composition_id={line.composition_id} title={line.title}/>
+          <small class="aside">{line.writers.map(writer => writer.name).join(", ")}</small>
+        }
+        "usage" => "{line.usage.label}"
+        "span.start" => <span class="timecode">{desk.rate.write(line.span.start)}</span>
+        "span.end" => <span class="timecode">{desk.rate.write(line.span.end)}</span>
+        "length" => <Length frames={line.length}/>
+        else => <Status line={line}/>
+      }
+    }
+  </WholeTable>
+}
+
+view Status(line: CueLine) {
+  live others = overlapping(line, desk.lines)
+
+  if line.is_queried {
+    <span class="tag queried">"Queried"</span>
+  } else {
+    <span class="status success">"Confirmed"</span>
+  }
+  if not @others.is_empty() {
+    <small class="aside">"Overlaps {@others.map(number => "cue {number}").join(", ")}"</small>
+  }
+}

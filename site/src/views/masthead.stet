@@ -1,0 +1,61 @@
+// The episode's name, its main figures, and whether it can be delivered.
+import ../desk
+import ../rules/episode { Details }
+import ../rules/sheet { Standing }
+
+pub view Masthead() {
+  live details = desk.episode.details
+
+  <header class="masthead">
+    <div>
+      <p class="series">{series_line(@details)}</p>
+      <h1>{@details.title}</h1>
+      <dl class="figures">
+        <div>
+          <dt>"Picture"</dt>
+          <dd class="timecode">{desk.rate.write(desk.episode.picture.length())}</dd>
+        </div>
+        <div><dt>"Music"</dt><dd class="timecode">{desk.rate.write(desk.music_frames)}</dd></div>
+        <div><dt>"Rate"</dt><dd>{desk.rate.label}</dd></div>
+      </dl>
+    </div>
+    <div
+      class="verdict"
+      class.is-ready={desk.standing == :ready}
+      class.is-queried={desk.standing is :queried(_)}
+    >
+      <p class="bubble" role="status">{verdict(desk.standing)}</p>
+      <Mascot is_worried={desk.standing is :queried(_)}/>
+    </div>
+  </header>
+}
+
+fn series_line(details: Details) -> Text {
+  number = if details.number.is_empty() { "" } else { "Episode {details.number}" }
+  [details.series, number].filter(part => not part.is_empty()).join(" · ")
+}
+
+fn verdict(standing: Standing) -> Text {
+  match standing {
+    :no_cues => "Not a note yet."
+    :queried(count) => "Hold it! {count.with_noun("cue", "cues")} to confirm."
+    :ready => "Ready to deliver!"
+  }
+}
+
+// An eighth note with a face.
+view Mascot(is_worried: Bool) {
+  <svg class="mascot" viewBox="0 0 100 110" aria-hidden="true">
+    <path class="body" d="M70 6c2 14 26 16 22 44c-4-12-12-17-22-19z"/>
+    <path d="M70 6v70" stroke-width="6"/>
+    <ellipse class="body" cx="39" cy="79" rx="33" ry="26" transform="rotate(-12 39 79)"/>
+    <ellipse cx="29" cy="72" rx="7" ry="9" fill="white" stroke-width="2"/>
+    <ellipse cx="46" cy="70" rx="7" ry="9" fill="white" stroke-width="2"/>
+    <path d="M27 72v3M44 70v3" stroke-width="5"/>
+    if is_worried {
+      <path d="M29 93q5-7 10-3t10-2M19 63l11-5M44 56l12 3"/>
+    } else {
+      <path d="M27 87q14 13 26-3"/>
+    }
+  </svg>
+}

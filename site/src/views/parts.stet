@@ -1,0 +1,43 @@
+// Small pieces that several views draw.
+import ../desk
+import ../rules/composition { Credit, write_percent }
+
+// style.css has the classes tint-0 to tint-7.
+pub fn tint_of(composition_id: Int) -> Int { composition_id.floor_mod(8) }
+
+// A composition's title, with the color that it has on the timeline.
+pub view Title(composition_id: Int, title: Str) {
+  <span class="title tint-{tint_of(composition_id)}">{title}</span>
+}
+
+pub view Length(frames: Size) {
+  <span class="length">
+    <span class="timecode">{desk.rate.write(frames)}</span>
+    " "
+    <small>{frame_count(frames)}</small>
+  </span>
+}
+
+pub fn frame_count(frames: Int) -> Text {
+  if frames == 1 { "1 frame" } else { "{frames.with_commas()} frames" }
+}
+
+pub view Credits(credits: [Credit]) {
+  <ul class="credits">
+    for index, credit in credits key index {
+      <li>
+        <span>"{credit.name} " <small>{role_and_society(credit)}</small></span>
+        " "
+        <b>"{write_percent(credit.share)}%"</b>
+      </li>
+    }
+  </ul>
+}
+
+fn role_and_society(credit: Credit) -> Text {
+  if credit.society.is_empty() {
+    credit.role.label
+  } else {
+    "{credit.role.label}, {credit.society}"
+  }
+}
