@@ -45,3 +45,10 @@ button.primary { border: 2px solid var(--ink); box-shadow: 2px 2px 0 var(--ink);
 .whole-table table { min-width: 0 !important; table-layout: auto !important }
 .whole-table :is(td, th) { padding-inline: 0.6rem }
 .whole-table, .whole-table tr { --row-background: white }
+
+.form-dialog { width: min(32rem, 100vw - 1.5rem); max-width: none }
+.form-dialog.roomy { width: min(54rem, 100vw - 1.5rem) }
+.form-dialog form { max-width: none }
+.fields { display: grid; grid-template-columns: repeat(auto-fit, minmax(8.5rem, 1fr)); gap: 0.75rem; align-items: end }
+.fields :is(input, select) { width: 100%; min-width: 0 }
+.hint { margin: 0; color: var(--muted-foreground); font-size: 0.875rem }

@@ -1,5 +1,9 @@
 // A music cue sheet for an episode of a cartoon, which follows the picture through its recuts.
 import icons { Icon }
+import widgets/toasts
+import widgets/tooltips
+import ./forms
+import ./views/cue_form { CueForm }
 import ./views/cue_table { CueTable }
 import ./views/masthead { Masthead }
 
@@ -12,5 +16,16 @@ view Page() {
       <Masthead/>
       <section class="panel stack"><CueTable/></section>
     </main>
+    <OpenForm/>
+    <toasts.ToastList/>
+    <tooltips.Tooltips/>
   </div>
+}
+
+view OpenForm() {
+  form = forms.current else return
+
+  match form {
+    :cue(id) => <CueForm id={id} on.close={forms.close()}/>
+  }
 }

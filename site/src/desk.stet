@@ -1,9 +1,15 @@
 // The episode that's open, which is saved in the browser at every change.
 import storage
+import widgets/toasts
+import ./entry { Problem, explain }
+import ./forms
+import ./rules/cue { Cue }
+import ./rules/episode { Episode, Refusal }
 import ./rules/sheet
 import ./sample { sample_episode }
 
-live store = storage.slot("episode", sample_episode(), area: :unsent)
+live store =
+  storage.slot("episode", sample_episode(), area: :unsent, on.outside_change: follow_other_tab())
 
 pub live episode = @store.value
 pub live rate = @episode.rate
@@ -11,3 +17,40 @@ pub live lines = sheet.cue_lines(@episode)
 pub live totals = sheet.totals(@episode)
 pub live music_frames = sheet.music_frames(@episode)
 pub live standing = sheet.standing(@episode)
+
+// An open form may hold times from before the other tab's recut, so it can't be saved now.
+fn follow_other_tab() {
+  if forms.current is none { return }
+  forms.close()
+  toasts.show("The episode changed in another tab, so the form was closed.", kind: :warning)
+}
+
+// Every change goes through here. It fails with a Problem, and then nothing has changed.
+fn change(make_change: fn(edit Episode) fails Refusal) {
+  var changed = copy @episode
+  make_change(edit changed) catch refusal { fail explain(refusal, @episode) }
+  save(changed)
+}
+
+// Another tab may have saved a moment ago, before this one has heard of it.
+fn save(changed: Episode) {
+  seen = copy @episode
+  @store.change(saved => {
+    if saved != seen {
+      fail Problem { message: "The episode just changed in another tab." }
+    }
+
+    saved = changed
+  })
+}
+
+pub fn save_cue(id: Int?, cue: Cue) {
+  change(it => if id is some(cue_id) { it.replace_cue(cue_id, cue) } else { it.add_cue(cue) })
+}
+
+pub fn remove_cue(id: Int) {
+  change(it => it.remove_cue(id)) catch found { report(found) }
+}
+
+// Shows a problem that no form is open to show.
+fn report(problem: Problem) { toasts.show(problem.message, kind: :error) }

@@ -5,3 +5,16 @@ import test_tabs { BrowserTab, css }
 pub fn column(tab: BrowserTab, table_id: Str, number: Int) -> List<Text> {
   tab.texts(css("#{table_id} tbody tr[aria-rowindex] > :nth-child({number})"))
 }
+
+// The picture's length, the music's length and the frame rate.
+pub fn figures(tab: BrowserTab) -> List<Text> { tab.texts(css(".figures dd")) }
+
+pub fn problem(tab: BrowserTab) -> Text { tab.texts(css("form [role=alert]")).join("") }
+
+pub fn add_cue(tab: BrowserTab, title: Str, start: Str, end: Str) {
+  tab.click("Add cue")
+  tab.type("Composition", title)
+  tab.type("Start", start)
+  tab.type("End", end)
+  tab.click("Save cue")
+}

@@ -1,14 +1,12 @@
 // The ways to settle a query. Each leaves the cue confirmed.
 import ./cue { Cue, Query }
-import ./episode { Episode }
+import ./episode { Episode, Refusal }
 import ./span { Span }
 
 pub type Answer =
   | accept       // The music was edited along with the picture.
   | keep_length  // The music plays on unedited, from the cue's new start.
   | split        // The music stops for the new scene, and picks up after it.
-
-pub data NotOffered {}
 
 // Returns the spans that a cue would have after an answer, or none if that doesn't suit it.
 pub fn outcome(cue: Cue, answer: Answer, picture: Span) -> List<Span>? {
@@ -68,8 +66,8 @@ pub fn settle(edit episode: Episode, id: Int, answer: Answer) {
     other_id == id or episode.cues.get(other_id) == other
   }
 
-  cue = copy episode.cues.get(id) else fail NotOffered {}
-  spans = outcome(cue, answer, episode.picture) else fail NotOffered {}
+  cue = copy episode.cues.get(id) else fail Refusal.answer_not_offered
+  spans = outcome(cue, answer, episode.picture) else fail Refusal.answer_not_offered
   episode.replace_cue(id, Cue { ..cue, span: spans[0], query: none })
   if spans.get(1) is some(span) { episode.add_cue(Cue { ..cue, span, query: none }) }
 }

@@ -12,23 +12,23 @@ fn settled(recuts: [Recut], answer: Answer) -> List<Cue> {
 test "a trimmed cue can be accepted, or given back its length" {
   expect settled([trim(1350, 1450)], :accept) == [cue_at(1350, 1500)]
   expect settled([trim(1350, 1450)], :keep_length) == [cue_at(1350, 1550)]
-  expect settled([trim(1450, 1460)], :split) fails NotOffered {}
+  expect settled([trim(1450, 1460)], :split) fails :answer_not_offered
 }
 
 test "a cue can't keep a length that runs off the end of the picture" {
   expect settled([trim(1500, 1900)], :keep_length) == [cue_at(1400, 1600)]
-  expect settled([trim(1500, 1901)], :keep_length) fails NotOffered {}
+  expect settled([trim(1500, 1901)], :keep_length) fails :answer_not_offered
 }
 
 test "a cue splits round a new scene, even after it has moved" {
   expect settled([insert(1450, 1480)], :split) == [cue_at(1400, 1450), cue_at(1480, 1630)]
   expect settled([insert(1450, 1480), trim(1000, 1100)], :split)
     == [cue_at(1300, 1350), cue_at(1380, 1530)]
-  expect settled([insert(1450, 1480), trim(1440, 1460)], :split) fails NotOffered {}
+  expect settled([insert(1450, 1480), trim(1440, 1460)], :split) fails :answer_not_offered
 }
 
 test "a cue that was trimmed away, or isn't queried, takes no answer" {
   answer = each(Answer.accept, Answer.keep_length, Answer.split)
-  expect settled([trim(1400, 1600)], answer) fails NotOffered {}
-  expect settled([], answer) fails NotOffered {}
+  expect settled([trim(1400, 1600)], answer) fails :answer_not_offered
+  expect settled([], answer) fails :answer_not_offered
 }

@@ -25,6 +25,7 @@ pub type Refusal =
   | past_midnight
   | cue_left_outside
   | rate_is_fixed
+  | answer_not_offered
 
 // Cues and compositions are kept by id. The recuts are in the order that they were made.
 pub type Episode {

@@ -1,7 +1,9 @@
+import icons { Icon }
 import extra/data_table { column }
 import ../desk
+import ../forms
 import ../rules/sheet { CueLine, overlapping }
-import ./parts { Length, Title }
+import ./parts { Length, RowButtons, Title }
 import ./whole_table { WholeTable }
 
 pub view CueTable() {
@@ -13,6 +15,7 @@ pub view CueTable() {
     column("span.end", "End", searchable: false),
     column("length", "Length", searchable: false),
     column("is_queried", "Status", searchable: false),
+    data_table.actions_column("Actions", width: 88),
   ]
   live table = data_table.table(
     desk.lines,
@@ -22,7 +25,12 @@ pub view CueTable() {
     is_paged: false,
   )
 
-  <div class="row"><data_table.Search table={@table} label="Search cues"/></div>
+  <div class="row">
+    <data_table.Search table={@table} label="Search cues"/>
+    <button class="end" on.click={forms.open(:cue(none))}>
+      <Icon name={icons.plus}/>"Add cue"
+    </button>
+  </div>
   <WholeTable
     rows={@table}
     label="Cues"
@@ -40,7 +48,12 @@ pub view CueTable() {
         "span.start" => <span class="timecode">{desk.rate.write(line.span.start)}</span>
         "span.end" => <span class="timecode">{desk.rate.write(line.span.end)}</span>
         "length" => <Length frames={line.length}/>
-        else => <Status line={line}/>
+        "is_queried" => <Status line={line}/>
+        else => <RowButtons
+          name="cue {line.number}"
+          on.edit={forms.open(:cue(line.id))}
+          on.remove={desk.remove_cue(line.id)}
+        />
       }
     }
   </WholeTable>

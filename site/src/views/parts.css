@@ -17,3 +17,5 @@ small { color: var(--muted-foreground); font-size: 0.8em }
 .credits span { overflow-wrap: anywhere }
 .credits small { display: inline-block }
 .credits b { font-variant-numeric: tabular-nums; white-space: nowrap }
+
+.row-buttons { display: flex; justify-content: end }

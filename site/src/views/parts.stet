@@ -1,4 +1,5 @@
 // Small pieces that several views draw.
+import icons { Icon }
 import ../desk
 import ../rules/composition { Credit, write_percent }
 
@@ -41,3 +42,30 @@ fn role_and_society(credit: Credit) -> Text {
     "{credit.role.label}, {credit.society}"
   }
 }
+
+pub view RowButtons(name: Str, on.edit, on.remove) {
+  <div class="row-buttons">
+    <button
+      type="button"
+      class="ghost icon"
+      aria-label="Edit {name}"
+      data-tip="Edit"
+      on.click={on.edit()}
+    >
+      <Icon name={icons.pencil}/>
+    </button>
+    <button
+      type="button"
+      class="ghost icon"
+      aria-label="Remove {name}"
+      data-tip="Remove"
+      on.click={if is_first_click(event) { on.remove() }}
+    >
+      <Icon name={icons.trash_2}/>
+    </button>
+  </div>
+}
+
+// When a click takes a row away, the next row's button slides under the pointer, and would get the
+// second half of a double click.
+pub fn is_first_click(click: PointerEvent) -> Bool { click.click_count <= 1 }

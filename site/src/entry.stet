@@ -1,0 +1,54 @@
+// Reads what's typed in the forms, and words what is wrong with it.
+import ./rules/episode { Episode, Refusal }
+import ./rules/span { Span }
+import ./rules/timecode { Frames, Misreading, Rate }
+
+pub data Problem { message: Text }
+
+// `label` names the field, for the message.
+pub fn read_time(rate: Rate, label: Str, text: Str) -> Frames {
+  rate.read(text) catch fault { fail misread(rate, label, fault) }
+}
+
+pub fn read_span(rate: Rate, start_text: Str, end_text: Str) -> Span {
+  start = read_time(rate, "Start", start_text)
+  end = read_time(rate, "End", end_text)
+  if end <= start {
+    fail Problem { message: "The end has to come after the start." }
+  }
+
+  Span { start, end }
+}
+
+fn misread(rate: Rate, label: Str, fault: Misreading) -> Problem {
+  reason = match fault {
+    :malformed => "give hours, minutes, seconds and frames, as in 01:02:03:04."
+    :no_such_time => "hours go up to 23, and minutes and seconds up to 59."
+    :no_such_frame => "at {rate.label}, frames go from 00 to {rate.per_second - 1}."
+    :dropped_frame => "drop-frame timecode skips frames 00 and 01 of that minute."
+  }
+
+  Problem { message: "{label}: {reason}" }
+}
+
+pub fn explain(refusal: Refusal, episode: Episode) -> Problem {
+  message = match refusal {
+    :no_such_cue => "That cue has been removed."
+    :no_such_composition => "That composition has been removed."
+    :composition_in_use => "A cue still uses that composition."
+    :outside_picture =>
+      "That's outside the picture, which runs from {write_span(episode.rate, episode.picture)}."
+    :no_picture_left => "That would leave no picture."
+    :past_midnight => "The picture has to end before 24:00:00:00."
+    :cue_left_outside =>
+      "That would leave a cue outside the picture. If the picture was edited, record a recut."
+    :rate_is_fixed => "The frame rate can't change once there are cues or recuts."
+    :answer_not_offered => "That query can't be settled that way."
+  }
+
+  Problem { message }
+}
+
+pub fn write_span(rate: Rate, span: Span) -> Text {
+  "{rate.write(span.start)} to {rate.write(span.end)}"
+}

@@ -1,0 +1,51 @@
+// What the forms have in common.
+import widgets/dialog
+import ../rules/timecode { Rate }
+
+// A click outside doesn't close it, so a stray one can't lose what has been typed.
+pub view FormDialog(
+  title: Str,
+  submit_label: Str,
+  problem: Text?,
+  on.submit,
+  on.close,
+  children: view(),
+  is_wide: Bool = false,
+) {
+  <dialog.AlertDialog
+    aria-label={title}
+    class="form-dialog"
+    class.roomy={is_wide}
+    on.close={on.close()}
+  >
+    <form on.submit={on.submit()}>
+      <h2>{title}</h2>
+      children()
+      if problem is some(message) { <p class="alert danger" role="alert">{message}</p> }
+      <footer>
+        <button type="button" on.click={on.close()}>"Cancel"</button>
+        <button class="primary">{submit_label}</button>
+      </footer>
+    </form>
+  </dialog.AlertDialog>
+}
+
+// On leaving the field, a timecode is written out in full, to show how it was read.
+pub view TimeField(label: Str, edit text: Text, rate: Rate, ...input) {
+  fn tidy() {
+    @text = rate.write(rate.read(@text) catch _ { return })
+  }
+
+  <label>
+    {label}
+    <input
+      class="timecode"
+      placeholder="hh:mm:ss:ff"
+      inputmode="decimal"
+      autocomplete="off"
+      value={edit @text}
+      on.change={tidy()}
+      ...
+    />
+  </label>
+}
