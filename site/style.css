@@ -50,5 +50,6 @@ button.primary { border: 2px solid var(--ink); box-shadow: 2px 2px 0 var(--ink);
 .form-dialog.roomy { width: min(54rem, 100vw - 1.5rem) }
 .form-dialog form { max-width: none }
 .fields { display: grid; grid-template-columns: repeat(auto-fit, minmax(8.5rem, 1fr)); gap: 0.75rem; align-items: end }
-.fields :is(input, select) { width: 100%; min-width: 0 }
+.picker { display: grid; grid-template-columns: minmax(0, 1fr) auto; gap: 0.75rem; align-items: end }
+.form-dialog label > :is(input, select) { max-width: none; width: 100%; min-width: 0 }
 .hint { margin: 0; color: var(--muted-foreground); font-size: 0.875rem }

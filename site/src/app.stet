@@ -4,7 +4,8 @@ import widgets/toasts
 import widgets/tooltips
 import ./forms
 import ./views/cue_form { CueForm }
-import ./views/cue_table { CueTable }
+import ./views/composition_form { CompositionForm }
+import ./views/workspace { Workspace }
 import ./views/masthead { Masthead }
 
 view Page() {
@@ -14,7 +15,7 @@ view Page() {
     </header>
     <main>
       <Masthead/>
-      <section class="panel stack"><CueTable/></section>
+      <Workspace/>
     </main>
     <OpenForm/>
     <toasts.ToastList/>
@@ -26,6 +27,7 @@ view OpenForm() {
   form = forms.current else return
 
   match form {
+    :composition(id) => <CompositionForm id={id} on.close={forms.close()}/>
     :cue(id) => <CueForm id={id} on.close={forms.close()}/>
   }
 }

@@ -3,6 +3,7 @@ import storage
 import widgets/toasts
 import ./entry { Problem, explain }
 import ./forms
+import ./rules/composition { Composition }
 import ./rules/cue { Cue }
 import ./rules/episode { Episode, Refusal }
 import ./rules/sheet
@@ -26,10 +27,11 @@ fn follow_other_tab() {
 }
 
 // Every change goes through here. It fails with a Problem, and then nothing has changed.
-fn change(make_change: fn(edit Episode) fails Refusal) {
+fn change<R: Owned>(make_change: fn(edit Episode) -> R fails Refusal) -> R {
   var changed = copy @episode
-  make_change(edit changed) catch refusal { fail explain(refusal, @episode) }
+  outcome = make_change(edit changed) catch refusal { fail explain(refusal, @episode) }
   save(changed)
+  outcome
 }
 
 // Another tab may have saved a moment ago, before this one has heard of it.
@@ -45,11 +47,22 @@ fn save(changed: Episode) {
 }
 
 pub fn save_cue(id: Int?, cue: Cue) {
-  change(it => if id is some(cue_id) { it.replace_cue(cue_id, cue) } else { it.add_cue(cue) })
+  change(it => if id is some(cue_id) { it.replace_cue(cue_id, cue) } else { _ = it.add_cue(cue) })
 }
 
 pub fn remove_cue(id: Int) {
   change(it => it.remove_cue(id)) catch found { report(found) }
+}
+
+// Returns the composition's id.
+pub fn save_composition(id: Int?, composition: Composition) -> Int {
+  saved_id = id else return change(it => it.add_composition(composition))
+  change(it => it.replace_composition(saved_id, composition))
+  saved_id
+}
+
+pub fn remove_composition(id: Int) {
+  change(it => it.remove_composition(id)) catch found { report(found) }
 }
 
 // Shows a problem that no form is open to show.

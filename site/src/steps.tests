@@ -1,5 +1,5 @@
 // What the page tests have in common.
-import test_tabs { BrowserTab, css }
+import test_tabs { BrowserTab, css, role }
 
 // Returns the texts down one column of a table, counting from 1.
 pub fn column(tab: BrowserTab, table_id: Str, number: Int) -> List<Text> {
@@ -18,3 +18,5 @@ pub fn add_cue(tab: BrowserTab, title: Str, start: Str, end: Str) {
   tab.type("End", end)
   tab.click("Save cue")
 }
+
+pub fn show(tab: BrowserTab, section: Str) { tab.click(role(:tab, section)) }

@@ -5,7 +5,10 @@ import json { Json }
 pub type Percent = Decimal(2)
 pub type Share = Percent where 0 < it <= 100
 
-pub type Side = writers | publishers
+pub table Side | heading: Str | noun: Str   | usual_role: Role {
+  writers      | "Writers"    | "writer"    | :composer
+  publishers   | "Publishers" | "publisher" | :publisher
+}
 
 pub table Role  | label: Str      | side: Side {
   composer      | "Composer"      | :writers

@@ -4,6 +4,7 @@ import ../entry { Problem, read_span, write_span }
 import ../rules/cue { Cue, Usage }
 import ../rules/episode { Episode }
 import ../rules/sheet { Total }
+import ./composition_form { CompositionForm }
 import ./form_parts { FormDialog, TimeField }
 import ./parts { frame_count }
 
@@ -13,6 +14,7 @@ pub view CueForm(id: Int?, on.close) {
   var usage = @saved?.usage else Usage.background_instrumental
   var start = @saved.map(cue => desk.rate.write(cue.span.start)) else ""
   var end = @saved.map(cue => desk.rate.write(cue.span.end)) else ""
+  var is_composing = false
   var problem: Text? = none
 
   fn save() {
@@ -34,15 +36,18 @@ pub view CueForm(id: Int?, on.close) {
     on.submit={save() catch found { @problem = found.message }}
     on.close={on.close()}
   >
-    <label>
-      "Composition"
-      <select value={edit @composition_id}>
-        <option value="">"Choose…"</option>
-        for choice in by_title(desk.totals) {
-          <option value="{choice.composition_id}">{choice.title}</option>
-        }
-      </select>
-    </label>
+    <div class="picker">
+      <label>
+        "Composition"
+        <select value={edit @composition_id}>
+          <option value="">"Choose…"</option>
+          for choice in by_title(desk.totals) {
+            <option value="{choice.composition_id}">{choice.title}</option>
+          }
+        </select>
+      </label>
+      <button type="button" on.click={@is_composing = true}>"New composition"</button>
+    </div>
     <label>
       "Use"
       <select value={edit @usage}>
@@ -55,6 +60,9 @@ pub view CueForm(id: Int?, on.close) {
     </div>
     <p class="hint">{length_hint(desk.episode, @start, @end)}</p>
   </FormDialog>
+  if @is_composing {
+    <CompositionForm id={none} on.save={@composition_id = value} on.close={@is_composing = false}/>
+  }
 }
 
 fn by_title(take totals: List<Total>) -> List<Total> {

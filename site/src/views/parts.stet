@@ -4,7 +4,11 @@ import ../desk
 import ../rules/composition { Credit, write_percent }
 
 // style.css has the classes tint-0 to tint-7.
-pub fn tint_of(composition_id: Int) -> Int { composition_id.floor_mod(8) }
+pub fn tint_at(position: Size) -> Int { (position + 1) % 8 }
+
+pub fn tint_of(composition_id: Int) -> Int {
+  tint_at(desk.totals.find_where(total => total.composition_id == composition_id) else 0)
+}
 
 // A composition's title, with the color that it has on the timeline.
 pub view Title(composition_id: Int, title: Str) {
@@ -59,13 +63,9 @@ pub view RowButtons(name: Str, on.edit, on.remove) {
       class="ghost icon"
       aria-label="Remove {name}"
       data-tip="Remove"
-      on.click={if is_first_click(event) { on.remove() }}
+      on.click={on.remove()}
     >
       <Icon name={icons.trash_2}/>
     </button>
   </div>
 }
-
-// When a click takes a row away, the next row's button slides under the pointer, and would get the
-// second half of a double click.
-pub fn is_first_click(click: PointerEvent) -> Bool { click.click_count <= 1 }

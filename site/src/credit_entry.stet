@@ -1,0 +1,58 @@
+// Writers and publishers as they're being typed, before their shares are known to add up.
+import unicode
+import ./entry { Problem }
+import ./rules/composition { Credit, Percent, Role, Side, Split, read_share, write_percent }
+
+// `id` only tells a form's rows apart.
+pub data CreditRow { key id: Int, name: Text = "", role: Role, society: Text = "", share: Text }
+
+pub fn rows_of(credits: [Credit]) -> List<CreditRow> {
+  List.filled_by(credits.size, id => {
+    Credit { name, role, society, share } = credits[id]
+    CreditRow { id, name, role, society, share: write_percent(share) }
+  })
+}
+
+// A new row is offered whatever share is still unclaimed.
+pub fn next_row(side: Side, rows: [CreditRow]) -> CreditRow {
+  unclaimed = 100 - typed_total(rows)
+  CreditRow {
+    id: (rows.map(row => row.id).max() else 0) + 1,
+    role: side.usual_role,
+    share: if unclaimed > 0 { write_percent(unclaimed) } else { "" },
+  }
+}
+
+// Adds up the shares that can be read so far.
+pub fn typed_total(rows: [CreditRow]) -> Percent {
+  Percent.units(rows.sum(row => read_share(row.share)?.units else 0))
+}
+
+pub fn describe_total(total: Percent) -> Text {
+  if total == 100 { return "100%" }
+  direction = if total < 100 { "short" } else { "over" }
+  "{write_percent(total)}%, which is {write_percent((100 - total).abs())}% {direction}"
+}
+
+// A row with nothing typed in it is left out.
+pub fn read_split(side: Side, rows: [CreditRow]) -> Split {
+  var credits = List<Credit>()
+  for index, row in rows {
+    if row.name.is_blank() and row.society.is_blank() and row.share.is_blank() { continue }
+    credits.push(read_credit("{side.noun} {index + 1}", row))
+  }
+
+  Split(credits) catch wrong {
+    fail Problem { message: "{side.heading}' shares total {describe_total(wrong.total)}." }
+  }
+}
+
+fn read_credit(label: Str, row: CreditRow) -> Credit {
+  name = unicode.trim(row.name)
+  if name.is_empty() { fail Problem { message: "Give {label} a name." } }
+  share = read_share(row.share) else fail Problem {
+    message: "Give {name} a share from 0.01 to 100, with at most two decimals.",
+  }
+
+  Credit { name, role: row.role, society: unicode.trim(row.society), share }
+}

@@ -1,0 +1,100 @@
+import test_tabs { css, open_tab, role }
+import ../steps { column, problem, show }
+
+with test_tabs
+
+test "each composition shows its shares and its total time" {
+  tab = open_tab("/")
+  show(tab, "Compositions")
+  expect column(tab, "compositions", 1) == [
+    "Jam Today!",
+    "Lament for Tuba",
+    "Otter & Pickle Theme",
+    "Runaway Teacart",
+    "Tiptoe to the Pantry",
+  ]
+  expect tab.texts(css("#compositions li"))[..5] == [
+    "Marisol Vega Composer, ASCAP 33.34%",
+    "Kenji Sato Composer, ASCAP 33.33%",
+    "Theo Okafor Lyricist, BMI 33.33%",
+    "Riverbank Tunes Publisher, ASCAP 66.67%",
+    "Brine Songs Publisher, BMI 33.33%",
+  ]
+  expect column(tab, "compositions", 4) == ["1", "Queried 1", "2", "Queried 2", "2"]
+  expect column(tab, "compositions", 5)[2..]
+    == ["00:01:00:00 1,440 frames", "00:01:50:00 2,640 frames", "00:01:32:06 2,214 frames"]
+}
+
+test "a composition isn't saved until both sides total exactly 100%" {
+  tab = open_tab("/")
+  show(tab, "Compositions")
+  tab.click("Edit Jam Today!")
+  tab.type("Share of writer 1", "33.33")
+  tab.type("Share of publisher 2", "40")
+  expect tab.texts(css("output"))
+    == ["Total 99.99%, which is 0.01% short", "Total 106.67%, which is 6.67% over"]
+  tab.click("Save composition")
+  expect problem(tab) == "Writers' shares total 99.99%, which is 0.01% short."
+
+  tab.click("Split writers evenly")
+  tab.click("Save composition")
+  expect problem(tab) == "Publishers' shares total 106.67%, which is 6.67% over."
+
+  tab.type("Share of publisher 1", "60")
+  tab.click("Save composition")
+  expect tab.texts(css("#compositions li b"))[..5] == ["33.34%", "33.33%", "33.33%", "60%", "40%"]
+}
+
+test "a writer who replaces another is offered the share that's left" {
+  tab = open_tab("/")
+  show(tab, "Compositions")
+  tab.click("Edit Runaway Teacart")
+  tab.double_click("Remove writer 1")
+  expect tab.value("Name of writer 1") == "Kenji Sato"
+  tab.click("Add writer")
+  expect tab.value("Share of writer 2") == "75" and tab.is_focused("Name of writer 2")
+  tab.press("enter")
+  expect problem(tab) == "Give writer 2 a name."
+}
+
+test "a title can't be blank, or be used twice" {
+  tab = open_tab("/")
+  show(tab, "Compositions")
+  tab.click("Add composition")
+  tab.click("Save composition")
+  expect problem(tab) == "Give the composition a title."
+  tab.type("Title", " jam TODAY! ")
+  tab.click("Save composition")
+  expect problem(tab).starts_with("“Jam Today!” is already listed.")
+}
+
+test "a composition can be entered in the middle of a cue, which keeps what was typed" {
+  tab = open_tab("/")
+  tab.click("Add cue")
+  tab.type("Start", "01:00:31:00")
+  tab.click("New composition")
+  tab.press("escape")
+  tab.click("New composition")
+  tab.type("Title", "Boing")
+  tab.type("Name of writer 1", "oka")
+  tab.click(role(:option, "Theo Okafor BMI"))
+  expect tab.value("Society of writer 1") == "BMI"
+  tab.type("Name of publisher 1", "Spring Music")
+  tab.click("Save composition")
+  expect problem(tab) == ""
+
+  tab.type("End", "01:00:32:00")
+  tab.click("Save cue")
+  expect column(tab, "cues", 2)[1] == "Boing Theo Okafor"
+  expect column(tab, "cues", 6)[1] == "00:00:01:00 24 frames"
+}
+
+test "a composition can only be removed once no cue uses it" {
+  tab = open_tab("/")
+  tab.click("Remove cue 5")
+  show(tab, "Compositions")
+  tab.click("Remove Lament for Tuba")
+  tab.click("Remove Jam Today!")
+  expect tab.is_visible("A cue still uses that composition.")
+  expect column(tab, "compositions", 1)[..2] == ["Jam Today!", "Otter & Pickle Theme"]
+}

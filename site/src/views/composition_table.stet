@@ -1,0 +1,55 @@
+import icons { Icon }
+import extra/data_table { column }
+import ../desk
+import ../forms
+import ./parts { Credits, Length, RowButtons, Title }
+import ./whole_table { WholeTable }
+
+pub view CompositionTable() {
+  live columns = [
+    column("title", "Composition", cell_class: "wrap"),
+    column("writers", "Writers", sortable: false, cell_class: "wrap"),
+    column("publishers", "Publishers", sortable: false, cell_class: "wrap"),
+    column("cue_count", "Cues", searchable: false),
+    column("frames", "Total time", searchable: false),
+    data_table.actions_column("Actions", width: 88),
+  ]
+  live table = data_table.table(
+    desk.totals,
+    total => "{total.composition_id}",
+    @columns,
+    default_sort: "title",
+    is_paged: false,
+  )
+
+  <div class="row">
+    <data_table.Search table={@table} label="Search compositions"/>
+    <button class="end" on.click={forms.open(:composition(none))}>
+      <Icon name={icons.plus}/>"Add composition"
+    </button>
+  </div>
+  <WholeTable
+    rows={@table}
+    id="compositions"
+    label="Compositions"
+    empty="No compositions yet. Enter each piece once, however often it's heard."
+  >
+    view cell(total, field) {
+      match field {
+        "title" => <Title composition_id={total.composition_id} title={total.title}/>
+        "writers" => <Credits credits={total.writers}/>
+        "publishers" => <Credits credits={total.publishers}/>
+        "cue_count" => {
+          if total.is_queried { <span class="tag queried">"Queried"</span> " " }
+          "{total.cue_count}"
+        }
+        "frames" => <Length frames={total.frames}/>
+        else => <RowButtons
+          name={total.title}
+          on.edit={forms.open(:composition(total.composition_id))}
+          on.remove={desk.remove_composition(total.composition_id)}
+        />
+      }
+    }
+  </WholeTable>
+}

@@ -1,0 +1,105 @@
+// The part of a composition's form that lists its writers, or its publishers.
+import icons { Icon }
+import text_search
+import widgets/combobox { Combobox }
+import ../credit_entry { CreditRow, describe_total, next_row, typed_total }
+import ../desk
+import ../rules/composition { Role, Side, even_shares, read_share, write_percent }
+import ./parts { tint_at }
+
+pub view CreditEditor(side: Side, edit rows: List<CreditRow>) {
+  live total = typed_total(@rows)
+
+  fn add_row() {
+    @rows.push(next_row(side, @rows))
+    Window.focus("name-{side.name}-{@rows.size}")
+  }
+
+  fn split_evenly() {
+    if @rows.is_empty() { return }
+    for index, share in even_shares(@rows.size) { @rows[index].share = write_percent(share) }
+  }
+
+  <fieldset>
+    <legend>{side.heading}</legend>
+    for index, row in @rows {
+      <CreditFields
+        side={side}
+        number={index + 1}
+        row={edit @rows[index]}
+        on.remove={@rows.retain(other => other.id != row.id)}
+      />
+    }
+    <div class="share-bar" aria-hidden="true">
+      for index, row in @rows {
+        share = read_share(row.share) else continue
+        <span class="tint-{tint_at(index)}" style.width="{F64(share.units) / 100.0}%"></span>
+      }
+    </div>
+    <div class="row">
+      <button type="button" class="small" on.click={add_row()}>
+        <Icon name={icons.plus}/>"Add {side.noun}"
+      </button>
+      if @rows.size > 1 {
+        <button type="button" class="small ghost" on.click={split_evenly()}>
+          "Split {side.name} evenly"
+        </button>
+      }
+      <output class="end status {if @total == 100 { "success" } else { "danger" }}">
+        "Total {describe_total(@total)}"
+      </output>
+    </div>
+  </fieldset>
+}
+
+view CreditFields(side: Side, number: Int, edit row: CreditRow, on.remove) {
+  live label = "{side.noun} {number}"
+
+  <div class="credit">
+    <div class="name">
+      <Combobox
+        id="name-{side.name}-{number}"
+        aria-label="Name of {@label}"
+        placeholder="Name"
+        no_options=""
+        text={@row.name}
+        options={known_names(side, @row.name)}
+        on.input={@row.name = value}
+        on.pick={(@row.name, @row.society) = value}
+      >
+        view row(known) { "{known.0} " <small class="muted">{known.1}</small> }
+      </Combobox>
+    </div>
+    <select aria-label="Role of {@label}" value={edit @row.role}>
+      for role in Role.all.filter(role => role.side == side) {
+        <option value={role.name}>{role.label}</option>
+      }
+    </select>
+    <input aria-label="Society of {@label}" placeholder="Society" value={edit @row.society}/>
+    <span class="input">
+      <input
+        aria-label="Share of {@label}"
+        placeholder="Share"
+        inputmode="decimal"
+        value={edit @row.share}
+      />
+      <span>"%"</span>
+    </span>
+    <button type="button" class="ghost icon" aria-label="Remove {@label}" on.click={on.remove()}>
+      <Icon name={icons.x}/>
+    </button>
+  </div>
+}
+
+// Offers the names and societies that are already on the sheet, so that each is spelled one way.
+fn known_names(side: Side, typed: Str) -> List<(Text, Text)> {
+  var known = List<(Text, Text)>()
+  for _, piece in desk.episode.compositions {
+    for credit in piece.credits(side) {
+      pair = (credit.name, credit.society)
+      if text_search.contains(credit.name, typed) and not known.has(pair) { known.push(pair) }
+    }
+  }
+
+  known
+}
