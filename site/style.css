@@ -41,15 +41,19 @@ button.primary { border: 2px solid var(--ink); box-shadow: 2px 2px 0 var(--ink);
 .aside { display: block; color: var(--muted-foreground); font-size: 0.8em; font-weight: 400; white-space: normal }
 .tag { padding: 0.1em 0.6em; border: 1.5px solid var(--ink); border-radius: 1em; color: var(--ink); font-size: 0.8rem; font-weight: 700; white-space: nowrap }
 .tag.queried { background: var(--query) }
+.recut-number { display: grid; flex: none; place-items: center; width: 1.4rem; height: 1.4rem; border-radius: 50%; background: var(--primary); color: white; font-size: 0.8rem; font-weight: 800 }
 
 .whole-table table { min-width: 0 !important; table-layout: auto !important }
 .whole-table :is(td, th) { padding-inline: 0.6rem }
 .whole-table, .whole-table tr { --row-background: white }
 
-.form-dialog { width: min(32rem, 100vw - 1.5rem); max-width: none }
+/* A form hangs from the top, so that its fields stay still while a preview or a message grows. */
+.form-dialog { margin-top: 4vh; max-height: 92dvh; width: min(32rem, 100vw - 1.5rem); max-width: none }
 .form-dialog.roomy { width: min(54rem, 100vw - 1.5rem) }
 .form-dialog form { max-width: none }
 .fields { display: grid; grid-template-columns: repeat(auto-fit, minmax(8.5rem, 1fr)); gap: 0.75rem; align-items: end }
+.fields .double { grid-column: span 2 }
+.form-dialog .segmented { justify-self: start; align-self: start }
 .picker { display: grid; grid-template-columns: minmax(0, 1fr) auto; gap: 0.75rem; align-items: end }
 .form-dialog label > :is(input, select) { max-width: none; width: 100%; min-width: 0 }
 .hint { margin: 0; color: var(--muted-foreground); font-size: 0.875rem }

@@ -5,6 +5,7 @@ import widgets/tooltips
 import ./forms
 import ./views/cue_form { CueForm }
 import ./views/composition_form { CompositionForm }
+import ./views/recut_form { RecutForm }
 import ./views/workspace { Workspace }
 import ./views/masthead { Masthead }
 
@@ -12,6 +13,9 @@ view Page() {
   <div class="app light">
     <header class="top-bar">
       <b class="wordmark"><Icon name={icons.music}/>"Cartoon Cue Sheet"</b>
+      <button class="primary" on.click={forms.open(:recut)}>
+        <Icon name={icons.scissors}/>"Record a recut"
+      </button>
     </header>
     <main>
       <Masthead/>
@@ -28,6 +32,7 @@ view OpenForm() {
 
   match form {
     :composition(id) => <CompositionForm id={id} on.close={forms.close()}/>
+    :recut => <RecutForm on.close={forms.close()}/>
     :cue(id) => <CueForm id={id} on.close={forms.close()}/>
   }
 }

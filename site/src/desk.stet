@@ -6,6 +6,7 @@ import ./forms
 import ./rules/composition { Composition }
 import ./rules/cue { Cue }
 import ./rules/episode { Episode, Refusal }
+import ./rules/recut { Recut }
 import ./rules/sheet
 import ./sample { sample_episode }
 
@@ -65,5 +66,7 @@ pub fn remove_composition(id: Int) {
   change(it => it.remove_composition(id)) catch found { report(found) }
 }
 
+pub fn record(recut: Recut) { change(it => it.record(recut)) }
+
 // Shows a problem that no form is open to show.
-fn report(problem: Problem) { toasts.show(problem.message, kind: :error) }
+pub fn report(problem: Problem) { toasts.show(problem.message, kind: :error) }

@@ -20,6 +20,12 @@ pub fn read_span(rate: Rate, start_text: Str, end_text: Str) -> Span {
   Span { start, end }
 }
 
+pub fn read_length(rate: Rate, text: Str) -> Frames {
+  length = rate.read_length(text) catch fault { fail misread(rate, "Length", fault) }
+  if length == 0 { fail Problem { message: "Length: give at least one frame." } }
+  length
+}
+
 fn misread(rate: Rate, label: Str, fault: Misreading) -> Problem {
   reason = match fault {
     :malformed => "give hours, minutes, seconds and frames, as in 01:02:03:04."

@@ -20,3 +20,17 @@ pub fn add_cue(tab: BrowserTab, title: Str, start: Str, end: Str) {
 }
 
 pub fn show(tab: BrowserTab, section: Str) { tab.click(role(:tab, section)) }
+
+// These two fill in the form, and leave it open.
+pub fn draft_trim(tab: BrowserTab, start: Str, end: Str) {
+  tab.click("Record a recut")
+  tab.type("Start", start)
+  tab.type("End", end)
+}
+
+pub fn draft_insert(tab: BrowserTab, start: Str, length: Str) {
+  tab.click("Record a recut")
+  tab.click("Inserted scene")
+  tab.type("Start", start)
+  tab.type("Length", length)
+}

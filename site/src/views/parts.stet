@@ -27,6 +27,11 @@ pub fn frame_count(frames: Int) -> Text {
   if frames == 1 { "1 frame" } else { "{frames.with_commas()} frames" }
 }
 
+pub fn frame_change(frames: Int) -> Text {
+  if frames == 0 { return "the same length" }
+  "{frame_count(frames.abs())} {if frames < 0 { "shorter" } else { "longer" }}"
+}
+
 pub view Credits(credits: [Credit]) {
   <ul class="credits">
     for index, credit in credits key index {

@@ -2,10 +2,12 @@
 import widgets/tabs
 import ./composition_table { CompositionTable }
 import ./cue_table { CueTable }
+import ./recut_log { RecutLog }
 
 table Section  | label: Str {
   cues         | "Cues"
   compositions | "Compositions"
+  recuts       | "Recuts"
 }
 
 pub view Workspace() {
@@ -25,6 +27,7 @@ pub view Workspace() {
       match @section {
         :cues => <CueTable/>
         :compositions => <CompositionTable/>
+        :recuts => <RecutLog/>
       }
     </tabs.Panel>
   </section>

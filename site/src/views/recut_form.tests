@@ -1,0 +1,63 @@
+import test_tabs { css, open_tab }
+import ../steps { column, draft_insert, draft_trim, figures, problem, show }
+
+with test_tabs
+
+test "a trim is previewed, and then shifts later cues and queries those that it crosses" {
+  tab = open_tab("/")
+  lengths = column(tab, "cues", 6)
+  draft_trim(tab, "01:00:40:00", "01:01:56:01")
+  expect tab.is_visible("The picture will be 1,825 frames shorter, and end at 01:05:31:23.")
+  expect tab.texts(css(".tallies li"))
+    == ["1 left in place", "2 to confirm again", "5 shifted, same length"]
+  expect tab.texts(css(".crossed")) == [
+    "Cue 2 Tiptoe to the Pantry will be cut out altogether.",
+    "Cue 3 Jam Today! will be 25 frames shorter.",
+  ]
+
+  tab.click("Record recut")
+  expect tab.is_visible("Recut recorded: 5 shifted, 2 queried.")
+  expect tab.is_visible("Hold it! 4 cues to confirm.")
+  expect column(tab, "cues", 4)[..4] == ["01:00:00:00", "01:00:40:00", "01:00:40:00", "01:02:03:23"]
+  expect column(tab, "cues", 6)[3..] == lengths[3..]
+}
+
+test "an inserted scene moves later cues by its length, and is logged" {
+  tab = open_tab("/")
+  draft_insert(tab, "01:00:30:00", each("37f", "00:00:01:13"))
+  tab.click("Record recut")
+  expect column(tab, "cues", 5)[..2] == ["01:00:30:00", "01:01:39:13"]
+  expect column(tab, "cues", 7)[..2] == ["Confirmed", "Confirmed"]
+  show(tab, "Recuts")
+  expect tab.texts(css("#recuts li")) == [
+    "1 Trim, 01:04:24:00 to 01:04:36:00 Network note: lose the teacart crash 288 frames shorter",
+    "2 Inserted scene, 01:00:30:00 to 01:00:31:13 37 frames longer",
+  ]
+}
+
+test "a recut that's canceled does nothing, and one that's double-clicked is made once" {
+  tab = open_tab("/")
+  draft_trim(tab, "01:00:31:00", "01:00:32:00")
+  tab.click("Cancel")
+  expect figures(tab)[0] == "00:06:48:00"
+  draft_trim(tab, "01:00:31:00", "01:00:32:00")
+  tab.double_click("Record recut")
+  expect figures(tab)[0] == "00:06:47:00"
+}
+
+test "a recut that can't be made is explained" {
+  tab = open_tab("/")
+  draft_trim(tab, "01:00:00:00", "01:06:48:00")
+  tab.click("Record recut")
+  expect problem(tab) == "That would leave no picture."
+  tab.type("End", "01:06:48:01")
+  expect problem(tab).starts_with("That's outside the picture")
+
+  tab.click("Inserted scene")
+  tab.type("Length", "0f")
+  expect problem(tab) == "Length: give at least one frame."
+  tab.type("Length", "23:00:00:00")
+  expect problem(tab) == "The picture has to end before 24:00:00:00."
+  tab.type("Start", "23:00:00:00")
+  expect problem(tab) == "The picture has to end before 24:00:00:00."
+}
