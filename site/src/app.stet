@@ -5,6 +5,7 @@ import widgets/tooltips
 import ./forms
 import ./views/cue_form { CueForm }
 import ./views/composition_form { CompositionForm }
+import ./views/queries { Queries }
 import ./views/recut_form { RecutForm }
 import ./views/workspace { Workspace }
 import ./views/masthead { Masthead }
@@ -19,6 +20,7 @@ view Page() {
     </header>
     <main>
       <Masthead/>
+      <Queries/>
       <Workspace/>
     </main>
     <OpenForm/>

@@ -3,6 +3,7 @@ import storage
 import widgets/toasts
 import ./entry { Problem, explain }
 import ./forms
+import ./rules/answer { Answer, settle }
 import ./rules/composition { Composition }
 import ./rules/cue { Cue }
 import ./rules/episode { Episode, Refusal }
@@ -67,6 +68,10 @@ pub fn remove_composition(id: Int) {
 }
 
 pub fn record(recut: Recut) { change(it => it.record(recut)) }
+
+pub fn answer_query(id: Int, answer: Answer) {
+  change(it => settle(edit it, id, answer)) catch found { report(found) }
+}
 
 // Shows a problem that no form is open to show.
 pub fn report(problem: Problem) { toasts.show(problem.message, kind: :error) }
