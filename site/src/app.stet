@@ -7,6 +7,7 @@ import ./views/cue_form { CueForm }
 import ./views/composition_form { CompositionForm }
 import ./views/queries { Queries }
 import ./views/recut_form { RecutForm }
+import ./views/timeline { Timeline }
 import ./views/workspace { Workspace }
 import ./views/masthead { Masthead }
 
@@ -20,6 +21,7 @@ view Page() {
     </header>
     <main>
       <Masthead/>
+      <Timeline/>
       <Queries/>
       <Workspace/>
     </main>

@@ -77,6 +77,22 @@ pub proof fn every_timecode_has_a_frame(rate: Rate, code: Timecode) {
   claim rate.timecode_of(rate.frame_at(code)) == code
 }
 
+// Returns the frame at which a second of timecode begins, or none if that's outside the day.
+pub fn Rate.first_frame_of(self, second: Int) -> Frames? {
+  code = Timecode {
+    hours: second / 3600,
+    minutes: second / 60 % 60,
+    seconds: second % 60,
+    frames: 0,
+  }
+
+  match @fault_in(code) {
+    none => @frame_at(code)
+    some(:dropped_frame) => @frame_at(Timecode { ..code, frames: 2 })
+    some(_) => none
+  }
+}
+
 // Writes a timecode such as 01:02:03:04. By custom, a semicolon marks drop-frame.
 pub fn Rate.write(self, frame: Size) -> Text {
   code = @timecode_of(frame)
