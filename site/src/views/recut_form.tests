@@ -61,3 +61,21 @@ test "a recut that can't be made is explained" {
   tab.type("Start", "23:00:00:00")
   expect problem(tab) == "The picture has to end before 24:00:00:00."
 }
+
+test "the diagram draws both cuts to the scale of the longer one" {
+  tab = open_tab("/")
+
+  // This makes the picture 500 seconds long, so five seconds are one unit of the drawing.
+  draft_insert(tab, "01:04:00:00", "00:01:32:00")
+  for (selector, x, width) in [
+    (".edit", "48", "18.4"),
+    (".across .was", "40", "12.8"),
+    (".across .will-be", "40", "31.2"),
+    (".move:last-child .was", "75.6", "6"),
+    (".move:last-child .will-be", "94", "6"),
+  ] {
+    expect tab.attribute(css(selector), "x") == x and tab.attribute(css(selector), "width") == width
+  }
+
+  expect tab.attribute(css(".across polygon"), "points") == "40,26 52.8,26 71.2,74 40,74"
+}

@@ -2,10 +2,12 @@
 import ../desk
 import ../recut_entry { Move, Preview }
 import ./parts { Title, frame_change }
+import ./recut_diagram { RecutDiagram }
 
 pub view RecutPreview(preview: Preview) {
   <section class="preview" aria-label="What this recut would do">
-    <p class="summary">
+    <RecutDiagram preview={preview}/>
+    <p>
       "The picture will be {frame_change(preview.recut.shift())}, and end at {desk.rate.write(preview.new_picture.end)}."
     </p>
     <ul class="tallies">
