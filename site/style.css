@@ -22,7 +22,7 @@
 .tint-6 { --tint: #7fe0d8 }
 .tint-7 { --tint: #ffbe7d }
 
-:root:has(:modal) { overflow: hidden }
+@media screen { :root:has(:modal) { overflow: hidden } }
 body { margin: 0 }
 .app { min-height: 100dvh; background: var(--paper) }
 h2, h3 { margin: 0; font-weight: 800 }
@@ -43,6 +43,8 @@ button.primary { border: 2px solid var(--ink); box-shadow: 2px 2px 0 var(--ink);
 .tag.queried { background: var(--query) }
 .recut-number { display: grid; flex: none; place-items: center; width: 1.4rem; height: 1.4rem; border-radius: 50%; background: var(--primary); color: white; font-size: 0.8rem; font-weight: 800 }
 
+/* A long data table has fixed columns, which it sets inline. These size theirs to fit. */
+.whole-table { margin-inline: 0 }
 .whole-table table { min-width: 0 !important; table-layout: auto !important }
 .whole-table :is(td, th) { padding-inline: 0.6rem }
 .whole-table, .whole-table tr { --row-background: white }
@@ -57,3 +59,11 @@ button.primary { border: 2px solid var(--ink); box-shadow: 2px 2px 0 var(--ink);
 .picker { display: grid; grid-template-columns: minmax(0, 1fr) auto; gap: 0.75rem; align-items: end }
 .form-dialog label > :is(input, select) { max-width: none; width: 100%; min-width: 0 }
 .hint { margin: 0; color: var(--muted-foreground); font-size: 0.875rem }
+
+@page { size: landscape; margin: 12mm }
+
+@media print {
+  html, body { background: white }
+  .app > :not(main), .app > main > :not(.workspace), .screen-only { display: none !important }
+  .app, .app > main, .workspace, .workspace [role=tabpanel] { display: block; min-height: 0; padding: 0; border: 0; background: none; box-shadow: none }
+}

@@ -1,5 +1,5 @@
 import test_tabs { css, open_tab }
-import ./steps { column }
+import ./steps { cells }
 
 with test_tabs
 
@@ -7,23 +7,23 @@ test "the first visit shows the sample, as its trim of 12 seconds left it" {
   tab = open_tab("/")
   expect tab.texts(css(".figures dd")) == ["00:06:48:00", "00:05:45:00", "24 fps"]
   expect tab.is_visible("Hold it! 2 cues to confirm.")
-  expect column(tab, "cues", 4) == [
+  expect cells(tab, "cues", 4) == [
     "01:00:00:00", "01:00:42:12", "01:01:55:00", "01:03:20:00", "01:04:24:00", "01:04:53:00",
     "01:05:26:00", "01:06:18:00",
   ]
-  expect column(tab, "cues", 5) == [
+  expect cells(tab, "cues", 5) == [
     "01:00:30:00", "01:01:38:00", "01:03:05:06", "01:04:24:00", "01:04:36:12", "01:05:29:18",
     "01:06:12:00", "01:06:48:00",
   ]
-  expect column(tab, "cues", 6)[1..3] == ["00:00:55:12 1,332 frames", "00:01:10:06 1,686 frames"]
-  expect column(tab, "cues", 7)[2..6]
+  expect cells(tab, "cues", 6)[1..3] == ["00:00:55:12 1,332 frames", "00:01:10:06 1,686 frames"]
+  expect cells(tab, "cues", 7)[2..6]
     == ["Confirmed", "Queried", "Queried", "Confirmed Overlaps cue 7"]
 }
 
 test "a search finds cues by title or by writer, and they keep their numbers" {
   tab = open_tab("/")
   tab.type("Search cues", "tiptoe")
-  expect column(tab, "cues", 1) == ["2", "6"]
+  expect cells(tab, "cues", 1) == ["2", "6"]
   tab.type("Search cues", "okafor")
-  expect column(tab, "cues", 1) == ["1", "3", "8"]
+  expect cells(tab, "cues", 1) == ["1", "3", "8"]
 }

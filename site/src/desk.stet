@@ -1,4 +1,5 @@
 // The episode that's open, which is saved in the browser at every change.
+import locale
 import storage
 import widgets/toasts
 import ./entry { Problem, explain }
@@ -8,7 +9,7 @@ import ./rules/composition { Composition }
 import ./rules/cue { Cue }
 import ./rules/episode { Episode, Refusal }
 import ./rules/recut { Recut }
-import ./rules/sheet
+import ./rules/sheet { Total }
 import ./sample { sample_episode }
 
 live store =
@@ -18,8 +19,14 @@ pub live episode = @store.value
 pub live rate = @episode.rate
 pub live lines = sheet.cue_lines(@episode)
 pub live totals = sheet.totals(@episode)
+pub live totals_by_title = by_title(@totals)
 pub live music_frames = sheet.music_frames(@episode)
 pub live standing = sheet.standing(@episode)
+
+fn by_title(take totals: List<Total>) -> List<Total> {
+  locale.sort_by(edit totals, total => total.title)
+  totals
+}
 
 // An open form may hold times from before the other tab's recut, so it can't be saved now.
 fn follow_other_tab() {

@@ -1,12 +1,12 @@
 import test_tabs { css, open_tab, role }
-import ../steps { column, problem, show }
+import ../steps { cells, problem, show }
 
 with test_tabs
 
 test "each composition shows its shares and its total time" {
   tab = open_tab("/")
   show(tab, "Compositions")
-  expect column(tab, "compositions", 1) == [
+  expect cells(tab, "compositions", 1) == [
     "Jam Today!",
     "Lament for Tuba",
     "Otter & Pickle Theme",
@@ -20,8 +20,8 @@ test "each composition shows its shares and its total time" {
     "Riverbank Tunes Publisher, ASCAP 66.67%",
     "Brine Songs Publisher, BMI 33.33%",
   ]
-  expect column(tab, "compositions", 4) == ["1", "Queried 1", "2", "Queried 2", "2"]
-  expect column(tab, "compositions", 5)[2..]
+  expect cells(tab, "compositions", 4) == ["1", "Queried 1", "2", "Queried 2", "2"]
+  expect cells(tab, "compositions", 5)[2..]
     == ["00:01:00:00 1,440 frames", "00:01:50:00 2,640 frames", "00:01:32:06 2,214 frames"]
 }
 
@@ -85,8 +85,8 @@ test "a composition can be entered in the middle of a cue, which keeps what was 
 
   tab.type("End", "01:00:32:00")
   tab.click("Save cue")
-  expect column(tab, "cues", 2)[1] == "Boing Theo Okafor"
-  expect column(tab, "cues", 6)[1] == "00:00:01:00 24 frames"
+  expect cells(tab, "cues", 2)[1] == "Boing Theo Okafor"
+  expect cells(tab, "cues", 6)[1] == "00:00:01:00 24 frames"
 }
 
 test "a composition can only be removed once no cue uses it" {
@@ -96,5 +96,5 @@ test "a composition can only be removed once no cue uses it" {
   tab.click("Remove Lament for Tuba")
   tab.click("Remove Jam Today!")
   expect tab.is_visible("A cue still uses that composition.")
-  expect column(tab, "compositions", 1)[..2] == ["Jam Today!", "Otter & Pickle Theme"]
+  expect cells(tab, "compositions", 1)[..2] == ["Jam Today!", "Otter & Pickle Theme"]
 }

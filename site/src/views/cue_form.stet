@@ -1,9 +1,7 @@
-import locale
 import ../desk
 import ../entry { Problem, read_span, write_span }
 import ../rules/cue { Cue, Usage }
 import ../rules/episode { Episode }
-import ../rules/sheet { Total }
 import ./composition_form { CompositionForm }
 import ./form_parts { FormDialog, TimeField }
 import ./parts { frame_count }
@@ -41,7 +39,7 @@ pub view CueForm(id: Int?, on.close) {
         "Composition"
         <select value={edit @composition_id}>
           <option value="">"Choose…"</option>
-          for choice in by_title(desk.totals) {
+          for choice in desk.totals_by_title {
             <option value="{choice.composition_id}">{choice.title}</option>
           }
         </select>
@@ -63,11 +61,6 @@ pub view CueForm(id: Int?, on.close) {
   if @is_composing {
     <CompositionForm id={none} on.save={@composition_id = value} on.close={@is_composing = false}/>
   }
-}
-
-fn by_title(take totals: List<Total>) -> List<Total> {
-  locale.sort_by(edit totals, total => total.title)
-  totals
 }
 
 fn length_hint(episode: Episode, start: Str, end: Str) -> Text {

@@ -1,13 +1,16 @@
 // The tabs that hold the episode's lists.
+import icons { Icon }
 import widgets/tabs
 import ./composition_table { CompositionTable }
 import ./cue_table { CueTable }
+import ./printed_sheet { PrintedSheet }
 import ./recut_log { RecutLog }
 
 table Section  | label: Str {
   cues         | "Cues"
   compositions | "Compositions"
   recuts       | "Recuts"
+  sheet        | "Cue sheet"
 }
 
 pub view Workspace() {
@@ -16,6 +19,7 @@ pub view Workspace() {
   <section class="panel stack workspace">
     <tabs.Tabs
       id="sections"
+      class="screen-only"
       aria-label="Sections"
       items={Section.all}
       selected={@section}
@@ -24,11 +28,23 @@ pub view Workspace() {
       view label(item) { {item.label} }
     </tabs.Tabs>
     <tabs.Panel id="sections" class="stack">
-      match @section {
-        :cues => <CueTable/>
-        :compositions => <CompositionTable/>
-        :recuts => <RecutLog/>
-      }
+      <div class="stack screen-only">
+        match @section {
+          :cues => <CueTable/>
+          :compositions => <CompositionTable/>
+          :recuts => <RecutLog/>
+          :sheet => <SheetButtons/>
+        }
+      </div>
+
+      // The sheet is always drawn, so that the browser's own Print gets it from any tab.
+      <div class="paper" class.chosen={@section == :sheet}><PrintedSheet/></div>
     </tabs.Panel>
   </section>
+}
+
+view SheetButtons() {
+  <div class="row">
+    <button on.click={Window.print()}><Icon name={icons.printer}/>"Print or save as PDF"</button>
+  </div>
 }

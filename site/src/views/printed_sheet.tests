@@ -1,0 +1,57 @@
+import test_tabs { css, open_tab }
+import ../steps { cells, show }
+
+with test_tabs
+
+test "the sheet has every cue with its credits, and a total for each composition" {
+  tab = open_tab("/")
+  show(tab, "Cue sheet")
+  expect tab.texts(css(".particulars dd")) == [
+    "Otter & Pickle",
+    "The Great Jam Robbery",
+    "107",
+    "Riverbank Animation",
+    "00:06:48:00",
+    "01:00:00:00 to 01:06:48:00",
+    "24 fps",
+    "Nora Quill",
+  ]
+  expect cells(tab, "sheet-cues", 3) == ["MT", "BI", "VV", "BI", "VI", "BI", "BI", "ET"]
+  expect List.filled_by(8, index => cells(tab, "sheet-cues", index + 1)[4]) == [
+    "5",
+    "Lament for Tuba Queried",
+    "VI",
+    "01:04:24:00",
+    "01:04:36:12",
+    "00:00:12:12 300 frames",
+    "Kenji Sato Composer, ASCAP 100%",
+    "Riverbank Tunes Publisher, ASCAP 100%",
+  ]
+  expect cells(tab, "sheet-totals", 2) == ["3", "5", "1, 8", "4, 7", "2, 6"]
+  expect cells(tab, "sheet-totals", 3)
+    == ["00:01:10:06", "00:00:12:12", "00:01:00:00", "00:01:50:00", "00:01:32:06"]
+  expect cells(tab, "sheet-totals", 4) == ["1,686", "300", "1,440", "2,640", "2,214"]
+  expect tab.texts(css(".grand-total")) == ["All music: 00:05:45:00 (8,280 frames) in 8 cues"]
+}
+
+test "the sheet is a draft until its queries are settled, and leaves out unused music" {
+  tab = open_tab("/")
+  tab.click("Remove cue 5")
+  show(tab, "Cue sheet")
+  expect tab.texts(css(".stamp")) == ["Draft: 1 cue queried"]
+  expect cells(tab, "sheet-totals", 1)
+    == ["Jam Today!", "Otter & Pickle Theme", "Runaway Teacart Queried", "Tiptoe to the Pantry"]
+  tab.click("Confirm new times, cue 4")
+  expect tab.texts(css(".stamp")) == ["All cues confirmed"]
+}
+
+test "a printout has the whole sheet and nothing else, whatever is on the screen" {
+  tab = open_tab("/")
+  tab.type("Search cues", "tuba")
+  expect tab.is_visible(css(".film")) and not tab.is_visible(css(".sheet"))
+  tab.set_printing(true)
+  expect tab.is_visible(css(".sheet")) and cells(tab, "sheet-cues", 1).size == 8
+  for selector in [".film", ".query", ".masthead", "#cues", "button"] {
+    expect not tab.is_visible(css(selector))
+  }
+}

@@ -1,0 +1,3 @@
+@media screen {
+  .paper:not(.chosen) { display: none }
+}
