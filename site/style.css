@@ -23,12 +23,13 @@
 .tint-7 { --tint: #ffbe7d }
 
 @media screen { :root:has(:modal) { overflow: hidden } }
+html { scroll-padding-top: 4rem }
 body { margin: 0 }
 .app { min-height: 100dvh; background: var(--paper) }
 h2, h3 { margin: 0; font-weight: 800 }
 
 .top-bar, .app > main { padding-inline: max(1rem, (100% - 74rem) / 2) }
-.top-bar { display: flex; align-items: center; gap: 0.25rem; min-height: 3.25rem; border-bottom: 2px solid var(--ink); background: white }
+.top-bar { position: sticky; top: 0; z-index: 10; display: flex; align-items: center; gap: 0.25rem; min-height: 3.25rem; border-bottom: 2px solid var(--ink); background: white }
 .wordmark { display: flex; align-items: center; gap: 0.5rem; margin-inline-end: auto; font-family: var(--font-heading); font-weight: 900 }
 .wordmark svg { color: var(--primary); stroke-width: 3 }
 .app > main { display: grid; grid-template-columns: minmax(0, 1fr); gap: 1.5rem; padding-block: 1.25rem 4rem }

@@ -1,24 +1,38 @@
 // A music cue sheet for an episode of a cartoon, which follows the picture through its recuts.
-import icons { Icon }
+import widgets/shortcuts
 import widgets/toasts
 import widgets/tooltips
+import ./desk
 import ./forms
 import ./views/cue_form { CueForm }
 import ./views/composition_form { CompositionForm }
 import ./views/queries { Queries }
 import ./views/recut_form { RecutForm }
 import ./views/timeline { Timeline }
+import ./views/top_bar { TopBar }
 import ./views/workspace { Workspace }
 import ./views/masthead { Masthead }
 
+type Shortcut = undo | redo
+
+const commands = [
+  shortcuts.Command { id: Shortcut.undo, label: "Undo", keys: "mod+z" },
+  shortcuts.Command { id: Shortcut.redo, label: "Redo", keys: "mod+shift+z" },
+]
+
 view Page() {
-  <div class="app light">
-    <header class="top-bar">
-      <b class="wordmark"><Icon name={icons.music}/>"Cartoon Cue Sheet"</b>
-      <button class="primary" on.click={forms.open(:recut)}>
-        <Icon name={icons.scissors}/>"Record a recut"
-      </button>
-    </header>
+  var listener = shortcuts.Listener()
+
+  fn press(key: KeyEvent) {
+    shortcut = @listener.press(key, commands) else return
+    match shortcut {
+      :undo => desk.step_back()
+      :redo => desk.step_forward()
+    }
+  }
+
+  <div class="app light" on.keydown={press(event)}>
+    <TopBar/>
     <main>
       <Masthead/>
       <Timeline/>

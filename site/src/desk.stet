@@ -1,6 +1,7 @@
 // The episode that's open, which is saved in the browser at every change.
 import locale
 import storage
+import extra/undo
 import widgets/toasts
 import ./entry { Problem, explain }
 import ./forms
@@ -15,6 +16,11 @@ import ./sample { sample_episode }
 live store =
   storage.slot("episode", sample_episode(), area: :unsent, on.outside_change: follow_other_tab())
 
+var history = undo.History<Episode>.new(max_steps: 200)
+
+pub live can_undo = @history.can_undo()
+pub live can_redo = @history.can_redo()
+
 pub live episode = @store.value
 pub live rate = @episode.rate
 pub live lines = sheet.cue_lines(@episode)
@@ -28,8 +34,9 @@ fn by_title(take totals: List<Total>) -> List<Total> {
   totals
 }
 
-// An open form may hold times from before the other tab's recut, so it can't be saved now.
+// Undo would now erase the other tab's work, and an open form may hold times from before its recut.
 fn follow_other_tab() {
+  @history.clear()
   if forms.current is none { return }
   forms.close()
   toasts.show("The episode changed in another tab, so the form was closed.", kind: :warning)
@@ -37,9 +44,11 @@ fn follow_other_tab() {
 
 // Every change goes through here. It fails with a Problem, and then nothing has changed.
 fn change<R: Owned>(make_change: fn(edit Episode) -> R fails Refusal) -> R {
-  var changed = copy @episode
+  before = copy @episode
+  var changed = copy before
   outcome = make_change(edit changed) catch refusal { fail explain(refusal, @episode) }
   save(changed)
+  if changed != before { @history.record(before) }
   outcome
 }
 
@@ -53,6 +62,20 @@ fn save(changed: Episode) {
 
     saved = changed
   })
+}
+
+pub fn step_back() {
+  var restored = copy @episode
+  if @history.undo(edit restored) {
+    save(restored) catch found { report(found) }
+  }
+}
+
+pub fn step_forward() {
+  var restored = copy @episode
+  if @history.redo(edit restored) {
+    save(restored) catch found { report(found) }
+  }
 }
 
 pub fn save_cue(id: Int?, cue: Cue) {

@@ -1,0 +1,59 @@
+import test_tabs { becomes_true, open_tab }
+import ./steps { cells, draft_trim, figures }
+
+with test_tabs
+
+test "Undo takes back a recut with its shifts and queries, and Redo makes it again" {
+  tab = open_tab("/")
+  expect tab.is_disabled("Undo") and tab.is_disabled("Redo")
+  (ends, statuses) = (cells(tab, "cues", 5), cells(tab, "cues", 7))
+  draft_trim(tab, "01:00:10:00", "01:02:00:00")
+  tab.click("Record recut")
+  tab.click("Undo")
+  expect cells(tab, "cues", 5) == ends and cells(tab, "cues", 7) == statuses
+  tab.click("Redo")
+  tab.reload()
+  expect figures(tab)[0] == "00:04:58:00"
+}
+
+test "the keys undo and redo, but not behind an open form" {
+  tab = open_tab("/")
+  tab.click("Remove cue 1")
+  tab.click("Edit cue 1")
+  tab.press_in("Cancel", "ctrl+z")
+  tab.click("Cancel")
+  expect cells(tab, "cues", 1).size == 7
+  tab.press("ctrl+z")
+  expect cells(tab, "cues", 1).size == 8
+  tab.press("ctrl+shift+z")
+  expect cells(tab, "cues", 1).size == 7
+}
+
+test "saving a form unchanged leaves nothing to undo" {
+  tab = open_tab("/")
+  tab.click("Edit cue 1")
+  tab.click("Save cue")
+  expect tab.is_disabled("Undo")
+}
+
+test "Undo can't erase another tab's work" {
+  first = open_tab("/")
+  second = open_tab("/")
+  first.click("Remove cue 8")
+  second.click("Remove cue 1")
+  expect becomes_true(2s, () => cells(first, "cues", 1).size == 6)
+  expect first.is_disabled("Undo")
+  second.click("Undo")
+  expect cells(second, "cues", 1).size == 7
+}
+
+test "work goes on while the browser's storage is full, and is saved once there's room" {
+  tab = open_tab("/")
+  tab.set_storage_full(true)
+  tab.click("Remove cue 8")
+  tab.click("Remove cue 7")
+  tab.set_storage_full(false)
+  tab.click("Remove cue 6")
+  tab.reload()
+  expect cells(tab, "cues", 1).size == 5
+}
