@@ -11,6 +11,7 @@ import ./views/recut_form { RecutForm }
 import ./views/timeline { Timeline }
 import ./views/top_bar { TopBar }
 import ./views/workspace { Workspace }
+import ./views/episode_form { EpisodeForm }
 import ./views/masthead { Masthead }
 
 type Shortcut = undo | redo
@@ -50,6 +51,8 @@ view OpenForm() {
 
   match form {
     :composition(id) => <CompositionForm id={id} on.close={forms.close()}/>
+    :details => <EpisodeForm is_new={false} on.close={forms.close()}/>
+    :new_episode => <EpisodeForm is_new={true} on.close={forms.close()}/>
     :recut => <RecutForm on.close={forms.close()}/>
     :cue(id) => <CueForm id={id} on.close={forms.close()}/>
   }

@@ -8,10 +8,12 @@ import ./forms
 import ./rules/answer { Answer, settle }
 import ./rules/composition { Composition }
 import ./rules/cue { Cue }
-import ./rules/episode { Episode, Refusal }
+import ./rules/episode { Details, Episode, Refusal }
 import ./rules/recut { Recut }
 import ./rules/sheet { Total }
-import ./sample { sample_episode }
+import ./rules/span { Span }
+import ./rules/timecode { Rate }
+import ./sample { sample_details, sample_episode }
 
 live store =
   storage.slot("episode", sample_episode(), area: :unsent, on.outside_change: follow_other_tab())
@@ -22,6 +24,7 @@ pub live can_undo = @history.can_undo()
 pub live can_redo = @history.can_redo()
 
 pub live episode = @store.value
+pub live is_sample = @episode.details == sample_details
 pub live rate = @episode.rate
 pub live lines = sheet.cue_lines(@episode)
 pub live totals = sheet.totals(@episode)
@@ -76,6 +79,24 @@ pub fn step_forward() {
   if @history.redo(edit restored) {
     save(restored) catch found { report(found) }
   }
+}
+
+pub fn begin_episode(details: Details, new_rate: Rate, picture: Span, keeps_compositions: Bool) {
+  change(it => {
+    var fresh = Episode(details, new_rate, picture)
+    if keeps_compositions {
+      for _, composition in it.compositions { fresh.add_composition(composition) }
+    }
+
+    it = fresh
+  })
+}
+
+pub fn correct_episode(details: Details, new_rate: Rate, picture: Span) {
+  change(it => {
+    it.set_picture(new_rate, picture)
+    it.details = details
+  })
 }
 
 pub fn save_cue(id: Int?, cue: Cue) {

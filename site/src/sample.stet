@@ -9,20 +9,20 @@ import ./rules/timecode { Rate }
 
 const rate = Rate.fps_24
 
+pub const sample_details = Details {
+  series: "Otter & Pickle",
+  title: "The Great Jam Robbery",
+  number: "107",
+  company: "Riverbank Animation",
+  prepared_by: "Nora Quill",
+}
+
 pub fn sample_episode() -> Episode {
   build() catch _ { panic("the sample breaks a rule") }
 }
 
 fn build() -> Episode {
-  details = Details {
-    series: "Otter & Pickle",
-    title: "The Great Jam Robbery",
-    number: "107",
-    company: "Riverbank Animation",
-    prepared_by: "Nora Quill",
-  }
-
-  var episode = Episode(details, rate, between("01:00:00:00", "01:07:00:00"))
+  var episode = Episode(sample_details, rate, between("01:00:00:00", "01:07:00:00"))
   ids = compositions().map(piece => episode.add_composition(piece))
   [theme, tiptoe, song, chase, tuba] = ids else panic("there are five compositions")
   episode.add_cue(heard(theme, :main_title, "01:00:00:00", "01:00:30:00"))

@@ -34,3 +34,8 @@ pub fn draft_insert(tab: BrowserTab, start: Str, length: Str) {
   tab.type("Start", start)
   tab.type("Length", length)
 }
+
+pub fn choose(tab: BrowserTab, menu_item: Str) {
+  tab.click("Episode")
+  tab.click(menu_item)
+}

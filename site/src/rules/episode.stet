@@ -160,6 +160,3 @@ pub fn Episode.record(edit self, recut: Recut) {
   @picture = Span { start: @picture.start, end: @picture.end + recut.shift() }
   @recuts.push(recut)
 }
-
-// A series uses its themes again, so its next episode starts with the same compositions.
-pub fn Episode.without_cues(self) -> Episode { Episode { ..self, cues: Map(), recuts: [] } }

@@ -1,3 +1,6 @@
+.welcome { max-width: none; margin: 0 0 -0.5rem; padding: 0.5rem 1rem; border: 1.5px dashed var(--ink); border-radius: var(--radius) }
+.welcome button { font-weight: 700 }
+
 .masthead { display: flex; flex-wrap: wrap; align-items: end; justify-content: space-between; gap: 0.5rem 2rem }
 .series { margin: 0; color: var(--primary-text); font-size: 0.85rem; font-weight: 800; letter-spacing: 0.08em; text-transform: uppercase }
 h1 { margin: 0.1rem 0 0.6rem; font-size: clamp(1.6rem, 4vw, 2.5rem); font-weight: 900; line-height: 1.1; overflow-wrap: anywhere }

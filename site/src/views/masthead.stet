@@ -1,11 +1,18 @@
 // The episode's name, its main figures, and whether it can be delivered.
 import ../desk
+import ../forms
 import ../rules/episode { Details }
 import ../rules/sheet { Standing }
 
 pub view Masthead() {
   live details = desk.episode.details
 
+  if desk.is_sample {
+    <p class="welcome">
+      "A cue sheet lists an episode's music, and decides who gets the royalties. This one is a sample to play with. "
+      <button class="link" on.click={forms.open(:new_episode)}>"Begin your own"</button>
+    </p>
+  }
   <header class="masthead">
     <div>
       <p class="series">{series_line(@details)}</p>

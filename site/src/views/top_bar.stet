@@ -1,4 +1,5 @@
 import icons { Icon }
+import widgets/menus { Menu, MenuItem }
 import ../desk
 import ../forms
 
@@ -25,8 +26,18 @@ pub view TopBar() {
     >
       <Icon name={icons.redo_2}/>
     </button>
+    <EpisodeMenu/>
     <button class="primary" on.click={forms.open(:recut)}>
       <Icon name={icons.scissors}/>"Record a recut"
     </button>
   </header>
+}
+
+view EpisodeMenu() {
+  <Menu class="ghost">
+    view label() { "Episode" <Icon name={icons.chevron_down}/> }
+    <MenuItem on.click={forms.open(:details)}>"Edit details…"</MenuItem>
+    <MenuItem on.click={forms.open(:new_episode)}>"New episode…"</MenuItem>
+    <MenuItem on.click={Window.print()}>"Print the cue sheet…"</MenuItem>
+  </Menu>
 }
