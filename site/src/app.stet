@@ -1,4 +1,5 @@
 // A music cue sheet for an episode of a cartoon, which follows the picture through its recuts.
+import widgets/dialog
 import widgets/shortcuts
 import widgets/toasts
 import widgets/tooltips
@@ -41,6 +42,7 @@ view Page() {
       <Workspace/>
     </main>
     <OpenForm/>
+    <dialog.ConfirmDialog/>
     <toasts.ToastList/>
     <tooltips.Tooltips/>
   </div>

@@ -20,6 +20,7 @@ live store =
 
 var history = undo.History<Episode>.new(max_steps: 200)
 
+pub live is_damaged = @store.is_unreadable
 pub live can_undo = @history.can_undo()
 pub live can_redo = @history.can_redo()
 
@@ -90,6 +91,11 @@ pub fn begin_episode(details: Details, new_rate: Rate, picture: Span, keeps_comp
 
     it = fresh
   })
+}
+
+pub fn replace_episode(opened: Episode) {
+  forms.close()
+  change(it => it = opened)
 }
 
 pub fn correct_episode(details: Details, new_rate: Rate, picture: Span) {

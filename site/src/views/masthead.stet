@@ -7,6 +7,11 @@ import ../rules/sheet { Standing }
 pub view Masthead() {
   live details = desk.episode.details
 
+  if desk.is_damaged {
+    <p class="alert danger" role="alert">
+      "The episode saved in this browser couldn't be read. If you have a saved copy, open that."
+    </p>
+  }
   if desk.is_sample {
     <p class="welcome">
       "A cue sheet lists an episode's music, and decides who gets the royalties. This one is a sample to play with. "

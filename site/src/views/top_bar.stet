@@ -1,7 +1,9 @@
 import icons { Icon }
+import uploads { FileButton }
 import widgets/menus { Menu, MenuItem }
 import ../desk
 import ../forms
+import ../transfer
 
 pub view TopBar() {
   <header class="top-bar">
@@ -26,6 +28,16 @@ pub view TopBar() {
     >
       <Icon name={icons.redo_2}/>
     </button>
+    <FileButton
+      class="ghost icon"
+      aria-label="Open a saved copy"
+      data-tip="Open a saved copy"
+      accept=".json"
+      multiple={false}
+      on.files={for file in value { transfer.open_copy(file) }}
+    >
+      <Icon name={icons.folder_open}/>
+    </FileButton>
     <EpisodeMenu/>
     <button class="primary" on.click={forms.open(:recut)}>
       <Icon name={icons.scissors}/>"Record a recut"
@@ -38,6 +50,7 @@ view EpisodeMenu() {
     view label() { "Episode" <Icon name={icons.chevron_down}/> }
     <MenuItem on.click={forms.open(:details)}>"Edit details…"</MenuItem>
     <MenuItem on.click={forms.open(:new_episode)}>"New episode…"</MenuItem>
+    <MenuItem on.click={transfer.save_copy()}>"Save a copy"</MenuItem>
     <MenuItem on.click={Window.print()}>"Print the cue sheet…"</MenuItem>
   </Menu>
 }

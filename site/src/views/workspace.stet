@@ -1,6 +1,7 @@
 // The tabs that hold the episode's lists.
 import icons { Icon }
 import widgets/tabs
+import ../transfer
 import ./composition_table { CompositionTable }
 import ./cue_table { CueTable }
 import ./printed_sheet { PrintedSheet }
@@ -46,5 +47,6 @@ pub view Workspace() {
 view SheetButtons() {
   <div class="row">
     <button on.click={Window.print()}><Icon name={icons.printer}/>"Print or save as PDF"</button>
+    <button on.click={transfer.download_csv()}><Icon name={icons.download}/>"Download CSV"</button>
   </div>
 }

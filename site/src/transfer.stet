@@ -1,0 +1,40 @@
+// Files that leave the page, and those that come back.
+import browser
+import json
+import widgets/dialog
+import widgets/toasts
+import ./desk
+import ./entry { Problem }
+import ./rules/episode { Episode }
+import ./spreadsheet { to_csv }
+
+live file_name = "{desk.episode.details.title} cue sheet"
+
+pub fn download_csv() {
+  Files.download(File([to_csv(desk.episode)], "{@file_name}.csv"))
+}
+
+pub fn save_copy() {
+  Files.download(File([json.encode(desk.episode)], "{@file_name}.json"))
+}
+
+pub action open_copy(file: File) {
+  skip if running
+
+  text = await Files.read_text(file)
+  opened = json.try_decode<Episode>(text else "") else return desk.report(Problem {
+    message: "That file is damaged, or wasn't saved by this page.",
+  })
+
+  if not desk.is_sample and not await may_replace(opened.details.title) { return }
+  desk.replace_episode(opened) catch found { return desk.report(found) }
+  toasts.show("Opened “{opened.details.title}”.")
+}
+
+fn may_replace(title: Str) -> Bool {
+  await dialog.confirm(
+    "Open “{title}”?",
+    detail: "It replaces “{desk.episode.details.title}” in this browser.",
+    accept: "Open",
+  )
+}

@@ -1,0 +1,58 @@
+import test_tabs { BrowserTab, css, open_tab }
+import ./steps { cells, choose, show }
+
+with test_tabs
+
+fn open_file(tab: BrowserTab, text: Str) {
+  tab.add_file("copy.json", "application/json", text.bytes)
+  tab.type(css("input[type=file]"), "copy.json")
+}
+
+test "the CSV has a row for each writer and publisher of each cue" {
+  tab = open_tab("/")
+  show(tab, "Cue sheet")
+  tab.click("Download CSV")
+  file = tab.downloads()[0]
+  expect file.name == "The Great Jam Robbery cue sheet.csv"
+  text = file.text().replace("\"", "")
+  rows = text.lines()
+  expect rows.size == 1 + 4 + 2 + 5 + 3 + 2 + 2 + 3 + 4
+  expect rows.all(row => row.split(',').list().size == 17)
+  expect rows[13]
+    == "Otter & Pickle,The Great Jam Robbery,107,24 fps,4,Queried,Runaway Teacart,BI,"
+      + "01:03:20:00,01:04:24:00,00:01:04:00,1536,2640,Composer,Kenji Sato,ASCAP,25.00"
+}
+
+test "a saved copy opens with its queries, after asking to replace one's own work" {
+  tab = open_tab("/")
+  choose(tab, "Save a copy")
+  saved = tab.downloads()[0].text()
+  tab.click("Begin your own")
+  tab.type("Episode title", "Pilot")
+  tab.type("End of picture", "01:11:00:00")
+  tab.click("Begin episode")
+
+  open_file(tab, saved)
+  tab.click("Cancel")
+  expect tab.texts(css("h1")) == ["Pilot"]
+  open_file(tab, saved)
+  tab.click("Open")
+  expect tab.is_visible("Hold it! 2 cues to confirm.") and cells(tab, "cues", 1).size == 8
+}
+
+test "a copy whose shares have been tampered with isn't opened" {
+  tab = open_tab("/")
+  choose(tab, "Save a copy")
+  open_file(tab, tab.downloads()[0].text().replace("33.34", "43.34"))
+  expect tab.is_visible("That file is damaged, or wasn't saved by this page.")
+  expect tab.is_disabled("Undo")
+}
+
+test "the page says so if the browser's saved episode is damaged" {
+  tab = open_tab("/")
+  tab.store(:unsent, "episode", "\{")
+  tab.reload()
+  expect tab.is_visible(
+    "The episode saved in this browser couldn't be read. If you have a saved copy, open that."
+  )
+}
