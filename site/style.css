@@ -45,7 +45,7 @@ button.primary { border: 2px solid var(--ink); box-shadow: 2px 2px 0 var(--ink);
 .recut-number { display: grid; flex: none; place-items: center; width: 1.4rem; height: 1.4rem; border-radius: 50%; background: var(--primary); color: white; font-size: 0.8rem; font-weight: 800 }
 
 /* A long data table has fixed columns, which it sets inline. These size theirs to fit. */
-.whole-table { margin-inline: 0 }
+.whole-table { margin-inline: 0; padding-inline: 0 }
 .whole-table table { min-width: 0 !important; table-layout: auto !important }
 .whole-table :is(td, th) { padding-inline: 0.6rem }
 .whole-table, .whole-table tr { --row-background: white }
@@ -58,8 +58,37 @@ button.primary { border: 2px solid var(--ink); box-shadow: 2px 2px 0 var(--ink);
 .fields .double { grid-column: span 2 }
 .form-dialog .segmented { justify-self: start; align-self: start }
 .picker { display: grid; grid-template-columns: minmax(0, 1fr) auto; gap: 0.75rem; align-items: end }
-.form-dialog label > :is(input, select) { max-width: none; width: 100%; min-width: 0 }
+.form-dialog label > :is(input:not([type=checkbox]), select) { max-width: none; width: 100%; min-width: 0 }
 .hint { margin: 0; color: var(--muted-foreground); font-size: 0.875rem }
+
+@media screen and (max-width: 62rem) {
+  .whole-table :is(td, th) { min-width: 0; padding-inline: 0.3rem; font-size: 0.8rem }
+}
+
+@media screen and (max-width: 40rem) {
+  .wordmark { display: none }
+  .top-bar { gap: 0; padding-inline: 0.5rem }
+  .top-bar .primary { margin-inline-start: auto }
+  .top-bar .primary svg { display: none }
+
+  /* A row is a card here, with three columns, and each figure under its name. */
+  :is(#cues, #compositions) tbody tr[aria-rowindex] {
+    display: grid;
+    grid-template-columns: repeat(3, 1fr);
+    gap: 0.4rem;
+    align-items: start;
+    padding-inline: 0;
+
+    &::before, &::after { content: none }
+    & > * { display: block; margin: 0; padding: 0; text-align: start }
+    & > ::before { content: attr(data-label); position: static; display: block; float: none; width: auto; margin: 0; color: var(--muted-foreground); font-size: 0.7rem; font-weight: 400 }
+    & > .headline { grid-area: 1 / 1 / 2 / 3; font-size: 0.95rem }
+    & > :last-child { grid-area: 1 / 3 }
+    & > :is(.headline, :last-child)::before { content: none }
+    & > .full-line { grid-column: 1 / -1 }
+  }
+  #cues tbody .times { grid-row: 3 }
+}
 
 @page { size: landscape; margin: 12mm }
 

@@ -1,5 +1,5 @@
 import test_tabs { css, open_tab }
-import ./steps { cells }
+import ./steps { cells, show }
 
 with test_tabs
 
@@ -26,4 +26,14 @@ test "a search finds cues by title or by writer, and they keep their numbers" {
   expect cells(tab, "cues", 1) == ["2", "6"]
   tab.type("Search cues", "okafor")
   expect cells(tab, "cues", 1) == ["1", "3", "8"]
+}
+
+test "the page fits a phone, and its lists fit a tablet" {
+  tab = open_tab("/")
+  tab.resize(each(360, 800), 800)
+  expect not tab.overflows_horizontally(css("#cues"))
+  for section in ["Cues", "Compositions", "Recuts", "Cue sheet"] {
+    show(tab, section)
+    expect not tab.overflows_horizontally(css("html"))
+  }
 }

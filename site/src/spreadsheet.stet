@@ -30,7 +30,9 @@ pub fn to_csv(episode: Episode) -> Text {
   writer.write_row(headings)
   for line in cue_lines(episode) {
     shared = cue_cells(episode, line, total_frames[line.composition_id])
-    for credit in line.writers + line.publishers { writer.write_row(shared + credit_cells(credit)) }
+    for credit in line.writers + line.publishers {
+      writer.write_row(copy shared + credit_cells(credit))
+    }
   }
 
   // Without this mark, Excel garbles accented names.

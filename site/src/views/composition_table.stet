@@ -7,9 +7,9 @@ import ./whole_table { WholeTable }
 
 pub view CompositionTable() {
   live columns = [
-    column("title", "Composition", cell_class: "wrap"),
-    column("writers", "Writers", sortable: false, cell_class: "wrap"),
-    column("publishers", "Publishers", sortable: false, cell_class: "wrap"),
+    column("title", "Composition", cell_class: "wrap headline"),
+    column("writers", "Writers", sortable: false, cell_class: "wrap full-line"),
+    column("publishers", "Publishers", sortable: false, cell_class: "wrap full-line"),
     column("cue_count", "Cues", searchable: false),
     column("frames", "Total time", searchable: false),
     data_table.actions_column("Actions", width: 88),

@@ -11,8 +11,9 @@ pub view CreditEditor(side: Side, edit rows: List<CreditRow>) {
   live total = typed_total(@rows)
 
   fn add_row() {
-    @rows.push(next_row(side, @rows))
-    Window.focus("name-{side.name}-{@rows.size}")
+    added = next_row(side, @rows)
+    @rows.push(added)
+    Window.focus("name-{side.name}-{added.id}")
   }
 
   fn split_evenly() {
@@ -25,7 +26,7 @@ pub view CreditEditor(side: Side, edit rows: List<CreditRow>) {
     for index, row in @rows {
       <CreditFields
         side={side}
-        number={index + 1}
+        label="{side.noun} {index + 1}"
         row={edit @rows[index]}
         on.remove={@rows.retain(other => other.id != row.id)}
       />
@@ -52,14 +53,12 @@ pub view CreditEditor(side: Side, edit rows: List<CreditRow>) {
   </fieldset>
 }
 
-view CreditFields(side: Side, number: Int, edit row: CreditRow, on.remove) {
-  live label = "{side.noun} {number}"
-
+view CreditFields(side: Side, label: Str, edit row: CreditRow, on.remove) {
   <div class="credit">
     <div class="name">
       <Combobox
-        id="name-{side.name}-{number}"
-        aria-label="Name of {@label}"
+        id="name-{side.name}-{@row.id}"
+        aria-label="Name of {label}"
         placeholder="Name"
         no_options=""
         text={@row.name}
@@ -70,22 +69,22 @@ view CreditFields(side: Side, number: Int, edit row: CreditRow, on.remove) {
         view row(known) { "{known.0} " <small class="muted">{known.1}</small> }
       </Combobox>
     </div>
-    <select aria-label="Role of {@label}" value={edit @row.role}>
+    <select aria-label="Role of {label}" value={edit @row.role}>
       for role in Role.all.filter(role => role.side == side) {
         <option value={role.name}>{role.label}</option>
       }
     </select>
-    <input aria-label="Society of {@label}" placeholder="Society" value={edit @row.society}/>
+    <input aria-label="Society of {label}" placeholder="Society" value={edit @row.society}/>
     <span class="input">
       <input
-        aria-label="Share of {@label}"
+        aria-label="Share of {label}"
         placeholder="Share"
         inputmode="decimal"
         value={edit @row.share}
       />
       <span>"%"</span>
     </span>
-    <button type="button" class="ghost icon" aria-label="Remove {@label}" on.click={on.remove()}>
+    <button type="button" class="ghost icon" aria-label="Remove {label}" on.click={on.remove()}>
       <Icon name={icons.x}/>
     </button>
   </div>

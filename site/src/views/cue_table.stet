@@ -9,11 +9,11 @@ import ./whole_table { WholeTable }
 pub view CueTable() {
   live columns = [
     column("number", "Cue"),
-    column("title", "Composition", cell_class: "wrap card-top", also_shows: ["writers"]),
-    column("usage", "Use"),
-    column("span.start", "Start", searchable: false),
-    column("span.end", "End", searchable: false),
-    column("length", "Length", searchable: false),
+    column("title", "Composition", cell_class: "wrap headline", also_shows: ["writers"]),
+    column("usage", "Use", cell_class: "wrap"),
+    column("span.start", "Start", cell_class: "times", searchable: false),
+    column("span.end", "End", cell_class: "times", searchable: false),
+    column("length", "Length", cell_class: "times", searchable: false),
     column("is_queried", "Status", searchable: false),
     data_table.actions_column("Actions", width: 88),
   ]

@@ -13,7 +13,9 @@ dt { margin: 0; font-size: 0.75rem }
 dd { margin: 0; font-weight: 600; overflow-wrap: anywhere }
 
 .sheet :global(:is(td, th)) { height: auto; padding-block: 0.4rem; font-size: 0.85rem; vertical-align: baseline }
+.sheet :global(td.wrap) { min-width: 9rem }
 .piece { overflow-wrap: anywhere }
+.sheet :global(.credits small) { display: block }
 .totals, .sheet :global(tr) { break-inside: avoid }
 .grand-total { max-width: none; margin-top: 0; padding-top: 0.5rem; border-top: 2px solid var(--ink); font-weight: 800; text-align: end }
 

@@ -70,7 +70,7 @@ view Particular(label: Str, text: Str) {
 view Cues() {
   live columns = [
     column("number", "Cue", sortable: false),
-    column("title", "Composition", sortable: false, cell_class: "wrap card-top"),
+    column("title", "Composition", sortable: false, cell_class: "wrap"),
     column("usage", "Use", sortable: false),
     column("span.start", "Start", sortable: false),
     column("span.end", "End", sortable: false),
@@ -82,6 +82,7 @@ view Cues() {
 
   <WholeTable
     rows={@table}
+    cards={false}
     id="sheet-cues"
     label="Cues on the sheet"
     empty="No music has been entered."
@@ -114,6 +115,7 @@ view Totals() {
 
   <WholeTable
     rows={@table}
+    cards={false}
     id="sheet-totals"
     label="Totals on the sheet"
     empty="There's nothing to total."

@@ -16,7 +16,7 @@
   border-radius: 4px;
   background: var(--holes) 0 6px / 20px 7px repeat-x, var(--holes) 0 calc(100% - 6px) / 20px 7px repeat-x, var(--ink);
 }
-.silent { place-self: center; margin: 0; color: var(--paper); font-style: italic }
+.silent { align-self: center; margin: 0 1rem; color: var(--paper); font-style: italic }
 
 .clip {
   grid-column: 1;

@@ -9,8 +9,16 @@ pub view WholeTable<T: fields.Fields + Owned + Copy>(
   label: Str,
   empty: Str,
   cell: view(T, Text),
+  cards: Bool = true,
 ) {
-  <data_table.Table table={rows} id={id} class="whole-table" label={label} empty={empty}>
+  <data_table.Table
+    table={rows}
+    id={id}
+    class="whole-table"
+    label={label}
+    empty={empty}
+    cards={cards}
+  >
     view body() {
       for index, position in rows.positions key rows.id_at(position) else "" {
         row = rows.row_at(position) else continue
