@@ -1,5 +1,7 @@
+import json
 import test_tabs { css, open_tab }
-import ./steps { cells, show }
+import ./rules/examples { cue_at, episode_with }
+import ./steps { cells, draft_insert, show }
 
 with test_tabs
 
@@ -36,4 +38,25 @@ test "the page fits a phone, and its lists fit a tablet" {
     show(tab, section)
     expect not tab.overflows_horizontally(css("html"))
   }
+}
+
+test "an episode of 200 cues is recut and printed in full" {
+  set_time_limit(120s)
+  cues = List.filled_by(200, index => cue_at(1000 + 5 * index, 1004 + 5 * index))
+  tab = open_tab("/")
+  tab.store(:unsent, "episode", json.encode(episode_with(cues)))
+  tab.reload()
+
+  // This is frame 1,502, which is in the middle of cue 101.
+  draft_insert(tab, "00:01:02:14", "7f")
+  tab.click("Record recut")
+  expect tab.is_visible("Recut recorded: 99 shifted, 1 queried.")
+  tab.set_printing(true)
+  expect cells(tab, "sheet-cues", 1).size == 200
+  expect cells(tab, "sheet-totals", 4) == ["807"]
+}
+
+test "clicking and typing at random never breaks the page" {
+  set_time_limit(120s)
+  open_tab("/").run_random_steps(150)
 }

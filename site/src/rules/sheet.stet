@@ -38,6 +38,12 @@ pub Total is fields.Fields
 pub fn cue_lines(episode: Episode) -> List<CueLine> {
   claim is_permutation(result.map(line => line.id), episode.cues.keys())
   claim every i in 1..result.size { result[i - 1].span.start <= result[i].span.start }
+  claim every line in result {
+    episode.cues.get(line.id) is some(cue)
+      and line.span == cue.span
+      and line.length == cue.span.end - cue.span.start
+      and line.is_queried == (cue.query is not none)
+  }
 
   ids = episode.cues.keys().sorted_by(id => (episode.cues[id].span.start, id))
   List.filled_by(ids.size, index => line_for(episode, ids[index], index + 1))

@@ -7,6 +7,10 @@ pub fn Span.length(self) -> Frames { @end - @start }
 
 pub fn Span.has(self, frame: Int) -> Bool { @start <= frame < @end }
 
-pub fn Span.contains(self, other: Span) -> Bool { @start <= other.start and other.end <= @end }
+pub fn Span.contains(self, other: Span) -> Bool {
+  claim if other.length() > 0 { result == (@has(other.start) and @has(other.end - 1)) }
+
+  @start <= other.start and other.end <= @end
+}
 
 pub fn Span.overlaps(self, other: Span) -> Bool { max(@start, other.start) < min(@end, other.end) }
