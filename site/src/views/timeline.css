@@ -19,6 +19,7 @@
 .silent { align-self: center; margin: 0 1rem; color: var(--paper); font-style: italic }
 
 .clip {
+  container-type: inline-size;
   grid-column: 1;
   min-width: 4px;
   min-height: 0;
@@ -33,6 +34,9 @@
 .clip span { display: block; padding-inline: min(0.4rem, 12%) 0; mask: linear-gradient(to left, transparent, black min(1rem, 25%)); overflow: hidden; text-align: start; white-space: nowrap }
 .clip:hover, .clip:focus-visible { outline: 2px solid white; outline-offset: 1px }
 .clip.queried { background: repeating-linear-gradient(135deg, var(--query) 0 7px, #fff3bf 0 14px) }
+
+/* Half of a number would mislead, so a narrow cue has only its tooltip until it's zoomed. */
+@container (max-width: 1.6rem) { .clip span { opacity: 0 } }
 
 .splice { position: absolute; top: 1.2rem; bottom: 0; width: 3px; margin-left: -1.5px; background: var(--primary); pointer-events: none }
 .splice span { position: absolute; bottom: 0; left: 50%; translate: -50% }
