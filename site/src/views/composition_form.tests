@@ -98,3 +98,19 @@ test "a composition can only be removed once no cue uses it" {
   expect tab.is_visible("A cue still uses that composition.")
   expect cells(tab, "compositions", 1)[..2] == ["Jam Today!", "Otter & Pickle Theme"]
 }
+
+test "a change of credit shows on the sheet for every cue of that composition" {
+  tab = open_tab("/")
+  show(tab, "Compositions")
+  tab.click("Edit Tiptoe to the Pantry")
+  tab.type("Role of writer 1", "Arranger")
+  tab.type("Society of writer 1", "PRS")
+  tab.type("Society of publisher 1", "")
+  tab.click("Add writer")  // A row that's left blank is dropped.
+  tab.click("Save composition")
+  show(tab, "Cue sheet")
+  for row in [1, 5] {
+    expect cells(tab, "sheet-cues", 7)[row] == "Marisol Vega Arranger, PRS 100%"
+    expect cells(tab, "sheet-cues", 8)[row] == "Riverbank Tunes Publisher 100%"
+  }
+}

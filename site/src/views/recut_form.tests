@@ -79,3 +79,15 @@ test "the diagram draws both cuts to the scale of the longer one" {
 
   expect tab.attribute(css(".across polygon"), "points") == "40,26 52.8,26 71.2,74 40,74"
 }
+
+test "a trim is drawn on the old cut, and its note reaches the queries" {
+  tab = open_tab("/")
+
+  // This is the second quarter of the picture.
+  draft_trim(tab, "01:01:42:00", "01:03:24:00")
+  expect ["x", "y", "width"].map(name => tab.attribute(css(".edit"), name) else "")
+    == ["25", "0", "25"]
+  tab.type("Note", " Lose the song ")
+  tab.click("Record recut")
+  expect tab.texts(css(".query .cause"))[0] == "Trim of 2,448 frames: “Lose the song”"
+}
