@@ -5,15 +5,15 @@ import widgets/toasts
 import widgets/tooltips
 import ./desk
 import ./forms
-import ./views/cue_form { CueForm }
 import ./views/composition_form { CompositionForm }
+import ./views/cue_form { CueForm }
+import ./views/episode_form { EpisodeForm }
+import ./views/masthead { Masthead }
 import ./views/queries { Queries }
 import ./views/recut_form { RecutForm }
 import ./views/timeline { Timeline }
 import ./views/top_bar { TopBar }
 import ./views/workspace { Workspace }
-import ./views/episode_form { EpisodeForm }
-import ./views/masthead { Masthead }
 
 type Shortcut = undo | redo
 

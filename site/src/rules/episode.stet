@@ -156,7 +156,18 @@ pub fn Episode.record(edit self, recut: Recut) {
   claim @cues.size == old @cues.size and identical(@compositions, old @compositions)
 
   @check_recut(recut)
-  for _, edit cue in @cues { cue = cue.after(recut) }
-  @picture = Span { start: @picture.start, end: @picture.end + recut.shift() }
+  new_picture = Span { start: @picture.start, end: @picture.end + recut.shift() }
+
+  // The picture's end moves as far as any cue does, so none is left outside it.
+  for _, edit cue in @cues {
+    invariant every id, moved in @cues {
+      @compositions.has(moved.composition_id)
+        and (_rest.has(id) or new_picture.contains(moved.span))
+    }
+
+    cue = cue.after(recut)
+  }
+
+  @picture = new_picture
   @recuts.push(recut)
 }
