@@ -38,11 +38,22 @@ pub Total is fields.Fields
 pub fn cue_lines(episode: Episode) -> List<CueLine> {
   claim is_permutation(result.map(line => line.id), episode.cues.keys())
   claim every i in 1..result.size { result[i - 1].span.start <= result[i].span.start }
+  claim every index, line in result { line.number == index + 1 }
   claim every line in result {
     episode.cues.get(line.id) is some(cue)
+      and line.composition_id == cue.composition_id
+      and line.usage == cue.usage
       and line.span == cue.span
       and line.length == cue.span.end - cue.span.start
       and line.is_queried == (cue.query is not none)
+  }
+
+  // A line pays the people of its own composition, and nobody else.
+  claim every line in result {
+    episode.compositions.get(line.composition_id) is some(composition)
+      and line.title == composition.title
+      and line.writers == composition.writers.credits
+      and line.publishers == composition.publishers.credits
   }
 
   ids = episode.cues.keys().sorted_by(id => (episode.cues[id].span.start, id))
@@ -68,6 +79,8 @@ fn line_for(episode: Episode, id: Int, number: Int) -> CueLine {
 
 // Cues that overlap each count in full, since each is owed its royalty.
 pub fn music_frames(episode: Episode) -> Size {
+  claim result == episode.cues.values().sum(cue => cue.span.end - cue.span.start)
+
   episode.cues.values().sum(cue => Int(cue.span.length()))
 }
 
@@ -100,6 +113,23 @@ spec fn frames_heard(episode: Episode, composition_id: Int) -> Int {
 pub fn totals(episode: Episode) -> List<Total> {
   claim result.map(total => total.composition_id) == episode.compositions.keys()
   claim every total in result { total.frames == frames_heard(episode, total.composition_id) }
+  claim every total in result {
+    episode.compositions.get(total.composition_id) is some(composition)
+      and total.title == composition.title
+      and total.writers == composition.writers.credits
+      and total.publishers == composition.publishers.credits
+  }
+
+  // The printout leaves out a total that has no cues, and marks one that may still change.
+  claim every total in result {
+    total.cue_count == episode.cues.count((_, cue) => cue.composition_id == total.composition_id)
+  }
+
+  claim every total in result {
+    total.is_queried == any _, cue in episode.cues {
+      cue.composition_id == total.composition_id and cue.query is not none
+    }
+  }
 
   frames = frames_by_composition(episode)
   episode.compositions.keys().map(id => total_for(episode, id, frames.get(id) else 0))
@@ -123,6 +153,12 @@ pub type Standing = no_cues | queried(count: Size) | ready
 pub fn standing(episode: Episode) -> Standing {
   claim (result == :ready)
     == (episode.cues.size > 0 and every _, cue in episode.cues { cue.query is none })
+
+  // The cards that settle queries only show while the standing is `queried`.
+  claim (result == :no_cues) == (episode.cues.size == 0)
+  claim if result is :queried(count) {
+    count == episode.cues.count((_, cue) => cue.query is not none)
+  }
 
   // A sheet is never delivered with a cue that has been cut out of the picture.
   claim if result == :ready {
