@@ -23,13 +23,20 @@ pub data Cue { composition_id: Int, usage: Usage, span: Span, query: Query? = no
 
 pub fn Cue.is_queried(self) -> Bool { @query is not none }
 
+// The times that a cue had when it was last without a query.
+pub spec fn Cue.last_confirmed(self) -> Span { @query?.confirmed else @span }
+
+spec fn Cue.crossed_by(self) -> [Recut] {
+  if @query is some(query) { query.recuts } else { [] }
+}
+
 pub fn Cue.after(self, recut: Recut) -> Cue {
   require recut.has_room_for(@span)
   claim result.composition_id == @composition_id and result.usage == @usage
   claim result.span == recut.conform(@span)
   claim match recut.place_of(@span) {
     :before => result == self
-    :across => result.is_queried()
+    :across => result.is_queried() and result.crossed_by() == @crossed_by() + [recut]
     :after => result.span.start == @span.start + recut.shift()
       and result.span.length() == @span.length()
       and result.query == @query
@@ -39,10 +46,29 @@ pub fn Cue.after(self, recut: Recut) -> Cue {
   claim result.span.length() == @span.length() or result.is_queried()
   claim if @is_queried() { result.is_queried() }
 
+  // "Keep old length" rests on this.
+  claim if result.query is some(query) { query.confirmed == @last_confirmed() }
+
   span = recut.conform(@span)
   if recut.place_of(@span) != :across { return Cue { ..copy self, span } }
 
   var query = copy @query else Query { confirmed: @span, recuts: [] }
   query.recuts.push(recut)
   Cue { ..self, span, query }
+}
+
+// Only the prover uses this. However many recuts follow the one that queried a cue, whether they
+// cross it or move it, its query still has the times from before the first.
+pub fn query_outlasts_recuts(cue: Cue, first: Recut, later: [Recut]) -> Bool {
+  require cue.query is none and first.has_room_for(cue.span) and first.place_of(cue.span) == :across
+  claim result
+
+  var now = cue.after(first)
+  for recut in later {
+    invariant now.query?.confirmed == cue.span
+
+    if recut.has_room_for(now.span) { now = now.after(recut) }
+  }
+
+  now.query?.confirmed == cue.span
 }
