@@ -1,5 +1,5 @@
+import json
 import ./examples { cue_at, episode_with, insert, trim }
-import ./recut { Recut }
 
 // Returns the cues that the one at frames 1,400 to 1,600 becomes.
 fn settled(recuts: [Recut], answer: Answer) -> List<Cue> {
@@ -31,4 +31,17 @@ test "a cue that was trimmed away, or isn't queried, takes no answer" {
   answer = each(Answer.accept, Answer.keep_length, Answer.split)
   expect settled([trim(1400, 1600)], answer) fails :answer_not_offered
   expect settled([], answer) fails :answer_not_offered
+}
+
+test "a cue that was edited in a saved copy isn't split round a gap that isn't the scene" {
+  var episode = episode_with([cue_at(1400, 1600)])
+  episode.record(insert(1450, 1480))
+  edited = json.encode(episode).replace("1630", each("1600", "1629", "1631"))
+  var opened = json.decode<Episode>(edited)
+  expect settle(edit opened, 3, :split) fails :answer_not_offered
+}
+
+test "the old length is the one from before the first of several recuts" {
+  recuts = [trim(1450, 1460), insert(1100, 1107), insert(1500, 1530), trim(1390, 1420)]
+  expect settled(recuts, :keep_length) == [cue_at(1390, 1590)]
 }

@@ -52,6 +52,14 @@ pub fn Episode.new(take details: Details, rate: Rate, picture: Span) -> Episode 
   Episode { details, rate, picture }
 }
 
+// Whether two episodes differ in nothing but their cues and compositions.
+pub spec fn Episode.is_same_film_as(self, other: Episode) -> Bool {
+  @details == other.details
+    and @rate == other.rate
+    and @picture == other.picture
+    and @recuts == other.recuts
+}
+
 fn check_picture(rate: Rate, picture: Span) {
   if picture.length() == 0 { fail Refusal.no_picture_left }
   if picture.end >= rate.frames_per_day() { fail Refusal.past_midnight }
