@@ -44,10 +44,17 @@ pub type Episode {
   }
   claim every id, _ in @cues { id < @next_id }
   claim every id, _ in @compositions { id < @next_id }
+  // The rate is fixed once there's a cue or a recut, even for a method that's added later.
+  claim every method {
+    if old @cues.size > 0 or old @recuts.size > 0 { @rate == old @rate }
+  }
 
 pub Episode is Json
 
 pub fn Episode.new(take details: Details, rate: Rate, picture: Span) -> Episode {
+  claim succeeds == (picture.start < picture.end < rate.frames_per_day())
+  claim if succeeds { result == Episode { details, rate, picture } }
+
   check_picture(rate, picture)
   Episode { details, rate, picture }
 }
@@ -70,7 +77,12 @@ pub fn Episode.is_rate_fixed(self) -> Bool { @cues.size > 0 or @recuts.size > 0 
 
 // Corrects the picture's entry. Unlike a recut, this moves no cue.
 pub fn Episode.set_picture(edit self, rate: Rate, picture: Span) {
-  claim identical(@cues, old @cues)
+  spec may_take_rate = rate == old @rate or old @cues.size + old @recuts.size == 0
+  spec holds_cues = every _, cue in old @cues { picture.contains(cue.span) }
+  claim succeeds
+    == (picture.start < picture.end < rate.frames_per_day() and may_take_rate and holds_cues)
+  claim if fails { identical(self, old self) }
+  claim if succeeds { identical(self, Episode { ..old self, rate, picture }) }
 
   check_picture(rate, picture)
   if rate != @rate and @is_rate_fixed() { fail Refusal.rate_is_fixed }
@@ -83,8 +95,15 @@ pub fn Episode.composition_of(self, cue: Cue) -> read Composition {
   @compositions.get(cue.composition_id) else panic("the cue is from another episode")
 }
 
+spec fn Episode.differs_only_in_composition(self, before: Episode, id: Int) -> Bool {
+  @is_same_film_as(before) and identical(@cues, before.cues) and every other: Int {
+    other == id or @compositions.get(other) == before.compositions.get(other)
+  }
+}
+
 pub fn Episode.add_composition(edit self, take composition: Composition) -> ignorable Int {
   claim not (old @compositions).has(result) and @compositions.get(result) == composition
+  claim @differs_only_in_composition(old self, result)
 
   @compositions[@next_id] = composition
   @next_id += 1
@@ -92,13 +111,28 @@ pub fn Episode.add_composition(edit self, take composition: Composition) -> igno
 }
 
 pub fn Episode.replace_composition(edit self, id: Int, take composition: Composition) {
+  claim succeeds == (old @compositions).has(id)
+  claim if succeeds { @compositions.get(id) == composition } else { identical(self, old self) }
+  claim @differs_only_in_composition(old self, id)
+
   if not @compositions.has(id) { fail Refusal.no_such_composition }
   @compositions[id] = composition
 }
 
 pub fn Episode.remove_composition(edit self, id: Int) {
+  claim succeeds
+    == ((old @compositions).has(id) and every _, cue in old @cues { cue.composition_id != id })
+  claim if succeeds { not @compositions.has(id) } else { identical(self, old self) }
+  claim @differs_only_in_composition(old self, id)
+
   if @cues.any((_, cue) => cue.composition_id == id) { fail Refusal.composition_in_use }
   _ = @compositions.swap_remove(id) else fail Refusal.no_such_composition
+}
+
+spec fn Episode.differs_only_in_cue(self, before: Episode, id: Int) -> Bool {
+  @is_same_film_as(before)
+    and identical(@compositions, before.compositions)
+    and every other: Int { other == id or @cues.get(other) == before.cues.get(other) }
 }
 
 fn Episode.check_cue(self, cue: Cue) {
@@ -110,6 +144,9 @@ pub fn Episode.add_cue(edit self, take cue: Cue) -> ignorable Int {
   claim succeeds == (@compositions.has(cue.composition_id) and @picture.contains(cue.span))
   claim if succeeds { @cues.get(result) == cue } else { identical(self, old self) }
   claim every id, other in old @cues { @cues.get(id) == other }
+  claim if succeeds {
+    not (old @cues).has(result) and @differs_only_in_cue(old self, result)
+  }
 
   @check_cue(cue)
   @cues[@next_id] = cue
@@ -118,8 +155,12 @@ pub fn Episode.add_cue(edit self, take cue: Cue) -> ignorable Int {
 }
 
 pub fn Episode.replace_cue(edit self, id: Int, take cue: Cue) {
+  claim succeeds
+    == ((old @cues).has(id)
+      and @compositions.has(cue.composition_id)
+      and @picture.contains(cue.span))
   claim if succeeds { @cues.get(id) == cue } else { identical(self, old self) }
-  claim every other_id, other in old @cues { other_id == id or @cues.get(other_id) == other }
+  claim @differs_only_in_cue(old self, id)
 
   if not @cues.has(id) { fail Refusal.no_such_cue }
   @check_cue(cue)
@@ -127,6 +168,10 @@ pub fn Episode.replace_cue(edit self, id: Int, take cue: Cue) {
 }
 
 pub fn Episode.remove_cue(edit self, id: Int) {
+  claim succeeds == (old @cues).has(id)
+  claim if succeeds { not @cues.has(id) } else { identical(self, old self) }
+  claim @differs_only_in_cue(old self, id)
+
   _ = @cues.swap_remove(id) else fail Refusal.no_such_cue
 }
 
@@ -162,6 +207,8 @@ pub fn Episode.record(edit self, recut: Recut) {
 
   // A recut never loses a cue, makes one up, or changes who is paid.
   claim @cues.size == old @cues.size and identical(@compositions, old @compositions)
+  claim @details == old @details and @rate == old @rate
+  claim if succeeds { @recuts == old @recuts + [recut] }
 
   @check_recut(recut)
   new_picture = Span { start: @picture.start, end: @picture.end + recut.shift() }

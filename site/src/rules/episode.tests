@@ -36,6 +36,14 @@ test "a cue keeps its composition and its picture" {
   expect episode.replace_cue(3, cue_at(1100, 1900, composition_id: 2)) fails :no_such_composition
 }
 
+test "the rate can change until there's a cue or a recut" {
+  var episode = episode_with([])
+  episode.set_picture(:fps_25, frames(1000, 2000))
+  expect episode.rate == :fps_25
+  episode.record(trim(1000, 1001))
+  expect episode.set_picture(:fps_24, frames(1000, 2000)) fails :rate_is_fixed
+}
+
 test "a saved episode that breaks a rule isn't read" {
   episode = episode_with([cue_at(1100, 1900)])
   saved = json.encode(episode)
