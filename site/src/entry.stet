@@ -1,4 +1,5 @@
 // Reads what's typed in the forms, and words what is wrong with it.
+import ./rules/composition { Flaw }
 import ./rules/episode { Episode, Refusal }
 import ./rules/span { Span }
 import ./rules/timecode { Frames, Misreading, Rate }
@@ -42,6 +43,8 @@ pub fn explain(refusal: Refusal, episode: Episode) -> Problem {
     :no_such_cue => "That cue has been removed."
     :no_such_composition => "That composition has been removed."
     :composition_in_use => "A cue still uses that composition."
+    :title_taken(title) =>
+      "“{title}” is already listed. If this is another piece, add something to its title."
     :outside_picture =>
       "That's outside the picture, which runs from {write_span(episode.rate, episode.picture)}."
     :no_picture_left => "That would leave no picture."
@@ -50,6 +53,16 @@ pub fn explain(refusal: Refusal, episode: Episode) -> Problem {
       "That would leave a cue outside the picture. If the picture was edited, record a recut."
     :rate_is_fixed => "The frame rate can't change once there are cues or recuts."
     :answer_not_offered => "That query can't be settled that way."
+  }
+
+  Problem { message }
+}
+
+pub fn explain_flaw(flaw: Flaw) -> Problem {
+  message = match flaw {
+    :untitled => "Give the composition a title."
+    :unnamed(side) => "Give each {side.noun} a name."
+    :wrong_role(side) => "Give each {side.noun} a {side.noun}'s role."
   }
 
   Problem { message }

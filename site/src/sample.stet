@@ -54,7 +54,7 @@ fn compositions() -> List<Composition> {
 }
 
 fn piece(title: Str, writers: [Credit], publishers: [Credit]) -> Composition {
-  Composition { title, writers: Split(writers), publishers: Split(publishers) }
+  Composition(title, Split(writers), Split(publishers))
 }
 
 fn vega(share: Share) -> Credit { credit("Marisol Vega", :composer, "ASCAP", share) }

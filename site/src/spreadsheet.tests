@@ -12,7 +12,7 @@ test "each row of the CSV has its own cue, total and credit" {
     Credit { name: "Zoë", role: :lyricist, society: "PRS", share: 40 },
   ])
   publishers = Split([Credit { name: "Dig", role: :sub_publisher, society: "GEMA", share: 100 }])
-  episode.replace_composition(2, Composition { title: `The "Hole"`, writers, publishers })
+  episode.replace_composition(2, Composition(`The "Hole"`, writers, publishers))
   episode.add_cue(Cue { ..cue_at(1200, 1250, composition_id: 2), usage: :visual_vocal })
   episode.record(trim(1240, 1250))
 

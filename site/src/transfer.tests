@@ -1,4 +1,6 @@
+import json
 import test_tabs { BrowserTab, css, open_tab }
+import ./sample { sample_episode }
 import ./steps { cells, choose, show }
 
 with test_tabs
@@ -48,6 +50,19 @@ test "a copy whose shares have been tampered with isn't opened" {
   expect tab.is_disabled("Undo")
 }
 
+test "a copy that the composition's form would have refused isn't opened" {
+  (sound, broken) = each(
+    ("Lament for Tuba", "jam today!"),
+    ("Kenji Sato", ""),
+    (`"role":"lyricist"`, `"role":"publisher"`),
+  )
+  tab = open_tab("/")
+  choose(tab, "Save a copy")
+  open_file(tab, tab.downloads()[0].text().replace(sound, broken))
+  expect tab.is_visible("That file is damaged, or wasn't saved by this page.")
+  expect tab.is_disabled("Undo")
+}
+
 test "the page says so if the browser's saved episode is damaged" {
   tab = open_tab("/")
   tab.store(:unsent, "episode", "\{")
@@ -55,4 +70,14 @@ test "the page says so if the browser's saved episode is damaged" {
   expect tab.is_visible(
     "The episode saved in this browser couldn't be read. If you have a saved copy, open that."
   )
+}
+
+test "an episode in the browser that breaks a rule is set aside, and not erased" {
+  tab = open_tab("/")
+  broken = json.encode(sample_episode()).replace("Kenji Sato", "")
+  tab.store(:unsent, "episode", broken)
+  tab.reload()
+  expect tab.has_text(css("main .alert"), "The episode saved in this browser couldn't be read.")
+  tab.click("Remove cue 1")
+  expect tab.stored(:unsent, "episode.unread") == broken
 }

@@ -1,5 +1,6 @@
 // A piece of music, and the people whom it pays.
 import json { Json }
+import unicode
 
 // Percentages are exact to the hundredth, so 33.33 three times is 99.99 and is never rounded up.
 pub type Percent = Decimal(2)
@@ -38,7 +39,53 @@ pub fn Split.new(take credits: List<Credit>) -> Split {
   Split { credits }
 }
 
-pub data Composition { title: Text, writers: Split, publishers: Split }
+pub type Flaw = untitled | unnamed(side: Side) | wrong_role(side: Side)
+
+pub type Composition {
+  pub readonly title: Text,
+  pub readonly writers: Split,
+  pub readonly publishers: Split,
+}
+  claim is_named(@title)
+  claim every credit in @writers.credits { is_writer(credit) }
+  claim every credit in @publishers.credits { is_publisher(credit) }
+
+pub Composition is Json
+
+spec fn is_named(name: Str) -> Bool { unicode.trim(name).size > 0 }
+
+// The CSV only tells a writer from a publisher by role, so its two totals of 100% rest on these.
+spec fn is_writer(credit: Credit) -> Bool {
+  is_named(credit.name) and credit.role is :composer | :lyricist | :arranger
+}
+
+spec fn is_publisher(credit: Credit) -> Bool {
+  is_named(credit.name) and credit.role is :publisher | :sub_publisher
+}
+
+pub fn Composition.new(
+  take title: Text,
+  take writers: Split,
+  take publishers: Split,
+) -> Composition {
+  claim succeeds
+    == (is_named(title) and writers.credits.all(is_writer) and publishers.credits.all(is_publisher))
+  claim if succeeds {
+    result.title == title and result.writers == writers and result.publishers == publishers
+  }
+
+  if unicode.trim(title).is_empty() { fail Flaw.untitled }
+  writers.check_side(:writers)
+  publishers.check_side(:publishers)
+  Composition { title, writers, publishers }
+}
+
+fn Split.check_side(self, side: Side) {
+  for credit in @credits {
+    if unicode.trim(credit.name).is_empty() { fail Flaw.unnamed(side) }
+    if credit.role.side != side { fail Flaw.wrong_role(side) }
+  }
+}
 
 pub fn Composition.credits(self, side: Side) -> [Credit] {
   match side {

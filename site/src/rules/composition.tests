@@ -1,3 +1,5 @@
+import ./examples { all_to }
+
 fn split_of(shares: [Share]) -> Split {
   Split(shares.map(share => Credit { name: "Ada", role: :composer, society: "", share }))
 }
@@ -7,6 +9,22 @@ test "shares have to total exactly 100%" {
   expect split_of([33.33, 33.33, 33.33]) fails WrongTotal { .. }
   expect split_of([50, 50.01]) fails WrongTotal { .. }
   expect split_of([]) fails WrongTotal { .. }
+}
+
+test "a role only goes on its own side" {
+  writers = all_to("Ada", each(Role.composer, Role.lyricist, Role.arranger))
+  publishers = all_to("Acme", each(Role.publisher, Role.sub_publisher))
+  expect Composition("Waltz", writers, publishers) succeeds
+  expect Composition("Waltz", publishers, publishers) fails :wrong_role(:writers)
+  expect Composition("Waltz", writers, writers) fails :wrong_role(:publishers)
+}
+
+test "a title or a name is more than spaces" {
+  blank = each("", " \t", "\u{a0}", "\u{3000}\u{feff}")
+  (writers, publishers) = (all_to("Ada", :composer), all_to("Acme", :publisher))
+  expect Composition(blank, writers, publishers) fails :untitled
+  expect Composition("Waltz", all_to(blank, :composer), publishers) fails :unnamed(:writers)
+  expect Composition("Waltz", writers, all_to(blank, :publisher)) fails :unnamed(:publishers)
 }
 
 expect even_shares(1) == [100]

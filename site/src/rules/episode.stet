@@ -1,6 +1,7 @@
 // An episode's whole delivery form. Other files can only change it through the methods here, so
 // no handler can break its claims.
 import json { Json }
+import unicode
 import ./composition { Composition }
 import ./cue { Cue }
 import ./recut { Recut }
@@ -20,6 +21,7 @@ pub type Refusal =
   | no_such_cue
   | no_such_composition
   | composition_in_use
+  | title_taken(title: Text)
   | outside_picture
   | no_picture_left
   | past_midnight
@@ -42,6 +44,8 @@ pub type Episode {
   claim every _, cue in @cues {
     @picture.contains(cue.span) and @compositions.has(cue.composition_id)
   }
+  // A piece that was listed twice would have its time divided between two totals.
+  claim have_different_titles(@compositions.values())
   claim every id, _ in @cues { id < @next_id }
   claim every id, _ in @compositions { id < @next_id }
   // The rate is fixed once there's a cue or a recut, even for a method that's added later.
@@ -95,6 +99,30 @@ pub fn Episode.composition_of(self, cue: Cue) -> read Composition {
   @compositions.get(cue.composition_id) else panic("the cue is from another episode")
 }
 
+// This runs whenever an episode is read, so it only works out each key once.
+spec fn have_different_titles(compositions: [Composition]) -> Bool {
+  keys = compositions.map(composition => unicode.name_key(composition.title))
+  every later in 0..keys.size {
+    every earlier in 0..later { keys[earlier] != keys[later] }
+  }
+}
+
+spec fn Episode.is_title_free(self, title: Str, id: Int?) -> Bool {
+  every other_id, other in @compositions {
+    id == other_id or unicode.name_key(other.title) != unicode.name_key(title)
+  }
+}
+
+// `id` is the composition that would have the title, or none for a new one.
+pub fn Episode.check_title(self, title: Str, id: Int?) {
+  key = unicode.name_key(title)
+  for other_id, other in @compositions {
+    if id != other_id and unicode.name_key(other.title) == key {
+      fail Refusal.title_taken(other.title)
+    }
+  }
+}
+
 spec fn Episode.differs_only_in_composition(self, before: Episode, id: Int) -> Bool {
   @is_same_film_as(before) and identical(@cues, before.cues) and every other: Int {
     other == id or @compositions.get(other) == before.compositions.get(other)
@@ -102,20 +130,28 @@ spec fn Episode.differs_only_in_composition(self, before: Episode, id: Int) -> B
 }
 
 pub fn Episode.add_composition(edit self, take composition: Composition) -> ignorable Int {
-  claim not (old @compositions).has(result) and @compositions.get(result) == composition
-  claim @differs_only_in_composition(old self, result)
+  claim succeeds == (old self).is_title_free(composition.title, none)
+  claim if fails { identical(self, old self) }
+  claim if succeeds {
+    not (old @compositions).has(result)
+      and @compositions.get(result) == composition
+      and @differs_only_in_composition(old self, result)
+  }
 
+  @check_title(composition.title, none)
   @compositions[@next_id] = composition
   @next_id += 1
   @next_id - 1
 }
 
 pub fn Episode.replace_composition(edit self, id: Int, take composition: Composition) {
-  claim succeeds == (old @compositions).has(id)
+  claim succeeds
+    == ((old @compositions).has(id) and (old self).is_title_free(composition.title, id))
   claim if succeeds { @compositions.get(id) == composition } else { identical(self, old self) }
   claim @differs_only_in_composition(old self, id)
 
   if not @compositions.has(id) { fail Refusal.no_such_composition }
+  @check_title(composition.title, id)
   @compositions[id] = composition
 }
 

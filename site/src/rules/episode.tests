@@ -1,4 +1,4 @@
-import ./examples { cue_at, episode_with, frames, insert, trim }
+import ./examples { cue_at, episode_with, frames, insert, trim, tune }
 
 test "a recut leaves earlier cues, queries those that it crosses and moves the rest" {
   var episode = episode_with([cue_at(1800, 2000), cue_at(1000, 1100), cue_at(1400, 1600)])
@@ -44,6 +44,18 @@ test "the rate can change until there's a cue or a recut" {
   expect episode.set_picture(:fps_24, frames(1000, 2000)) fails :rate_is_fixed
 }
 
+test "a title is taken whatever its capitals, and however its accents were typed" {
+  var episode = episode_with([])
+  id = episode.add_composition(tune("Étude"))
+  alike = tune(each("Étude", "éTUDE", " Étude ", "E\u{301}tude"))
+  expect episode.add_composition(alike) fails :title_taken("Étude")
+  expect episode.replace_composition(1, alike) fails :title_taken("Étude")
+  expect episode.replace_composition(id, alike) succeeds
+  expect episode.add_composition(tune("Etude")) succeeds
+  episode.remove_composition(id)
+  expect episode.add_composition(alike) succeeds
+}
+
 test "a saved episode that breaks a rule isn't read" {
   episode = episode_with([cue_at(1100, 1900)])
   saved = json.encode(episode)
@@ -56,7 +68,25 @@ test "a saved episode that breaks a rule isn't read" {
     (`"end":1900`, `"end":1899.5`),
     (`"composition_id":1`, `"composition_id":9`),
     (`"next_id":4`, `"next_id":3`),
+    (`"name":"Ada"`, `"name":""`),
+    (`"name":"Acme"`, `"name":" \u00a0"`),
+    (`"title":"Waltz"`, `"title":" "`),
+    (`"title":"Galop"`, `"title":"Waltz"`),
+    (`"title":"Galop"`, `"title":" WALTZ"`),
+    (`"role":"composer"`, `"role":"publisher"`),
+    (`"role":"publisher"`, `"role":"lyricist"`),
   )
   expect saved.contains(sound)
   expect json.try_decode<Episode>(saved.replace(sound, broken)) is none
+}
+
+// The first version of the page wrote this, so a rule that's added later mustn't refuse it.
+const first_layout: [u8] = embed "golden/first_layout.json"
+
+test "an episode that an earlier version saved is still read" {
+  var episode = episode_with([cue_at(1400, 1600), cue_at(1700, 1800, composition_id: 2)])
+  episode.replace_composition(2, tune("Étude"))
+  episode.record(insert(1450, 1480))
+  episode.record(trim(1720, 1840))
+  expect json.decode<Episode>(first_layout) == episode
 }

@@ -15,12 +15,12 @@ pub fn cue_at(start: Int, end: Int, composition_id: Int = 1) -> Cue {
   Cue { composition_id, usage: :background_instrumental, span: frames(start, end) }
 }
 
-fn all_to(name: Str, role: Role) -> Split {
+pub fn all_to(name: Str, role: Role) -> Split {
   Split([Credit { name, role, society: "", share: 100 }])
 }
 
 pub fn tune(title: Str) -> Composition {
-  Composition { title, writers: all_to("Ada", :composer), publishers: all_to("Acme", :publisher) }
+  Composition(title, all_to("Ada", :composer), all_to("Acme", :publisher))
 }
 
 // The picture is frames 1,000 to 2,000, and compositions 1 and 2 are "Waltz" and "Galop". The cues

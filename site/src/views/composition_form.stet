@@ -1,8 +1,8 @@
 import unicode
 import ../credit_entry { CreditRow, next_row, read_split, rows_of }
 import ../desk
-import ../entry { Problem }
-import ../rules/composition { Composition, Side }
+import ../entry { explain, explain_flaw }
+import ../rules/composition { Composition, Flaw, Side }
 import ./credit_editor { CreditEditor }
 import ./form_parts { FormDialog }
 
@@ -15,10 +15,12 @@ pub view CompositionForm(id: Int?, on.save: Int, on.close) {
   var problem: Text? = none
 
   fn save() {
-    composition = Composition {
-      title: read_title(@title, id),
-      writers: read_split(:writers, @writers),
-      publishers: read_split(:publishers, @publishers),
+    composition = Composition(
+      read_title(@title, id),
+      read_split(:writers, @writers),
+      read_split(:publishers, @publishers),
+    ) catch Flaw(flaw) {
+      fail explain_flaw(flaw)
     }
 
     on.save(desk.save_composition(id, composition))
@@ -43,17 +45,10 @@ fn first_rows(saved: Composition?, side: Side) -> List<CreditRow> {
   if saved is some(composition) { rows_of(composition.credits(side)) } else { [next_row(side, [])] }
 }
 
-// A piece that was entered twice would have its time divided between two totals.
+// Saving checks the title too, but that would report the credits' mistakes before this one.
 fn read_title(typed: Str, id: Int?) -> Text {
-  key = unicode.name_key(typed)
-  if key.is_empty() { fail Problem { message: "Give the composition a title." } }
-  for other_id, other in desk.episode.compositions {
-    if id != other_id and unicode.name_key(other.title) == key {
-      fail Problem {
-        message: "“{other.title}” is already listed. If this is another piece, add something to its title.",
-      }
-    }
-  }
-
-  unicode.trim(typed)
+  title = unicode.trim(typed)
+  if title.is_empty() { fail explain_flaw(:untitled) }
+  desk.episode.check_title(title, id) catch refusal { fail explain(refusal, desk.episode) }
+  title
 }
