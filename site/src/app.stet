@@ -5,8 +5,12 @@ import widgets/toasts
 import widgets/tooltips
 import ./desk
 import ./forms
+import ./rules/cue { keeps_query }
+import ./rules/episode { Episode }
+import ./transfer
 import ./views/composition_form { CompositionForm }
 import ./views/cue_form { CueForm }
+import ./views/cue_table { CueTable }
 import ./views/episode_form { EpisodeForm }
 import ./views/masthead { Masthead }
 import ./views/queries { Queries }
@@ -15,6 +19,45 @@ import ./views/timeline { Timeline }
 import ./views/top_bar { TopBar }
 import ./views/workspace { Workspace }
 
+// These claims cover every handler on the page, including any that's added later.
+
+// An edit keeps each query, with its confirmed times, unless it replaced or removed that very cue.
+claim before desk.save_edit(was, now) {
+  every id, cue in was.cues {
+    keeps_query(cue, now.cues.get(id))
+      or Episode.replace_cue(_, id) returned _
+      or Episode.remove_cue(_, id) returned _
+  }
+}
+
+// Only a cue's form and a query's card replace a cue, and only the card and the list remove one.
+claim never uses Episode.replace_cue except [desk.save_cue, desk.answer_query]
+claim never uses Episode.remove_cue except [desk.remove_cue]
+claim never uses desk.save_cue except [CueForm]
+claim never uses desk.answer_query except [queries.QueryCard]
+claim never uses desk.remove_cue except [queries.QueryCard, CueTable]
+
+// No edit changes the rate once there's a cue or a recut.
+claim before desk.save_edit(was, now) {
+  if was.cues.size > 0 or was.recuts.size > 0 { now.rate == was.rate }
+}
+
+// All that's saved is an edit, apart from Undo, Redo, a new episode and a copy that's opened.
+claim never uses Storage.set except [desk.save]
+
+claim never uses desk.save except [
+  desk.save_edit,
+  desk.step_back,
+  desk.step_forward,
+  desk.begin_episode,
+  desk.replace_episode,
+]
+
+claim never uses desk.begin_episode except [EpisodeForm]
+claim never uses desk.replace_episode except [transfer.open_copy]
+claim never uses desk.step_back except [TopBar, run_shortcut]
+claim never uses desk.step_forward except [TopBar, run_shortcut]
+
 type Shortcut = undo | redo
 
 const commands = [
@@ -22,15 +65,18 @@ const commands = [
   shortcuts.Command { id: Shortcut.redo, label: "Redo", keys: "mod+shift+z" },
 ]
 
+fn run_shortcut(shortcut: Shortcut) {
+  match shortcut {
+    :undo => desk.step_back()
+    :redo => desk.step_forward()
+  }
+}
+
 view Page() {
   var listener = shortcuts.Listener()
 
   fn press(key: KeyEvent) {
-    shortcut = @listener.press(key, commands) else return
-    match shortcut {
-      :undo => desk.step_back()
-      :redo => desk.step_forward()
-    }
+    if @listener.press(key, commands) is some(shortcut) { run_shortcut(shortcut) }
   }
 
   <div class="app light" on.keydown={press(event)}>

@@ -46,19 +46,26 @@ fn follow_other_tab() {
   toasts.show("The episode changed in another tab, so the form was closed.", kind: :warning)
 }
 
-// Every change goes through here. It fails with a Problem, and then nothing has changed.
+// Every edit of the open episode goes through here. It fails with a Problem, and then nothing has
+// changed.
 fn change<R: Owned>(make_change: fn(edit Episode) -> R fails Refusal) -> R {
   before = copy @episode
   var changed = copy before
   outcome = make_change(edit changed) catch refusal { fail explain(refusal, @episode) }
-  save(changed)
-  if changed != before { @history.record(before) }
+  save_edit(before, changed)
   outcome
 }
 
+// The claims in app.stet say how these two episodes may differ.
+fn save_edit(before: Episode, changed: Episode) { save_undoable(before, changed) }
+
+fn save_undoable(before: Episode, changed: Episode) {
+  save(before, changed)
+  if changed != before { @history.record(before) }
+}
+
 // Another tab may have saved a moment ago, before this one has heard of it.
-fn save(changed: Episode) {
-  seen = copy @episode
+fn save(seen: Episode, changed: Episode) {
   @store.change(saved => {
     if saved != seen {
       fail Problem { message: "The episode just changed in another tab." }
@@ -71,31 +78,28 @@ fn save(changed: Episode) {
 pub fn step_back() {
   var restored = copy @episode
   if @history.undo(edit restored) {
-    save(restored) catch found { report(found) }
+    save(copy @episode, restored) catch found { report(found) }
   }
 }
 
 pub fn step_forward() {
   var restored = copy @episode
   if @history.redo(edit restored) {
-    save(restored) catch found { report(found) }
+    save(copy @episode, restored) catch found { report(found) }
   }
 }
 
 pub fn begin_episode(details: Details, new_rate: Rate, picture: Span, keeps_compositions: Bool) {
-  change(it => {
-    var fresh = Episode(details, new_rate, picture)
-    if keeps_compositions {
-      for _, composition in it.compositions { fresh.add_composition(composition) }
-    }
+  fresh = @episode.next(details, new_rate, picture, keeps_compositions) catch refusal {
+    fail explain(refusal, @episode)
+  }
 
-    it = fresh
-  })
+  save_undoable(copy @episode, fresh)
 }
 
 pub fn replace_episode(opened: Episode) {
   forms.close()
-  change(it => it = opened)
+  save_undoable(copy @episode, opened)
 }
 
 pub fn correct_episode(details: Details, new_rate: Rate, picture: Span) {
@@ -106,11 +110,21 @@ pub fn correct_episode(details: Details, new_rate: Rate, picture: Span) {
 }
 
 pub fn save_cue(id: Int?, cue: Cue) {
-  change(it => if id is some(cue_id) { it.replace_cue(cue_id, cue) } else { _ = it.add_cue(cue) })
+  change(it => {
+    claim before Episode.replace_cue(_, replaced) { id == replaced }
+
+    if id is some(cue_id) { it.replace_cue(cue_id, cue) } else { _ = it.add_cue(cue) }
+  })
 }
 
 pub fn remove_cue(id: Int) {
-  change(it => it.remove_cue(id)) catch found { report(found) }
+  change(it => {
+    claim before Episode.remove_cue(_, removed) { id == removed }
+
+    it.remove_cue(id)
+  }) catch found {
+    report(found)
+  }
 }
 
 // Returns the composition's id.
@@ -127,7 +141,13 @@ pub fn remove_composition(id: Int) {
 pub fn record(recut: Recut) { change(it => it.record(recut)) }
 
 pub fn answer_query(id: Int, answer: Answer) {
-  change(it => settle(edit it, id, answer)) catch found { report(found) }
+  change(it => {
+    claim before Episode.replace_cue(_, replaced) { id == replaced }
+
+    settle(edit it, id, answer)
+  }) catch found {
+    report(found)
+  }
 }
 
 // Shows a problem that no form is open to show.

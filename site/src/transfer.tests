@@ -40,6 +40,8 @@ test "a saved copy opens with its queries, after asking to replace one's own wor
   open_file(tab, saved)
   tab.click("Open")
   expect tab.is_visible("Hold it! 2 cues to confirm.") and cells(tab, "cues", 1).size == 8
+  tab.click("Undo")
+  expect tab.texts(css("h1")) == ["Pilot"]
 }
 
 test "a copy whose shares have been tampered with isn't opened" {

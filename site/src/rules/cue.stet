@@ -24,10 +24,15 @@ pub data Cue { composition_id: Int, usage: Usage, span: Span, query: Query? = no
 pub fn Cue.is_queried(self) -> Bool { @query is not none }
 
 // The times that a cue had when it was last without a query.
-pub spec fn Cue.last_confirmed(self) -> Span { @query?.confirmed else @span }
+spec fn Cue.last_confirmed(self) -> Span { @query?.confirmed else @span }
 
 spec fn Cue.crossed_by(self) -> [Recut] {
   if @query is some(query) { query.recuts } else { [] }
+}
+
+// `later` is none if the cue has been removed.
+pub spec fn keeps_query(earlier: Cue, later: Cue?) -> Bool {
+  if earlier.query is some(query) { later?.query?.confirmed == query.confirmed }
 }
 
 pub fn Cue.after(self, recut: Recut) -> Cue {

@@ -3,7 +3,7 @@
 import json { Json }
 import unicode
 import ./composition { Composition }
-import ./cue { Cue }
+import ./cue { Cue, keeps_query }
 import ./recut { Recut }
 import ./span { Span }
 import ./timecode { Rate }
@@ -52,6 +52,10 @@ pub type Episode {
   claim every method {
     if old @cues.size > 0 or old @recuts.size > 0 { @rate == old @rate }
   }
+  // A query, with its confirmed times, lasts until its cue is replaced or removed.
+  claim every method except [replace_cue, remove_cue] {
+    every id, cue in old @cues { keeps_query(cue, @cues.get(id)) }
+  }
 
 pub Episode is Json
 
@@ -61,6 +65,35 @@ pub fn Episode.new(take details: Details, rate: Rate, picture: Span) -> Episode 
 
   check_picture(rate, picture)
   Episode { details, rate, picture }
+}
+
+// Begins the episode that follows this one.
+pub fn Episode.next(
+  self,
+  take details: Details,
+  rate: Rate,
+  picture: Span,
+  keeps_compositions: Bool,
+) -> Episode {
+  claim succeeds == (picture.start < picture.end < rate.frames_per_day())
+  claim if succeeds {
+    result.is_same_film_as(Episode(details, rate, picture)) and result.cues.size == 0
+  }
+
+  claim if succeeds {
+    if keeps_compositions {
+      identical(result.compositions, @compositions)
+    } else {
+      result.compositions.size == 0
+    }
+  }
+
+  fresh = Episode(details, rate, picture)
+  if keeps_compositions {
+    Episode { ..fresh, compositions: @compositions, next_id: @next_id }
+  } else {
+    fresh
+  }
 }
 
 // Whether two episodes differ in nothing but their cues and compositions.

@@ -57,3 +57,18 @@ test "details can be corrected, but not so as to strand a cue" {
   tab.click("Undo")
   expect tab.texts(css("h1")) == ["The Great Jam Robbery"]
 }
+
+test "a new episode can keep every composition, and Undo brings back the old one's queries" {
+  tab = open_tab("/")
+  show(tab, "Compositions")
+  credits = tab.texts(css("#compositions li"))
+  choose(tab, "New episode…")
+  tab.type("Episode title", "Pilot")
+  tab.type("End of picture", "01:11:00:00")
+  tab.click("Keep the compositions, to use again")
+  tab.click("Begin episode")
+  expect tab.texts(css("#compositions li")) == credits
+  expect cells(tab, "compositions", 4) == ["0", "0", "0", "0", "0"]
+  tab.click("Undo")
+  expect tab.is_visible("Hold it! 2 cues to confirm.")
+}
