@@ -1,4 +1,6 @@
+import json
 import test_tabs { becomes_true, css, open_tab }
+import ./rules/examples { trim }
 import ./steps { add_cue, cells, choose, draft_trim, figures, show }
 
 with test_tabs
@@ -45,6 +47,34 @@ test "Undo can't erase another tab's work" {
   expect first.is_disabled("Undo")
   second.click("Undo")
   expect cells(second, "cues", 1).size == 7
+}
+
+test "a tab that hasn't yet heard of another's recut can't save over its query" {
+  tab = open_tab("/")
+  tab.click("Remove cue 8")
+  tab.click("Remove cue 7")
+  tab.click("Undo")
+
+  // This takes a second out of cue 1.
+  var theirs = sample_episode()
+  theirs.record(trim(86_424, 86_448))
+  tab.store(:unsent, "episode", json.encode(theirs), is_heard: false)
+  tab.click(each("Remove cue 2", "Confirm new times, cue 4", "Undo", "Redo"))
+  expect tab.is_visible("The episode just changed in another tab.")
+  expect tab.stored(:unsent, "episode") == json.encode(theirs)
+  expect tab.is_visible("Hold it! 3 cues to confirm.")
+  expect tab.is_disabled("Undo") and tab.is_disabled("Redo")
+}
+
+test "a form with times from before another tab's recut can't confirm its cue" {
+  tab = open_tab("/")
+  tab.click("Edit cue 1")
+  var theirs = sample_episode()
+  theirs.record(trim(86_424, 86_448))
+  tab.store(:unsent, "episode", json.encode(theirs), is_heard: false)
+  tab.click("Save cue")
+  expect tab.is_visible("The episode changed in another tab, so the form was closed.")
+  expect tab.count(css("dialog")) == 0 and cells(tab, "cues", 7)[0] == "Queried"
 }
 
 test "work goes on while the browser's storage is full, and is saved once there's room" {
