@@ -36,20 +36,41 @@ The rules are in site/src/rules, which has no vars or views. These are proved fo
 
 - **Time is counted in whole frames.** Times and lengths are integers. At each rate, the frames of a day and its valid timecodes match one to one.
 - **Writers' shares and publishers' shares each total exactly 100%,** for every composition. An even split totals 100% too, and its shares differ by at most 0.01.
+- **Every composition has a title of its own.** Each of its writers and publishers has a name, and a role that belongs to that side.
 - **A cue that crosses a recut is queried.** It crosses exactly if it loses a frame, or has a scene put between two of its frames. A cue wholly after the recut moves by the recut's length and keeps its own, and one before it is unchanged.
 - **A recut does no silent harm.** Music stays over the same pictures. No cue is lost or added, none changes length without a query, no query is cleared, and no credit changes. A recut that's refused changes nothing.
-- **Settling a query leaves the other cues alone.** The times offered for keeping the old length, or for a split, add up to the length that was last confirmed.
+- **A query remembers the times that its cue had just before it was queried,** however many recuts then cross the cue or move it.
+- **The times offered for a query are right.** The old length begins at the cue's start, and is offered whenever it differs and fits, unless the cue was trimmed away. A split is offered when one inserted scene is all that has crossed the cue, and leaves out exactly that scene, wherever it has since moved. Both add up to the length that was last confirmed.
+- **Settling a query gives the cue just those times,** with the same composition and use. A split's second half becomes one more such cue. Nothing else changes.
+- **An edit changes only what it names.** That covers adding, changing or removing a cue or a composition, and correcting the picture. Each is accepted exactly if it's valid, and one that's refused changes nothing. A new episode keeps all of the compositions or none, as asked.
 - **Every cue lies within the picture, and has a composition.**
-- **The sheet's list has each cue once,** in order of start, with its own times and length. Each composition's total is the sum of its cues' frames. The sheet counts as ready exactly if it has cues and none is queried.
+- **The sheet's list has each cue once,** numbered in order of start, with its own use, times and length, and its own composition's title, writers and publishers.
+- **Each composition has one total,** with its own title and credits, and the count and summed frames of its cues. The sheet counts as ready exactly if it has cues and none is queried.
+
+The claims at the top of site/src/app.stet cover every handler on the page, including any that's added later:
+
+- **Only four things replace the whole episode:** Undo, Redo, beginning a new episode, and opening a copy. Anything else that's saved is an edit.
+- **Only three edits clear a query:** answering on its card, saving its cue's form, and removing the cue, from the card or the list. Each clears no query but that of the cue that it's given.
+- **No edit changes the rate while there's a cue or a recut.**
+
+### Where the proofs stop
+
+They cover calls that return, and not a panic or running out of memory. Those about handlers rest on Stet's experimental model of a page. They say which view may take an action, but not which of its buttons does. What counts as a blank name, or as the same title, is left to Stet's `unicode` library.
 
 These are only tested:
 
 - Reading and writing timecodes and shares as text, and that the drop-frame numbering is the standard one.
-- That the forms pass on what was typed, and that a settled cue gets the times that were offered, in the right place.
-- The titles, uses, credits and numbers on the sheet's lines, and all that's drawn: the tables, the timeline, the recut's diagram, the printout and the CSV.
-- Saving, Undo, and working in two tabs.
+- That titles match whatever their capitals, their outer spaces or the way that their accents were typed.
+- That the forms pass on what was typed, and that each button acts on its own cue, with its own answer.
+- All that's made from the sheet's lines and totals: the tables, the timeline, the recut's preview and diagram, the printout and the CSV.
+- That a change is saved, that Undo and Redo bring back the right episode, and working in two tabs.
 
-A saved episode or a copy is checked each time it's read, and is refused if its shares don't total 100% or a cue is outside the picture.
+These are checked as the page runs:
+
+- **A saved episode or a copy is checked each time it's read.** It's refused if it breaks a rule above about shares, titles, names or roles, or if a cue is outside the picture or has no composition. If that's the browser's own episode, the page says so and shows the sample, and the next change moves the text to the storage key `episode.unread`. A copy's history isn't checked, so its queries and recuts are taken as it gives them.
+- **A save is refused if another tab has saved first.** A browser has no lock, so two saves within a few milliseconds may still lose one.
+- Each share is from 0.01% to 100%, no span ends before it starts, and a recut or a confirmed cue has at least one frame. Where that isn't proved, it's checked as the value is made.
+- Only the episode's form insists on a title for the episode.
 
 ## The code
 
