@@ -84,13 +84,14 @@ fn around_new_scene(span: Span, query: Query) -> List<Span>? {
 
 // Only the prover uses this. It follows a new scene through any later recuts that don't cross its
 // cue. A split is still offered then, and leaves out exactly the frames where the scene now is.
-pub fn split_leaves_out_the_scene(cue: Cue, insert: Recut, later: [Recut]) -> Bool {
+pub fn split_leaves_out_the_scene(cue: Cue, insert: Recut, later: [Recut], picture: Span) -> Bool {
   require cue.query is none and insert.kind == :insert
   require insert.has_room_for(cue.span) and insert.place_of(cue.span) == :across
   claim result
 
   var now = cue.after(insert), scene = insert.span
   for recut in later {
+    // The query stays as it was, and the scene keeps its place within the cue.
     invariant now.query is some(query) and query.confirmed == cue.span and query.recuts == [insert]
     invariant scene.start - now.span.start == insert.span.start - cue.span.start
     invariant now.span.end - scene.end == cue.span.end - insert.span.start
@@ -101,7 +102,9 @@ pub fn split_leaves_out_the_scene(cue: Cue, insert: Recut, later: [Recut]) -> Bo
     now = now.after(recut)
   }
 
-  [head, tail] = (outcome(now, :split, now.span) else []) else return false
+  // An episode's picture always holds its cues.
+  if not picture.contains(now.span) { return true }
+  [head, tail] = (outcome(now, :split, picture) else []) else return false
   (head.start, head.end, tail.start, tail.end)
     == (now.span.start, scene.start, scene.end, now.span.end)
 }

@@ -70,6 +70,7 @@ pub fn query_outlasts_recuts(cue: Cue, first: Recut, later: [Recut]) -> Bool {
 
   var now = cue.after(first)
   for recut in later {
+    // No later recut writes over the confirmed times.
     invariant now.query?.confirmed == cue.span
 
     if recut.has_room_for(now.span) { now = now.after(recut) }
