@@ -39,3 +39,10 @@ pub fn choose(tab: BrowserTab, menu_item: Str) {
   tab.click("Episode")
   tab.click(menu_item)
 }
+
+pub fn begin_episode(tab: BrowserTab, title: Str) {
+  choose(tab, "New episode…")
+  tab.type("Episode title", title)
+  tab.type("End of picture", "01:11:00:00")
+  tab.click("Begin episode")
+}

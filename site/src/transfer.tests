@@ -1,7 +1,7 @@
 import json
-import test_tabs { BrowserTab, css, open_tab }
+import test_tabs { BrowserTab, becomes_true, css, open_tab }
 import ./sample { sample_episode }
-import ./steps { cells, choose, show }
+import ./steps { add_cue, begin_episode, cells, choose, show }
 
 with test_tabs
 
@@ -82,4 +82,26 @@ test "an episode in the browser that breaks a rule is set aside, and not erased"
   expect tab.has_text(css("main .alert"), "The episode saved in this browser couldn't be read.")
   tab.click("Remove cue 1")
   expect tab.stored(:unsent, "episode.unread") == broken
+}
+
+test "a copy doesn't replace cues that were added to the sample without asking" {
+  tab = open_tab("/")
+  add_cue(tab, "Jam Today!", "01:00:31:00", "01:00:32:00")
+  open_file(tab, json.encode(sample_episode()))
+  expect cells(tab, "cues", 1).size == 9
+  tab.click("Open")
+  expect cells(tab, "cues", 1).size == 8
+}
+
+test "agreeing to replace one episode doesn't replace the next, which another tab has begun" {
+  first = open_tab("/")
+  begin_episode(first, "Pilot")
+  second = open_tab("/")
+  open_file(first, json.encode(sample_episode()))
+  begin_episode(second, "Finale")
+  expect becomes_true(2s, () => first.texts(css("h1")) == ["Finale"])
+  expect first.is_visible("It replaces “Pilot” in this browser.")
+  first.click("Open")
+  expect first.texts(css("h1")) == ["Finale"]
+  expect first.is_visible("The episode just changed in another tab.")
 }
