@@ -7,6 +7,7 @@ import ./desk
 import ./forms
 import ./rules/cue { keeps_query }
 import ./rules/episode { Episode }
+import ./sample
 import ./transfer
 import ./views/composition_form { CompositionForm }
 import ./views/cue_form { CueForm }
@@ -57,6 +58,12 @@ claim never uses desk.begin_episode except [EpisodeForm]
 claim never uses desk.replace_episode except [transfer.open_copy]
 claim never uses desk.step_back except [TopBar, run_shortcut]
 claim never uses desk.step_forward except [TopBar, run_shortcut]
+
+// A copy only replaces the sample as it came, or the very episode that one agreed to lose.
+claim before desk.replace_episode(replaced, _) {
+  sample.is_untouched_sample(replaced) returned true
+    or transfer.may_replace(replaced, _) returned true
+}
 
 type Shortcut = undo | redo
 

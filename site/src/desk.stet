@@ -97,9 +97,9 @@ pub fn begin_episode(details: Details, new_rate: Rate, picture: Span, keeps_comp
   save_undoable(copy @episode, fresh)
 }
 
-pub fn replace_episode(opened: Episode) {
+pub fn replace_episode(replaced: Episode, opened: Episode) {
   forms.close()
-  save_undoable(copy @episode, opened)
+  save_undoable(replaced, opened)
 }
 
 pub fn correct_episode(details: Details, new_rate: Rate, picture: Span) {

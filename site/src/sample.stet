@@ -21,6 +21,9 @@ pub fn sample_episode() -> Episode {
   build() catch _ { panic("the sample breaks a rule") }
 }
 
+// Any other episode has somebody's work in it, even if it still has the sample's name.
+pub fn is_untouched_sample(episode: Episode) -> Bool { episode == sample_episode() }
+
 fn build() -> Episode {
   var episode = Episode(sample_details, rate, between("01:00:00:00", "01:07:00:00"))
   ids = compositions().map(piece => episode.add_composition(piece))

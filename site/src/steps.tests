@@ -46,3 +46,44 @@ pub fn begin_episode(tab: BrowserTab, title: Str) {
   tab.type("End of picture", "01:11:00:00")
   tab.click("Begin episode")
 }
+
+// Each thing that a form can enter.
+pub type Entry = new_cue | cue | new_composition | composition | recut | details | new_episode
+
+// Opens a form over the sample, types a sound entry, and leaves the focus in a field.
+pub fn fill_in(tab: BrowserTab, entry: Entry) {
+  match entry {
+    :new_cue => {
+      tab.click("Add cue")
+      tab.type("Composition", "Jam Today!")
+      tab.type("Start", "01:00:31:00")
+      tab.type("End", "01:00:32:00")
+    }
+    :cue => {
+      tab.click("Edit cue 2")
+      tab.type("End", "01:01:40:00")
+    }
+    :new_composition => {
+      show(tab, "Compositions")
+      tab.click("Add composition")
+      tab.type("Title", "Boing")
+      tab.type("Name of writer 1", "Zed")
+      tab.type("Name of publisher 1", "Spring Music")
+    }
+    :composition => {
+      show(tab, "Compositions")
+      tab.click("Edit Jam Today!")
+      tab.type("Society of writer 1", "PRS")
+    }
+    :recut => draft_trim(tab, "01:00:31:00", "01:00:32:00")
+    :details => {
+      choose(tab, "Edit details…")
+      tab.type("End of picture", "01:08:00:00")
+    }
+    :new_episode => {
+      choose(tab, "New episode…")
+      tab.type("Episode title", "Pilot")
+      tab.type("End of picture", "01:11:00:00")
+    }
+  }
+}

@@ -6,6 +6,7 @@ import widgets/toasts
 import ./desk
 import ./entry { Problem }
 import ./rules/episode { Episode }
+import ./sample { is_untouched_sample }
 import ./spreadsheet { to_csv }
 
 live file_name = "{desk.episode.details.title} cue sheet"
@@ -26,15 +27,15 @@ pub action open_copy(file: File) {
     message: "That file is damaged, or wasn't saved by this page.",
   })
 
-  if not desk.is_sample and not await may_replace(opened.details.title) { return }
-  desk.replace_episode(opened) catch found { return desk.report(found) }
+  if not desk.is_sample and not await may_replace(copy desk.episode, opened) { return }
+  desk.replace_episode(copy desk.episode, opened) catch found { return desk.report(found) }
   toasts.show("Opened “{opened.details.title}”.")
 }
 
-fn may_replace(title: Str) -> Bool {
+fn may_replace(current: Episode, opened: Episode) -> Bool {
   await dialog.confirm(
-    "Open “{title}”?",
-    detail: "It replaces “{desk.episode.details.title}” in this browser.",
+    "Open “{opened.details.title}”?",
+    detail: "It replaces “{current.details.title}” in this browser.",
     accept: "Open",
   )
 }

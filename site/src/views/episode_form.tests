@@ -1,5 +1,5 @@
 import test_tabs { css, open_tab, role }
-import ../steps { add_cue, cells, choose, draft_insert, figures, problem, show }
+import ../steps { Entry, add_cue, cells, choose, draft_insert, figures, fill_in, problem, show }
 
 with test_tabs
 
@@ -71,4 +71,16 @@ test "a new episode can keep every composition, and Undo brings back the old one
   expect cells(tab, "compositions", 4) == ["0", "0", "0", "0", "0"]
   tab.click("Undo")
   expect tab.is_visible("Hold it! 2 cues to confirm.")
+}
+
+test "a new episode warns of what it replaces once the sample has had any kind of edit" {
+  tab = open_tab("/")
+  choose(tab, "New episode…")
+  expect tab.count(css("form .warning")) == 0
+  tab.click("Cancel")
+
+  fill_in(tab, each(Entry.new_cue, :cue, :new_composition, :composition, :recut, :details))
+  tab.press("enter")
+  choose(tab, "New episode…")
+  expect tab.count(css("form .warning"), showing: "This replaces “The Great Jam Robbery”.") == 1
 }
