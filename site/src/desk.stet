@@ -97,6 +97,7 @@ pub fn begin_episode(details: Details, new_rate: Rate, picture: Span, keeps_comp
   save_undoable(copy @episode, fresh)
 }
 
+// This fails if `replaced` is no longer the saved episode.
 pub fn replace_episode(replaced: Episode, opened: Episode) {
   forms.close()
   save_undoable(replaced, opened)

@@ -27,8 +27,10 @@ pub action open_copy(file: File) {
     message: "That file is damaged, or wasn't saved by this page.",
   })
 
-  if not desk.is_sample and not await may_replace(copy desk.episode, opened) { return }
-  desk.replace_episode(copy desk.episode, opened) catch found { return desk.report(found) }
+  // Another tab may change the episode while the question is open.
+  current = copy desk.episode
+  if not is_untouched_sample(current) and not await may_replace(current, opened) { return }
+  desk.replace_episode(current, opened) catch found { return desk.report(found) }
   toasts.show("Opened “{opened.details.title}”.")
 }
 

@@ -4,6 +4,7 @@ import ../desk
 import ../entry { Problem, read_span }
 import ../rules/episode { Details }
 import ../rules/timecode { Rate }
+import ../sample { is_untouched_sample }
 import ./form_parts { FormDialog, TimeField }
 
 pub view EpisodeForm(is_new: Bool, on.close) {
@@ -34,7 +35,7 @@ pub view EpisodeForm(is_new: Bool, on.close) {
     on.submit={save() catch found { @problem = found.message }}
     on.close={on.close()}
   >
-    if is_new and not desk.is_sample {
+    if is_new and not is_untouched_sample(desk.episode) {
       <p class="alert warning">
         "This replaces “{desk.episode.details.title}”. To keep that, first choose Save a copy from the Episode menu."
       </p>
