@@ -116,3 +116,18 @@ test "work on the rest of the episode leaves the queries as they were" {
   expect tab.texts(css(".query .title")) == ["Teacart", "Lament for Tuba"]
   expect tab.texts(css(".query dd")) == queries
 }
+
+test "the browser asks before leaving changes that couldn't be saved, and not once they are" {
+  tab = open_tab("/")
+  tab.set_storage_full(true)
+  tab.click("Remove cue 8")
+  tab.set_storage_full(false)
+  tab.click("Remove cue 1")
+  tab.reload()
+  expect tab.browser_messages().is_empty()
+
+  tab.set_storage_full(true)
+  tab.click("Remove cue 3")
+  tab.reload()
+  expect tab.browser_messages() == ["Leave site?"]
+}

@@ -114,3 +114,13 @@ test "a change of credit shows on the sheet for every cue of that composition" {
     expect cells(tab, "sheet-cues", 8)[row] == "Riverbank Tunes Publisher 100%"
   }
 }
+
+test "Escape in a name keeps the form, whether or not there were suggestions to put away" {
+  tab = open_tab("/")
+  show(tab, "Compositions")
+  tab.click("Add composition")
+  tab.type("Title", "Boing")
+  tab.type("Name of writer 1", each("Theo", "Theodora"))
+  tab.press("escape")
+  expect tab.count(css(".form-dialog")) == 1
+}
