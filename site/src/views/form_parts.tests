@@ -1,0 +1,34 @@
+import test_tabs { css, open_tab }
+import ../steps { Entry, fill_in }
+
+with test_tabs
+
+test "in any form, Escape only discards what was typed after a yes" {
+  tab = open_tab("/")
+  fill_in(tab, each(Entry.all))
+  tab.press("escape")
+  tab.click("Keep editing")
+  expect tab.count(css("dialog")) == 1
+  tab.press("escape")
+  tab.click("Discard")
+  expect tab.count(css("dialog")) == 0 and tab.is_disabled("Undo")
+}
+
+test "in any form, the browser asks before leaving exactly if typing would be lost" {
+  tab = open_tab("/")
+  fill_in(tab, each(Entry.all))
+  closing_button: Text? = each(none, "Cancel", css("dialog .primary"))
+  if closing_button is some(button) { tab.click(button) }
+  tab.reload()
+  expect tab.browser_messages().has("Leave site?") == (closing_button is none)
+}
+
+test "a form with nothing typed in it is left without a question" {
+  tab = open_tab("/")
+  tab.click("Edit cue 1")
+  tab.press("escape")
+  expect tab.count(css("dialog")) == 0
+  tab.click("Edit cue 1")
+  tab.reload()
+  expect tab.browser_messages().is_empty()
+}
