@@ -1,5 +1,6 @@
 // The episode that's open, which is saved in the browser at every change.
 import locale
+import router
 import storage
 import extra/undo
 import widgets/toasts
@@ -32,6 +33,13 @@ pub live totals = sheet.totals(@episode)
 pub live totals_by_title = by_title(@totals)
 pub live music_frames = sheet.music_frames(@episode)
 pub live standing = sheet.standing(@episode)
+
+// After a save has failed, this tab has the only copy of the changes.
+task guard_unsaved_changes {
+  run while @store.has_failed
+
+  await router.ask_before_leaving("Leave, and lose the changes that couldn't be saved?")
+}
 
 fn by_title(take totals: List<Total>) -> List<Total> {
   locale.sort_by(edit totals, total => total.title)

@@ -39,6 +39,7 @@ test "a mistaken cue is explained, and nothing is saved" {
   }
 
   tab.press("escape")
+  tab.click("Discard")
   expect cells(tab, "cues", 1).size == 8
   tab.click("Add cue")
   expect tab.value("Start") == ""

@@ -1,8 +1,9 @@
 // What the forms have in common.
+import router
 import widgets/dialog
 import ../rules/timecode { Rate }
 
-// A click outside doesn't close it, so a stray one can't lose what has been typed.
+// A stray click outside, Escape or reload can't lose what has been typed.
 pub view FormDialog(
   title: Str,
   submit_label: Str,
@@ -12,13 +13,27 @@ pub view FormDialog(
   children: view(),
   is_wide: Bool = false,
 ) {
+  var has_typing = false
+
+  task guard_typing {
+    run while @has_typing
+
+    await router.ask_before_leaving("Leave without saving this form?")
+  }
+
+  action escape() {
+    skip if running
+
+    if not @has_typing or await may_discard() { await on.close() }
+  }
+
   <dialog.AlertDialog
     aria-label={title}
     class="form-dialog"
     class.roomy={is_wide}
-    on.close={on.close()}
+    on.close={escape()}
   >
-    <form on.submit={on.submit()}>
+    <form on.input={@has_typing = true} on.submit={on.submit()}>
       <h2>{title}</h2>
       children()
       if problem is some(message) { <p class="alert danger" role="alert">{message}</p> }
@@ -28,6 +43,15 @@ pub view FormDialog(
       </footer>
     </form>
   </dialog.AlertDialog>
+}
+
+fn may_discard() -> Bool {
+  await dialog.confirm(
+    "Discard what you've typed?",
+    accept: "Discard",
+    decline: "Keep editing",
+    is_destructive: true,
+  )
 }
 
 // On leaving the field, a timecode is written out in full, to show how it was read.
