@@ -1,7 +1,7 @@
 import json
 import test_tabs { becomes_true, css, open_tab }
 import ./rules/examples { trim }
-import ./steps { add_cue, cells, choose, draft_trim, figures, show }
+import ./steps { add_cue, cells, choose, draft_trim, figures, fill_in, show }
 
 with test_tabs
 
@@ -130,4 +130,13 @@ test "the browser asks before leaving changes that couldn't be saved, and not on
   tab.click("Remove cue 3")
   tab.reload()
   expect tab.browser_messages() == ["Leave site?"]
+}
+
+test "a half-typed composition outlasts confirming a cue in another tab" {
+  first = open_tab("/")
+  second = open_tab("/")
+  fill_in(first, :new_composition)
+  second.click("Confirm new times, cue 4")
+  expect becomes_true(2s, () => first.texts(css(".bubble")) == ["Hold it! 1 cue to confirm."])
+  expect first.value("Title") == "Boing"
 }
