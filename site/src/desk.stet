@@ -21,6 +21,9 @@ live store =
 
 var history = undo.History<Episode>.new(max_steps: 200)
 
+// The slot doesn't say what it held before another tab's change.
+var last_seen = copy @store.value
+
 pub live is_damaged = @store.is_unreadable
 pub live can_undo = @history.can_undo()
 pub live can_redo = @history.can_redo()
@@ -49,7 +52,9 @@ fn by_title(take totals: List<Total>) -> List<Total> {
 // Undo would now erase the other tab's work, and an open form may hold times from before its recut.
 fn follow_other_tab() {
   @history.clear()
-  if forms.current is none { return }
+  was = replace(edit @last_seen, copy @episode)
+  form = forms.current else return
+  if form.outlasts(was, @episode) { return }
   forms.close()
   toasts.show("The episode changed in another tab, so the form was closed.", kind: :warning)
 }
@@ -81,6 +86,8 @@ fn save(seen: Episode, changed: Episode) {
 
     saved = changed
   })
+
+  @last_seen = changed
 }
 
 pub fn step_back() {

@@ -1,4 +1,5 @@
 // Which form is open over the page.
+import ./rules/episode { Episode }
 
 // A form with no id makes a new entry.
 pub type Form = cue(id: Int?) | composition(id: Int?) | recut | details | new_episode
@@ -8,3 +9,22 @@ pub var current: Form? = none
 pub fn open(form: Form) { @current = form }
 
 pub fn close() { @current = none }
+
+// Whether a form that was filled in for `was` still means the same for `now`, and undoes none of
+// it.
+pub fn Form.outlasts(self, was: Episode, now: Episode) -> Bool {
+  is_same_film = was.details == now.details
+    and was.rate == now.rate
+    and was.picture == now.picture
+    and was.recuts == now.recuts
+  keeps_titles = was.compositions.all((id, piece) => now.compositions.get(id)?.title == piece.title)
+
+  match self {
+    :composition(none) => true
+    :composition(some(id)) => was.compositions.get(id) == now.compositions.get(id)
+    :cue(none) => is_same_film and keeps_titles
+    :cue(some(id)) => is_same_film and keeps_titles and was.cues.get(id) == now.cues.get(id)
+    :recut | :details => is_same_film
+    :new_episode => false
+  }
+}

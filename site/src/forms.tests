@@ -64,3 +64,12 @@ test "a form only closes if it's outdated, and otherwise saves as if it had been
   tab.press("enter")
   expect tab.stored(:unsent, "episode") == saved
 }
+
+test "a form is outdated when another tab takes back this tab's own recut" {
+  tab = open_tab("/")
+  fill_in(tab, :recut)
+  tab.press("enter")
+  fill_in(tab, :cue)
+  tab.store(:unsent, "episode", json.encode(sample_episode()))
+  expect tab.count(css("dialog")) == 0
+}
