@@ -1,5 +1,5 @@
 import test_tabs { css, open_tab, role }
-import ../steps { cells, problem, show }
+import ../steps { Entry, cells, fill_in, problem, show }
 
 with test_tabs
 
@@ -123,4 +123,25 @@ test "Escape in a name keeps the form, whether or not there were suggestions to 
   tab.type("Name of writer 1", each("Theo", "Theodora"))
   tab.press("escape")
   expect tab.count(css(".form-dialog")) == 1
+}
+
+test "a piece can't be listed again with a second space in its title" {
+  tab = open_tab("/")
+  fill_in(tab, :new_composition)
+  tab.type("Title", "Jam  Today!")
+  tab.click("Save composition")
+  expect problem(tab).starts_with("“Jam Today!” is already listed.")
+}
+
+test "a title or a name that shows nothing isn't accepted" {
+  (entry, field, message) = each(
+    (Entry.new_composition, "Title", "Give the composition a title."),
+    (Entry.new_composition, "Name of writer 1", "Give writer 1 a name."),
+    (Entry.new_episode, "Episode title", "Give the episode a title."),
+  )
+  tab = open_tab("/")
+  fill_in(tab, entry)
+  tab.type(field, "\u{200b} \u{2060}")
+  tab.press("enter")
+  expect problem(tab) == message
 }
