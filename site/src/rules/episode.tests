@@ -56,6 +56,36 @@ test "a title is taken whatever its capitals, and however its accents were typed
   expect episode.add_composition(alike) succeeds
 }
 
+// What a keyboard, or a paste from an email, may put where a reader sees one space.
+table Gap      | typed: Str {
+  space        | " "
+  two_spaces   | "  "
+  tab          | "\t"
+  no_break     | "\u{a0}"
+  thin         | "\u{2009}"
+  zero_width   | " \u{200b} "
+  soft_hyphen  | "\u{ad} "
+  turn_of_text | " \u{200e}"
+}
+
+test "a title is taken exactly if it reads the same" (gaps: [Gap; 4], is_curly: Bool) {
+  var episode = episode_with([])
+  id = episode.add_composition(tune(`Otter's "Big" Day`))
+  (first, second) = if is_curly { ("Otter’s", "“Big”") } else { ("Otter's", `"Big"`) }
+  start = "{gaps[0].typed}{first}{gaps[1].typed}{second}{gaps[2].typed}"
+
+  alike = tune("{start}Day{gaps[3].typed}")
+  expect episode.add_composition(alike) fails :title_taken(_)
+  expect episode.replace_composition(1, alike) fails :title_taken(_)
+  expect episode.replace_composition(id, alike) succeeds
+  expect episode.add_composition(tune("{start}D{gaps[3].typed}ay")) succeeds
+}
+
+test "a saved episode that already has two titles that read the same isn't lost" {
+  saved = json.encode(episode_with([])).replace("Waltz", "A Waltz").replace("Galop", "A  Waltz")
+  expect json.decode<Episode>(saved).compositions.size == 2
+}
+
 test "a saved episode that breaks a rule isn't read" {
   episode = episode_with([cue_at(1100, 1900)])
   saved = json.encode(episode)
