@@ -2,6 +2,7 @@
 import unicode
 import ./entry { Problem }
 import ./rules/composition { Credit, Percent, Role, Side, Split, read_share, write_percent }
+import ./rules/names { looks_blank }
 
 // `id` only tells a form's rows apart.
 pub data CreditRow { key id: Int, name: Text = "", role: Role, society: Text = "", share: Text }
@@ -49,7 +50,7 @@ pub fn read_split(side: Side, rows: [CreditRow]) -> Split {
 
 fn read_credit(label: Str, row: CreditRow) -> Credit {
   name = unicode.trim(row.name)
-  if name.is_empty() { fail Problem { message: "Give {label} a name." } }
+  if looks_blank(name) { fail Problem { message: "Give {label} a name." } }
   share = read_share(row.share) else fail Problem {
     message: "Give {name} a share from 0.01 to 100, with at most two decimals.",
   }

@@ -4,6 +4,7 @@ import json { Json }
 import unicode
 import ./composition { Composition }
 import ./cue { Cue, keeps_query }
+import ./names { title_key }
 import ./recut { Recut }
 import ./span { Span }
 import ./timecode { Rate }
@@ -132,7 +133,8 @@ pub fn Episode.composition_of(self, cue: Cue) -> read Composition {
   @compositions.get(cue.composition_id) else panic("the cue is from another episode")
 }
 
-// This runs whenever an episode is read, so it only works out each key once.
+// This runs whenever an episode is read, so it only works out each key once. It asks less than
+// `is_title_free`, so that a saved episode isn't lost over two titles that only look alike.
 spec fn have_different_titles(compositions: [Composition]) -> Bool {
   keys = compositions.map(composition => unicode.name_key(composition.title))
   every later in 0..keys.size {
@@ -142,17 +144,15 @@ spec fn have_different_titles(compositions: [Composition]) -> Bool {
 
 spec fn Episode.is_title_free(self, title: Str, id: Int?) -> Bool {
   every other_id, other in @compositions {
-    id == other_id or unicode.name_key(other.title) != unicode.name_key(title)
+    id == other_id or title_key(other.title) != title_key(title)
   }
 }
 
 // `id` is the composition that would have the title, or none for a new one.
 pub fn Episode.check_title(self, title: Str, id: Int?) {
-  key = unicode.name_key(title)
+  key = title_key(title)
   for other_id, other in @compositions {
-    if id != other_id and unicode.name_key(other.title) == key {
-      fail Refusal.title_taken(other.title)
-    }
+    if id != other_id and title_key(other.title) == key { fail Refusal.title_taken(other.title) }
   }
 }
 

@@ -3,6 +3,7 @@ import ../credit_entry { CreditRow, next_row, read_split, rows_of }
 import ../desk
 import ../entry { explain, explain_flaw }
 import ../rules/composition { Composition, Flaw, Side }
+import ../rules/names { looks_blank }
 import ./credit_editor { CreditEditor }
 import ./form_parts { FormDialog }
 
@@ -48,7 +49,7 @@ fn first_rows(saved: Composition?, side: Side) -> List<CreditRow> {
 // Saving checks the title too, but that would report the credits' mistakes before this one.
 fn read_title(typed: Str, id: Int?) -> Text {
   title = unicode.trim(typed)
-  if title.is_empty() { fail explain_flaw(:untitled) }
+  if looks_blank(title) { fail explain_flaw(:untitled) }
   desk.episode.check_title(title, id) catch refusal { fail explain(refusal, desk.episode) }
   title
 }

@@ -3,6 +3,7 @@ import unicode
 import ../desk
 import ../entry { Problem, read_span }
 import ../rules/episode { Details }
+import ../rules/names { looks_blank }
 import ../rules/timecode { Rate }
 import ../sample { is_untouched_sample }
 import ./form_parts { FormDialog, TimeField }
@@ -89,7 +90,7 @@ fn next_details() -> Details {
 
 fn read_details(typed: Details) -> Details {
   title = unicode.trim(typed.title)
-  if title.is_empty() { fail Problem { message: "Give the episode a title." } }
+  if looks_blank(title) { fail Problem { message: "Give the episode a title." } }
   Details {
     title,
     series: unicode.trim(typed.series),
