@@ -65,6 +65,19 @@ test "a copy that the composition's form would have refused isn't opened" {
   expect tab.is_disabled("Undo")
 }
 
+test "a copy that the page couldn't have written isn't opened" {
+  (sound, broken) = each(
+    (`"next_id":14`, `"next_id":9223372036854775807`),
+    (`"query"`, `"qery"`),
+    (`"confirmed":{"start":91200`, `"confirmed":{"start":90200`),
+    ("The Great Jam Robbery", " "),
+  )
+  tab = open_tab("/")
+  open_file(tab, json.encode(sample_episode()).replace(sound, broken))
+  expect tab.is_visible("That file is damaged, or wasn't saved by this page.")
+  expect tab.is_disabled("Undo")
+}
+
 test "the page says so if the browser's saved episode is damaged" {
   tab = open_tab("/")
   tab.store(:unsent, "episode", "\{")
