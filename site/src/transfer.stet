@@ -6,6 +6,7 @@ import widgets/toasts
 import ./desk
 import ./entry { Problem }
 import ./rules/episode { Episode }
+import ./rules/saved_copy { read_copy }
 import ./sample { is_untouched_sample }
 import ./spreadsheet { to_csv }
 
@@ -23,7 +24,7 @@ pub action open_copy(file: File) {
   skip if running
 
   text = await Files.read_text(file)
-  opened = json.try_decode<Episode>(text else "") else return desk.report(Problem {
+  opened = read_copy(text else "") else return desk.report(Problem {
     message: "That file is damaged, or wasn't saved by this page.",
   })
 
