@@ -110,6 +110,9 @@ fn check_picture(rate: Rate, picture: Span) {
   if picture.end >= rate.frames_per_day() { fail Refusal.past_midnight }
 }
 
+// Only editing a copy can make this false, since nobody enters that many cues.
+pub fn Episode.has_ids_to_spare(self) -> Bool { @next_id < Int.max_value() / 2 }
+
 // Another rate would give a different timecode to every frame that has been entered.
 pub fn Episode.is_rate_fixed(self) -> Bool { @cues.size > 0 or @recuts.size > 0 }
 
