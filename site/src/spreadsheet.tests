@@ -2,7 +2,7 @@
 import ./rules/composition { Composition, Split }
 import ./rules/cue { Cue }
 import ./rules/episode { Details }
-import ./rules/examples { cue_at, episode_with, trim }
+import ./rules/examples { all_to, cue_at, episode_with, trim }
 
 test "each row of the CSV has its own cue, total and credit" {
   var episode = episode_with([cue_at(1500, 1530), cue_at(1000, 1100)])
@@ -29,4 +29,17 @@ test "each row of the CSV has its own cue, total and credit" {
     "{third},Composer,Ada,,100.00",
     "{third},Publisher,Acme,,100.00",
   ]
+}
+
+test "typed text that looks like a number or a date is marked, so that a spreadsheet keeps it" {
+  typed = each("0107", "1-07", "1E05", "3/4")
+  var episode = episode_with([cue_at(1000, 1100)])
+  episode.details = Details { series: typed, title: typed, number: typed }
+  writers = Split([Credit { name: typed, role: :composer, society: typed, share: 100 }])
+  episode.replace_composition(1, Composition(typed, writers, all_to("Acme", :publisher)))
+
+  kept = "'{typed}"
+  expect to_csv(episode).lines()[1].replace("\"", "")
+    == "{kept},{kept},{kept},24 fps,1,Confirmed,{kept},BI,00:00:41:16,00:00:45:20,00:00:04:04,"
+      + "100,100,Composer,{kept},{kept},100.00"
 }
