@@ -4,30 +4,31 @@ import ./rules/composition { Credit }
 import ./rules/episode { Episode }
 import ./rules/sheet { CueLine, cue_lines, totals }
 
-const headings: List<Text> = [
-  "Series",
-  "Episode",
-  "Episode number",
-  "Frame rate",
-  "Cue",
-  "Status",
-  "Composition",
-  "Use",
-  "Start",
-  "End",
-  "Length",
-  "Frames",
-  "Composition's total frames",
-  "Role",
-  "Name",
-  "Society",
-  "Share %",
+// A spreadsheet would turn episode 1-07 into a date, so whatever is typed goes in as :words.
+const columns: List<(Text, csv.ColumnFormat)> = [
+  ("Series", :words),
+  ("Episode", :words),
+  ("Episode number", :words),
+  ("Frame rate", :general),
+  ("Cue", :general),
+  ("Status", :general),
+  ("Composition", :words),
+  ("Use", :general),
+  ("Start", :general),
+  ("End", :general),
+  ("Length", :general),
+  ("Frames", :general),
+  ("Composition's total frames", :general),
+  ("Role", :general),
+  ("Name", :words),
+  ("Society", :words),
+  ("Share %", :general),
 ]
 
 pub fn to_csv(episode: Episode) -> Text {
   total_frames = Map.of(totals(episode), total => (total.composition_id, total.frames))
-  var writer = csv.Writer.for_people(',')
-  writer.write_row(headings)
+  var writer = csv.Writer.for_people(',', columns: columns.map(((_, format)) => format))
+  writer.write_row(columns.map(((heading, _)) => heading))
   for line in cue_lines(episode) {
     shared = cue_cells(episode, line, total_frames[line.composition_id])
     for credit in line.writers + line.publishers {
