@@ -36,3 +36,15 @@ test "a query remembers the confirmed times, and only the recuts that crossed th
   expect cue.query
     == Query { confirmed: frames(100, 200), recuts: [insert(150, 160), trim(130, 140)] }
 }
+
+test "each use has its own code, which is all that the CSV says of it" {
+  expect Usage.all.map(usage => "{usage.code} {usage.label}") == [
+    "BI Background instrumental",
+    "BV Background vocal",
+    "VI Visual instrumental",
+    "VV Visual vocal",
+    "MT Main title theme",
+    "ET End title theme",
+    "LG Logo",
+  ]
+}

@@ -25,6 +25,17 @@ test "drop-frame skips two numbers a minute, but not at the tenth" {
   expect Rate.fps_29_97.read("01:00:00:00") == 108_000
 }
 
+test "an hour has the standard number of frames at each rate" {
+  expect Rate.all.map(rate => "{rate.label}: {rate.read("01:00:00:00")}") == [
+    "23.976 fps: 86400",
+    "24 fps: 86400",
+    "25 fps: 90000",
+    "29.97 fps drop-frame: 107892",
+    "29.97 fps non-drop: 108000",
+    "30 fps: 108000",
+  ]
+}
+
 test "a length can be a count of frames" {
   expect Rate.fps_24.read_length(each("60f", "60 f", "00:00:02:12")) == 60
   expect Rate.fps_24.read_length(each("f", "1.5f", "-2f", "60")) fails :malformed
