@@ -5,11 +5,12 @@ import widgets/toasts
 import widgets/tooltips
 import ./desk
 import ./forms
-import ./rules/cue { keeps_query }
+import ./rules/cue { keeps_music, keeps_query }
 import ./rules/episode { Episode }
 import ./sample
 import ./transfer
 import ./views/composition_form { CompositionForm }
+import ./views/composition_table { CompositionTable }
 import ./views/cue_form { CueForm }
 import ./views/cue_table { CueTable }
 import ./views/episode_form { EpisodeForm }
@@ -31,12 +32,35 @@ claim before desk.save_edit(was, now) {
   }
 }
 
+// Nor does it lose any other cue, change what's heard in it, or change its length without a query.
+claim before desk.save_edit(was, now) {
+  every id, cue in was.cues {
+    keeps_music(cue, now.cues.get(id))
+      or Episode.replace_cue(_, id) returned _
+      or Episode.remove_cue(_, id) returned _
+  }
+}
+
 // Only a cue's form and a query's card replace a cue, and only the card and the list remove one.
 claim never uses Episode.replace_cue except [desk.save_cue, desk.answer_query]
 claim never uses Episode.remove_cue except [desk.remove_cue]
 claim never uses desk.save_cue except [CueForm]
 claim never uses desk.answer_query except [queries.QueryCard]
 claim never uses desk.remove_cue except [queries.QueryCard, CueTable]
+
+// An edit keeps each composition and its credits, unless its form saved it or the list removed it.
+claim before desk.save_edit(was, now) {
+  every id, composition in was.compositions {
+    now.compositions.get(id) == composition
+      or Episode.replace_composition(_, id) returned _
+      or Episode.remove_composition(_, id) returned _
+  }
+}
+
+claim never uses Episode.replace_composition except [desk.save_composition]
+claim never uses Episode.remove_composition except [desk.remove_composition]
+claim never uses desk.save_composition except [CompositionForm]
+claim never uses desk.remove_composition except [CompositionTable]
 
 // No edit changes the rate once there's a cue or a recut.
 claim before desk.save_edit(was, now) {

@@ -35,6 +35,13 @@ pub spec fn keeps_query(earlier: Cue, later: Cue?) -> Bool {
   if earlier.query is some(query) { later?.query?.confirmed == query.confirmed }
 }
 
+pub spec fn keeps_music(earlier: Cue, later: Cue?) -> Bool {
+  later is some(kept)
+    and kept.composition_id == earlier.composition_id
+    and kept.usage == earlier.usage
+    and (kept.span.length() == earlier.span.length() or kept.is_queried())
+}
+
 pub fn Cue.after(self, recut: Recut) -> Cue {
   require recut.has_room_for(@span)
   claim result.composition_id == @composition_id and result.usage == @usage
