@@ -24,7 +24,7 @@ fn follows_from(cue: Cue, log: [Recut]) -> Bool {
 
   confirmed = Cue { ..cue, span: query.confirmed, query: none }
   for index, recut in log {
-    if query.recuts.first() == recut and replay(confirmed, log[index..]) == cue { return true }
+    if query.recuts.first() == recut and replay(copy confirmed, log[index..]) == cue { return true }
   }
 
   false
