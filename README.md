@@ -19,16 +19,21 @@ The first visit opens a made-up episode that has just been trimmed. Play with th
 
 The browser keeps one episode, and saves it at each change. **Episode → Save a copy** makes a file that you can open again. Undo goes back 200 changes, until the page is reloaded or another tab changes the episode.
 
+The page asks before Escape or leaving would lose what's typed in a form, and before leaving changes that couldn't be saved. Another tab's change closes a form only if it outdates it, as a recut does a cue's times.
+
 ## Where the brief was silent
 
-These were decided here, and the first three are worth the owner's check.
+These were decided here, and the first five are worth the owner's check.
 
 - **A cue that only meets the edge of a recut isn't queried.** An end is the first frame without the music, so such a cue loses no frame and gains none.
-- **Cues may overlap,** as in a crossfade. The list points that out, and each counts in full, even if both are of one composition.
+- **Cues may overlap,** as in a crossfade. The list points that out, and each counts in full, even if both are of one composition. So a cue that's entered twice is paid twice, and the sheet still counts as ready.
 - **Shares are exact to a hundredth of a percent.** Thirds are 33.34, 33.33 and 33.33. A piece with no publisher still needs a row, such as "Public domain" at 100%.
+- **Correcting the picture's start or end isn't a recut.** It moves no cue and queries none, even if the picture really was edited.
+- **Only Undo takes back a recut or a removal.** After a reload, a mistaken recut needs an opposite one, and both stay in the log.
 - A cue that's trimmed away stays queried, with no length, until it's given new times or removed. Saving a queried cue's form confirms it.
-- The rates are 23.976, 24, 25, 30, and 29.97 with or without drop-frame. The rate is fixed once there's a cue or a recut. A length is written as the timecode that many frames after zero, so in drop-frame it's the frame counts that add up exactly.
-- Two compositions can't be given the same title, whatever its capitals.
+- The rates are 23.976, 24, 25, 30, and 29.97 with or without drop-frame. The rate is fixed once there's a cue or a recut. A length is written as the timecode that many frames after zero, so in drop-frame it's the frame counts that add up exactly, and a scene of one minute is typed as `00:01:00;02` or `1800f`.
+- Two compositions can't be given the same title, whatever its capitals, the width of its gaps, its invisible characters or the curl of its quotation marks.
+- In the CSV, typed text that a spreadsheet would change, such as episode `0107` or `1-07`, has a `'` before it.
 
 ## The rules, and what's proved
 
@@ -51,26 +56,30 @@ The claims at the top of site/src/app.stet cover every handler on the page, incl
 
 - **Only four things replace the whole episode:** Undo, Redo, beginning a new episode, and opening a copy. Anything else that's saved is an edit.
 - **Only three edits clear a query:** answering on its card, saving its cue's form, and removing the cue, from the card or the list. Each clears no query but that of the cue that it's given.
+- **No other edit loses a cue,** gives it another composition or use, or changes its length without a query.
+- **No edit changes or removes a composition,** except from its form or its list.
+- **A copy is only opened over the untouched sample, or after a yes to a question about the episode that it's to replace.** That no other tab has changed that episode since is checked as the copy is saved.
 - **No edit changes the rate while there's a cue or a recut.**
 
 ### Where the proofs stop
 
-They cover calls that return, and not a panic or running out of memory. Those about handlers rest on Stet's experimental model of a page. They say which view may take an action, but not which of its buttons does. What counts as a blank name, or as the same title, is left to Stet's `unicode` library.
+They cover calls that return, and not a panic or running out of memory. Those about handlers rest on Stet's experimental model of a page. They say which view may take an action, but not which of its buttons does. The claims and the code share their idea of a blank name and of the same title.
 
 These are only tested:
 
 - Reading and writing timecodes and shares as text, and that the drop-frame numbering is the standard one.
-- That titles match whatever their capitals, their outer spaces or the way that their accents were typed.
+- That titles which read the same match, and that the forms refuse a name that shows nothing.
 - That the forms pass on what was typed, and that each button acts on its own cue, with its own answer.
 - All that's made from the sheet's lines and totals: the tables, the timeline, the recut's preview and diagram, the printout and the CSV.
 - That a change is saved, that Undo and Redo bring back the right episode, and working in two tabs.
+- The questions before unsaved work is lost, and the warning on a new episode's form.
 
 These are checked as the page runs:
 
-- **A saved episode or a copy is checked each time it's read.** It's refused if it breaks a rule above about shares, titles, names or roles, or if a cue is outside the picture or has no composition. If that's the browser's own episode, the page says so and shows the sample, and the next change moves the text to the storage key `episode.unread`. A copy's history isn't checked, so its queries and recuts are taken as it gives them.
+- **A saved episode or a copy is checked each time it's read.** It's refused if it breaks a rule above about shares, titles, names or roles, or if a cue is outside the picture or has no composition. If that's the browser's own episode, the page says so and shows the sample, and the next change moves the text to the storage key `episode.unread`. Titles that only look alike, and names that only look blank, are still read, but have to be changed before their composition can be saved again.
+- **A copy is checked further.** It's refused if it has an unknown field, no title, no ids left to give out, or a query that doesn't follow from its recuts. It has no checksum, so an edit that leaves it consistent, such as deleting a query, goes unnoticed.
 - **A save is refused if another tab has saved first.** A browser has no lock, so two saves within a few milliseconds may still lose one.
 - Each share is from 0.01% to 100%, no span ends before it starts, and a recut or a confirmed cue has at least one frame. Where that isn't proved, it's checked as the value is made.
-- Only the episode's form insists on a title for the episode.
 
 ## The code
 
