@@ -153,6 +153,15 @@ spec fn Episode.is_title_free(self, title: Str, id: Int?) -> Bool {
 
 // `id` is the composition that would have the title, or none for a new one.
 pub fn Episode.check_title(self, title: Str, id: Int?) {
+  claim succeeds == @is_title_free(title, id)
+
+  // A free title also passes the looser test in `have_different_titles`.
+  claim if succeeds {
+    every other_id, other in @compositions {
+      id == other_id or unicode.name_key(other.title) != unicode.name_key(title)
+    }
+  }
+
   key = title_key(title)
   for other_id, other in @compositions {
     if id != other_id and title_key(other.title) == key { fail Refusal.title_taken(other.title) }
