@@ -10,8 +10,8 @@ pub fn open(form: Form) { @current = form }
 
 pub fn close() { @current = none }
 
-// Whether a form that was filled in for `was` still means the same for `now`, and undoes none of
-// it.
+// Whether a form that was filled in for `was` still means the same in `now`, so that saving it
+// can't undo the change between them.
 pub fn Form.outlasts(self, was: Episode, now: Episode) -> Bool {
   is_same_film = was.details == now.details
     and was.rate == now.rate
