@@ -1,5 +1,5 @@
 // What the page tests have in common.
-import test_tabs { BrowserTab, css, role }
+import test_tabs { BrowserTab, css, role, wait }
 
 // Returns the texts down one column of a table, counting from 1.
 pub fn cells(tab: BrowserTab, table_id: Str, number: Int) -> List<Text> {
@@ -17,6 +17,25 @@ pub fn add_cue(tab: BrowserTab, title: Str, start: Str, end: Str) {
   tab.type("Start", start)
   tab.type("End", end)
   tab.click("Save cue")
+}
+
+// The next card takes this one's place, so a press that came at once would count as a double press.
+pub fn confirm_cue(tab: BrowserTab, number: Int) {
+  tab.click("Confirm new times, cue {number}")
+  wait(1s)
+}
+
+pub fn settle_sample(tab: BrowserTab) {
+  confirm_cue(tab, 4)
+  confirm_cue(tab, 5)
+}
+
+// Reads the sheet's stamp, and goes back to the list of cues.
+pub fn read_stamp(tab: BrowserTab) -> Text {
+  show(tab, "Cue sheet")
+  words = tab.texts(css(".stamp")).join("")
+  show(tab, "Cues")
+  words
 }
 
 pub fn show(tab: BrowserTab, section: Str) { tab.click(role(:tab, section)) }
