@@ -1,7 +1,7 @@
 // The lines and totals of the cue sheet. The screen, the printout and the CSV all show these.
 import fields
 import ./composition { Credit }
-import ./cue { Usage }
+import ./cue { Cue, Usage }
 import ./episode { Episode }
 import ./span { Span }
 import ./timecode { Frames }
@@ -148,11 +148,37 @@ fn total_for(episode: Episode, id: Int, frames: Size) -> Total {
   }
 }
 
+spec fn has_frame_heard_twice(episode: Episode, id: Int, cue: Cue) -> Bool {
+  any other_id, other in episode.cues {
+    other_id != id
+      and other.composition_id == cue.composition_id
+      and any frame: Int { cue.span.has(frame) and other.span.has(frame) }
+  }
+}
+
+// The cues that play during this frame are all of different compositions.
+spec fn pays_once_for(episode: Episode, frame: Int) -> Bool {
+  every id, cue in episode.cues {
+    every other_id, other in episode.cues {
+      if cue.span.start <= frame < cue.span.end and other.span.start <= frame < other.span.end {
+        id == other_id or cue.composition_id != other.composition_id
+      }
+    }
+  }
+}
+
 pub type Standing = no_cues | queried(count: Size) | ready
 
 pub fn standing(episode: Episode) -> Standing {
   claim (result == :ready)
-    == (episode.cues.size > 0 and every _, cue in episode.cues { cue.query is none })
+    == (episode.cues.size > 0 and every id, cue in episode.cues {
+      cue.query is none and not has_frame_heard_twice(episode, id, cue)
+    })
+
+  // A ready sheet never pays one composition twice for the same frame.
+  claim if result == :ready {
+    every frame: Int { pays_once_for(episode, frame) }
+  }
 
   // The cards that settle queries only show while the standing is `queried`.
   claim (result == :no_cues) == (episode.cues.size == 0)
