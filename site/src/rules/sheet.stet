@@ -148,6 +148,15 @@ fn total_for(episode: Episode, id: Int, frames: Size) -> Total {
   }
 }
 
+// This is worked out and never saved, so it can't be confirmed away or outlast its cause.
+fn is_doubled(episode: Episode, id: Int, cue: Cue) -> Bool {
+  claim result == has_frame_heard_twice(episode, id, cue)
+
+  episode.cues.any((other_id, other) => {
+    other_id != id and other.composition_id == cue.composition_id and cue.span.overlaps(other.span)
+  })
+}
+
 spec fn has_frame_heard_twice(episode: Episode, id: Int, cue: Cue) -> Bool {
   any other_id, other in episode.cues {
     other_id != id
@@ -167,7 +176,8 @@ spec fn pays_once_for(episode: Episode, frame: Int) -> Bool {
   }
 }
 
-pub type Standing = no_cues | queried(count: Size) | ready
+// A cue that's both queried and doubled is in both counts.
+pub type Standing = no_cues | held_up(queried: Size, doubled: Size) | ready
 
 pub fn standing(episode: Episode) -> Standing {
   claim (result == :ready)
@@ -180,10 +190,10 @@ pub fn standing(episode: Episode) -> Standing {
     every frame: Int { pays_once_for(episode, frame) }
   }
 
-  // The cards that settle queries only show while the standing is `queried`.
   claim (result == :no_cues) == (episode.cues.size == 0)
-  claim if result is :queried(count) {
-    count == episode.cues.count((_, cue) => cue.query is not none)
+  claim if result is :held_up(queried, doubled) {
+    queried == episode.cues.count((_, cue) => cue.query is not none)
+      and doubled == episode.cues.count((id, cue) => has_frame_heard_twice(episode, id, cue))
   }
 
   // A sheet is never delivered with a cue that has been cut out of the picture.
@@ -192,8 +202,9 @@ pub fn standing(episode: Episode) -> Standing {
   }
 
   if episode.cues.size == 0 { return :no_cues }
-  count = episode.cues.count((_, cue) => cue.is_queried())
-  if count > 0 { :queried(count) } else { :ready }
+  queried = episode.cues.count((_, cue) => cue.is_queried())
+  doubled = episode.cues.count((id, cue) => is_doubled(episode, id, cue))
+  if queried > 0 or doubled > 0 { :held_up(queried, doubled) } else { :ready }
 }
 
 // Returns the numbers of the other cues that play during this one. That's right for a crossfade,

@@ -23,6 +23,20 @@ test "a query holds up the sheet, and marks only its own composition's total" {
   var episode = episode_with([cue_at(1000, 1100), cue_at(1100, 1200, composition_id: 2)])
   expect standing(episode) == :ready
   episode.record(trim(1010, 1020))
-  expect standing(episode) == :queried(1)
+  expect standing(episode) == :held_up(queried: 1, doubled: 0)
   expect totals(episode).map(total => total.is_queried) == [true, false]
+}
+
+test "one shared frame of one composition holds up the sheet, but a crossfade doesn't" {
+  waltz = cue_at(1000, 1100)
+  expect standing(episode_with([waltz, cue_at(1100, 1200)])) == :ready
+  expect standing(episode_with([waltz, cue_at(1000, 1100, composition_id: 2)])) == :ready
+  expect standing(episode_with([Cue { ..cue_at(1099, 1200), usage: :logo }, waltz]))
+    == :held_up(queried: 0, doubled: 2)
+}
+
+test "a cue that's trimmed away from within another has no frame left to share" {
+  var episode = episode_with([cue_at(1000, 1100), cue_at(1040, 1050)])
+  episode.record(trim(1040, 1050))
+  expect standing(episode) == :held_up(queried: 2, doubled: 0)
 }

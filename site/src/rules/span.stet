@@ -13,4 +13,8 @@ pub fn Span.contains(self, other: Span) -> Bool {
   @start <= other.start and other.end <= @end
 }
 
-pub fn Span.overlaps(self, other: Span) -> Bool { max(@start, other.start) < min(@end, other.end) }
+pub fn Span.overlaps(self, other: Span) -> Bool {
+  claim result == any frame: Int { @has(frame) and other.has(frame) }
+
+  max(@start, other.start) < min(@end, other.end)
+}

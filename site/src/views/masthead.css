@@ -11,7 +11,7 @@ h1 { margin: 0.1rem 0 0.6rem; font-size: clamp(1.6rem, 4vw, 2.5rem); font-weight
 .figures dd { margin: 0; color: var(--foreground); font-weight: 700 }
 
 .verdict { --mood: #a9d8f5; display: flex; align-items: center; gap: 1rem; margin-inline-start: auto }
-.verdict.is-queried { --mood: var(--query) }
+.verdict.is-held-up { --mood: var(--query) }
 .verdict.is-ready { --mood: #9be3ae }
 
 .bubble {

@@ -3,6 +3,7 @@ import ../desk
 import ../forms
 import ../rules/episode { Details }
 import ../rules/sheet { Standing }
+import ./parts { held_up_cues }
 
 pub view Masthead() {
   live details = desk.episode.details
@@ -34,10 +35,10 @@ pub view Masthead() {
     <div
       class="verdict"
       class.is-ready={desk.standing == :ready}
-      class.is-queried={desk.standing is :queried(_)}
+      class.is-held-up={desk.standing is :held_up(_, _)}
     >
       <p class="bubble" role="status">{verdict(desk.standing)}</p>
-      <Mascot is_worried={desk.standing is :queried(_)}/>
+      <Mascot is_worried={desk.standing is :held_up(_, _)}/>
     </div>
   </header>
 }
@@ -50,7 +51,7 @@ fn series_line(details: Details) -> Text {
 fn verdict(standing: Standing) -> Text {
   match standing {
     :no_cues => "Not a note yet."
-    :queried(count) => "Hold it! {count.with_noun("cue", "cues")} to confirm."
+    :held_up(queried, doubled) => "Hold it! {held_up_cues(queried, "to confirm", doubled)}."
     :ready => "Ready to deliver!"
   }
 }

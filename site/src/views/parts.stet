@@ -32,6 +32,13 @@ pub fn frame_change(frames: Int) -> Text {
   "{frame_count(frames.abs())} {if frames < 0 { "shorter" } else { "longer" }}"
 }
 
+// As in "2 cues queried, 3 doubled".
+pub fn held_up_cues(queried: Size, queried_words: Str, doubled: Size) -> Text {
+  if queried == 0 { return "{doubled.with_noun("cue", "cues")} doubled" }
+  queries = "{queried.with_noun("cue", "cues")} {queried_words}"
+  if doubled == 0 { queries } else { "{queries}, {doubled} doubled" }
+}
+
 pub view Credits(credits: [Credit]) {
   <ul class="credits">
     for index, credit in credits key index {

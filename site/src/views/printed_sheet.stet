@@ -4,7 +4,7 @@ import ../desk
 import ../entry { write_span }
 import ../rules/cue { Usage }
 import ../rules/sheet { Standing }
-import ./parts { Credits, Length, frame_count }
+import ./parts { Credits, Length, frame_count, held_up_cues }
 import ./whole_table { WholeTable }
 
 pub view PrintedSheet() {
@@ -38,7 +38,7 @@ pub view PrintedSheet() {
 fn stamp(standing: Standing) -> Text {
   match standing {
     :no_cues => "Draft: no cues"
-    :queried(count) => "Draft: {count.with_noun("cue", "cues")} queried"
+    :held_up(queried, doubled) => "Draft: {held_up_cues(queried, "queried", doubled)}"
     :ready => "All cues confirmed"
   }
 }

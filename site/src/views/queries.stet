@@ -9,7 +9,7 @@ import ../rules/sheet { CueLine }
 import ./parts { Title, frame_change, frame_count }
 
 pub view Queries() {
-  if desk.standing is not :queried(_) { return }
+  if not desk.lines.any(line => line.is_queried) { return }
   <section class="queries" aria-label="Cues to confirm">
     for line in desk.lines if line.is_queried {
       cue = desk.episode.cues.get(line.id) else continue
