@@ -7,6 +7,7 @@
   --ink: #261f2e;
   --paper: #fdf5e2;
   --query: #ffd43b;
+  --doubled: #ff8a80;
   --font-size: 15px;
   --radius: 10px;
   --font-heading: ui-rounded, "Arial Rounded MT Bold", "Trebuchet MS", var(--font-sans);
@@ -42,6 +43,7 @@ button.primary { border: 2px solid var(--ink); box-shadow: 2px 2px 0 var(--ink);
 .aside { display: block; color: var(--muted-foreground); font-size: 0.8em; font-weight: 400; white-space: normal }
 .tag { padding: 0.1em 0.6em; border: 1.5px solid var(--ink); border-radius: 1em; color: var(--ink); font-size: 0.8rem; font-weight: 700; white-space: nowrap }
 .tag.queried { background: var(--query) }
+.tag.doubled { background: var(--doubled) }
 .recut-number { display: grid; flex: none; place-items: center; width: 1.4rem; height: 1.4rem; border-radius: 50%; background: var(--primary); color: white; font-size: 0.8rem; font-weight: 800 }
 
 /* A long data table has fixed columns, which it sets inline. These size theirs to fit. */

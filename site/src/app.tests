@@ -1,7 +1,7 @@
 import json
 import test_tabs { css, open_tab }
 import ./rules/examples { cue_at, episode_with }
-import ./steps { cells, draft_insert, show }
+import ./steps { add_cue, cells, draft_insert, show }
 
 with test_tabs
 
@@ -28,6 +28,13 @@ test "a search finds cues by title or by writer, and they keep their numbers" {
   expect cells(tab, "cues", 1) == ["2", "6"]
   tab.type("Search cues", "okafor")
   expect cells(tab, "cues", 1) == ["1", "3", "8"]
+}
+
+test "sorting by status keeps doubled cues apart from confirmed ones" {
+  tab = open_tab("/")
+  add_cue(tab, "Runaway Teacart", "01:04:00:00", "01:04:10:00")
+  tab.click("Status")
+  expect cells(tab, "cues", 1) == ["1", "2", "3", "7", "8", "9", "5", "6", "4"]
 }
 
 test "the page fits a phone, and its lists fit a tablet" {

@@ -47,7 +47,7 @@ fn cue_cells(episode: Episode, line: CueLine, total_frames: Int) -> List<Text> {
     episode.details.number,
     episode.rate.label,
     "{line.number}",
-    if line.is_queried { "Queried" } else { "Confirmed" },
+    line.status.label,
     line.title,
     line.usage.code,
     episode.rate.write(line.span.start),

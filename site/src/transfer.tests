@@ -25,6 +25,25 @@ test "the CSV has a row for each writer and publisher of each cue" {
       + "01:03:20:00,01:04:24:00,00:01:04:00,1536,2640,Composer,Kenji Sato,ASCAP,25.00"
 }
 
+test "the CSV says which cues are doubled, queried or both" {
+  tab = open_tab("/")
+  add_cue(tab, "Runaway Teacart", "01:04:00:00", "01:04:10:00")
+  show(tab, "Cue sheet")
+  tab.click("Download CSV")
+  text = tab.downloads()[0].text()
+  for number in 1..=9 {
+    status = match number {
+      4 => `"Queried, doubled"`
+      5 => "Doubled"
+      6 => "Queried"
+      else => "Confirmed"
+    }
+
+    rows = text.lines().filter(row => row.contains("24 fps,{number},"))
+    expect rows.size > 0 and rows.all(row => row.contains("24 fps,{number},{status},"))
+  }
+}
+
 test "a saved copy opens with its queries, after asking to replace one's own work" {
   tab = open_tab("/")
   choose(tab, "Save a copy")

@@ -6,6 +6,20 @@ import ./episode { Episode }
 import ./span { Span }
 import ./timecode { Frames }
 
+pub table Status      | label: Str         | is_queried: Bool | is_doubled: Bool {
+  confirmed           | "Confirmed"        | false            | false
+  doubled             | "Doubled"          | false            | true
+  queried             | "Queried"          | true             | false
+  queried_and_doubled | "Queried, doubled" | true             | true
+}
+
+table status_of(is_queried: Bool, is_doubled: Bool) -> Status {
+  false | false => :confirmed
+  false | true  => :doubled
+  true  | false => :queried
+  true  | true  => :queried_and_doubled
+}
+
 pub data CueLine {
   key id: Int,
   number: Int,
@@ -14,20 +28,20 @@ pub data CueLine {
   usage: Usage,
   span: Span,
   length: Frames,
-  is_queried: Bool,
+  status: Status,
   writers: List<Credit>,
   publishers: List<Credit>,
 }
 
 pub CueLine is fields.Fields
 
-// A total `is_queried` if any cue in it is.
+// A total is queried, or doubled, if any cue in it is.
 pub data Total {
   key composition_id: Int,
   title: Text,
   cue_count: Size,
   frames: Size,
-  is_queried: Bool,
+  status: Status,
   writers: List<Credit>,
   publishers: List<Credit>,
 }
@@ -45,7 +59,8 @@ pub fn cue_lines(episode: Episode) -> List<CueLine> {
       and line.usage == cue.usage
       and line.span == cue.span
       and line.length == cue.span.end - cue.span.start
-      and line.is_queried == (cue.query is not none)
+      and line.status.is_queried == (cue.query is not none)
+      and line.status.is_doubled == has_frame_heard_twice(episode, line.id, cue)
   }
 
   // A line pays the people of its own composition, and nobody else.
@@ -71,7 +86,7 @@ fn line_for(episode: Episode, id: Int, number: Int) -> CueLine {
     usage: cue.usage,
     span: cue.span,
     length: cue.span.length(),
-    is_queried: cue.is_queried(),
+    status: status_of(cue.is_queried(), is_doubled(episode, id, cue)),
     writers: composition.writers.credits,
     publishers: composition.publishers.credits,
   }
@@ -126,8 +141,14 @@ pub fn totals(episode: Episode) -> List<Total> {
   }
 
   claim every total in result {
-    total.is_queried == any _, cue in episode.cues {
+    total.status.is_queried == any _, cue in episode.cues {
       cue.composition_id == total.composition_id and cue.query is not none
+    }
+  }
+
+  claim every total in result {
+    total.status.is_doubled == any id, cue in episode.cues {
+      cue.composition_id == total.composition_id and has_frame_heard_twice(episode, id, cue)
     }
   }
 
@@ -142,7 +163,12 @@ fn total_for(episode: Episode, id: Int, frames: Size) -> Total {
     title: composition.title,
     cue_count: episode.cues.count((_, cue) => cue.composition_id == id),
     frames,
-    is_queried: episode.cues.any((_, cue) => cue.composition_id == id and cue.is_queried()),
+    status: status_of(
+      episode.cues.any((_, cue) => cue.composition_id == id and cue.is_queried()),
+      episode.cues.any(
+        (cue_id, cue) => cue.composition_id == id and is_doubled(episode, cue_id, cue)
+      ),
+    ),
     writers: composition.writers.credits,
     publishers: composition.publishers.credits,
   }
@@ -207,8 +233,7 @@ pub fn standing(episode: Episode) -> Standing {
   if queried > 0 or doubled > 0 { :held_up(queried, doubled) } else { :ready }
 }
 
-// Returns the numbers of the other cues that play during this one. That's right for a crossfade,
-// but it's also how a cue that was entered twice shows.
+// Returns the numbers of the other cues that play during this one, whatever their compositions.
 pub fn overlapping(line: CueLine, lines: [CueLine]) -> List<Int> {
   lines.filter_map(other => if other.id != line.id and other.span.overlaps(line.span) {
     other.number

@@ -24,7 +24,7 @@ test "a query holds up the sheet, and marks only its own composition's total" {
   expect standing(episode) == :ready
   episode.record(trim(1010, 1020))
   expect standing(episode) == :held_up(queried: 1, doubled: 0)
-  expect totals(episode).map(total => total.is_queried) == [true, false]
+  expect totals(episode).map(total => total.status) == [:queried, :confirmed]
 }
 
 test "one shared frame of one composition holds up the sheet, but a crossfade doesn't" {

@@ -2,7 +2,7 @@ import icons { Icon }
 import extra/data_table { column }
 import ../desk
 import ../forms
-import ./parts { Credits, Length, RowButtons, Title }
+import ./parts { Credits, Length, RowButtons, StatusTags, Title }
 import ./whole_table { WholeTable }
 
 pub view CompositionTable() {
@@ -40,7 +40,7 @@ pub view CompositionTable() {
         "writers" => <Credits credits={total.writers}/>
         "publishers" => <Credits credits={total.publishers}/>
         "cue_count" => {
-          if total.is_queried { <span class="tag queried">"Queried"</span> " " }
+          <StatusTags status={total.status}/>
           "{total.cue_count}"
         }
         "frames" => <Length frames={total.frames}/>

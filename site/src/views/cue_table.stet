@@ -3,7 +3,7 @@ import extra/data_table { column }
 import ../desk
 import ../forms
 import ../rules/sheet { CueLine, overlapping }
-import ./parts { Length, RowButtons, Title }
+import ./parts { Length, RowButtons, StatusTags, Title }
 import ./whole_table { WholeTable }
 
 pub view CueTable() {
@@ -14,7 +14,7 @@ pub view CueTable() {
     column("span.start", "Start", cell_class: "times", searchable: false),
     column("span.end", "End", cell_class: "times", searchable: false),
     column("length", "Length", cell_class: "times", searchable: false),
-    column("is_queried", "Status", searchable: false),
+    column("status", "Status", searchable: false),
     data_table.actions_column("Actions", width: 88),
   ]
   live table = data_table.table(
@@ -48,7 +48,7 @@ pub view CueTable() {
         "span.start" => <span class="timecode">{desk.rate.write(line.span.start)}</span>
         "span.end" => <span class="timecode">{desk.rate.write(line.span.end)}</span>
         "length" => <Length frames={line.length}/>
-        "is_queried" => <Status line={line}/>
+        "status" => <Status line={line}/>
         else => <RowButtons
           name="cue {line.number}"
           on.edit={forms.open(:cue(line.id))}
@@ -62,10 +62,10 @@ pub view CueTable() {
 view Status(line: CueLine) {
   live others = overlapping(line, desk.lines)
 
-  if line.is_queried {
-    <span class="tag queried">"Queried"</span>
-  } else {
+  if line.status == :confirmed {
     <span class="status success">"Confirmed"</span>
+  } else {
+    <StatusTags status={line.status}/>
   }
   if not @others.is_empty() {
     <small class="aside">"Overlaps {@others.map(number => "cue {number}").join(", ")}"</small>

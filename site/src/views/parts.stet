@@ -2,6 +2,7 @@
 import icons { Icon }
 import ../desk
 import ../rules/composition { Credit, write_percent }
+import ../rules/sheet { Status }
 
 // style.css has the classes tint-0 to tint-7.
 pub fn tint_at(position: Size) -> Int { (position + 1) % 8 }
@@ -13,6 +14,12 @@ pub fn tint_of(composition_id: Int) -> Int {
 // A composition's title, with the color that it has on the timeline.
 pub view Title(composition_id: Int, title: Str) {
   <span class="title tint-{tint_of(composition_id)}">{title}</span>
+}
+
+// Draws nothing for what's confirmed.
+pub view StatusTags(status: Status) {
+  if status.is_queried { <span class="tag queried">"Queried"</span> " " }
+  if status.is_doubled { <span class="tag doubled">"Doubled"</span> " " }
 }
 
 pub view Length(frames: Size) {

@@ -3,8 +3,8 @@ import extra/data_table { column }
 import ../desk
 import ../entry { write_span }
 import ../rules/cue { Usage }
-import ../rules/sheet { Standing }
-import ./parts { Credits, Length, frame_count, held_up_cues }
+import ../rules/sheet { Standing, Status }
+import ./parts { Credits, Length, StatusTags, frame_count, held_up_cues }
 import ./whole_table { WholeTable }
 
 pub view PrintedSheet() {
@@ -90,7 +90,7 @@ view Cues() {
     view cell(line, field) {
       match field {
         "number" => "{line.number}"
-        "title" => <MarkedTitle title={line.title} is_queried={line.is_queried}/>
+        "title" => <MarkedTitle title={line.title} status={line.status}/>
         "usage" => "{line.usage.code}"
         "span.start" => <span class="timecode">{desk.rate.write(line.span.start)}</span>
         "span.end" => <span class="timecode">{desk.rate.write(line.span.end)}</span>
@@ -122,7 +122,7 @@ view Totals() {
   >
     view cell(total, field) {
       match field {
-        "title" => <MarkedTitle title={total.title} is_queried={total.is_queried}/>
+        "title" => <MarkedTitle title={total.title} status={total.status}/>
         "cue_count" => "{cue_numbers(total.composition_id)}"
         "time" => <span class="timecode">{desk.rate.write(total.frames)}</span>
         else => "{total.frames.with_commas()}"
@@ -138,7 +138,8 @@ fn cue_numbers(composition_id: Int) -> Text {
     .join(", ")
 }
 
-view MarkedTitle(title: Str, is_queried: Bool) {
+view MarkedTitle(title: Str, status: Status) {
   <b class="piece">{title}</b>
-  if is_queried { " " <span class="tag queried">"Queried"</span> }
+  " "
+  <StatusTags status={status}/>
 }

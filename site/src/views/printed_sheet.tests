@@ -1,5 +1,5 @@
 import test_tabs { css, open_tab }
-import ../steps { add_cue, cells, draft_trim, read_stamp, settle_sample, show }
+import ../steps { add_cue, cells, confirm_cue, draft_trim, read_stamp, settle_sample, show }
 
 with test_tabs
 
@@ -62,6 +62,38 @@ test "an old length that runs into the same composition's next cue makes the she
   tab.click("Keep old length, cue 3")
   expect cells(tab, "cues", 5)[2] == "01:03:05:06" and cells(tab, "cues", 4)[3] == "01:03:03:06"
   expect read_stamp(tab) == "Draft: 2 cues doubled"
+}
+
+test "a doubled cue and its total are marked wherever they show, and still count in full" {
+  tab = open_tab("/")
+  add_cue(tab, "Runaway Teacart", "01:04:00:00", "01:04:10:00")
+  expect tab.texts(css(".bubble")) == ["Hold it! 2 cues to confirm, 2 doubled."]
+  expect tab.texts(css(".clip.doubled b")) == ["4", "5"]
+  expect cells(tab, "cues", 7)[3..7] == [
+    "Queried Doubled Overlaps cue 5",
+    "Doubled Overlaps cue 4",
+    "Queried",
+    "Confirmed Overlaps cue 8",
+  ]
+  show(tab, "Compositions")
+  expect cells(tab, "compositions", 4) == ["1", "Queried 1", "2", "Queried Doubled 3", "2"]
+
+  show(tab, "Cue sheet")
+  expect tab.texts(css(".stamp")) == ["Draft: 2 cues queried, 2 doubled"]
+  expect cells(tab, "sheet-cues", 2)[3..8] == [
+    "Runaway Teacart Queried Doubled",
+    "Runaway Teacart Doubled",
+    "Lament for Tuba Queried",
+    "Tiptoe to the Pantry",
+    "Runaway Teacart",
+  ]
+
+  confirm_cue(tab, 4)
+  confirm_cue(tab, 6)
+  expect tab.texts(css(".stamp")) == ["Draft: 2 cues doubled"]
+  expect cells(tab, "sheet-totals", 1)[2..]
+    == ["Otter & Pickle Theme", "Runaway Teacart Doubled", "Tiptoe to the Pantry"]
+  expect cells(tab, "sheet-totals", 4)[3] == "2,880"
 }
 
 test "a printout has the whole sheet and nothing else, whatever is on the screen" {

@@ -29,7 +29,7 @@ pub view Timeline() {
     </div>
     <div class="row">
       <p class="hint">
-        "Striped cues are queried, and red lines are recuts. Click a cue to edit it."
+        "Striped cues are queried, dotted ones are doubled, and red lines are recuts. Click a cue to edit it."
       </p>
       <label class="zoom end">
         "Zoom" <input type="range" min="1" max="12" value={edit @zoom}/>
@@ -50,7 +50,8 @@ view Film() {
 view Clip(line: CueLine, lane: Int) {
   <button
     class="plain clip tint-{tint_of(line.composition_id)}"
-    class.queried={line.is_queried}
+    class.queried={line.status.is_queried}
+    class.doubled={line.status.is_doubled}
     style.grid-row-start={lane + 1}
     style.margin-left="{percent_along(@picture, line.span.start)}%"
     style.width="{percent_of(@picture, line.length)}%"
