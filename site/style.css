@@ -46,6 +46,13 @@ button.primary { border: 2px solid var(--ink); box-shadow: 2px 2px 0 var(--ink);
 .tag.doubled { background: var(--doubled) }
 .recut-number { display: grid; flex: none; place-items: center; width: 1.4rem; height: 1.4rem; border-radius: 50%; background: var(--primary); color: white; font-size: 0.8rem; font-weight: 800 }
 
+/* The cards for what holds up the sheet: queries and doubled cues. */
+.fault-cards { display: grid; grid-template-columns: repeat(auto-fit, minmax(min(28rem, 100%), 1fr)); gap: 1.5rem }
+.fault-cards .panel { display: flex; flex-direction: column; gap: 0.5rem }
+.fault-cards h2 { display: flex; flex-wrap: wrap; align-items: center; gap: 0.3rem 0.75rem; font-size: 1.1rem }
+.fault-cards button { border: 1.5px solid var(--ink); background: white; color: var(--ink); font-weight: 600 }
+.fault-cards button:hover { box-shadow: 2px 2px 0 var(--ink) }
+
 /* A long data table has fixed columns, which it sets inline. These size theirs to fit. */
 .whole-table { margin-inline: 0; padding-inline: 0 }
 .whole-table table { min-width: 0 !important; table-layout: auto !important }

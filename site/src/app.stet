@@ -13,6 +13,7 @@ import ./views/composition_form { CompositionForm }
 import ./views/composition_table { CompositionTable }
 import ./views/cue_form { CueForm }
 import ./views/cue_table { CueTable }
+import ./views/doubles { Doubles }
 import ./views/episode_form { EpisodeForm }
 import ./views/masthead { Masthead }
 import ./views/queries { Queries }
@@ -41,12 +42,12 @@ claim before desk.save_edit(was, now) {
   }
 }
 
-// Only a cue's form and a query's card replace a cue, and only the card and the list remove one.
+// Only a cue's form and a query's card replace a cue, and only the cards and the list remove one.
 claim never uses Episode.replace_cue except [desk.save_cue, desk.answer_query]
 claim never uses Episode.remove_cue except [desk.remove_cue]
 claim never uses desk.save_cue except [CueForm]
 claim never uses desk.answer_query except [queries.QueryCard]
-claim never uses desk.remove_cue except [queries.QueryCard, CueTable]
+claim never uses desk.remove_cue except [queries.QueryCard, doubles.DoubledCue, CueTable]
 
 // An edit keeps each composition and its credits, unless its form saved it or the list removed it.
 claim before desk.save_edit(was, now) {
@@ -115,6 +116,7 @@ view Page() {
     <main>
       <Masthead/>
       <Timeline/>
+      <Doubles/>
       <Queries/>
       <Workspace/>
     </main>

@@ -59,6 +59,11 @@ pub fn choose(tab: BrowserTab, menu_item: Str) {
   tab.click(menu_item)
 }
 
+pub fn open_file(tab: BrowserTab, text: Str) {
+  tab.add_file("copy.json", "application/json", text.bytes)
+  tab.type(css("input[type=file]"), "copy.json")
+}
+
 pub fn begin_episode(tab: BrowserTab, title: Str) {
   choose(tab, "New episode…")
   tab.type("Episode title", title)

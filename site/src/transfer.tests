@@ -1,14 +1,9 @@
 import json
-import test_tabs { BrowserTab, becomes_true, css, open_tab }
+import test_tabs { becomes_true, css, open_tab }
 import ./sample { sample_episode }
-import ./steps { add_cue, begin_episode, cells, choose, show }
+import ./steps { add_cue, begin_episode, cells, choose, open_file, show }
 
 with test_tabs
-
-fn open_file(tab: BrowserTab, text: Str) {
-  tab.add_file("copy.json", "application/json", text.bytes)
-  tab.type(css("input[type=file]"), "copy.json")
-}
 
 test "the CSV has a row for each writer and publisher of each cue" {
   tab = open_tab("/")

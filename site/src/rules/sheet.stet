@@ -241,3 +241,14 @@ pub fn overlapping(line: CueLine, lines: [CueLine]) -> List<Int> {
     none
   })
 }
+
+pub data Double { number: Int, shared_frames: Frames }
+
+// Returns the other cues of this one's composition that play during it.
+pub fn doubles_of(line: CueLine, lines: [CueLine]) -> List<Double> {
+  lines.filter_map(other => {
+    if other.id == line.id or other.composition_id != line.composition_id { return none }
+    shared_frames = line.span.shared_frames(other.span)
+    if shared_frames > 0 { Double { number: other.number, shared_frames } } else { none }
+  })
+}

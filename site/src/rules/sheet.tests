@@ -40,3 +40,28 @@ test "a cue that's trimmed away from within another has no frame left to share" 
   episode.record(trim(1040, 1050))
   expect standing(episode) == :held_up(queried: 2, doubled: 0)
 }
+
+test "a cue's doubles are those found by going through it frame by frame" (
+  drawn: List<(u8, u8, Bool)>,
+) {
+  lines = cue_lines(episode_with(drawn.map(((offset, length, is_waltz)) => {
+    start = 1000 + Int(offset)
+    cue_at(start, start + 1 + length, composition_id: if is_waltz { 1 } else { 2 })
+  })))
+
+  for line in lines {
+    var found = List<Double>()
+    for other in lines {
+      if other.number == line.number or other.title != line.title { continue }
+      var shared_frames = 0
+      for frame in line.span.start..line.span.end {
+        if other.span.has(frame) { shared_frames += 1 }
+      }
+
+      if shared_frames > 0 { found.push(Double { number: other.number, shared_frames }) }
+    }
+
+    expect doubles_of(line, lines) == found
+    expect line.status.is_doubled == (found.size > 0)
+  }
+}

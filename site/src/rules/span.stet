@@ -18,3 +18,7 @@ pub fn Span.overlaps(self, other: Span) -> Bool {
 
   max(@start, other.start) < min(@end, other.end)
 }
+
+pub fn Span.shared_frames(self, other: Span) -> Frames {
+  if @overlaps(other) { min(@end, other.end) - max(@start, other.start) } else { 0 }
+}

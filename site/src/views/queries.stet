@@ -10,7 +10,7 @@ import ./parts { Title, frame_change, frame_count }
 
 pub view Queries() {
   if not desk.lines.any(line => line.status.is_queried) { return }
-  <section class="queries" aria-label="Cues to confirm">
+  <section class="fault-cards" aria-label="Cues to confirm">
     for line in desk.lines if line.status.is_queried {
       cue = desk.episode.cues.get(line.id) else continue
       query = cue.query else continue

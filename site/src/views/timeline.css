@@ -32,9 +32,9 @@
   font-size: 0.8rem;
 }
 .clip span { display: block; padding-inline: min(0.4rem, 12%) 0; mask: linear-gradient(to left, transparent, black min(1rem, 25%)); overflow: hidden; text-align: start; white-space: nowrap }
+.clip.doubled { outline: 3px dotted var(--primary); outline-offset: -3px; box-shadow: 0 0 0 2px white }
 .clip:hover, .clip:focus-visible { outline: 2px solid white; outline-offset: 1px }
 .clip.queried { background: repeating-linear-gradient(135deg, var(--query) 0 7px, #fff3bf 0 14px) }
-.clip.doubled { border: 3px dotted var(--primary); box-shadow: 0 0 0 2px white }
 
 /* Half of a number would mislead, so a narrow cue has only its tooltip until it's zoomed. */
 @container (max-width: 1.6rem) { .clip span { opacity: 0 } }

@@ -1,0 +1,62 @@
+// A card for each composition that's paid twice for some frame. It has no way to confirm that.
+import ../desk
+import ../entry { write_span }
+import ../forms
+import ../rules/sheet { CueLine, Total, doubles_of }
+import ./parts { Title, frame_count }
+
+pub view Doubles() {
+  live totals = desk.totals_by_title.filter(total => total.status.is_doubled)
+
+  if @totals.is_empty() { return }
+  <section class="fault-cards" aria-label="Doubled cues">
+    for total in @totals { <DoubleCard total={total}/> }
+  </section>
+}
+
+view DoubleCard(total: Total) {
+  <article class="panel doubles">
+    <h2>
+      <span class="tag doubled">"Doubled"</span>
+      " "
+      <Title composition_id={total.composition_id} title={total.title}/>
+    </h2>
+    <p>"It would be paid twice for the frames that these cues share."</p>
+    <ul>
+      for line in desk.lines
+          if line.composition_id == total.composition_id and line.status.is_doubled {
+        <DoubledCue line={line}/>
+      }
+    </ul>
+  </article>
+}
+
+view DoubledCue(line: CueLine) {
+  live shared = doubles_of(line, desk.lines)
+    .map(double => "{frame_count(double.shared_frames)} with cue {double.number}")
+    .join(", and ")
+
+  <li>
+    <div>
+      <b>"Cue {line.number} shares {@shared}."</b>
+      <small class="aside">
+        <span class="timecode">{write_span(desk.rate, line.span)}</span>
+        " · {line.usage.label}"
+      </small>
+    </div>
+    <button
+      class="small"
+      aria-label="Edit doubled cue {line.number}"
+      on.click={forms.open(:cue(line.id))}
+    >
+      "Edit"
+    </button>
+    <button
+      class="small"
+      aria-label="Remove doubled cue {line.number}"
+      on.click={desk.remove_cue(line.id)}
+    >
+      "Remove"
+    </button>
+  </li>
+}
