@@ -1,7 +1,10 @@
 import json
-import test_tabs { becomes_true, css, open_tab }
+import random
+import test_tabs { becomes_true, css, open_tab, wait }
 import ./rules/examples { trim }
-import ./steps { add_cue, cells, choose, draft_trim, figures, fill_in, show }
+import ./steps {
+  add_cue, cells, choose, download_unread, draft_trim, figures, fill_in, open_file, show,
+}
 
 with test_tabs
 
@@ -139,4 +142,54 @@ test "a half-typed composition outlasts confirming a cue in another tab" {
   second.click("Confirm new times, cue 4")
   expect becomes_true(2s, () => first.texts(css(".bubble")) == ["Hold it! 1 cue to confirm."])
   expect first.value("Title") == "Boing"
+}
+
+type Happening = damage | rename | undo | new_episode | open_copy | reload | keep | discard
+
+test "whatever happens, both tabs offer just the unreadable texts that nobody agreed to discard" {
+  set_time_limit(240s)
+  var rng = random.new(each(1, 2, 3))
+  sound = json.encode(sample_episode())
+  damaged = ["", "null", "\u{feff} Zoë\r\n\u{0}🎺 ", sound.first_bytes(900), sound + "}"]
+  tabs = [open_tab("/"), open_tab("/")]
+  var happenings = List.filled(3, Happening.damage)
+  for _ in 0..3 { happenings.extend(Happening.all) }
+  rng.shuffle(edit happenings)
+
+  var owed = Set<Text>()
+  for step, happening in happenings {
+    tab = tabs[rng.below(2)]
+    tab.set_storage_full(happening != :damage and rng.below(4) == 0)
+    wait(1s)
+    match happening {
+      :damage => {
+        text = damaged[rng.below(damaged.size)]
+        tab.store(:unsent, "episode", text)
+        owed.add(text)
+      }
+      :rename => {
+        choose(tab, "Edit details…")
+        tab.type("Episode title", "{step}")
+        tab.click("Save details")
+      }
+      :undo => if tab.is_enabled("Undo") { tab.click("Undo") }
+      :new_episode => steps.begin_episode(tab, "{step}")
+      :open_copy => {
+        open_file(tab, sound)
+        if tab.is_visible("Open") { tab.click("Open") }
+      }
+      :reload => tab.reload()
+      :keep | :discard => {
+        if owed.size == 0 { continue }
+        number = 1 + rng.below(owed.size)
+        tab.click("Download unreadable episode {number}")
+        chosen = tab.downloads().last()?.text() else panic("nothing was downloaded")
+        tab.click("Discard unreadable episode {number}")
+        tab.click(if happening == :keep { "Keep it" } else { "Discard for good" })
+        if happening == :discard { _ = owed.swap_remove(chosen) }
+      }
+    }
+
+    for either in tabs { expect download_unread(either) == owed.keys().sorted() }
+  }
 }

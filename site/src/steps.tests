@@ -64,6 +64,20 @@ pub fn open_file(tab: BrowserTab, text: Str) {
   tab.type(css("input[type=file]"), "copy.json")
 }
 
+// Presses every button that offers an unreadable episode, and returns what they gave, sorted.
+pub fn download_unread(tab: BrowserTab) -> List<Text> {
+  earlier = tab.downloads().size
+  var number = 1
+  while tab.is_visible("Download unreadable episode {number}") {
+    // A browser only takes so many downloads in a second.
+    wait(1s)
+    tab.click("Download unreadable episode {number}")
+    number += 1
+  }
+
+  tab.downloads()[earlier..].map(file => file.text()).sorted()
+}
+
 pub fn begin_episode(tab: BrowserTab, title: Str) {
   choose(tab, "New episode…")
   tab.type("Episode title", title)
