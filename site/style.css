@@ -36,6 +36,7 @@ h2, h3 { margin: 0; font-weight: 800 }
 .app > main { display: grid; grid-template-columns: minmax(0, 1fr); gap: 1.5rem; padding-block: 1.25rem 4rem }
 
 .panel, dialog { border: 2px solid var(--ink); border-radius: 16px; background: white; box-shadow: 4px 4px 0 var(--ink) }
+dialog:not(.form-dialog) h2 { margin-bottom: 0.75rem }
 .panel { padding: clamp(0.75rem, 2vw, 1.25rem) }
 button.primary { border: 2px solid var(--ink); box-shadow: 2px 2px 0 var(--ink); font-weight: 700 }
 

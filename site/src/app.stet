@@ -9,6 +9,7 @@ import ./rules/cue { keeps_music, keeps_query }
 import ./rules/episode { Episode }
 import ./sample
 import ./transfer
+import ./unread
 import ./views/composition_form { CompositionForm }
 import ./views/composition_table { CompositionTable }
 import ./views/cue_form { CueForm }
@@ -68,8 +69,9 @@ claim before desk.save_edit(was, now) {
   if was.cues.size > 0 or was.recuts.size > 0 { now.rate == was.rate }
 }
 
-// All that's saved is an edit, apart from Undo, Redo, a new episode and a copy that's opened.
-claim never uses Storage.set except [desk.save]
+// All that's saved is an edit, apart from Undo, Redo, a new episode, a copy that's opened, and the
+// open episode in place of a discarded text.
+claim never uses Storage.set except [desk.save, unread.erase]
 
 claim never uses desk.save except [
   desk.save_edit,
@@ -77,10 +79,12 @@ claim never uses desk.save except [
   desk.step_forward,
   desk.begin_episode,
   desk.replace_episode,
+  desk.keep_open,
 ]
 
 claim never uses desk.begin_episode except [EpisodeForm]
 claim never uses desk.replace_episode except [transfer.open_copy]
+claim never uses desk.keep_open except [unread.discard]
 claim never uses desk.step_back except [TopBar, run_shortcut]
 claim never uses desk.step_forward except [TopBar, run_shortcut]
 
@@ -89,6 +93,9 @@ claim before desk.replace_episode(replaced, _) {
   sample.is_untouched_sample(replaced) returned true
     or transfer.may_replace(replaced, _) returned true
 }
+
+// An unreadable text is only erased after a yes to a question about that very text.
+claim before unread.erase(_, text) { unread.may_discard(text, _) returned true }
 
 type Shortcut = undo | redo
 

@@ -16,8 +16,10 @@ import ./rules/span { Span }
 import ./rules/timecode { Rate }
 import ./sample { sample_details, sample_episode }
 
+pub const storage_key = "episode"
+
 live store =
-  storage.slot("episode", sample_episode(), area: :unsent, on.outside_change: follow_other_tab())
+  storage.slot(storage_key, sample_episode(), area: :unsent, on.outside_change: follow_other_tab())
 
 var history = undo.History<Episode>.new(max_steps: 200)
 
@@ -88,6 +90,13 @@ fn save(seen: Episode, changed: Episode) {
   })
 
   @last_seen = changed
+}
+
+// Erasing an unreadable text from the episode's key would bring back the sample, so the episode
+// that was open is saved in its place.
+pub fn keep_open(open: Episode) {
+  @store.read_again()
+  save(copy @episode, open) catch found { report(found) }
 }
 
 pub fn step_back() {

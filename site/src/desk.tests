@@ -163,6 +163,12 @@ test "whatever happens, both tabs offer just the unreadable texts that nobody ag
     wait(1s)
     match happening {
       :damage => {
+        // Whatever does the damage would itself wipe out a text that's still under this key.
+        if tab.stored(:unsent, "episode") is some(held) and owed.has(held) {
+          tab.reload()
+          steps.begin_episode(tab, "{step}")
+        }
+
         text = damaged[rng.below(damaged.size)]
         tab.store(:unsent, "episode", text)
         owed.add(text)

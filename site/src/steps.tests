@@ -61,6 +61,7 @@ pub fn choose(tab: BrowserTab, menu_item: Str) {
 
 pub fn open_file(tab: BrowserTab, text: Str) {
   tab.add_file("copy.json", "application/json", text.bytes)
+  tab.click("Open a saved copy")
   tab.type(css("input[type=file]"), "copy.json")
 }
 

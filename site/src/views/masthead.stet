@@ -4,6 +4,7 @@ import ../forms
 import ../rules/episode { Details }
 import ../rules/sheet { Standing }
 import ./parts { held_up_cues }
+import ./unread_offers { UnreadOffers }
 
 pub view Masthead() {
   live details = desk.episode.details
@@ -13,6 +14,7 @@ pub view Masthead() {
       "The episode saved in this browser couldn't be read. If you have a saved copy, open that."
     </p>
   }
+  <UnreadOffers/>
   if desk.is_sample {
     <p class="welcome">
       "A cue sheet lists an episode's music, and decides who gets the royalties. This one is a sample to play with. "
