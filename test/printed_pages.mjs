@@ -7,6 +7,8 @@ import { readPages } from "./support/pdf.mjs";
 
 setTimeout(() => assert.fail("printing took over five minutes"), 300_000).unref();
 
+const letter = { paperWidth: 8.5, paperHeight: 11 }, a4 = { paperWidth: 8.27, paperHeight: 11.69 };
+
 // The sample is only stored once it has been changed.
 async function readSample(page) {
   await page.run(() => document.querySelector("[aria-label='Remove cue 8']").click());
@@ -27,14 +29,17 @@ function withCues(sample, count, details) {
   return episode;
 }
 
-async function print(page, key, episode) {
+async function print(page, key, episode, paper = letter) {
   await page.run((key, text) => {
     localStorage[key] = text;
     window.isOld = true;
   }, key, JSON.stringify(episode));
   await page.send("Page.reload");
   await page.until(() => !window.isOld && document.querySelector(".sheet") !== null);
-  const { data } = await page.send("Page.printToPDF", { preferCSSPageSize: true });
+
+  // The page has been open since some earlier day.
+  await page.run(() => void (Date.now = () => new Date(2031, 2, 4, 23, 30).getTime()));
+  const { data } = await page.send("Page.printToPDF", { ...paper, landscape: true });
   return readPages(Buffer.from(data, "base64"));
 }
 
@@ -57,7 +62,26 @@ function expectNamed(pages, head) {
     assert(standsApart(runs, "above", head), `${place} isn't headed: ${head}`);
     assert(standsApart(runs, "below", place), `${place} doesn't give its place`);
   }
+
+  assert(textOf(pages[0]).includes(squeeze("March 4, 2031")), "the first page has no date");
 }
+
+const confirmed = ([id, { query, ...cue }]) => [id, cue];
+
+// Each stamp, with a change to the cues that earns it.
+const stamps = {
+  "Draft: no cues": () => [],
+  "Draft: 2 cues queried, 2 doubled": cues => [...cues, [0, cues[0][1]]],
+  "All cues confirmed": cues => cues.map(confirmed),
+};
+
+const longTitle = "The Very Long Goodbye, and What Came After ".repeat(12).trim();
+const names = [
+  [{ title: "Pilot", series: "", number: "" }, "Pilot"],
+  [{ title: `“Ça” \\26 </b>"; }`, series: "", number: "0107" }, `“Ça” \\26 </b>"; } · Episode 0107`],
+  [{ title: longTitle, series: "Żółw", number: "" }, `${longTitle} · Żółw`],
+  [{ title: "W".repeat(200) }, `${"W".repeat(200)} · Otter & Pickle · Episode 107`],
+];
 
 await withPage(process.env.SITE, async page => {
   const { key, sample } = await readSample(page);
@@ -65,4 +89,20 @@ await withPage(process.env.SITE, async page => {
   const pages = await print(page, key, withCues(sample, 62, { title: `Zoë's "Big" Jam` }));
   assert(pages.length > 5);
   expectNamed(pages, `Zoë's "Big" Jam · Otter & Pickle · Episode 107 Draft: 2 cues queried`);
+
+  // Each sheet is longer than the last, so the pages break in different places.
+  let added = 0;
+  for (const [stamp, change] of Object.entries(stamps)) {
+    for (const [details, name] of names) {
+      for (const paper of [letter, a4]) {
+        const episode = withCues(sample, added++, details);
+        episode.cues = change(episode.cues);
+        const pages = await print(page, key, episode, paper);
+        expectNamed(pages, `${name} ${stamp}`);
+
+        const lengths = pages.flat().filter(run => /^[\d,]+ frames?$/.test(run.text));
+        assert.equal(lengths.length, episode.cues.length, "a row was lost or repeated");
+      }
+    }
+  }
 });
