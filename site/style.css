@@ -100,7 +100,12 @@ button.primary { border: 2px solid var(--ink); box-shadow: 2px 2px 0 var(--ink);
   #cues tbody .times { grid-row: 3 }
 }
 
-@page { size: landscape; margin: 12mm }
+@page {
+  size: landscape;
+  margin: 12mm;
+
+  @bottom-center { content: "Page " counter(page) " of " counter(pages); font-size: 9pt; font-family: var(--font-sans) }
+}
 
 @media print {
   html, body { background: white }

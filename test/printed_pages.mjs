@@ -105,4 +105,14 @@ await withPage(process.env.SITE, async page => {
       }
     }
   }
+
+  // The page's own button prints at once, so the date has to be there already.
+  await page.run(() => [...document.querySelectorAll("[role=tab]")].at(-1).click());
+  await page.run(() => {
+    Date.now = () => new Date(2031, 2, 5).getTime();
+    window.onbeforeprint = () => (window.printed = document.querySelector(".sheet").textContent);
+    [...document.querySelectorAll("button")].find(it => it.textContent.startsWith("Print or")).click();
+  });
+  await page.until(() => window.printed !== undefined);
+  assert.match(await page.run(() => window.printed), /March 5, 2031/);
 });

@@ -5,6 +5,7 @@ import widgets/toasts
 import widgets/tooltips
 import ./desk
 import ./forms
+import ./printing
 import ./rules/cue { keeps_music, keeps_query }
 import ./rules/episode { Episode }
 import ./sample
@@ -96,6 +97,9 @@ claim before desk.replace_episode(replaced, _) {
 
 // An unreadable text is only erased after a yes to a question about that very text.
 claim before unread.erase(_, text) { unread.may_discard(text, _) returned true }
+
+// No button prints without setting the printout's date.
+claim never uses Window.print except [printing.print]
 
 type Shortcut = undo | redo
 

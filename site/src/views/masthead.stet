@@ -1,9 +1,8 @@
 // The episode's name, its main figures, and whether it can be delivered.
 import ../desk
 import ../forms
-import ../rules/episode { Details }
 import ../rules/sheet { Standing }
-import ./parts { held_up_cues }
+import ./parts { held_up_cues, series_line }
 import ./unread_offers { UnreadOffers }
 
 pub view Masthead() {
@@ -43,11 +42,6 @@ pub view Masthead() {
       <Mascot is_worried={desk.standing is :held_up(_, _)}/>
     </div>
   </header>
-}
-
-fn series_line(details: Details) -> Text {
-  number = if details.number.is_empty() { "" } else { "Episode {details.number}" }
-  [details.series, number].filter(part => not part.is_empty()).join(" · ")
 }
 
 fn verdict(standing: Standing) -> Text {

@@ -2,6 +2,7 @@
 import icons { Icon }
 import ../desk
 import ../rules/composition { Credit, write_percent }
+import ../rules/episode { Details }
 import ../rules/sheet { Status }
 
 // style.css has the classes tint-0 to tint-7.
@@ -37,6 +38,11 @@ pub fn frame_count(frames: Int) -> Text {
 pub fn frame_change(frames: Int) -> Text {
   if frames == 0 { return "the same length" }
   "{frame_count(frames.abs())} {if frames < 0 { "shorter" } else { "longer" }}"
+}
+
+pub fn series_line(details: Details) -> Text {
+  number = if details.number.is_empty() { "" } else { "Episode {details.number}" }
+  [details.series, number].filter(part => not part.is_empty()).join(" · ")
 }
 
 // As in "2 cues queried, 3 doubled".

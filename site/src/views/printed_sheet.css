@@ -5,8 +5,9 @@ header { display: flex; flex-wrap: wrap; align-items: center; justify-content: s
 h2 { font-size: 1.5rem; letter-spacing: 0.04em; text-transform: uppercase }
 h3 { break-after: avoid }
 
-.stamp { margin: 0.4rem 0.25rem; padding: 0.2rem 0.75rem; border: 3px solid; border-radius: 6px; color: #b3261e; font-weight: 900; letter-spacing: 0.06em; text-transform: uppercase; rotate: -2deg }
-.stamp.final { color: #17703a }
+.stamp { margin: 0.4rem 0.25rem; padding: 0.2rem 0.75rem; border: 3px solid; border-radius: 6px; font-weight: 900; letter-spacing: 0.06em; text-transform: uppercase; rotate: -2deg }
+.stamp, .standing { color: #b3261e }
+.final { color: #17703a }
 
 .particulars { display: grid; grid-template-columns: repeat(auto-fill, minmax(min(13.5rem, 100%), 1fr)); gap: 0.5rem 1rem }
 dt { margin: 0; font-size: 0.75rem }
@@ -14,11 +15,21 @@ dd { margin: 0; font-weight: 600; overflow-wrap: anywhere }
 
 .sheet :global(:is(td, th)) { height: auto; padding-block: 0.4rem; font-size: 0.85rem; vertical-align: baseline }
 .sheet :global(td.wrap) { min-width: 9rem }
+.sheet :global(.tag) { display: inline-block; line-height: 1.2 }
 .piece { overflow-wrap: anywhere }
 .sheet :global(.credits small) { display: block }
 .totals, .sheet :global(tr) { break-inside: avoid }
 .grand-total { max-width: none; margin-top: 0; padding-top: 0.5rem; border-top: 2px solid var(--ink); font-weight: 800; text-align: end }
 
 @media screen {
+  .running-head, .printing-date { display: none }
   .sheet { padding: clamp(0.75rem, 2.5vw, 2rem); border: 1px solid var(--border); box-shadow: 0 2px 10px #0002 }
+}
+
+/* A table's header is repeated on each page. Unlike a margin, it grows to fit a long title. */
+@media print {
+  .pages { display: table; width: 100%; table-layout: fixed }
+  .running-head { display: table-header-group; break-inside: avoid }
+  .running-head p { display: flex; justify-content: space-between; gap: 2rem; max-width: none; margin: 0; padding-bottom: 0.6rem; font-size: 0.85rem; overflow-wrap: anywhere }
+  .standing { white-space: nowrap }
 }

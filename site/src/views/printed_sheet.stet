@@ -1,13 +1,37 @@
 // The cue sheet as it's delivered.
+import locale
 import extra/data_table { column }
 import ../desk
 import ../entry { write_span }
+import ../printing
 import ../rules/cue { Usage }
 import ../rules/sheet { Standing, Status }
-import ./parts { Credits, Length, StatusTags, frame_count, held_up_cues }
+import ./parts { Credits, Length, StatusTags, frame_count, held_up_cues, series_line }
 import ./whole_table { WholeTable }
 
 pub view PrintedSheet() {
+  <div class="pages">
+    <RunningHead/>
+    <Sheet/>
+  </div>
+}
+
+// This heads every page on paper. style.css puts the page's number at its foot.
+view RunningHead() {
+  live series = series_line(desk.episode.details)
+
+  <div class="running-head">
+    <p>
+      <span>
+        <b>{desk.episode.details.title}</b> if not @series.is_empty() { " · {@series}" }
+      </span>
+      " "
+      <b class="standing" class.final={desk.standing == :ready}>{stamp(desk.standing)}</b>
+    </p>
+  </div>
+}
+
+view Sheet() {
   <article class="sheet">
     <header>
       <h2>"Music cue sheet"</h2>
@@ -60,6 +84,9 @@ view Particulars() {
     <Particular label="Picture" text={write_span(desk.rate, desk.episode.picture)}/>
     <Particular label="Frame rate" text={desk.rate.label}/>
     <Particular label="Prepared by" text={details.prepared_by}/>
+    <div class="printing-date">
+      <dt>"Printed"</dt><dd>{locale.moment_date(printing.printed_at, :long)}</dd>
+    </div>
   </dl>
 }
 

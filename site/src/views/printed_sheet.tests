@@ -1,4 +1,4 @@
-import test_tabs { css, open_tab }
+import test_tabs { css, open_blank_tab, open_tab, wait }
 import ../steps { add_cue, cells, confirm_cue, draft_trim, read_stamp, settle_sample, show }
 
 with test_tabs
@@ -105,4 +105,19 @@ test "a printout has the whole sheet and nothing else, whatever is on the screen
   for selector in [".film", ".query", ".masthead", "#cues", "button"] {
     expect not tab.is_visible(css(selector))
   }
+}
+
+test "only a printout has a running head and a date, which is the local day of printing" {
+  tab = open_blank_tab()
+  tab.set_time_zone("Asia/Tokyo")
+  tab.visit("/")
+  show(tab, "Cue sheet")
+  expect not tab.is_visible(css(".running-head, .printing-date"))
+
+  // It's still March 1 in UTC.
+  wait(7h)
+  tab.set_printing(true)
+  expect tab.texts(css(".printing-date dd")) == ["March 2, 2027"]
+  expect tab.texts(css(".running-head"))
+    == ["The Great Jam Robbery · Otter & Pickle · Episode 107 Draft: 2 cues queried"]
 }

@@ -3,6 +3,7 @@ import uploads { FileButton }
 import widgets/menus { Menu, MenuItem }
 import ../desk
 import ../forms
+import ../printing
 import ../transfer
 
 pub view TopBar() {
@@ -51,6 +52,6 @@ view EpisodeMenu() {
     <MenuItem on.click={forms.open(:details)}>"Edit details…"</MenuItem>
     <MenuItem on.click={forms.open(:new_episode)}>"New episode…"</MenuItem>
     <MenuItem on.click={transfer.save_copy()}>"Save a copy"</MenuItem>
-    <MenuItem on.click={Window.print()}>"Print the cue sheet…"</MenuItem>
+    <MenuItem on.click={printing.print()}>"Print the cue sheet…"</MenuItem>
   </Menu>
 }

@@ -1,6 +1,7 @@
 // The tabs that hold the episode's lists.
 import icons { Icon }
 import widgets/tabs
+import ../printing
 import ../transfer
 import ./composition_table { CompositionTable }
 import ./cue_table { CueTable }
@@ -46,7 +47,7 @@ pub view Workspace() {
 
 view SheetButtons() {
   <div class="row">
-    <button on.click={Window.print()}><Icon name={icons.printer}/>"Print or save as PDF"</button>
+    <button on.click={printing.print()}><Icon name={icons.printer}/>"Print or save as PDF"</button>
     <button on.click={transfer.download_csv()}><Icon name={icons.download}/>"Download CSV"</button>
   </div>
 }
