@@ -80,3 +80,27 @@ test "a tab with changes that it couldn't save offers the text too, and keeps th
   tab.reload()
   expect download_unread(tab) == [] and cells(tab, "cues", 1).size == 6
 }
+
+test "discarding a text that left no room to save doesn't bring it back, and saves the waiting changes" {
+  tab = open_with([("episode", "one")])
+  tab.set_storage_full(true)
+  tab.click("Remove cue 8")
+  tab.set_storage_full(false)
+  tab.click("Discard unreadable episode 1")
+  tab.click("Discard for good")
+  expect download_unread(tab) == []
+  tab.reload()
+  expect download_unread(tab) == [] and cells(tab, "cues", 1).size == 7
+}
+
+test "a text that's discarded while storage stays full doesn't come back with a later save" {
+  tab = open_with([("episode", "one")])
+  tab.set_storage_full(true)
+  tab.click("Remove cue 8")
+  tab.click("Discard unreadable episode 1")
+  tab.click("Discard for good")
+  tab.set_storage_full(false)
+  tab.click("Remove cue 1")
+  tab.reload()
+  expect download_unread(tab) == [] and cells(tab, "cues", 1).size == 6
+}
