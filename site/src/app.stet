@@ -72,7 +72,7 @@ claim before desk.save_edit(was, now) {
 
 // All that's saved is an edit, apart from Undo, Redo, a new episode, a copy that's opened, and the
 // open episode in place of a discarded text.
-claim never uses Storage.set except [desk.save, unread.erase]
+claim never uses Storage.set except [desk.save, desk.keep_open, unread.erase]
 
 claim never uses desk.save except [
   desk.save_edit,
@@ -80,7 +80,6 @@ claim never uses desk.save except [
   desk.step_forward,
   desk.begin_episode,
   desk.replace_episode,
-  desk.keep_open,
 ]
 
 claim never uses desk.begin_episode except [EpisodeForm]

@@ -94,10 +94,7 @@ fn save(seen: Episode, changed: Episode) {
 
 // Erasing an unreadable text from the episode's key would bring back the sample, so the episode
 // that was open is saved in its place.
-pub fn keep_open(open: Episode) {
-  @store.read_again()
-  save(copy @episode, open) catch found { report(found) }
-}
+pub fn keep_open(open: Episode) { @store.set(open) }
 
 pub fn step_back() {
   var restored = copy @episode
