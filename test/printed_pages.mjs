@@ -75,7 +75,7 @@ const stamps = {
   "All cues confirmed": cues => cues.map(confirmed),
 };
 
-const longTitle = "The Very Long Goodbye, and What Came After ".repeat(12).trim();
+const longTitle = "The Very Long Goodbye, and What Came After ".repeat(18).trim();
 const names = [
   [{ title: "Pilot", series: "", number: "" }, "Pilot"],
   [{ title: `“Ça” \\26 </b>"; }`, series: "", number: "0107" }, `“Ça” \\26 </b>"; } · Episode 0107`],

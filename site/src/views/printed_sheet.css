@@ -3,6 +3,7 @@
 .sheet .hint { max-width: none; margin-top: 0.5rem; font-size: 0.75rem }
 header { display: flex; flex-wrap: wrap; align-items: center; justify-content: space-between; gap: 0.75rem; padding-bottom: 0.6rem; border-bottom: 3px double var(--ink) }
 h2 { font-size: 1.5rem; letter-spacing: 0.04em; text-transform: uppercase }
+.printing-date { margin: 0 auto 0 0.5rem }
 h3 { break-after: avoid }
 
 .stamp { margin: 0.4rem 0.25rem; padding: 0.2rem 0.75rem; border: 3px solid; border-radius: 6px; font-weight: 900; letter-spacing: 0.06em; text-transform: uppercase; rotate: -2deg }

@@ -35,6 +35,7 @@ view Sheet() {
   <article class="sheet">
     <header>
       <h2>"Music cue sheet"</h2>
+      <p class="printing-date">"Printed {locale.moment_date(printing.printed_at, :long)}"</p>
       <p class="stamp" class.final={desk.standing == :ready}>{stamp(desk.standing)}</p>
     </header>
     <Particulars/>
@@ -84,9 +85,6 @@ view Particulars() {
     <Particular label="Picture" text={write_span(desk.rate, desk.episode.picture)}/>
     <Particular label="Frame rate" text={desk.rate.label}/>
     <Particular label="Prepared by" text={details.prepared_by}/>
-    <div class="printing-date">
-      <dt>"Printed"</dt><dd>{locale.moment_date(printing.printed_at, :long)}</dd>
-    </div>
   </dl>
 }
 

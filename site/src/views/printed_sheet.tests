@@ -117,7 +117,7 @@ test "only a printout has a running head and a date, which is the local day of p
   // It's still March 1 in UTC.
   wait(7h)
   tab.set_printing(true)
-  expect tab.texts(css(".printing-date dd")) == ["March 2, 2027"]
+  expect tab.texts(css(".printing-date")) == ["Printed March 2, 2027"]
   expect tab.texts(css(".running-head"))
     == ["The Great Jam Robbery · Otter & Pickle · Episode 107 Draft: 2 cues queried"]
 }
