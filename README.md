@@ -5,7 +5,7 @@ A cue sheet lists every piece of music in an episode, and decides who gets the r
 It's written in Stet, whose pages are experimental, and has only been tried in Chromium.
 
     stet run --watch    # serves it at http://127.0.0.1:8080, with Node 22.15 or later
-    stet test           # runs the tests
+    stet test           # runs the tests, and with --scripts reads back real PDFs too
     stet prove          # proves the claims
 
 ## Using it
@@ -15,22 +15,30 @@ The first visit opens a made-up episode that has just been trimmed. Play with th
 1. **Add cue** takes a composition, its use, and its start and end, typed as `01:02:03:04` or `01020304`. A composition's writers and publishers are entered once, however often it's heard.
 2. **Record a recut** takes a trim or an inserted scene, and draws what it would do before you record it. Later cues shift, and those that it crosses are queried.
 3. **Settle each query** on its yellow card. Confirm the new times, keep the old length, split the cue around the new scene, or enter other times.
-4. **Cue sheet** prints the cues and each composition's total time, or downloads them as CSV. While any cue is queried, the printout is stamped as a draft.
+4. **Mend any doubled cues** on their composition's red card. It says how many frames they share, and lets you edit or remove each.
+5. **Cue sheet** prints the cues and each composition's total time, or downloads them as CSV. While any cue is queried or doubled, both mark it, and the printout is stamped as a draft.
+
+Every printed page gives the episode's title, series and number, the stamp's words, and its place, as in "Page 2 of 14". The first also gives the date of printing. **Print from Chromium,** version 131 or later, since other browsers may leave these out. The page's number is in the bottom margin, so keep the default margins. Chromium stops repeating the heading once it fills a quarter of the page, which takes over 800 characters of ordinary text.
 
 The browser keeps one episode, and saves it at each change. **Episode → Save a copy** makes a file that you can open again. Undo goes back 200 changes, until the page is reloaded or another tab changes the episode.
 
-The page asks before Escape or leaving would lose what's typed in a form, and before leaving changes that couldn't be saved. Another tab's change closes a form only if it outdates it, as a recut does a cue's times.
+If the browser's episode can't be read, the page says so and shows the sample. It offers that text for download, exactly as it was stored, until you choose **Discard** and say yes. Each different text has its own offer. A discarded one can come back if another tab still has changes that it couldn't save over it.
+
+The page asks before Escape or leaving would lose what's typed in a form, and before leaving changes that couldn't be saved. It doesn't ask before Escape closes a form that only its buttons changed. Another tab's change closes a form only if it outdates it, as a recut does a cue's times.
+
+## Settled by the owner
+
+- **A cue is doubled if it shares a frame with another cue of its composition,** whatever their uses. That makes the sheet a draft, and can't be confirmed away. Such a cue can still be entered, saved and opened, and counts in full in its total.
+- **Cues of different compositions may overlap,** as in a crossfade. The list points that out, each counts in full, and nothing is held up.
+- **A cue that only meets the edge of a recut isn't queried.** An end is the first frame without the music, so such a cue loses no frame and gains none.
+- **Correcting the picture's start or end isn't a recut.** It moves no cue and queries none, even if the picture really was edited.
+- **Only Undo takes back a recut or a removal.** After a reload, a mistaken recut needs an opposite one, and both stay in the log.
+- **Shares are exact to a hundredth of a percent.** Thirds are 33.34, 33.33 and 33.33. A piece with no publisher still needs a row, such as "Public domain" at 100%.
+- **"Save and confirm" clears a cue's query,** whatever was changed.
 
 ## Where the brief was silent
 
-These were decided here, and the first five are worth the owner's check.
-
-- **A cue that only meets the edge of a recut isn't queried.** An end is the first frame without the music, so such a cue loses no frame and gains none.
-- **Cues may overlap,** as in a crossfade. The list points that out, and each counts in full, even if both are of one composition. So a cue that's entered twice is paid twice, and the sheet still counts as ready.
-- **Shares are exact to a hundredth of a percent.** Thirds are 33.34, 33.33 and 33.33. A piece with no publisher still needs a row, such as "Public domain" at 100%.
-- **Correcting the picture's start or end isn't a recut.** It moves no cue and queries none, even if the picture really was edited.
-- **Only Undo takes back a recut or a removal.** After a reload, a mistaken recut needs an opposite one, and both stay in the log.
-- A cue that's trimmed away stays queried, with no length, until it's given new times or removed. Saving a queried cue's form confirms it.
+- A cue that's trimmed away stays queried, with no length, until it's given new times or removed.
 - The rates are 23.976, 24, 25, 30, and 29.97 with or without drop-frame. The rate is fixed once there's a cue or a recut. A length is written as the timecode that many frames after zero, so in drop-frame it's the frame counts that add up exactly, and a scene of one minute is typed as `00:01:00;02` or `1800f`.
 - Two compositions can't be given the same title, whatever its capitals, the width of its gaps, its invisible characters or the curl of its quotation marks.
 - In the CSV, typed text that a spreadsheet would change, such as episode `0107` or `1-07`, has a `'` before it.
@@ -49,16 +57,18 @@ The rules are in site/src/rules, which has no vars or views. These are proved fo
 - **Settling a query gives the cue just those times,** with the same composition and use. A split's second half becomes one more such cue. Nothing else changes.
 - **An edit changes only what it names.** That covers adding, changing or removing a cue or a composition, and correcting the picture. Each is accepted exactly if it's valid, and one that's refused changes nothing. A new episode keeps all of the compositions or none, as asked.
 - **Every cue lies within the picture, and has a composition.**
-- **The sheet's list has each cue once,** numbered in order of start, with its own use, times and length, and its own composition's title, writers and publishers.
-- **Each composition has one total,** with its own title and credits, and the count and summed frames of its cues. The sheet counts as ready exactly if it has cues and none is queried.
+- **The sheet's list has each cue once,** numbered in order of start, with its own use, times and length, and its own composition's title, writers and publishers. It's marked as queried or doubled exactly if it is.
+- **Each composition has one total,** with its own title and credits, and the count and summed frames of its cues. It's marked as queried or doubled exactly if one of them is.
+- **The sheet is ready exactly if it has cues, and none is queried or doubled.** So a ready sheet never pays one composition twice for the same frame. A draft's counts of queried and doubled cues are exact.
 
 The claims at the top of site/src/app.stet cover every handler on the page, including any that's added later:
 
-- **Only four things replace the whole episode:** Undo, Redo, beginning a new episode, and opening a copy. Anything else that's saved is an edit.
-- **Only three edits clear a query:** answering on its card, saving its cue's form, and removing the cue, from the card or the list. Each clears no query but that of the cue that it's given.
+- **Only four things replace the whole episode:** Undo, Redo, beginning a new episode, and opening a copy. Anything else that's saved is an edit, or takes the place of an unreadable text as that's discarded.
+- **Only three edits clear a query:** answering on its card, saving its cue's form, and removing the cue, from a card or the list. Each clears no query but that of the cue that it's given.
 - **No other edit loses a cue,** gives it another composition or use, or changes its length without a query.
 - **No edit changes or removes a composition,** except from its form or its list.
 - **A copy is only opened over the untouched sample, or after a yes to a question about the episode that it's to replace.** That no other tab has changed that episode since is checked as the copy is saved.
+- **An unreadable text is only discarded after a yes to a question about that text,** and only from keys that were just seen to hold it. That a save sets such a text aside, and doesn't write over it, is only tested.
 - **No edit changes the rate while there's a cue or a recut.**
 
 ### Where the proofs stop
@@ -71,19 +81,22 @@ These are only tested:
 - That titles which read the same match, and that the forms refuse a name that shows nothing.
 - That the forms pass on what was typed, and that each button acts on its own cue, with its own answer.
 - All that's made from the sheet's lines and totals: the tables, the timeline, the recut's preview and diagram, the printout and the CSV.
+- Which cues a doubled cue's card pairs it with, and how many frames they share.
+- Each printed page's heading and number, and the date. test/printed_pages.mjs reads them from Chromium's PDFs, on Letter and A4.
+- That every unreadable text is offered and downloads unchanged, and that discarding one leaves the open episode as it was.
 - That a change is saved, that Undo and Redo bring back the right episode, and working in two tabs.
 - The questions before unsaved work is lost, and the warning on a new episode's form.
 
 These are checked as the page runs:
 
-- **A saved episode or a copy is checked each time it's read.** It's refused if it breaks a rule above about shares, titles, names or roles, or if a cue is outside the picture or has no composition. If that's the browser's own episode, the page says so and shows the sample, and the next change moves the text to the storage key `episode.unread`. Titles that only look alike, and names that only look blank, are still read, but have to be changed before their composition can be saved again.
+- **A saved episode or a copy is checked each time it's read.** It's refused if it breaks a rule above about shares, titles, names or roles, or if a cue is outside the picture or has no composition. If that's the browser's own episode, it's offered for download. Titles that only look alike, and names that only look blank, are still read, but have to be changed before their composition can be saved again.
 - **A copy is checked further.** It's refused if it has an unknown field, no title, no ids left to give out, or a query that doesn't follow from its recuts. It has no checksum, so an edit that leaves it consistent, such as deleting a query, goes unnoticed.
 - **A save is refused if another tab has saved first.** A browser has no lock, so two saves within a few milliseconds may still lose one.
 - Each share is from 0.01% to 100%, no span ends before it starts, and a recut or a confirmed cue has at least one frame. Where that isn't proved, it's checked as the value is made.
 
 ## The code
 
-In site/src, desk.stet holds the open episode and makes every change to it. The `entry` files read what's typed, and views/ draws the page.
+In site/src, desk.stet holds the open episode and makes every change to it, and unread.stet has the texts that couldn't be read. The `entry` files read what's typed, and views/ draws the page.
 
 The page uses Stet's look, data table, undo, dialogs, toasts, tabs, menus, tooltips, shortcuts, combobox, file button and icons. It leaves these:
 
