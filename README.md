@@ -12,7 +12,7 @@ It's written in Stet, whose pages are experimental, and has only been tried in C
 
 The first visit opens a made-up episode that has just been trimmed. Play with that, or choose **Begin your own**.
 
-1. **Add cue** takes a composition, its use, and its start and end, typed as `01:02:03:04` or `01020304`. A composition's writers and publishers are entered once, however often it's heard.
+1. **Add cue** takes a composition, its use, and its start and end, typed as `01:02:03:04` or `01020304`. A composition's writers and publishers are entered once, however often it's heard, and can be copied from another. **Import a cue list** takes many cues at once, as described below.
 2. **Record a recut** takes a trim or an inserted scene, and draws what it would do before you record it. Later cues shift, and those that it crosses are queried.
 3. **Settle each query** on its yellow card. Confirm the new times, keep the old length, split the cue around the new scene, or enter other times.
 4. **Mend any doubled cues** on their composition's red card. It says how many frames they share, and lets you edit or remove each.
@@ -25,6 +25,19 @@ The browser keeps one episode, and saves it at each change. **Episode → Save a
 If the browser's episode can't be read, the page says so and shows the sample. It offers that text for download, exactly as it was stored, until you choose **Discard** and say yes. Each different text has its own offer. A discarded one can come back if another tab still has changes that it couldn't save over it.
 
 The page asks before Escape or leaving would lose what's typed in a form, and before leaving changes that couldn't be saved. It doesn't ask before Escape closes a form that only its buttons changed. Another tab's change closes a form only if it outdates it, as a recut does a cue's times.
+
+## Importing a cue list
+
+**Import a cue list** takes the music editor's spreadsheet, pasted or from a UTF-8 file. It takes the page's own CSV too.
+
+- **Row 1 names the columns,** in any order and capitals. Composition, Start and End are needed. Use, Role, Name, Society, Share %, Frame rate and Status are optional. Other columns, blank rows and spaces around cells are ignored. Tabs divide the cells if row 1 has one, and otherwise commas do.
+- **Times and shares are read as in the forms.** Uses and roles go by name, or uses by code. A blank use is background instrumental.
+- **Rows become cues in three steps.** Those with the same composition, use and times are one cue, and with **Join clips** so are those of one composition and use that overlap or meet. If the list is timed to the cut before a recut, its cues then pass through that recut and all later ones, as if entered back then. Last, a cue is skipped if the episode already had one with that composition, use and times. The rest are added, even if doubled.
+- **An existing composition keeps its credits,** and the preview warns if the list gives it others. A new one is spelled as in its first row, and takes the credits in its rows, where identical ones count once. Those with none share one set that you type or copy, unless you give them their own.
+- **The preview** has each cue's final times and rows, whether it will be skipped, queried or doubled, each new composition's credits, and the sheet's stamp.
+- **Any error stops the whole import,** and all are listed, by row or by composition. They are a missing column, broken quoting, an unknown use or role, anything that the forms would refuse, a cue outside its cut's picture, a new composition's side that doesn't total 100%, a Frame rate that isn't the episode's as the page writes it, and a Status that begins "Queried".
+
+An import is all or nothing, only adds, and gives exactly what the preview showed. Importing the same list again with the same choices adds nothing. One Undo takes it back.
 
 ## Settled by the owner
 
