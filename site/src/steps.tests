@@ -40,6 +40,11 @@ pub fn read_stamp(tab: BrowserTab) -> Text {
 
 pub fn show(tab: BrowserTab, section: Str) { tab.click(role(:tab, section)) }
 
+pub fn copy_credits(tab: BrowserTab, title: Str) {
+  tab.click("Copy credits from…")
+  tab.click(role(:menuitem, title))
+}
+
 // These two fill in the form, and leave it open.
 pub fn draft_trim(tab: BrowserTab, start: Str, end: Str) {
   tab.click("Record a recut")

@@ -37,8 +37,7 @@ pub view CompositionForm(id: Int?, on.save: Int, on.close) {
     on.close={on.close()}
   >
     <label>"Title" <input autocomplete="off" value={edit @title}/></label>
-    <CreditEditor side={:writers} rows={edit @writers}/>
-    <CreditEditor side={:publishers} rows={edit @publishers}/>
+    <CreditEditor writers={edit @writers} publishers={edit @publishers}/>
   </FormDialog>
 }
 

@@ -1,5 +1,5 @@
 import test_tabs { css, open_tab, role }
-import ../steps { Entry, cells, fill_in, problem, show }
+import ../steps { Entry, cells, copy_credits, fill_in, problem, show }
 
 with test_tabs
 
@@ -144,4 +144,28 @@ test "a title or a name that shows nothing isn't accepted" {
   tab.type(field, "\u{200b} \u{2060}")
   tab.press("enter")
   expect problem(tab) == message
+}
+
+test "copied credits replace those typed, and changing them leaves their source alone" {
+  tab = open_tab("/")
+  fill_in(tab, :new_composition)
+  copy_credits(tab, "Jam Today!")
+  copy_credits(tab, "Runaway Teacart")
+  expect tab.value("Title") == "Boing" and tab.value("Name of writer 1") == "Marisol Vega"
+  tab.click("Split writers evenly")
+  tab.click("Save composition")
+
+  writers = cells(tab, "compositions", 2)
+  expect writers[0] == "Marisol Vega Composer, ASCAP 50% Kenji Sato Composer, ASCAP 50%"
+  expect writers[4] == "Marisol Vega Composer, ASCAP 75% Kenji Sato Composer, ASCAP 25%"
+  expect cells(tab, "compositions", 3)[0] == "Riverbank Tunes Publisher, ASCAP 100%"
+}
+
+test "Escape closes the list of credits to copy, and keeps the form" {
+  tab = open_tab("/")
+  fill_in(tab, :new_composition)
+  tab.click("Copy credits from…")
+  expect tab.count(role(:menuitem)) == 5
+  tab.press("escape")
+  expect tab.count(role(:menuitem)) == 0 and tab.count(css("dialog")) == 1
 }

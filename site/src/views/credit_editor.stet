@@ -1,13 +1,33 @@
-// The part of a composition's form that lists its writers, or its publishers.
+// The part of a form that lists a composition's writers and publishers.
 import icons { Icon }
 import text_search
 import widgets/combobox { Combobox }
-import ../credit_entry { CreditRow, describe_total, next_row, typed_total }
+import widgets/menus { Menu, MenuItem }
+import ../credit_entry { CreditRow, describe_total, next_row, rows_of, typed_total }
 import ../desk
 import ../rules/composition { Role, Side, even_shares, read_share, write_percent }
 import ./parts { tint_at }
 
-pub view CreditEditor(side: Side, edit rows: List<CreditRow>) {
+pub view CreditEditor(edit writers: List<CreditRow>, edit publishers: List<CreditRow>) {
+  if not desk.totals.is_empty() {
+    <div class="row">
+      <Menu class="small">
+        view label() { <Icon name={icons.clipboard_copy}/>"Copy credits from…" }
+        for source in desk.totals_by_title {
+          <MenuItem
+            on.click={(@writers, @publishers) = (rows_of(source.writers), rows_of(source.publishers))}
+          >
+            {source.title}
+          </MenuItem>
+        }
+      </Menu>
+    </div>
+  }
+  <SideEditor side={:writers} rows={edit @writers}/>
+  <SideEditor side={:publishers} rows={edit @publishers}/>
+}
+
+view SideEditor(side: Side, edit rows: List<CreditRow>) {
   live total = typed_total(@rows)
 
   fn add_row() {
