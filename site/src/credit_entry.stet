@@ -1,7 +1,7 @@
 // Writers and publishers as they're being typed, before their shares are known to add up.
 import unicode
 import ./entry { Problem }
-import ./rules/composition { Credit, Percent, Role, Side, Split, read_share, write_percent }
+import ./rules/composition { Credit, Percent, Role, Share, Side, Split, read_share, write_percent }
 import ./rules/names { looks_blank }
 
 // `id` only tells a form's rows apart.
@@ -49,11 +49,19 @@ pub fn read_split(side: Side, rows: [CreditRow]) -> Split {
 }
 
 fn read_credit(label: Str, row: CreditRow) -> Credit {
-  name = unicode.trim(row.name)
-  if looks_blank(name) { fail Problem { message: "Give {label} a name." } }
-  share = read_share(row.share) else fail Problem {
+  name = read_name(label, row.name)
+  share = read_share_of(name, row.share)
+  Credit { name, role: row.role, society: unicode.trim(row.society), share }
+}
+
+// `label` says whose name it is, for the message.
+pub fn read_name(label: Str, typed: Str) -> Text {
+  if looks_blank(typed) { fail Problem { message: "Give {label} a name." } }
+  unicode.trim(typed)
+}
+
+pub fn read_share_of(name: Str, typed: Str) -> Share {
+  read_share(typed) else fail Problem {
     message: "Give {name} a share from 0.01 to 100, with at most two decimals.",
   }
-
-  Credit { name, role: row.role, society: unicode.trim(row.society), share }
 }

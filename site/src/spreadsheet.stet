@@ -4,6 +4,9 @@ import ./rules/composition { Credit }
 import ./rules/episode { Episode }
 import ./rules/sheet { CueLine, cue_lines, totals }
 
+// An import knows the page's own CSV by this heading.
+pub const total_heading = "Composition's total frames"
+
 // A spreadsheet would turn episode 1-07 into a date, so whatever is typed goes in as :words.
 const columns: List<(Text, csv.ColumnFormat)> = [
   ("Series", :words),
@@ -18,7 +21,7 @@ const columns: List<(Text, csv.ColumnFormat)> = [
   ("End", :general),
   ("Length", :general),
   ("Frames", :general),
-  ("Composition's total frames", :general),
+  (total_heading, :general),
   ("Role", :general),
   ("Name", :words),
   ("Society", :words),
