@@ -256,6 +256,47 @@ pub fn Episode.remove_cue(edit self, id: Int) {
   _ = @cues.swap_remove(id) else fail Refusal.no_such_cue
 }
 
+// The id that `add_all` would give to the composition at this position in its list.
+pub fn Episode.id_of_new(self, position: Size) -> Int { @next_id + position }
+
+// Whether this episode has all that `before` had, unchanged.
+pub spec fn Episode.only_adds_to(self, before: Episode) -> Bool {
+  @is_same_film_as(before)
+    and (every id, cue in before.cues { @cues.get(id) == cue })
+    and (every id, composition in before.compositions { @compositions.get(id) == composition })
+}
+
+// A cue's composition is either one of the episode's, or one that's added with it.
+pub fn Episode.add_all(edit self, compositions: [Composition], cues: [Cue]) {
+  claim if fails { identical(self, old self) }
+  claim @only_adds_to(old self)
+
+  @check_titles(compositions)
+  for cue in cues {
+    is_new = @next_id <= cue.composition_id < @id_of_new(compositions.size)
+    if not (is_new or @compositions.has(cue.composition_id)) { fail Refusal.no_such_composition }
+    if not @picture.contains(cue.span) { fail Refusal.outside_picture }
+  }
+
+  for composition in compositions {
+    @compositions[@next_id] = composition
+    @next_id += 1
+  }
+
+  for cue in cues {
+    @cues[@next_id] = cue
+    @next_id += 1
+  }
+}
+
+// Calling `check_title` for each would work out every key again, which is slow for a long list.
+fn Episode.check_titles(self, added: [Composition]) {
+  var keys = Set.of(@compositions.values().map(composition => title_key(composition.title)))
+  for composition in added {
+    if not keys.add(title_key(composition.title)) { fail Refusal.title_taken(composition.title) }
+  }
+}
+
 fn Episode.check_recut(self, recut: Recut) {
   match recut.kind {
     :trim => {

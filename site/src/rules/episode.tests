@@ -36,6 +36,22 @@ test "a cue keeps its composition and its picture" {
   expect episode.replace_cue(3, cue_at(1100, 1900, composition_id: 2)) fails :no_such_composition
 }
 
+test "compositions and cues are added all together, or not at all" {
+  before = episode_with([cue_at(1100, 1900)])
+  var episode = copy before
+  added = [tune("Polka"), tune("Reel")]
+  reel = cue_at(1000, 1010, composition_id: episode.id_of_new(1))
+  expect episode.add_all(added, [reel, cue_at(1900, 2001)]) fails :outside_picture
+  expect episode.add_all(added[..1], [reel]) fails :no_such_composition
+  expect episode.add_all([tune("Polka"), tune("WALTZ")], []) fails :title_taken(_)
+  expect episode.add_all([tune("A Reel"), tune("a  reel")], []) fails :title_taken(_)
+  expect episode == before
+
+  episode.add_all(added, [reel, cue_at(1900, 2000)])
+  expect episode.cues.values() == [cue_at(1100, 1900), reel, cue_at(1900, 2000)]
+  expect episode.composition_of(reel).title == "Reel" and episode.compositions.size == 4
+}
+
 test "the rate can change until there's a cue or a recut" {
   var episode = episode_with([])
   episode.set_picture(:fps_25, frames(1000, 2000))
