@@ -69,6 +69,17 @@ pub fn Cue.after(self, recut: Recut) -> Cue {
   Cue { ..self, span, query }
 }
 
+// Is none if a recut would push the cue past the last frame that can be counted.
+pub fn Cue.after_all(self, recuts: [Recut]) -> Cue? {
+  var cue = copy self
+  for recut in recuts {
+    if not recut.has_room_for(cue.span) { return none }
+    cue = cue.after(recut)
+  }
+
+  cue
+}
+
 // Only the prover uses this. However many recuts follow the one that queried a cue, whether they
 // cross it or move it, its query still has the times from before the first.
 pub fn query_outlasts_recuts(cue: Cue, first: Recut, later: [Recut]) -> Bool {

@@ -24,17 +24,8 @@ fn follows_from(cue: Cue, log: [Recut]) -> Bool {
 
   confirmed = Cue { ..cue, span: query.confirmed, query: none }
   for index, recut in log {
-    if query.recuts.first() == recut and replay(copy confirmed, log[index..]) == cue { return true }
+    if query.recuts.first() == recut and confirmed.after_all(log[index..]) == cue { return true }
   }
 
   false
-}
-
-fn replay(take cue: Cue, recuts: [Recut]) -> Cue? {
-  for recut in recuts {
-    if not recut.has_room_for(cue.span) { return none }
-    cue = cue.after(recut)
-  }
-
-  cue
 }
