@@ -43,6 +43,10 @@ pub fn read_split(side: Side, rows: [CreditRow]) -> Split {
     credits.push(read_credit("{side.noun} {index + 1}", row))
   }
 
+  split_of(side, credits)
+}
+
+pub fn split_of(side: Side, credits: [Credit]) -> Split {
   Split(credits) catch wrong {
     fail Problem { message: "{side.heading}' shares total {describe_total(wrong.total)}." }
   }

@@ -1,0 +1,82 @@
+// Matches a cue list's titles to compositions, and gathers the credits that it gives each.
+import unicode
+import ../credit_entry { split_of }
+import ../rules/composition { Composition, Credit, Side, Split }
+import ../rules/episode { Episode }
+import ../rules/names { title_key }
+import ./listing { Entry }
+
+pub data CreditSet { writers: Split, publishers: Split }
+
+// A composition as the list has it. `id` is the one that it has in the episode, or would have.
+pub data Piece { id: Int, title: Text, entries: List<Entry> = [] }
+
+// The pieces are in the order of their first rows.
+pub fn pieces_of(entries: [Entry], episode: Episode) -> List<Piece> {
+  var ids =
+    Map.of(episode.compositions.keys(), id => (title_key(episode.compositions[id].title), id))
+
+  // An episode that was saved long ago may have two titles that only look alike.
+  exact_ids = Map.of(
+    episode.compositions.keys(),
+    id => (unicode.name_key(episode.compositions[id].title), id),
+  )
+
+  var pieces = Map<Int, Piece>(), new_count = 0
+  for entry in entries {
+    title = entry.title else continue
+    key = title_key(title)
+    if not ids.has(key) {
+      ids[key] = episode.id_of_new(new_count)
+      new_count += 1
+    }
+
+    id = exact_ids.get(unicode.name_key(title)) else ids[key]
+    spelling = episode.compositions.get(id)?.title else title
+    pieces.get_or_insert(id, Piece { id, title: spelling }).entries.push(entry)
+  }
+
+  pieces.values()
+}
+
+pub fn Piece.has_credits(self) -> Bool { @entries.any(entry => entry.credit != :blank) }
+
+// Identical credits count once.
+pub fn Piece.credits(self, side: Side) -> List<Credit> {
+  var credits = List<Credit>()
+  for entry in @entries {
+    :given(credit) = entry.credit else continue
+    if credit.role.side == side and not credits.has(credit) { credits.push(credit) }
+  }
+
+  credits
+}
+
+// A side with an unreadable credit can't be judged as a whole, and its row has an error already.
+fn Piece.is_readable(self, side: Side) -> Bool {
+  not @entries.any(entry => entry.credit is :unreadable(on) and (on is none or on == side))
+}
+
+pub fn Piece.wrong_totals(self) -> List<Text> {
+  Side.all.filter(side => @is_readable(side)).filter_map(side => {
+    _ = split_of(side, @credits(side)) catch problem { return problem.message }
+    none
+  })
+}
+
+pub fn Piece.credit_set(self) -> CreditSet? {
+  CreditSet {
+    writers: Split(@credits(:writers)),
+    publishers: Split(@credits(:publishers)),
+  } catch _ {
+    return none
+  }
+}
+
+// Whether the list gives credits that aren't the composition's, order aside.
+pub fn Piece.contradicts(self, composition: Composition) -> Bool {
+  @has_credits() and Side.all.any(side => {
+    (listed, kept) = (@credits(side), composition.credits(side))
+    @is_readable(side) and not (listed.all(it => kept.has(it)) and kept.all(it => listed.has(it)))
+  })
+}
