@@ -33,15 +33,22 @@ fn Clip.takes_in(self, next: Clip, joins: Bool) -> Bool {
     and if joins { next.span.start <= @span.end } else { next.span == @span }
 }
 
-// `cut` is how many of the episode's recuts had been made when the clip was timed. This is none if
-// the clip is outside that cut's picture. That's judged by where it lands, since the picture may
-// have been corrected since, and corrections aren't logged.
-pub fn Clip.in_current_cut(self, episode: Episode, cut: Size) -> Cue? {
+// Whether a span was within the picture when `cut` of the episode's recuts had been made. That's
+// judged by where it lands, since the picture may have been corrected, and that isn't logged.
+pub fn is_within_cut(span: Span, episode: Episode, cut: Size) -> Bool {
   require cut <= episode.recuts.size
 
-  entered = Cue { composition_id: @composition_id, usage: @usage, span: @span }
-  cue = try entered.after_all(episode.recuts[cut..])
-  if episode.picture.contains(cue.span) { cue } else { none }
+  var moved = span
+  for recut in episode.recuts[cut..] {
+    if not recut.has_room_for(moved) { return false }
+    moved = recut.conform(moved)
+  }
+
+  episode.picture.contains(moved)
+}
+
+fn Clip.as_entered(self) -> Cue {
+  Cue { composition_id: @composition_id, usage: @usage, span: @span }
 }
 
 pub data Arrival { rows: List<Int>, cue: Cue, is_skipped: Bool }
@@ -51,7 +58,7 @@ pub fn arrivals(episode: Episode, clips: [Clip], cut: Size) -> List<Arrival> {
   require cut <= episode.recuts.size
 
   clips.map(clip => {
-    cue = clip.in_current_cut(episode, cut) else panic("the clip is outside the picture")
+    cue = clip.as_entered().after_all(episode.recuts[cut..]) else panic("it's outside the picture")
     Arrival { rows: clip.rows, cue, is_skipped: has_cue_like(episode, cue) }
   })
 }

@@ -74,7 +74,7 @@ test "a list timed to an earlier cut is as if it had been entered then" (
 
   cut = then.recuts.size
   clips = clips_of(drawn, 999)
-  inside = clips.filter(clip => clip.in_current_cut(now, cut) is not none)
+  inside = clips.filter(clip => is_within_cut(clip.span, now, cut))
   expect inside == clips.filter(clip => then.picture.contains(clip.span))
 
   merged = merge(inside, each(false, true))
@@ -93,8 +93,9 @@ test "an earlier cut's picture follows a later correction" {
   episode.record(trim(1000, 1100))
   episode.record(insert(1800, 1900))
   episode.set_picture(:fps_24, frames(1200, 1500))
-  expect clip_at(1300, 1600).in_current_cut(episode, 0) == cue_at(1200, 1500)
-  expect each(clip_at(1299, 1600), clip_at(1300, 1601)).in_current_cut(episode, 0) is none
+  expect is_within_cut(frames(1300, 1600), episode, 0)
+  expect arrivals(episode, [clip_at(1300, 1600)], 0)[0].cue == cue_at(1200, 1500)
+  expect not is_within_cut(each(frames(1299, 1600), frames(1300, 1601)), episode, 0)
 }
 
 test "only a cue of the same composition, use and times is skipped, queried or not" {
