@@ -17,6 +17,7 @@ import ./views/cue_form { CueForm }
 import ./views/cue_table { CueTable }
 import ./views/doubles { Doubles }
 import ./views/episode_form { EpisodeForm }
+import ./views/import_form { ImportForm }
 import ./views/masthead { Masthead }
 import ./views/queries { Queries }
 import ./views/recut_form { RecutForm }
@@ -144,6 +145,7 @@ view OpenForm() {
     :composition(id) => <CompositionForm id={id} on.close={forms.close()}/>
     :details => <EpisodeForm is_new={false} on.close={forms.close()}/>
     :new_episode => <EpisodeForm is_new={true} on.close={forms.close()}/>
+    :cue_list => <ImportForm on.close={forms.close()}/>
     :recut => <RecutForm on.close={forms.close()}/>
     :cue(id) => <CueForm id={id} on.close={forms.close()}/>
   }

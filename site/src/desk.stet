@@ -160,6 +160,10 @@ pub fn remove_composition(id: Int) {
   change(it => it.remove_composition(id)) catch found { report(found) }
 }
 
+pub fn import_list(compositions: [Composition], cues: [Cue]) {
+  change(it => it.add_all(compositions, cues))
+}
+
 pub fn record(recut: Recut) { change(it => it.record(recut)) }
 
 pub fn answer_query(id: Int, answer: Answer) {

@@ -2,7 +2,7 @@
 import ./rules/episode { Episode }
 
 // A form with no id makes a new entry.
-pub type Form = cue(id: Int?) | composition(id: Int?) | recut | details | new_episode
+pub type Form = cue(id: Int?) | composition(id: Int?) | cue_list | recut | details | new_episode
 
 pub var current: Form? = none
 
@@ -24,7 +24,7 @@ pub fn Form.outlasts(self, was: Episode, now: Episode) -> Bool {
     :composition(some(id)) => was.compositions.get(id) == now.compositions.get(id)
     :cue(none) => is_same_film and keeps_titles
     :cue(some(id)) => is_same_film and keeps_titles and was.cues.get(id) == now.cues.get(id)
-    :recut | :details => is_same_film
+    :cue_list | :recut | :details => is_same_film
     :new_episode => false
   }
 }

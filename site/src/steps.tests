@@ -59,6 +59,12 @@ pub fn draft_insert(tab: BrowserTab, start: Str, length: Str) {
   tab.type("Length", length)
 }
 
+// Opens the form, and pastes the list into it.
+pub fn draft_import(tab: BrowserTab, rows: [Str], header: Str = "Composition,Use,Start,End") {
+  tab.click("Import a cue list")
+  tab.type("Cue list", "{header}\n{rows.join("\n")}")
+}
+
 pub fn choose(tab: BrowserTab, menu_item: Str) {
   tab.click("Episode")
   tab.click(menu_item)
@@ -92,7 +98,7 @@ pub fn begin_episode(tab: BrowserTab, title: Str) {
 }
 
 // Each thing that a form can enter.
-pub type Entry = new_cue | cue | new_composition | composition | recut | details | new_episode
+pub type Entry = new_cue | cue | cue_list | new_composition | composition | recut | details | new_episode
 
 // Opens a form over the sample, types a sound entry, and leaves the focus in a field.
 pub fn fill_in(tab: BrowserTab, entry: Entry) {
@@ -106,6 +112,10 @@ pub fn fill_in(tab: BrowserTab, entry: Entry) {
     :cue => {
       tab.click("Edit cue 2")
       tab.type("End", "01:01:40:00")
+    }
+    :cue_list => {
+      draft_import(tab, ["Tiptoe to the Pantry,BV,01:00:31:00,01:00:32:00"])
+      tab.focus("Join clips")
     }
     :new_composition => {
       show(tab, "Compositions")

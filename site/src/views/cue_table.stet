@@ -27,7 +27,10 @@ pub view CueTable() {
 
   <div class="row">
     <data_table.Search table={@table} label="Search cues"/>
-    <button class="end" on.click={forms.open(:cue(none))}>
+    <button class="end" on.click={forms.open(:cue_list)}>
+      <Icon name={icons.clipboard_paste}/>"Import a cue list"
+    </button>
+    <button on.click={forms.open(:cue(none))}>
       <Icon name={icons.plus}/>"Add cue"
     </button>
   </div>

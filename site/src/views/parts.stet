@@ -3,7 +3,7 @@ import icons { Icon }
 import ../desk
 import ../rules/composition { Credit, write_percent }
 import ../rules/episode { Details }
-import ../rules/sheet { Status }
+import ../rules/sheet { Standing, Status }
 
 // style.css has the classes tint-0 to tint-7.
 pub fn tint_at(position: Size) -> Int { (position + 1) % 8 }
@@ -50,6 +50,14 @@ pub fn held_up_cues(queried: Size, queried_words: Str, doubled: Size) -> Text {
   if queried == 0 { return "{doubled.with_noun("cue", "cues")} doubled" }
   queries = "{queried.with_noun("cue", "cues")} {queried_words}"
   if doubled == 0 { queries } else { "{queries}, {doubled} doubled" }
+}
+
+pub fn stamp(standing: Standing) -> Text {
+  match standing {
+    :no_cues => "Draft: no cues"
+    :held_up(queried, doubled) => "Draft: {held_up_cues(queried, "queried", doubled)}"
+    :ready => "All cues confirmed"
+  }
 }
 
 pub view Credits(credits: [Credit]) {

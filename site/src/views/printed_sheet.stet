@@ -5,8 +5,8 @@ import ../desk
 import ../entry { write_span }
 import ../printing
 import ../rules/cue { Usage }
-import ../rules/sheet { Standing, Status }
-import ./parts { Credits, Length, StatusTags, frame_count, held_up_cues, series_line }
+import ../rules/sheet { Status }
+import ./parts { Credits, Length, StatusTags, frame_count, series_line, stamp }
 import ./whole_table { WholeTable }
 
 pub view PrintedSheet() {
@@ -58,14 +58,6 @@ view Sheet() {
       </p>
     </section>
   </article>
-}
-
-fn stamp(standing: Standing) -> Text {
-  match standing {
-    :no_cues => "Draft: no cues"
-    :held_up(queried, doubled) => "Draft: {held_up_cues(queried, "queried", doubled)}"
-    :ready => "All cues confirmed"
-  }
 }
 
 fn usage_key() -> Text {

@@ -1,0 +1,197 @@
+import test_tabs { BrowserTab, becomes_true, css, open_tab }
+import ../steps {
+  cells, choose, draft_import, draft_insert, open_file, problem, read_stamp, settle_sample, show,
+}
+
+with test_tabs
+
+fn previewed(tab: BrowserTab) -> List<Text> {
+  columns = [1, 2, 3, 4, 5, 6].map(number => cells(tab, "import-cues", number))
+  List.filled_by(columns[0].size, row => columns.map(column => column[row]).join(" | "))
+}
+
+fn errors(tab: BrowserTab) -> List<Text> { tab.texts(css("#import-errors li")) }
+
+fn previewed_stamp(tab: BrowserTab) -> Text { tab.texts(css("#import-stamp")).join("") }
+
+// Reads a composition's total from the sheet, and goes back to the list of cues.
+fn total_frames(tab: BrowserTab, title: Str) -> Text {
+  show(tab, "Cue sheet")
+  row = tab.texts(css("#sheet-totals .piece")).find(title) else panic("there's no such total")
+  frames = cells(tab, "sheet-totals", 4)[row]
+  show(tab, "Cues")
+  frames
+}
+
+fn open_settled_sample() -> BrowserTab {
+  tab = open_tab("/")
+  settle_sample(tab)
+  tab
+}
+
+const tuba_clips: [Str] = [
+  "Lament for Tuba,BI,01:01:40:00,01:01:44:00",
+  "Lament for Tuba,BI,01:01:46:00,01:01:48:00",
+  "Lament for Tuba,BI,01:01:43:00,01:01:46:00",
+  "Lament for Tuba,BI,01:01:48:01,01:01:50:00",
+  "Lament for Tuba,VI,01:01:50:00,01:01:51:00",
+]
+
+test "clips of one composition and use are joined where they overlap or meet" {
+  tab = open_settled_sample()
+  draft_import(tab, tuba_clips)
+  expect previewed(tab) == [
+    "2–4 | Lament for Tuba | BI | 01:01:40:00 | 01:01:48:00 | Confirmed",
+    "5 | Lament for Tuba | BI | 01:01:48:01 | 01:01:50:00 | Confirmed",
+    "6 | Lament for Tuba | VI | 01:01:50:00 | 01:01:51:00 | Confirmed",
+  ]
+  expect previewed_stamp(tab) == "All cues confirmed"
+  tab.click("Import")
+  expect tab.is_visible("Imported 3 cues.") and cells(tab, "cues", 1).size == 11
+  expect read_stamp(tab) == "All cues confirmed" and total_frames(tab, "Lament for Tuba") == "563"
+}
+
+test "clips that aren't joined are added even if they're doubled" {
+  tab = open_settled_sample()
+  draft_import(tab, tuba_clips)
+  tab.click("Join clips")
+  expect cells(tab, "import-cues", 1) == ["2", "4", "3", "5", "6"]
+  expect cells(tab, "import-cues", 6)
+    == ["Doubled", "Doubled", "Confirmed", "Confirmed", "Confirmed"]
+  expect previewed_stamp(tab) == "Draft: 2 cues doubled"
+  tab.click("Import")
+  expect cells(tab, "cues", 1).size == 13
+  expect read_stamp(tab) == "Draft: 2 cues doubled"
+    and total_frames(tab, "Lament for Tuba") == "587"
+}
+
+const before_the_trim: [Str] = [
+  "Runaway Teacart,BI,01:03:20:00,01:04:32:00",
+  "Jam Today!,BV,01:04:20:00,01:04:40:00",
+  "Tiptoe to the Pantry,BI,01:04:26:00,01:04:30:00",
+  "Lament for Tuba,BI,01:06:50:00,01:07:00:00",
+]
+
+const first_cut = "The cut before recut 1 (Trim, 01:04:24:00 to 01:04:36:00)"
+
+test "a list timed to an earlier cut is shifted and queried, and a second import adds nothing" {
+  tab = open_tab("/")
+  draft_import(tab, before_the_trim)
+  tab.click("Import")
+  outside = "Row 5: That's outside the picture, which runs from 01:00:00:00 to 01:06:48:00."
+  expect errors(tab) == [outside] and problem(tab) == "Nothing was imported. {outside}"
+  expect tab.stored(:unsent, "episode") is none
+
+  tab.type("Timed to", first_cut)
+  expect previewed(tab) == [
+    "2 | Runaway Teacart | BI | 01:03:20:00 | 01:04:24:00 | Skipped",
+    "3 | Jam Today! | BV | 01:04:20:00 | 01:04:28:00 | Queried",
+    "4 | Tiptoe to the Pantry | BI | 01:04:24:00 | 01:04:24:00 | Queried Trimmed away",
+    "5 | Lament for Tuba | BI | 01:06:38:00 | 01:06:48:00 | Confirmed",
+  ]
+  expect problem(tab) == "" and previewed_stamp(tab) == "Draft: 4 cues queried"
+  tab.click("Import")
+  expect read_stamp(tab) == "Draft: 4 cues queried" and tab.count(css(".splice")) == 1
+  expect tab.is_visible("Cut out of the picture altogether")
+
+  saved = tab.stored(:unsent, "episode")
+  draft_import(tab, before_the_trim)
+  tab.type("Timed to", first_cut)
+  expect cells(tab, "import-cues", 6) == List.filled(4, "Skipped")
+  tab.click("Import")
+  expect tab.stored(:unsent, "episode") == saved
+
+  choose(tab, "Save a copy")
+  other = open_tab("/", browser: "other")
+  open_file(other, tab.downloads()[0].text())
+  other.click("Keep old length, cue 5")
+  expect (cells(other, "cues", 4)[4], cells(other, "cues", 5)[4]) == ("01:04:20:00", "01:04:40:00")
+}
+
+test "a list passes through every recut since its cut" {
+  tab = open_tab("/")
+  draft_insert(tab, "01:00:35:00", "48f")
+  tab.click("Record recut")
+  draft_import(tab, before_the_trim)
+  tab.type("Timed to", first_cut)
+  expect previewed(tab) == [
+    "2 | Runaway Teacart | BI | 01:03:22:00 | 01:04:26:00 | Skipped",
+    "3 | Jam Today! | BV | 01:04:22:00 | 01:04:30:00 | Queried",
+    "4 | Tiptoe to the Pantry | BI | 01:04:26:00 | 01:04:26:00 | Queried Trimmed away",
+    "5 | Lament for Tuba | BI | 01:06:40:00 | 01:06:50:00 | Confirmed",
+  ]
+
+  tab.type("Timed to", "The cut before recut 2 (Inserted scene, 01:00:35:00 to 01:00:37:00)")
+  expect errors(tab) == ["Row 5: That's outside the picture as it was before recut 2."]
+  expect cells(tab, "import-cues", 5) == ["01:04:34:00", "01:04:42:00", "01:04:32:00"]
+
+  tab.type("Timed to", first_cut)
+  tab.click("Import")
+  tab.click("Keep old length, cue 5")
+  expect cells(tab, "cues", 5)[4] == "01:04:42:00"
+}
+
+test "a row with a queried cue's times is skipped, and doesn't confirm it" {
+  tab = open_tab("/")
+  draft_import(tab, ["Runaway Teacart,BI,01:03:20:00,01:04:24:00"])
+  expect cells(tab, "import-cues", 6) == ["Skipped"]
+  tab.click("Import")
+  expect tab.is_visible("Nothing was added. The episode has all of those cues.")
+  expect cells(tab, "cues", 7)[3] == "Queried" and tab.is_disabled("Undo")
+
+  draft_import(tab, ["Runaway Teacart,BI,01:03:20:00,01:04:23:00"])
+  expect previewed_stamp(tab) == "Draft: 2 cues queried, 2 doubled"
+  tab.click("Import")
+  expect read_stamp(tab) == "Draft: 2 cues queried, 2 doubled"
+}
+
+test "every error is listed at once, and a sound row isn't imported without the rest" {
+  tab = open_settled_sample()
+  saved = tab.stored(:unsent, "episode")
+  draft_import(tab, [
+    "Jam Today!,BV,01:00:31:00,01:00:32:00",
+    "Jam Today!,BV,01:00:33:24,01:00:35:00",
+    "",
+    "Jam Today!,XX,01:00:36:00,01:00:37:00",
+    ",BV,01:00:38:00,01:00:39:00",
+    "Jam Today!,BV,01:00:40:00,01:00:40:00",
+    "Jam Today!,BV,01:06:47:00,01:06:48:01",
+  ])
+  expect errors(tab) == [
+    "Row 3: Start: at 24 fps, frames go from 00 to 23.",
+    "Row 5: “XX” isn't a use. Give the name or code of one: BI, BV, VI, VV, MT, ET, LG.",
+    "Row 6: Give the composition a title.",
+    "Row 7: The end has to come after the start.",
+    "Row 8: That's outside the picture, which runs from 01:00:00:00 to 01:06:48:00.",
+  ]
+  tab.click("Import")
+  expect problem(tab) == "Nothing was imported. There are 5 errors, listed above."
+  expect tab.stored(:unsent, "episode") == saved
+}
+
+test "the preview follows a cue that another tab adds" {
+  first = open_tab("/")
+  second = open_tab("/")
+  draft_import(first, tuba_clips)
+  draft_import(second, tuba_clips[3..4])
+  second.click("Import")
+  expect becomes_true(
+    2s,
+    () => cells(first, "import-cues", 6) == ["Confirmed", "Skipped", "Confirmed"],
+  )
+  first.click("Import")
+  expect becomes_true(2s, () => cells(second, "cues", 1).size == 11)
+  expect read_stamp(second) == "Draft: 2 cues queried"
+}
+
+test "Undo's keys can't take back a recut while a list is timed to it" {
+  tab = open_tab("/")
+  draft_insert(tab, "01:00:35:00", "48f")
+  tab.click("Record recut")
+  draft_import(tab, tuba_clips)
+  tab.press_in(each("Cue list", "Join clips", "Cancel"), "control+z")
+  expect tab.count(css(".splice")) == 2
+  tab.click("Cancel")
+  tab.press_in("Add cue", "control+z")
+  expect tab.count(css(".splice")) == 1
+}

@@ -1,0 +1,9 @@
+.preview { display: grid; grid-template-columns: minmax(0, 1fr); gap: 0.75rem }
+p { margin: 0; max-width: none }
+h3 { font-size: 1rem }
+abbr { text-decoration: none }
+
+/* A long list scrolls by itself, to keep the form's buttons within reach. */
+.alert, .preview :global(.whole-table) { max-height: 19rem; overflow: auto }
+.alert { display: block; margin: 0; list-style: none; overflow-wrap: anywhere }
+.alert li { margin: 0.15rem 0; max-width: none }
