@@ -98,7 +98,15 @@ pub fn begin_episode(tab: BrowserTab, title: Str) {
 }
 
 // Each thing that a form can enter.
-pub type Entry = new_cue | cue | cue_list | new_composition | composition | recut | details | new_episode
+pub type Entry =
+  | new_cue
+  | cue
+  | cue_list
+  | new_composition
+  | composition
+  | recut
+  | details
+  | new_episode
 
 // Opens a form over the sample, types a sound entry, and leaves the focus in a field.
 pub fn fill_in(tab: BrowserTab, entry: Entry) {

@@ -15,7 +15,9 @@ pub view CreditEditor(edit writers: List<CreditRow>, edit publishers: List<Credi
         view label() { <Icon name={icons.clipboard_copy}/>"Copy credits from…" }
         for source in desk.totals_by_title {
           <MenuItem
-            on.click={(@writers, @publishers) = (rows_of(source.writers), rows_of(source.publishers))}
+            on.click={
+              (@writers, @publishers) = (rows_of(source.writers), rows_of(source.publishers))
+            }
           >
             {source.title}
           </MenuItem>

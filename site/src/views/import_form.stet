@@ -1,17 +1,29 @@
 import widgets/toasts
 import ../cue_list/listing { read_listing }
+import ../cue_list/pieces { CreditSet }
 import ../cue_list/preview { Additions, Choices, preview_of }
 import ../desk
 import ../entry { write_span }
+import ../rules/names { title_key }
+import ./credits_form { CreditsForm }
 import ./form_parts { FormDialog }
 import ./import_preview { ImportPreview }
+import ./new_pieces { NewPieces, Recipient }
 
 pub view ImportForm(on.close) {
   var text = ""
   var choices = Choices {}
+  var crediting: Recipient? = none
   var has_tried = false
   live listing = read_listing(@text, desk.rate)
   live preview = preview_of(@listing, desk.episode, @choices)
+
+  fn give_credits(recipient: Recipient, credits: CreditSet) {
+    match recipient {
+      :all => @choices.shared_credits = credits
+      :one(title) => @choices.own_credits[title_key(title)] = credits
+    }
+  }
 
   fn import_list() {
     @has_tried = true
@@ -58,8 +70,33 @@ pub view ImportForm(on.close) {
         <input type="checkbox" checked={edit @choices.joins_clips}/>"Join clips"
       </label>
     </div>
-    if not @text.is_blank() { <ImportPreview preview={@preview}/> }
+    if not @text.is_blank() {
+      <ImportPreview preview={@preview}>
+        <NewPieces
+          pieces={@preview.new_pieces}
+          on.credit={@crediting = value}
+          on.share={_ = @choices.own_credits.swap_remove(title_key(value))}
+        />
+      </ImportPreview>
+    }
   </FormDialog>
+  if @crediting is some(recipient) {
+    <CreditsForm
+      title={if recipient is :one(title) { "Credits for “{title}”" } else { "Shared credits" }}
+      credits={credits_of(recipient, @choices)}
+      on.save={give_credits(recipient, value)}
+      on.close={@crediting = none}
+    />
+  }
+}
+
+// A composition's own set starts out as the shared one.
+fn credits_of(recipient: Recipient, choices: Choices) -> CreditSet? {
+  if recipient is :one(title) and choices.own_credits.get(title_key(title)) is some(own) {
+    return own
+  }
+
+  choices.shared_credits
 }
 
 // The preview has the errors too, but may have scrolled out of sight.

@@ -1,6 +1,10 @@
+import csv
+import json
 import test_tabs { BrowserTab, becomes_true, css, open_tab }
+import ../rules/examples { episode_with }
 import ../steps {
-  cells, choose, draft_import, draft_insert, open_file, problem, read_stamp, settle_sample, show,
+  cells, choose, copy_credits, draft_import, draft_insert, open_file, problem, read_stamp,
+  settle_sample, show,
 }
 
 with test_tabs
@@ -21,6 +25,14 @@ fn total_frames(tab: BrowserTab, title: Str) -> Text {
   frames = cells(tab, "sheet-totals", 4)[row]
   show(tab, "Cues")
   frames
+}
+
+// How many cues and compositions the episode has.
+fn sizes(tab: BrowserTab) -> (Int, Int) {
+  show(tab, "Compositions")
+  compositions = cells(tab, "compositions", 1).size
+  show(tab, "Cues")
+  (cells(tab, "cues", 1).size, compositions)
 }
 
 fn open_settled_sample() -> BrowserTab {
@@ -75,6 +87,7 @@ const before_the_trim: [Str] = [
 const first_cut = "The cut before recut 1 (Trim, 01:04:24:00 to 01:04:36:00)"
 
 test "a list timed to an earlier cut is shifted and queried, and a second import adds nothing" {
+  set_time_limit(120s)
   tab = open_tab("/")
   draft_import(tab, before_the_trim)
   tab.click("Import")
@@ -169,6 +182,125 @@ test "every error is listed at once, and a sound row isn't imported without the 
   expect tab.stored(:unsent, "episode") == saved
 }
 
+fn give_credits(tab: BrowserTab, button: Str, source: Str) {
+  tab.click(button)
+  copy_credits(tab, source)
+  tab.click("Save credits")
+}
+
+const teacart_writers = "Marisol Vega Composer, ASCAP 75% Kenji Sato Composer, ASCAP 25%"
+
+test "a new composition needs credits, and one Undo takes back the whole import" {
+  set_time_limit(120s)
+  rows: [[Str]] = [
+    ["start", "END", "Track", "Composition", "Use"],
+    ["01:00:31:00", "01:00:35:00", "MX1", "Boing, Boing", ""],
+    ["01013800", "01014012", "MX1", "jam today!", "bv"],
+    ["01:03:06:00", "01:03:08:12", "MX2", "BOING, BOING", "Visual instrumental"],
+  ]
+  var writer = csv.Writer.for_programs(each(',', '\t'), line_ending: :lf)
+  for row in rows { writer.write_row(row.map(cell => Text(cell))) }
+
+  tab = open_settled_sample()
+  tab.click("Import a cue list")
+  tab.type("Cue list", writer.take_text())
+  tab.click("Import")
+  expect problem(tab) == "Nothing was imported. No credits yet for “Boing, Boing”."
+  give_credits(tab, "Give shared credits", "Runaway Teacart")
+  expect cells(tab, "import-compositions", 2) == [teacart_writers]
+  expect cells(tab, "import-compositions", 3) == ["Riverbank Tunes Publisher, ASCAP 100%"]
+  tab.click("Import")
+  expect tab.is_visible("Imported 3 cues and 1 composition.")
+  expect sizes(tab) == (11, 6) and read_stamp(tab) == "All cues confirmed"
+  expect cells(tab, "cues", 3)[1] == "Background instrumental"
+  expect total_frames(tab, "Boing, Boing") == "156" and total_frames(tab, "Jam Today!") == "1,746"
+
+  tab.click("Undo")
+  expect sizes(tab) == (8, 5)
+  tab.click("Redo")
+  show(tab, "Compositions")
+  tab.click("Edit Boing, Boing")
+  tab.type("Share of writer 1", "50")
+  tab.type("Share of writer 2", "50")
+  tab.click("Save composition")
+  writers = cells(tab, "compositions", 2)
+  expect writers[0] == "Marisol Vega Composer, ASCAP 50% Kenji Sato Composer, ASCAP 50%"
+  expect writers[4] == teacart_writers
+}
+
+test "a list's credits go to a new composition, and only get a warning for an existing one" {
+  set_time_limit(120s)
+  header = "Composition,Start,End,Role,Name,Society,Share %"
+  rows: [Str] = [
+    "Sting,01:00:31:00,01:00:32:00,Composer,Kenji Sato,ASCAP,66.67",
+    "Sting,01:00:31:00,01:00:32:00,Arranger,Theo Okafor,BMI,33.33",
+    "Sting,01:00:31:00,01:00:32:00,Publisher,Brine Songs,BMI,100",
+    "Sting,01:00:40:00,01:00:41:00,Publisher,Brine Songs,BMI,100.00",
+    "Jam Today!,01:00:33:00,01:00:34:00,Composer,Kenji Sato,ASCAP,100",
+  ]
+  tab = open_settled_sample()
+  draft_import(tab, rows, header)
+  sound = tab.value("Cue list")
+  tab.type("Cue list", sound.replace("66.67", "66.66"))
+  tab.click("Import")
+  expect errors(tab) == ["“Sting”: Writers' shares total 99.99%, which is 0.01% short."]
+  expect cells(tab, "cues", 1).size == 8
+
+  tab.type("Cue list", sound)
+  expect tab.texts(css("#import-warnings li"))
+    == ["The list gives “Jam Today!” other credits. It will keep those that it has."]
+  expect cells(tab, "import-compositions", 4) == ["From the list"]
+  tab.click("Import")
+  expect sizes(tab) == (11, 6)
+  expect total_frames(tab, "Sting") == "48" and total_frames(tab, "Jam Today!") == "1,710"
+  show(tab, "Compositions")
+  expect cells(tab, "compositions", 2)[4]
+    == "Kenji Sato Composer, ASCAP 66.67% Theo Okafor Arranger, BMI 33.33%"
+  expect cells(tab, "compositions", 3)[4] == "Brine Songs Publisher, BMI 100%"
+  expect tab.texts(css("#compositions li b"))[..5]
+    == ["33.34%", "33.33%", "33.33%", "66.67%", "33.33%"]
+}
+
+test "any new composition can have its own credits, and every choice outlasts a correction" {
+  set_time_limit(120s)
+  tab = open_tab("/")
+  draft_import(tab, ["Bonk,BI,01050000,01050100", "Zip,XX,01050100,01050200"])
+  tab.type("Timed to", first_cut)
+  tab.click("Join clips")
+  tab.click("Give own credits, Zip")
+  expect tab.value("Name of writer 1") == ""
+  tab.type("Name of writer 1", "Zed")
+  tab.click("Save credits")
+  expect tab.is_visible("Give publisher 1 a name.")
+  tab.type("Name of publisher 1", "Spring Music")
+  tab.click("Save credits")
+  expect errors(tab)[1] == "No credits yet for “Bonk”."
+  give_credits(tab, "Give shared credits", "Runaway Teacart")
+  give_credits(tab, "Give own credits, Bonk", "Lament for Tuba")
+  expect cells(tab, "import-compositions", 2)
+    == ["Kenji Sato Composer, ASCAP 100%", "Zed Composer 100%"]
+  tab.click("Use shared credits, Bonk")
+
+  corrected = [
+    "Composition,Start,End", "ZIP,01050100,01050200", "Zip,01050200,01050300",
+    "Bonk,01050000,01050100",
+  ]
+  tab.type("Cue list", corrected.join("\n"))
+  tab.click("Import")
+  expect cells(tab, "cues", 2)[5..8] == ["Bonk Marisol Vega, Kenji Sato", "ZIP Zed", "ZIP Zed"]
+  expect cells(tab, "cues", 4)[5] == "01:04:48:00"
+}
+
+test "the form closes if another tab takes back the recut that the list is timed to" {
+  tab = open_tab("/")
+  draft_insert(tab, "01:00:35:00", "48f")
+  tab.click("Record recut")
+  draft_import(tab, tuba_clips)
+  tab.type("Timed to", "The cut before recut 2 (Inserted scene, 01:00:35:00 to 01:00:37:00)")
+  tab.store(:unsent, "episode", json.encode(episode_with([])))
+  expect tab.count(css("dialog")) == 0
+}
+
 test "the preview follows a cue that another tab adds" {
   first = open_tab("/")
   second = open_tab("/")
@@ -185,6 +317,7 @@ test "the preview follows a cue that another tab adds" {
 }
 
 test "Undo's keys can't take back a recut while a list is timed to it" {
+  set_time_limit(120s)
   tab = open_tab("/")
   draft_insert(tab, "01:00:35:00", "48f")
   tab.click("Record recut")

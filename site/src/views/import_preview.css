@@ -1,6 +1,6 @@
 .preview { display: grid; grid-template-columns: minmax(0, 1fr); gap: 0.75rem }
 p { margin: 0; max-width: none }
-h3 { font-size: 1rem }
+.preview :global(h3) { font-size: 1rem }
 abbr { text-decoration: none }
 
 /* A long list scrolls by itself, to keep the form's buttons within reach. */

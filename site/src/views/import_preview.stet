@@ -5,7 +5,7 @@ import ../desk
 import ./parts { StatusTags, stamp }
 import ./whole_table { WholeTable }
 
-pub view ImportPreview(preview: Preview) {
+pub view ImportPreview(preview: Preview, children: view()) {
   <section class="preview" aria-label="What this import would do">
     if not preview.errors.is_empty() {
       <ul class="alert danger" id="import-errors" tabindex="0" aria-label="Errors">
@@ -17,6 +17,7 @@ pub view ImportPreview(preview: Preview) {
         for index, warning in preview.warnings key index { <li>{warning}</li> }
       </ul>
     }
+    children()
     if not preview.cues.is_empty() { <ListedCues cues={preview.cues}/> }
     if preview.standing is some(standing) {
       <p>"The sheet will be stamped " <b id="import-stamp">{stamp(standing)}</b></p>
