@@ -1,3 +1,6 @@
+import browser
+import icons { Icon }
+import uploads { FileButton }
 import widgets/toasts
 import ../cue_list/listing { read_listing }
 import ../cue_list/pieces { CreditSet }
@@ -44,13 +47,7 @@ pub view ImportForm(on.close) {
     on.submit={import_list()}
     on.close={on.close()}
   >
-    <label>
-      "Cue list"
-      <textarea wrap="off" spellcheck="false" autofocus value={edit @text}></textarea>
-    </label>
-    <p class="hint">
-      "Paste it from a spreadsheet. Row 1 names the columns: Composition, Start and End, and any of Use, Role, Name, Society, Share %, Frame rate and Status."
-    </p>
+    <ListField text={edit @text}/>
     <div class="picker">
       <label>
         "Timed to"
@@ -87,6 +84,50 @@ pub view ImportForm(on.close) {
       on.save={give_credits(recipient, value)}
       on.close={@crediting = none}
     />
+  }
+}
+
+// A file's text goes into the field too, where it can be corrected.
+view ListField(edit text: Text) {
+  var is_file_refused = false
+
+  action open_file(file: File) {
+    restart if running
+
+    // UTF-16 with no byte-order mark can pass for UTF-8, but is full of zeros.
+    if await Files.read_text(file) is some(read) and not read.has(0) {
+      (@text, @is_file_refused) = (read, false)
+    } else {
+      @is_file_refused = true
+    }
+  }
+
+  <label>
+    "Cue list"
+    <textarea
+      wrap="off"
+      spellcheck="false"
+      autofocus
+      value={edit @text}
+      on.input={@is_file_refused = false}
+    ></textarea>
+  </label>
+  <div class="picker">
+    <p class="hint">
+      "Paste it from a spreadsheet, or choose a file. Row 1 names the columns: Composition, Start and End, and any of Use, Role, Name, Society, Share %, Frame rate and Status."
+    </p>
+    <FileButton
+      accept=".csv,.tsv,.tab,.txt"
+      multiple={false}
+      on.files={for file in value { open_file(file) }}
+    >
+      <Icon name={icons.folder_open}/>"Choose a file"
+    </FileButton>
+  </div>
+  if @is_file_refused {
+    <p class="alert danger" role="alert">
+      "That file couldn't be read as UTF-8 text. Open it in your spreadsheet, copy its cells, and paste them here."
+    </p>
   }
 }
 

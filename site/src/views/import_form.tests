@@ -2,6 +2,10 @@ import csv
 import json
 import test_tabs { BrowserTab, becomes_true, css, open_tab }
 import ../rules/examples { episode_with }
+import ../rules/episode { Episode }
+import ../rules/span { Span }
+import ../rules/timecode { Rate }
+import ../sample { sample_details }
 import ../steps {
   cells, choose, copy_credits, draft_import, draft_insert, open_file, problem, read_stamp,
   settle_sample, show,
@@ -289,6 +293,88 @@ test "any new composition can have its own credits, and every choice outlasts a 
   tab.click("Import")
   expect cells(tab, "cues", 2)[5..8] == ["Bonk Marisol Vega, Kenji Sato", "ZIP Zed", "ZIP Zed"]
   expect cells(tab, "cues", 4)[5] == "01:04:48:00"
+}
+
+fn choose_list(tab: BrowserTab, bytes: [u8]) {
+  tab.add_file("list.csv", "text/csv", bytes)
+  tab.click("Choose a file")
+  tab.type(css("dialog input[type=file]"), "list.csv")
+}
+
+fn download_csv(tab: BrowserTab) -> Text {
+  show(tab, "Cue sheet")
+  tab.click("Download CSV")
+  show(tab, "Cues")
+  tab.downloads().last()?.text() else panic("nothing was downloaded")
+}
+
+// Opens an episode that has no compositions, in a browser of its own.
+fn open_empty_episode(rate: Rate, end: Str) -> BrowserTab {
+  picture = Span { start: rate.read("01:00:00:00"), end: rate.read(end) }
+  tab = open_tab("/", browser: rate.name)
+  tab.store(:unsent, "episode", json.encode(Episode(sample_details, rate, picture)))
+  tab
+}
+
+test "the page's own CSV gives the same cues, titles, credits and totals, at its own rate" {
+  set_time_limit(120s)
+  tab = open_settled_sample()
+  show(tab, "Compositions")
+  for (title, renamed) in [("Lament for Tuba", "007"), ("Jam Today!", `'Twas Zoë's "Jam"`)] {
+    tab.click("Edit {title}")
+    tab.type("Title", renamed)
+    tab.click("Save composition")
+  }
+
+  exported = download_csv(tab)
+  same_rate = open_empty_episode(:fps_24, "01:06:48:00")
+  same_rate.click("Import a cue list")
+  choose_list(same_rate, exported.bytes)
+  same_rate.click("Import")
+  expect sizes(same_rate) == (8, 5) and download_csv(same_rate) == exported
+  expect cells(same_rate, "cues", 2) == cells(tab, "cues", 2)
+
+  other_rate = open_empty_episode(:fps_25, "01:06:48:00")
+  other_rate.click("Import a cue list")
+  choose_list(other_rate, exported.bytes)
+  expect errors(other_rate) == List.filled_by(25, index => {
+    "Row {index + 2}: The frame rate is “24 fps”, and this episode's is “25 fps”."
+  })
+}
+
+test "a CSV with queried cues is refused" {
+  tab = open_empty_episode(:fps_24, "01:06:48:00")
+  tab.click("Import a cue list")
+  choose_list(tab, download_csv(open_tab("/")).bytes)
+  tab.click("Import")
+  expect errors(tab) == [13, 14, 15, 16, 17].map(row => {
+    "Row {row}: This cue is queried, so nobody has confirmed its times."
+  })
+
+  expect tab.is_disabled("Undo")
+}
+
+test "a file that isn't UTF-8 is refused, with advice to paste" {
+  tab = open_tab("/")
+  draft_import(tab, tuba_clips)
+  pasted = tab.value("Cue list")
+  latin_1: List<u8> = ['Z', 'o', 0xeb, ',']
+  utf_16: List<u8> = ['E', 0, 'n', 0, 'd', 0]
+  choose_list(tab, each(latin_1, utf_16, concat([[0xff, 0xfe], utf_16])))
+  expect problem(tab).contains("UTF-8") and problem(tab).contains("paste")
+  expect tab.value("Cue list") == pasted
+  tab.type("Cue list", "Composition,Start,End")
+  expect problem(tab) == ""
+}
+
+test "Escape asks before it loses credits that were given to a file's compositions" {
+  tab = open_tab("/")
+  tab.click("Import a cue list")
+  choose_list(tab, "Composition,Start,End\r\nBonk,01050000,01050100\r\n".bytes)
+  give_credits(tab, "Give shared credits", "Runaway Teacart")
+  tab.press("escape")
+  tab.click("Keep editing")
+  expect cells(tab, "import-compositions", 2) == [teacart_writers]
 }
 
 test "the form closes if another tab takes back the recut that the list is timed to" {
