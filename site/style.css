@@ -82,7 +82,7 @@ button.primary { border: 2px solid var(--ink); box-shadow: 2px 2px 0 var(--ink);
   .top-bar .primary svg { display: none }
 
   /* A row is a card here, with three columns, and each figure under its name. */
-  :is(#cues, #compositions) tbody tr[aria-rowindex] {
+  :is(#cues, #compositions, #import-cues, #import-compositions) tbody tr[aria-rowindex] {
     display: grid;
     grid-template-columns: repeat(3, 1fr);
     gap: 0.4rem;
@@ -97,7 +97,7 @@ button.primary { border: 2px solid var(--ink); box-shadow: 2px 2px 0 var(--ink);
     & > :is(.headline, :last-child)::before { content: none }
     & > .full-line { grid-column: 1 / -1 }
   }
-  #cues tbody .times { grid-row: 3 }
+  :is(#cues, #import-cues) tbody .times { grid-row: 3 }
 }
 
 @page {

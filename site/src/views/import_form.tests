@@ -414,3 +414,21 @@ test "Undo's keys can't take back a recut while a list is timed to it" {
   tab.press_in("Add cue", "control+z")
   expect tab.count(css(".splice")) == 1
 }
+
+test "sorting the preview imports nothing" {
+  tab = open_tab("/")
+  draft_import(tab, tuba_clips)
+  tab.click(css("#import-cues th button", text: "Start"))
+  expect cells(tab, "import-cues", 1) == ["6", "5", "2–4"] and tab.is_disabled("Undo")
+}
+
+test "the preview fits a phone" {
+  set_time_limit(120s)
+  tab = open_tab("/")
+  tab.resize(360, 800)
+  draft_import(tab, ["Boing,BI,01050000,01050100", "Jam Today!,BV,01020000,01020100"])
+  give_credits(tab, "Give shared credits", "Jam Today!")
+  for part in ["dialog", "#import-cues", "#import-compositions"] {
+    expect not tab.overflows_horizontally(css(part))
+  }
+}

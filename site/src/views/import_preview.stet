@@ -29,10 +29,10 @@ view ListedCues(cues: List<ListedCue>) {
   live skipped = cues.count(cue => cue.status is none)
   live columns = [
     column("rows", "Rows", sortable: false, cell_class: "wrap"),
-    column("title", "Composition", cell_class: "wrap"),
+    column("title", "Composition", cell_class: "wrap headline"),
     column("usage", "Use"),
-    column("span.start", "Start"),
-    column("span.end", "End"),
+    column("span.start", "Start", cell_class: "times"),
+    column("span.end", "End", cell_class: "times"),
     column("status", "Status", cell_class: "wrap"),
   ]
   live table = data_table.table(

@@ -11,9 +11,9 @@ pub type Recipient = all | one(title: Text)
 pub view NewPieces(pieces: List<NewPiece>, on.credit: Recipient, on.share: Text) {
   live sharing = pieces.filter(piece => piece.source == :shared)
   live columns = [
-    column("title", "Composition", sortable: false, cell_class: "wrap"),
-    column("writers", "Writers", sortable: false, cell_class: "wrap"),
-    column("publishers", "Publishers", sortable: false, cell_class: "wrap"),
+    column("title", "Composition", sortable: false, cell_class: "wrap headline"),
+    column("writers", "Writers", sortable: false, cell_class: "wrap full-line"),
+    column("publishers", "Publishers", sortable: false, cell_class: "wrap full-line"),
     column("source", "Credits", sortable: false, cell_class: "wrap"),
   ]
   live table = data_table.table(pieces, piece => piece.title, @columns, is_paged: false)
