@@ -21,16 +21,19 @@ const lists = [
   {
     name: "250 cues with their credits",
     rows: listOf(250, n => credits.map(credit => `Piece ${n},${times(120 * n, 100)},${credit}`)),
+    lastEnd: "01:20:49:04",
     expected: { compositions: 250, music: "(25,000 frames) in 250 cues" },
   },
   {
     name: "1,000 titles with shared credits",
     rows: listOf(1000, n => `Piece ${n},${times(30 * n, 25)}`),
+    lastEnd: "01:20:49:19",
     expected: { compositions: 1000, music: "(25,000 frames) in 1,000 cues" },
   },
   {
     name: "1,000 clips that join",
     rows: listOf(1000, n => `Piece,${times(25 * (999 - n), 25)}`),
+    lastEnd: "01:17:21:16",
     expected: { compositions: 1, music: "(25,000 frames) in 1 cue" },
   },
 ];
@@ -86,7 +89,7 @@ const readSheet = page =>
     music: document.querySelector(".grand-total").textContent.match(/\(.*/)[0],
   }));
 
-for (const { name, rows, expected } of lists) {
+for (const { name, rows, lastEnd, expected } of lists) {
   await withPage(process.env.SITE, async page => {
     await beginEpisode(page);
     await click(page, "Import a cue list");
@@ -99,6 +102,13 @@ for (const { name, rows, expected } of lists) {
     if (await page.run(() => document.querySelector("#import-errors") !== null)) {
       await timed(`${name}, credits`, () => giveSharedCredits(page));
     }
+
+    // The preview only draws the rows that are in view, so the last has to be within reach.
+    await page.until(end => {
+      const cues = document.querySelector("#import-cues");
+      cues.scrollTop = cues.scrollHeight;
+      return cues.textContent.includes(end);
+    }, lastEnd);
 
     await timed(`${name}, import`, async () => {
       await click(page, "Import");

@@ -62,7 +62,7 @@ pub fn draft_insert(tab: BrowserTab, start: Str, length: Str) {
 // Opens the form, and pastes the list into it.
 pub fn draft_import(tab: BrowserTab, rows: [Str], header: Str = "Composition,Use,Start,End") {
   tab.click("Import a cue list")
-  tab.type("Cue list", "{header}\n{rows.join("\n")}")
+  tab.paste("Cue list", "{header}\n{rows.join("\n")}")
 }
 
 pub fn choose(tab: BrowserTab, menu_item: Str) {

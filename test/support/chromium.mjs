@@ -62,8 +62,13 @@ export async function withPage(site, use) {
       return reply.result.value;
     };
 
+    // A question that's asked during a reload may go unanswered, so it's asked again.
+    const falseIfReloaded = error => (error.message.includes("target navigated") ? false : Promise.reject(error));
+
     const until = async (condition, ...values) => {
-      while (!(await run(condition, ...values))) await new Promise(resolve => setTimeout(resolve, 50));
+      while (!(await run(condition, ...values).catch(falseIfReloaded))) {
+        await new Promise(resolve => setTimeout(resolve, 50));
+      }
     };
 
     await send("Page.navigate", { url: `http://127.0.0.1:${server.address().port}/` });

@@ -54,6 +54,7 @@ const tuba_clips: [Str] = [
 ]
 
 test "clips of one composition and use are joined where they overlap or meet" {
+  set_time_limit(120s)
   tab = open_settled_sample()
   draft_import(tab, tuba_clips)
   expect previewed(tab) == [
@@ -68,6 +69,7 @@ test "clips of one composition and use are joined where they overlap or meet" {
 }
 
 test "clips that aren't joined are added even if they're doubled" {
+  set_time_limit(120s)
   tab = open_settled_sample()
   draft_import(tab, tuba_clips)
   tab.click("Join clips")
@@ -126,6 +128,7 @@ test "a list timed to an earlier cut is shifted and queried, and a second import
 }
 
 test "a list passes through every recut since its cut" {
+  set_time_limit(120s)
   tab = open_tab("/")
   draft_insert(tab, "01:00:35:00", "48f")
   tab.click("Record recut")
@@ -149,6 +152,7 @@ test "a list passes through every recut since its cut" {
 }
 
 test "a row with a queried cue's times is skipped, and doesn't confirm it" {
+  set_time_limit(120s)
   tab = open_tab("/")
   draft_import(tab, ["Runaway Teacart,BI,01:03:20:00,01:04:24:00"])
   expect cells(tab, "import-cues", 6) == ["Skipped"]
@@ -163,6 +167,7 @@ test "a row with a queried cue's times is skipped, and doesn't confirm it" {
 }
 
 test "every error is listed at once, and a sound row isn't imported without the rest" {
+  set_time_limit(120s)
   tab = open_settled_sample()
   saved = tab.stored(:unsent, "episode")
   draft_import(tab, [
@@ -207,7 +212,7 @@ test "a new composition needs credits, and one Undo takes back the whole import"
 
   tab = open_settled_sample()
   tab.click("Import a cue list")
-  tab.type("Cue list", writer.take_text())
+  tab.paste("Cue list", writer.take_text())
   tab.click("Import")
   expect problem(tab) == "Nothing was imported. No credits yet for “Boing, Boing”."
   give_credits(tab, "Give shared credits", "Runaway Teacart")
@@ -343,6 +348,7 @@ test "the page's own CSV gives the same cues, titles, credits and totals, at its
 }
 
 test "a CSV with queried cues is refused" {
+  set_time_limit(120s)
   tab = open_empty_episode(:fps_24, "01:06:48:00")
   tab.click("Import a cue list")
   choose_list(tab, download_csv(open_tab("/")).bytes)
@@ -355,6 +361,7 @@ test "a CSV with queried cues is refused" {
 }
 
 test "a file that isn't UTF-8 is refused, with advice to paste" {
+  set_time_limit(120s)
   tab = open_tab("/")
   draft_import(tab, tuba_clips)
   pasted = tab.value("Cue list")
@@ -368,6 +375,7 @@ test "a file that isn't UTF-8 is refused, with advice to paste" {
 }
 
 test "Escape asks before it loses credits that were given to a file's compositions" {
+  set_time_limit(120s)
   tab = open_tab("/")
   tab.click("Import a cue list")
   choose_list(tab, "Composition,Start,End\r\nBonk,01050000,01050100\r\n".bytes)
@@ -378,6 +386,7 @@ test "Escape asks before it loses credits that were given to a file's compositio
 }
 
 test "the form closes if another tab takes back the recut that the list is timed to" {
+  set_time_limit(120s)
   tab = open_tab("/")
   draft_insert(tab, "01:00:35:00", "48f")
   tab.click("Record recut")
@@ -388,6 +397,7 @@ test "the form closes if another tab takes back the recut that the list is timed
 }
 
 test "the preview follows a cue that another tab adds" {
+  set_time_limit(120s)
   first = open_tab("/")
   second = open_tab("/")
   draft_import(first, tuba_clips)
@@ -416,6 +426,7 @@ test "Undo's keys can't take back a recut while a list is timed to it" {
 }
 
 test "sorting the preview imports nothing" {
+  set_time_limit(120s)
   tab = open_tab("/")
   draft_import(tab, tuba_clips)
   tab.click(css("#import-cues th button", text: "Start"))

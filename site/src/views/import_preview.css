@@ -3,7 +3,7 @@ p { margin: 0; max-width: none }
 .preview :global(h3) { font-size: 1rem }
 abbr { text-decoration: none }
 
-/* A long list scrolls by itself, to keep the form's buttons within reach. */
+/* A long list scrolls by itself, to keep the form's buttons within reach. A table only draws the rows in view. */
 .alert, .preview :global(.whole-table) { max-height: 19rem; overflow: auto }
 .preview :global(.whole-table) { border: 1.5px solid var(--ink); border-radius: var(--radius) }
 .alert { display: block; margin: 0; list-style: none; overflow-wrap: anywhere }

@@ -3,7 +3,6 @@ import extra/data_table { column }
 import ../cue_list/preview { ListedCue, Preview }
 import ../desk
 import ./parts { StatusTags, stamp }
-import ./whole_table { WholeTable }
 
 pub view ImportPreview(preview: Preview, children: view()) {
   <section class="preview" aria-label="What this import would do">
@@ -44,7 +43,7 @@ view ListedCues(cues: List<ListedCue>) {
   )
 
   <h3>"{(cues.size - @skipped).with_noun("cue", "cues")} to add, {@skipped} to skip"</h3>
-  <WholeTable rows={@table} id="import-cues" label="Cues in the list" empty="">
+  <data_table.Table class="whole-table" table={@table} id="import-cues" label="Cues in the list">
     view cell(cue, field) {
       match field {
         "rows" => "{write_rows(cue.rows)}"
@@ -55,7 +54,7 @@ view ListedCues(cues: List<ListedCue>) {
         else => <Fate cue={cue}/>
       }
     }
-  </WholeTable>
+  </data_table.Table>
 }
 
 view Fate(cue: ListedCue) {

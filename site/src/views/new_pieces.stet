@@ -2,7 +2,6 @@
 import extra/data_table { column }
 import ../cue_list/preview { NewPiece }
 import ./parts { Credits }
-import ./whole_table { WholeTable }
 
 // Whom a set of credits is for: all the new compositions that have no other, or just one.
 pub type Recipient = all | one(title: Text)
@@ -27,7 +26,12 @@ pub view NewPieces(pieces: List<NewPiece>, on.credit: Recipient, on.share: Text)
       </button>
     }
   </div>
-  <WholeTable rows={@table} id="import-compositions" label="New compositions" empty="">
+  <data_table.Table
+    class="whole-table"
+    table={@table}
+    id="import-compositions"
+    label="New compositions"
+  >
     view cell(piece, field) {
       match field {
         "title" => <b>{piece.title}</b>
@@ -40,7 +44,7 @@ pub view NewPieces(pieces: List<NewPiece>, on.credit: Recipient, on.share: Text)
         />
       }
     }
-  </WholeTable>
+  </data_table.Table>
 }
 
 view Source(piece: NewPiece, on.credit, on.share) {
