@@ -161,7 +161,11 @@ pub fn remove_composition(id: Int) {
 }
 
 pub fn import_list(compositions: [Composition], cues: [Cue]) {
-  change(it => it.add_all(compositions, cues))
+  change(it => {
+    claim it.only_adds_to(old it)
+
+    it.add_all(compositions, cues)
+  })
 }
 
 pub fn record(recut: Recut) { change(it => it.record(recut)) }

@@ -69,10 +69,21 @@ pub fn Cue.after(self, recut: Recut) -> Cue {
   Cue { ..self, span, query }
 }
 
+// What a cue becomes as each of these recuts is recorded in turn.
+pub spec fn carried(cue: Cue, recuts: [Recut]) -> Cue? {
+  last = recuts.last() else return cue
+  earlier = try carried(cue, recuts[..recuts.size - 1])
+  if last.has_room_for(earlier.span) { earlier.after(last) } else { none }
+}
+
 // Is none if a recut would push the cue past the last frame that can be counted.
 pub fn Cue.after_all(self, recuts: [Recut]) -> Cue? {
+  claim result == carried(self, recuts)
+
   var cue = copy self
-  for recut in recuts {
+  for done, recut in recuts {
+    invariant cue == carried(self, recuts[..done])
+
     if not recut.has_room_for(cue.span) { return none }
     cue = cue.after(recut)
   }

@@ -268,8 +268,23 @@ pub spec fn Episode.only_adds_to(self, before: Episode) -> Bool {
 
 // A cue's composition is either one of the episode's, or one that's added with it.
 pub fn Episode.add_all(edit self, compositions: [Composition], cues: [Cue]) {
-  claim if fails { identical(self, old self) }
-  claim @only_adds_to(old self)
+  spec before = old self
+  claim succeeds
+    == (before.are_titles_free(compositions) and every cue in cues {
+      before.picture.contains(cue.span)
+        and (before.compositions.has(cue.composition_id)
+          or 0 <= cue.composition_id - before.next_id < compositions.size)
+    })
+
+  claim if fails { identical(self, before) }
+  claim @only_adds_to(before)
+  claim if succeeds {
+    @cues.values() == before.cues.values() + cues
+      and @compositions.values() == before.compositions.values() + compositions
+      and every position, composition in compositions {
+        @compositions.get(before.next_id + position) == composition
+      }
+  }
 
   @check_titles(compositions)
   for cue in cues {
@@ -278,22 +293,75 @@ pub fn Episode.add_all(edit self, compositions: [Composition], cues: [Cue]) {
     if not @picture.contains(cue.span) { fail Refusal.outside_picture }
   }
 
-  for composition in compositions {
+  for done, composition in compositions {
+    invariant @next_id == before.next_id + done and identical(@cues, before.cues)
+    invariant @only_adds_to(before) and every id, _ in @compositions { id < @next_id }
+    invariant @compositions.values() == before.compositions.values() + compositions[..done]
+    invariant every position in 0..done {
+      @compositions.get(before.next_id + position) == compositions[position]
+    }
+
     @compositions[@next_id] = composition
     @next_id += 1
   }
 
-  for cue in cues {
+  prove every cue in cues {
+    @picture.contains(cue.span) and @compositions.has(cue.composition_id)
+  }
+
+  for done, cue in cues {
+    invariant @next_id == before.next_id + compositions.size + done
+    invariant @only_adds_to(before) and every id, _ in @cues { id < @next_id }
+    invariant @cues.values() == before.cues.values() + cues[..done]
+    invariant every _, kept in @cues {
+      @picture.contains(kept.span) and @compositions.has(kept.composition_id)
+    }
+
     @cues[@next_id] = cue
     @next_id += 1
   }
 }
 
+spec fn Episode.are_titles_free(self, added: [Composition]) -> Bool {
+  every later in 0..added.size {
+    @is_title_free(added[later].title, none) and every earlier in 0..later {
+      title_key(added[earlier].title) != title_key(added[later].title)
+    }
+  }
+}
+
 // Calling `check_title` for each would work out every key again, which is slow for a long list.
 fn Episode.check_titles(self, added: [Composition]) {
+  claim succeeds == @are_titles_free(added)
+  claim if succeeds { have_different_titles(@compositions.values() + added) }
+
   var keys = Set.of(@compositions.values().map(composition => title_key(composition.title)))
-  for composition in added {
+  for done, composition in added {
+    invariant @are_titles_free(added[..done])
+    invariant every it in added[..done] {
+      unicode.name_key(it.title) returns _ and title_key(it.title) returns _
+    }
+
+    invariant every key: Text {
+      keys.has(key)
+        == (@compositions.values().any(it => title_key(it.title) == key)
+          or added[..done].any(it => title_key(it.title) == key))
+    }
+
+    prove keys.has(title_key(composition.title))
+      == not (@is_title_free(composition.title, none) and every earlier in 0..done {
+        title_key(added[earlier].title) != title_key(composition.title)
+      })
+
     if not keys.add(title_key(composition.title)) { fail Refusal.title_taken(composition.title) }
+  }
+
+  spec all = @compositions.values() + added
+  prove every it in all { unicode.name_key(it.title) returns _ }
+  prove every later in 0..all.size {
+    every earlier in 0..later {
+      unicode.name_key(all[earlier].title) != unicode.name_key(all[later].title)
+    }
   }
 }
 
