@@ -98,6 +98,19 @@ test "an earlier cut's picture follows a later correction" {
   expect not is_within_cut(each(frames(1299, 1600), frames(1300, 1601)), episode, 0)
 }
 
+test "however the picture was corrected, clips within their cut still fit once joined" (
+  drawn: DrawnList,
+  recuts: DrawnRecuts,
+  start: Small,
+  extra: Small,
+) {
+  var episode = episode_with([])
+  record_all(edit episode, recuts)
+  episode.set_picture(:fps_24, frames(1000 + start, 1001 + start + extra))
+  inside = clips_of(drawn, 1000).filter(clip => is_within_cut(clip.span, episode, 0))
+  expect episode.add_all([], cues_to_add(arrivals(episode, merge(inside, true), 0))) succeeds
+}
+
 test "only a cue of the same composition, use and times is skipped, queried or not" {
   var episode = episode_with([cue_at(1100, 1300)])
   episode.record(trim(1200, 1300))

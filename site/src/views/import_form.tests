@@ -144,6 +144,8 @@ test "a list passes through every recut since its cut" {
   tab.type("Timed to", "The cut before recut 2 (Inserted scene, 01:00:35:00 to 01:00:37:00)")
   expect errors(tab) == ["Row 5: That's outside the picture as it was before recut 2."]
   expect cells(tab, "import-cues", 5) == ["01:04:34:00", "01:04:42:00", "01:04:32:00"]
+  tab.type("Timed to", "The current cut")
+  expect cells(tab, "import-cues", 5) == ["01:04:32:00", "01:04:40:00", "01:04:30:00"]
 
   tab.type("Timed to", first_cut)
   tab.click("Import")
