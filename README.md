@@ -5,7 +5,7 @@ A cue sheet lists every piece of music in an episode, and decides who gets the r
 It's written in Stet, whose pages are experimental, and has only been tried in Chromium.
 
     stet run --watch    # serves it at http://127.0.0.1:8080, with Node 22.15 or later
-    stet test           # runs the tests, and with --scripts reads back real PDFs too
+    stet test           # runs the tests, and with --scripts real PDFs and long imports too
     stet prove          # proves the claims
 
 ## Using it
@@ -39,6 +39,17 @@ The page asks before Escape or leaving would lose what's typed in a form, and be
 
 An import is all or nothing, only adds, and gives exactly what the preview showed. Importing the same list again with the same choices adds nothing. One Undo takes it back.
 
+A thousand rows are previewed in under half a second. Importing them takes about a second if they make 250 cues, and four if they make 1,000. If all 1,000 overlap each other, the page takes 17 seconds to list that.
+
+Where the ticket was silent:
+
+- Two columns with the same known name are an error, since either could be meant. Blank rows may come before the names. A row with text only in ignored columns counts as blank.
+- A quotation mark in the middle of a cell is text. A line break in a cell becomes a space. After a row with broken quoting, the next line counts as the next row.
+- A credit needs a role, and a role alone is no credit. "Queried" is matched in any capitals, but a Frame rate has to be exact, as in `24 fps`.
+- The `'` that the CSV puts before a title such as `007` is only taken off if the list still has the column "Composition's total frames". In any other list, `'80s Montage` keeps its apostrophe.
+- A composition that lists the very same credit twice doesn't come back from its CSV, since the two count once and fall short of 100%.
+- A correction of the picture isn't logged, so it's taken to apply to earlier cuts too. A cue is within its cut's picture if the later recuts leave it within today's.
+
 ## Settled by the owner
 
 - **A cue is doubled if it shares a frame with another cue of its composition,** whatever their uses. That makes the sheet a draft, and can't be confirmed away. Such a cue can still be entered, saved and opened, and counts in full in its total.
@@ -69,6 +80,10 @@ The rules are in site/src/rules, which has no vars or views. These are proved fo
 - **The times offered for a query are right.** The old length begins at the cue's start, and is offered whenever it differs and fits, unless the cue was trimmed away. A split is offered when one inserted scene is all that has crossed the cue, and leaves out exactly that scene, wherever it has since moved. Both add up to the length that was last confirmed.
 - **Settling a query gives the cue just those times,** with the same composition and use. A split's second half becomes one more such cue. Nothing else changes.
 - **An edit changes only what it names.** That covers adding, changing or removing a cue or a composition, and correcting the picture. Each is accepted exactly if it's valid, and one that's refused changes nothing. A new episode keeps all of the compositions or none, as asked.
+- **An import is all or nothing, and only adds.** It adds exactly the compositions and cues that it's given, and changes no cue, query, composition or recut that was there. It's accepted exactly if the titles are free, and each cue has a composition and is within the picture.
+- **Merging a list's rows loses no frame of music and makes none up,** for any composition and use. Joined cues of one composition and use never overlap or meet. Without joining, they're just the listed times, once each.
+- **A cue timed to an earlier cut arrives with the times and query that it would have had** if it had been entered then, and the same recuts recorded.
+- **A cue is marked to be skipped exactly if the episode had one** with that composition, use and times. Importing the same cues again adds none. That a list's titles then find the same compositions is only tested.
 - **Every cue lies within the picture, and has a composition.**
 - **The sheet's list has each cue once,** numbered in order of start, with its own use, times and length, and its own composition's title, writers and publishers. It's marked as queried or doubled exactly if it is.
 - **Each composition has one total,** with its own title and credits, and the count and summed frames of its cues. It's marked as queried or doubled exactly if one of them is.
@@ -94,6 +109,8 @@ These are only tested:
 - That titles which read the same match, and that the forms refuse a name that shows nothing.
 - That the forms pass on what was typed, and that each button acts on its own cue, with its own answer.
 - All that's made from the sheet's lines and totals: the tables, the timeline, the recut's preview and diagram, the printout and the CSV.
+- Reading a cue list: its cells, errors and row numbers, matching its titles, whose credits each composition gets, and whether a row is within an earlier cut's picture.
+- That an import is given just what its preview showed, that any error stops it, and that copied credits are those of the chosen composition. test/long_list.mjs runs a thousand rows through the built page.
 - Which cues a doubled cue's card pairs it with, and how many frames they share.
 - Each printed page's heading and number, and the date. test/printed_pages.mjs reads them from Chromium's PDFs, on Letter and A4.
 - That every unreadable text is offered and downloads unchanged, and that discarding one leaves the open episode as it was.
@@ -109,11 +126,12 @@ These are checked as the page runs:
 
 ## The code
 
-In site/src, desk.stet holds the open episode and makes every change to it, and unread.stet has the texts that couldn't be read. The `entry` files read what's typed, and views/ draws the page.
+In site/src, desk.stet holds the open episode and makes every change to it, and unread.stet has the texts that couldn't be read. The `entry` files read what's typed, cue_list/ reads a list and previews its import, and views/ draws the page.
 
 The page uses Stet's look, data table, undo, dialogs, toasts, tabs, menus, tooltips, shortcuts, combobox, file button and icons. It leaves these:
 
 - extra/zoomable enlarges a picture both ways, but the timeline has to stretch only in time, and mark its ruler more finely as it does.
 - extra/diff_view compares text, and a recut's before and after are spans of time.
+- The data table's grid would edit a cue list cell by cell, but a list with broken quoting or a missing column has to be corrected as text.
 - extra/sortable and extra/panes have no job here, since timecode orders the cues and the page is one column.
 - The combobox's MultiSelect has no place for each writer's role, society and share.
