@@ -12,13 +12,13 @@ It's written in Stet, whose pages are experimental, and has only been tried in C
 
 The first visit opens a made-up episode that has just been trimmed. Play with that, or choose **Begin your own**.
 
-1. **Add cue** takes a composition, its use, and its start and end, typed as `01:02:03:04` or `01020304`. A composition's writers and publishers are entered once, however often it's heard, and can be copied from another. **Import a cue list** takes many cues at once, as described below.
+1. **Add cue** takes a composition, its use, and its start and end, typed as `01:02:03:04` or `01020304`. A composition's writers and publishers are entered once, however often it's heard, and can be copied from another. **Import a cue list** takes many cues at once, and **Add a credit** gives a late credit to many compositions. Both are described below.
 2. **Record a recut** takes a trim or an inserted scene, and draws what it would do before you record it. Later cues shift, and those that it crosses are queried.
 3. **Settle each query** on its yellow card. Confirm the new times, keep the old length, split the cue around the new scene, or enter other times.
 4. **Mend any doubled cues** on their composition's red card. It says how many frames they share, and lets you edit or remove each.
 5. **Cue sheet** prints the cues and each composition's total time, or downloads them as CSV. While any cue is queried or doubled, both mark it, and the printout is stamped as a draft.
 
-Every printed page gives the episode's title, series and number, the stamp's words, and its place, as in "Page 2 of 14". The first also gives the date of printing. **Print from Chromium,** version 131 or later, since other browsers may leave these out. The page's number is in the bottom margin, so keep the default margins. Chromium stops repeating the heading once it fills a quarter of the page, which takes over 800 characters of ordinary text.
+Every printed page gives the episode's title, series and number, the stamp's words, and its place, as in "Page 2 of 14". The first also gives the date of printing. The writers and publishers get all the width that the other columns can spare. **Print from Chromium,** version 131 or later, since other browsers may leave these out. The page's number is in the bottom margin, so keep the default margins. Chromium stops repeating the heading once it fills a quarter of the page, which takes over 800 characters of ordinary text.
 
 The browser keeps one episode, and saves it at each change. **Episode → Save a copy** makes a file that you can open again. Undo goes back 200 changes, until the page is reloaded or another tab changes the episode.
 
@@ -34,7 +34,7 @@ The page asks before Escape or leaving would lose what's typed in a form, and be
 - **Times and shares are read as in the forms.** Uses and roles go by name, or uses by code. A blank use is background instrumental.
 - **Rows become cues in three steps.** Those with the same composition, use and times are one cue, and with **Join clips** so are those of one composition and use that overlap or meet. If the list is timed to the cut before a recut, its cues then pass through that recut and all later ones, as if entered back then. Last, a cue is skipped if the episode already had one with that composition, use and times. The rest are added, even if doubled.
 - **An existing composition keeps its credits,** and the preview warns if the list gives it others. A new one is spelled as in its first row, and takes the credits in its rows, where identical ones count once. Those with none share one set that you type or copy, unless you give them their own.
-- **The preview** has each cue's final times and rows, whether it will be skipped, queried or doubled, each new composition's credits, and the sheet's stamp.
+- **The preview** has each cue's final times and rows, whether it will be skipped, queried or doubled, each new composition's credits, and the sheet's stamp. It names the columns that are ignored, which doesn't stop the import.
 - **Any error stops the whole import,** and all are listed, by row or by composition. They are a missing column, broken quoting, an unknown use or role, anything that the forms would refuse, a cue outside its cut's picture, a new composition's side that doesn't total 100%, a Frame rate that isn't the episode's as the page writes it, and a Status that begins "Queried".
 
 An import is all or nothing, only adds, and gives exactly what the preview showed. Importing the same list again with the same choices adds nothing. One Undo takes it back.
@@ -44,11 +44,28 @@ A thousand rows are previewed in under half a second. Importing them takes about
 Where the ticket was silent:
 
 - Two columns with the same known name are an error, since either could be meant. Blank rows may come before the names. A row with text only in ignored columns counts as blank.
+- An ignored column with no heading is named by its number, if it has any text. The page's own CSV has ignored columns too, such as Length.
 - A quotation mark in the middle of a cell is text. A line break in a cell becomes a space. After a row with broken quoting, the next line counts as the next row.
 - A credit needs a role, and a role alone is no credit. "Queried" is matched in any capitals, but a Frame rate has to be exact, as in `24 fps`.
 - The `'` that the CSV puts before a title such as `007` is only taken off if the list still has the column "Composition's total frames". In any other list, `'80s Montage` keeps its apostrophe.
-- A composition that lists the very same credit twice doesn't come back from its CSV, since the two count once and fall short of 100%.
+- A composition that still has two identical credits doesn't come back from its CSV, since the two count once and fall short of 100%.
 - A correction of the picture isn't logged, so it's taken to apply to earlier cuts too. A cue is within its cut's picture if the later recuts leave it within today's.
+
+## Adding a late credit
+
+**Add a credit**, beside Add composition, takes one name, role, society and share, read as in the composition form. Tick the compositions that get it, or tick them all at the head of the list.
+
+- **The new credit comes last on its role's side,** with just that share. The others on that side shrink in proportion, to within 0.01, so 75 and 25 become 67.5 and 22.5 when a newcomer gets 10.
+- **Nothing else changes:** no other composition, nothing on the other side, and no cue, query or recut.
+- **Each ticked composition shows its old and new shares.** Saving gives exactly those, in all of them or in none. One Undo takes it back.
+- **Nothing is saved** if nothing is ticked, if the share is 100, or if a ticked composition already has that name in that role. Names match as titles do, and the message names each such composition.
+
+Where the ticket was silent:
+
+- **Nobody's share shrinks to nothing.** If the others can't each keep 0.01 and stay within 0.01 of their proportion, nothing is saved, and the message names each such composition. Two writers can't share what a newcomer's 99.99 leaves.
+- The odd hundredths go to the shares that are nearest to earning them, and in a tie to those listed first.
+- Shrinking can make two credits identical, if they differed only by a little in their shares. They stay two rows.
+- The list follows another tab's change of shares. The form closes if that tab removes or renames a composition.
 
 ## Settled by the owner
 
@@ -58,6 +75,7 @@ Where the ticket was silent:
 - **Correcting the picture's start or end isn't a recut.** It moves no cue and queries none, even if the picture really was edited.
 - **Only Undo takes back a recut or a removal.** After a reload, a mistaken recut needs an opposite one, and both stay in the log.
 - **Shares are exact to a hundredth of a percent.** Thirds are 33.34, 33.33 and 33.33. A piece with no publisher still needs a row, such as "Public domain" at 100%.
+- **The forms refuse two identical credits,** and advise one row with their sum. That's taken to mean the very same name, role, society and share, as in an import. A saved episode with such a pair still opens.
 - **"Save and confirm" clears a cue's query,** whatever was changed.
 
 ## Where the brief was silent
