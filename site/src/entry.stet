@@ -1,6 +1,7 @@
 // Reads what's typed in the forms, and words what is wrong with it.
 import ./rules/composition { Flaw }
 import ./rules/episode { Episode, Refusal }
+import ./rules/late_credit { Obstacle }
 import ./rules/span { Span }
 import ./rules/timecode { Frames, Misreading, Rate }
 
@@ -45,6 +46,7 @@ pub fn explain(refusal: Refusal, episode: Episode) -> Problem {
     :composition_in_use => "A cue still uses that composition."
     :title_taken(title) =>
       "“{title}” is already listed. If this is another piece, add something to its title."
+    :credit_blocked(titles) => explain_blocked(titles)
     :outside_picture =>
       "That's outside the picture, which runs from {write_span(episode.rate, episode.picture)}."
     :no_picture_left => "That would leave no picture."
@@ -56,6 +58,21 @@ pub fn explain(refusal: Refusal, episode: Episode) -> Problem {
   }
 
   Problem { message }
+}
+
+pub table describe_obstacle(obstacle: Obstacle) -> Str {
+  :already_credited => "That name already has that role"
+  :no_room          => "That would leave a share under 0.01%"
+}
+
+fn explain_blocked(blocked: [(Text, Obstacle)]) -> Text {
+  sentences = Obstacle.all.filter_map(obstacle => {
+    titles = blocked.filter(it => it.1 == obstacle).map(it => "“{it.0}”")
+    if titles.is_empty() { return none }
+    "{describe_obstacle(obstacle)} in {titles.join(", ")}."
+  })
+
+  sentences.join(" ")
 }
 
 pub fn explain_flaw(flaw: Flaw) -> Problem {

@@ -2,8 +2,9 @@
 // no handler can break its claims.
 import json { Json }
 import unicode
-import ./composition { Composition }
+import ./composition { Composition, Credit }
 import ./cue { Cue, keeps_query }
+import ./late_credit { Obstacle, gains, with_credit }
 import ./names { title_key }
 import ./recut { Recut }
 import ./span { Span }
@@ -23,6 +24,7 @@ pub type Refusal =
   | no_such_composition
   | composition_in_use
   | title_taken(title: Text)
+  | credit_blocked(titles: List<(Text, Obstacle)>)
   | outside_picture
   | no_picture_left
   | past_midnight
@@ -208,6 +210,46 @@ pub fn Episode.remove_composition(edit self, id: Int) {
 
   if @cues.any((_, cue) => cue.composition_id == id) { fail Refusal.composition_in_use }
   _ = @compositions.swap_remove(id) else fail Refusal.no_such_composition
+}
+
+// Whether this is `before`, with that credit in just these compositions.
+pub spec fn Episode.only_credits(self, before: Episode, ids: [Int], added: Credit) -> Bool {
+  @is_same_film_as(before)
+    and identical(@cues, before.cues)
+    and @compositions.keys() == before.compositions.keys()
+    and every id, was in before.compositions {
+      if ids.has(id) { gains(was, added, @compositions[id]) } else { @compositions[id] == was }
+    }
+}
+
+// The refusal names every composition that can't take the credit, in the order of `ids`.
+pub fn Episode.add_credit(edit self, ids: [Int], added: Credit) {
+  require not unicode.trim(added.name).is_empty()
+  spec before = old self
+  claim succeeds == every id in ids {
+    before.compositions.get(id) is some(was) and with_credit(was, added) succeeds
+  }
+
+  claim if succeeds { @only_credits(before, ids, added) } else { identical(self, before) }
+
+  // The form shows what `with_credit` gives.
+  claim if succeeds {
+    every id in ids {
+      @compositions.get(id) == with_credit(before.compositions[id], added)
+    }
+  }
+
+  var credited = Map<Int, Composition>(), blocked = List<(Text, Obstacle)>()
+  for id in ids {
+    was = @compositions.get(id) else fail Refusal.no_such_composition
+    credited[id] = with_credit(was, added) catch obstacle {
+      blocked.push((was.title, obstacle))
+      continue
+    }
+  }
+
+  if not blocked.is_empty() { fail Refusal.credit_blocked(blocked) }
+  for id, composition in credited { @compositions[id] = composition }
 }
 
 spec fn Episode.differs_only_in_cue(self, before: Episode, id: Int) -> Bool {

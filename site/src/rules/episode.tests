@@ -1,3 +1,4 @@
+import ./composition { Share }
 import ./examples { cue_at, episode_with, frames, insert, trim, tune }
 
 test "a recut leaves earlier cues, queries those that it crosses and moves the rest" {
@@ -50,6 +51,34 @@ test "compositions and cues are added all together, or not at all" {
   episode.add_all(added, [reel, cue_at(1900, 2000)])
   expect episode.cues.values() == [cue_at(1100, 1900), reel, cue_at(1900, 2000)]
   expect episode.composition_of(reel).title == "Reel" and episode.compositions.size == 4
+}
+
+fn arranger(name: Str, share: Share) -> Credit {
+  Credit { name, role: :arranger, society: "", share }
+}
+
+test "a late credit goes once to each chosen composition, and changes nothing else" {
+  var before = episode_with([cue_at(1100, 1900)])
+  before.record(trim(1500, 1600))
+  var episode = copy before
+  episode.add_credit([2, 2], arranger("Bo", 10))
+  expect episode.compositions[2].writers.credits.map(credit => credit.share) == [90, 10]
+  episode.replace_composition(2, tune("Galop"))
+  expect episode == before
+}
+
+test "a late credit goes to all of the compositions or none, and each one in the way is named" {
+  var episode = episode_with([])
+  (polka, reel) = (episode.add_composition(tune("Polka")), episode.add_composition(tune("Reel")))
+  episode.add_credit([2, reel], arranger("Bo", 10))
+  episode.add_credit([polka], arranger("Cy", 10))
+  before = copy episode
+  named: List<(Text, Obstacle)> = [
+    ("Galop", :already_credited), ("Polka", :no_room), ("Reel", :already_credited),
+  ]
+  expect episode.add_credit([1, 2, polka, reel], arranger("BO", 99.99)) fails :credit_blocked(named)
+  expect episode.add_credit([1, 99], arranger("Di", 10)) fails :no_such_composition
+  expect episode == before
 }
 
 test "the rate can change until there's a cue or a recut" {
