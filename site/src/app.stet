@@ -18,6 +18,7 @@ import ./views/cue_table { CueTable }
 import ./views/doubles { Doubles }
 import ./views/episode_form { EpisodeForm }
 import ./views/import_form { ImportForm }
+import ./views/late_credit_form { LateCreditForm }
 import ./views/masthead { Masthead }
 import ./views/queries { Queries }
 import ./views/recut_form { RecutForm }
@@ -52,19 +53,23 @@ claim never uses desk.save_cue except [CueForm]
 claim never uses desk.answer_query except [queries.QueryCard]
 claim never uses desk.remove_cue except [queries.QueryCard, doubles.DoubledCue, CueTable]
 
-// An edit keeps each composition and its credits, unless its form saved it or the list removed it.
+// An edit keeps each composition and its credits, unless its form saved it, the list removed it, or
+// it was ticked for a late credit.
 claim before desk.save_edit(was, now) {
   every id, composition in was.compositions {
     now.compositions.get(id) == composition
       or Episode.replace_composition(_, id) returned _
       or Episode.remove_composition(_, id) returned _
+      or any Episode.add_credit(_, ticked) returned _ { ticked.has(id) }
   }
 }
 
 claim never uses Episode.replace_composition except [desk.save_composition]
 claim never uses Episode.remove_composition except [desk.remove_composition]
+claim never uses Episode.add_credit except [desk.add_credit]
 claim never uses desk.save_composition except [CompositionForm]
 claim never uses desk.remove_composition except [CompositionTable]
+claim never uses desk.add_credit except [LateCreditForm]
 
 // No edit changes the rate once there's a cue or a recut.
 claim before desk.save_edit(was, now) {
@@ -143,6 +148,7 @@ view OpenForm() {
 
   match form {
     :composition(id) => <CompositionForm id={id} on.close={forms.close()}/>
+    :late_credit => <LateCreditForm on.close={forms.close()}/>
     :details => <EpisodeForm is_new={false} on.close={forms.close()}/>
     :new_episode => <EpisodeForm is_new={true} on.close={forms.close()}/>
     :cue_list => <ImportForm on.close={forms.close()}/>

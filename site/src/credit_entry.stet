@@ -52,6 +52,18 @@ pub fn split_of(side: Side, credits: [Credit]) -> Split {
   }
 }
 
+// A late credit joins others, so it can't have everything.
+pub fn read_late_credit(row: CreditRow) -> Credit {
+  credit = read_credit("the new credit", row)
+  if credit.share == 100 {
+    fail Problem {
+      message: "A share of 100 would leave nothing for the other {row.role.side.name}.",
+    }
+  }
+
+  credit
+}
+
 fn read_credit(label: Str, row: CreditRow) -> Credit {
   name = read_name(label, row.name)
   share = read_share_of(name, row.share)

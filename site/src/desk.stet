@@ -7,7 +7,7 @@ import widgets/toasts
 import ./entry { Problem, explain }
 import ./forms
 import ./rules/answer { Answer, settle }
-import ./rules/composition { Composition }
+import ./rules/composition { Composition, Credit }
 import ./rules/cue { Cue }
 import ./rules/episode { Details, Episode, Refusal }
 import ./rules/recut { Recut }
@@ -158,6 +158,14 @@ pub fn save_composition(id: Int?, composition: Composition) -> Int {
 
 pub fn remove_composition(id: Int) {
   change(it => it.remove_composition(id)) catch found { report(found) }
+}
+
+pub fn add_credit(ids: [Int], credit: Credit) {
+  change(it => {
+    claim if succeeds { it.only_credits(old it, ids, credit) }
+
+    it.add_credit(ids, credit)
+  })
 }
 
 pub fn import_list(compositions: [Composition], cues: [Cue]) {

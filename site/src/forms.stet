@@ -2,7 +2,14 @@
 import ./rules/episode { Episode }
 
 // A form with no id makes a new entry.
-pub type Form = cue(id: Int?) | composition(id: Int?) | cue_list | recut | details | new_episode
+pub type Form =
+  | cue(id: Int?)
+  | composition(id: Int?)
+  | late_credit
+  | cue_list
+  | recut
+  | details
+  | new_episode
 
 pub var current: Form? = none
 
@@ -22,6 +29,7 @@ pub fn Form.outlasts(self, was: Episode, now: Episode) -> Bool {
   match self {
     :composition(none) => true
     :composition(some(id)) => was.compositions.get(id) == now.compositions.get(id)
+    :late_credit => keeps_titles
     :cue(none) => is_same_film and keeps_titles
     :cue(some(id)) => is_same_film and keeps_titles and was.cues.get(id) == now.cues.get(id)
     :cue_list | :recut | :details => is_same_film

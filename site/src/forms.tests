@@ -40,6 +40,8 @@ table outdates(entry: Entry, change: Change) -> Bool {
   :new_composition | _                                    => false
   :composition     | :its_composition                     => true
   :composition     | _                                    => false
+  :late_credit     | :its_composition                     => true
+  :late_credit     | _                                    => false
   _                | :recut or :picture or :episode_title => true
   :cue or :new_cue | :its_composition                     => true
   :cue             | :its_cue                             => true

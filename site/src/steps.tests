@@ -65,6 +65,17 @@ pub fn draft_import(tab: BrowserTab, rows: [Str], header: Str = "Composition,Use
   tab.paste("Cue list", "{header}\n{rows.join("\n")}")
 }
 
+// Opens the form, types the credit, and ticks those compositions.
+pub fn draft_credit(tab: BrowserTab, name: Str, job: Str, society: Str, share: Str, titles: [Str]) {
+  show(tab, "Compositions")
+  tab.click("Add a credit")
+  tab.type("Name of new credit", name)
+  tab.type("Role of new credit", job)
+  tab.type("Society of new credit", society)
+  tab.type("Share of new credit", share)
+  for title in titles { tab.click("Select {title}") }
+}
+
 pub fn choose(tab: BrowserTab, menu_item: Str) {
   tab.click("Episode")
   tab.click(menu_item)
@@ -104,6 +115,7 @@ pub type Entry =
   | cue_list
   | new_composition
   | composition
+  | late_credit
   | recut
   | details
   | new_episode
@@ -136,6 +148,10 @@ pub fn fill_in(tab: BrowserTab, entry: Entry) {
       show(tab, "Compositions")
       tab.click("Edit Jam Today!")
       tab.type("Society of writer 1", "PRS")
+    }
+    :late_credit => {
+      draft_credit(tab, "Zed", "Arranger", "PRS", "10", ["Jam Today!"])
+      tab.focus("Share of new credit")
     }
     :recut => draft_trim(tab, "01:00:31:00", "01:00:32:00")
     :details => {

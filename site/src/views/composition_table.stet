@@ -24,9 +24,14 @@ pub view CompositionTable() {
 
   <div class="row">
     <data_table.Search table={@table} label="Search compositions"/>
-    <button class="end" on.click={forms.open(:composition(none))}>
-      <Icon name={icons.plus}/>"Add composition"
-    </button>
+    <div class="row end">
+      <button on.click={forms.open(:late_credit)}>
+        <Icon name={icons.user_plus}/>"Add a credit"
+      </button>
+      <button on.click={forms.open(:composition(none))}>
+        <Icon name={icons.plus}/>"Add composition"
+      </button>
+    </div>
   </div>
   <WholeTable
     rows={@table}

@@ -12,6 +12,7 @@ legend { padding: 0 0 0.4rem; font-weight: 800 }
 @media (max-width: 40rem) {
   .credit { grid-template-columns: minmax(0, 3fr) minmax(0, 2fr) 3rem 2.5rem; margin-bottom: 0.5rem }
   .name { grid-column: 1 / 4 }
+  .name:not(:has(~ button)) { grid-column: 1 / -1 }
   .input { grid-column: 3 / 5 }
   .credit > button { grid-area: 1 / 4 }
 }

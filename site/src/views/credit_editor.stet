@@ -46,12 +46,21 @@ view SideEditor(side: Side, edit rows: List<CreditRow>) {
   <fieldset>
     <legend>{side.heading}</legend>
     for index, row in @rows {
+      label = "{side.noun} {index + 1}"
       <CreditFields
-        side={side}
-        label="{side.noun} {index + 1}"
+        roles={Role.all.filter(role => role.side == side)}
+        label={label}
         row={edit @rows[index]}
-        on.remove={@rows.retain(other => other.id != row.id)}
-      />
+      >
+        <button
+          type="button"
+          class="ghost icon"
+          aria-label="Remove {label}"
+          on.click={@rows.retain(other => other.id != row.id)}
+        >
+          <Icon name={icons.x}/>
+        </button>
+      </CreditFields>
     }
     <div class="share-bar" aria-hidden="true">
       for index, row in @rows {
@@ -75,16 +84,22 @@ view SideEditor(side: Side, edit rows: List<CreditRow>) {
   </fieldset>
 }
 
-view CreditFields(side: Side, label: Str, edit row: CreditRow, on.remove) {
+// `children` are the buttons at the end of the row.
+pub view CreditFields(
+  roles: [Role],
+  label: Str,
+  edit row: CreditRow,
+  children: view() = view() {},
+) {
   <div class="credit">
     <div class="name">
       <Combobox
-        id="name-{side.name}-{@row.id}"
+        id="name-{@row.role.side.name}-{@row.id}"
         aria-label="Name of {label}"
         placeholder="Name"
         no_options=""
         text={@row.name}
-        options={known_names(side, @row.name)}
+        options={known_names(roles, @row.name)}
         on.input={@row.name = value}
         on.pick={(@row.name, @row.society) = value}
       >
@@ -92,7 +107,7 @@ view CreditFields(side: Side, label: Str, edit row: CreditRow, on.remove) {
       </Combobox>
     </div>
     <select aria-label="Role of {label}" value={edit @row.role}>
-      for role in Role.all.filter(role => role.side == side) {
+      for role in roles {
         <option value={role.name}>{role.label}</option>
       }
     </select>
@@ -106,17 +121,16 @@ view CreditFields(side: Side, label: Str, edit row: CreditRow, on.remove) {
       />
       <span>"%"</span>
     </span>
-    <button type="button" class="ghost icon" aria-label="Remove {label}" on.click={on.remove()}>
-      <Icon name={icons.x}/>
-    </button>
+    children()
   </div>
 }
 
 // Offers the names and societies that are already on the sheet, so that each is spelled one way.
-fn known_names(side: Side, typed: Str) -> List<(Text, Text)> {
+fn known_names(roles: [Role], typed: Str) -> List<(Text, Text)> {
   var known = List<(Text, Text)>()
   for _, piece in desk.episode.compositions {
-    for credit in piece.credits(side) {
+    for credit in piece.writers.credits + piece.publishers.credits {
+      if not roles.has(credit.role) { continue }
       pair = (credit.name, credit.society)
       if text_search.contains(credit.name, typed) and not known.has(pair) { known.push(pair) }
     }
