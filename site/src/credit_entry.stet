@@ -37,13 +37,29 @@ pub fn describe_total(total: Percent) -> Text {
 
 // A row with nothing typed in it is left out.
 pub fn read_split(side: Side, rows: [CreditRow]) -> Split {
+  // An import counts identical credits once, so such a pair wouldn't come back from the CSV.
+  claim if succeeds {
+    every credit in result.credits { result.credits.count(it => it == credit) == 1 }
+  }
+
   var credits = List<Credit>()
   for index, row in rows {
     if row.name.is_blank() and row.society.is_blank() and row.share.is_blank() { continue }
     credits.push(read_credit("{side.noun} {index + 1}", row))
   }
 
-  split_of(side, credits)
+  split = split_of(side, credits)
+  for credit in credits { check_listed_once(credit, credits) }
+  split
+}
+
+fn check_listed_once(credit: Credit, credits: [Credit]) {
+  count = credits.count(other => other == credit)
+  if count == 1 { return }
+  sum = write_percent(Percent.units(credit.share.units * count))
+  fail Problem {
+    message: "{credit.name} has {count} identical credits. Give one row with their sum, {sum}%.",
+  }
 }
 
 pub fn split_of(side: Side, credits: [Credit]) -> Split {

@@ -45,6 +45,14 @@ pub fn copy_credits(tab: BrowserTab, title: Str) {
   tab.click(role(:menuitem, title))
 }
 
+// Takes a form whose only writer is Kenji Sato, and gives it two of him at 50.
+pub fn double_sato(tab: BrowserTab) {
+  tab.type("Share of writer 1", "50")
+  tab.click("Add writer")
+  tab.type("Name of writer 2", "Kenji Sato")
+  tab.type("Society of writer 2", "ASCAP")
+}
+
 // These two fill in the form, and leave it open.
 pub fn draft_trim(tab: BrowserTab, start: Str, end: Str) {
   tab.click("Record a recut")

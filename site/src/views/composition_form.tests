@@ -1,5 +1,8 @@
+import json
 import test_tabs { css, open_tab, role }
-import ../steps { Entry, cells, copy_credits, fill_in, problem, show }
+import ../rules/composition { Credit, Split }
+import ../sample { sample_episode }
+import ../steps { Entry, cells, copy_credits, double_sato, fill_in, open_file, problem, show }
 
 with test_tabs
 
@@ -43,6 +46,38 @@ test "a composition isn't saved until both sides total exactly 100%" {
   tab.type("Share of publisher 1", "60")
   tab.click("Save composition")
   expect tab.texts(css("#compositions li b"))[..5] == ["33.34%", "33.33%", "33.33%", "60%", "40%"]
+}
+
+const sato_twice = "Kenji Sato has 2 identical credits. Give one row with their sum, 100%."
+
+test "two identical credits are refused, but one person can have two roles" {
+  tab = open_tab("/")
+  show(tab, "Compositions")
+  tab.click("Edit Lament for Tuba")
+  double_sato(tab)
+  tab.click("Save composition")
+  expect problem(tab) == sato_twice and tab.stored(:unsent, "episode") is none
+
+  tab.type("Role of writer 2", "Arranger")
+  tab.click("Save composition")
+  expect cells(tab, "compositions", 2)[1]
+    == "Kenji Sato Composer, ASCAP 50% Kenji Sato Arranger, ASCAP 50%"
+}
+
+test "an episode that has two identical credits still opens, from a copy or the browser" {
+  var episode = sample_episode()
+  tuba = copy episode.compositions[5]
+  half = Credit { ..tuba.writers.credits[0], share: 50 }
+  episode.replace_composition(5, Composition(tuba.title, Split([half, half]), tuba.publishers))
+  tab = open_tab("/")
+  open_file(tab, json.encode(episode))
+  tab.reload()
+  show(tab, "Compositions")
+  expect cells(tab, "compositions", 2)[1]
+    == "Kenji Sato Composer, ASCAP 50% Kenji Sato Composer, ASCAP 50%"
+  tab.click("Edit Lament for Tuba")
+  tab.click("Save composition")
+  expect problem(tab) == sato_twice
 }
 
 test "a writer who replaces another is offered the share that's left" {

@@ -7,8 +7,8 @@ import ../rules/span { Span }
 import ../rules/timecode { Rate }
 import ../sample { sample_details }
 import ../steps {
-  cells, choose, copy_credits, draft_import, draft_insert, open_file, problem, read_stamp,
-  settle_sample, show,
+  cells, choose, copy_credits, double_sato, draft_import, draft_insert, open_file, problem,
+  read_stamp, settle_sample, show,
 }
 
 with test_tabs
@@ -300,6 +300,18 @@ test "any new composition can have its own credits, and every choice outlasts a 
   tab.click("Import")
   expect cells(tab, "cues", 2)[5..8] == ["Bonk Marisol Vega, Kenji Sato", "ZIP Zed", "ZIP Zed"]
   expect cells(tab, "cues", 4)[5] == "01:04:48:00"
+}
+
+test "two identical credits are refused in an import's shared credits, or a composition's own" {
+  set_time_limit(120s)
+  tab = open_tab("/")
+  draft_import(tab, ["Bonk,BI,01050000,01050100"])
+  tab.click(each("Give shared credits", "Give own credits, Bonk"))
+  copy_credits(tab, "Lament for Tuba")
+  double_sato(tab)
+  tab.click("Save credits")
+  expect problem(tab) == "Kenji Sato has 2 identical credits. Give one row with their sum, 100%."
+  expect errors(tab) == ["No credits yet for “Bonk”."]
 }
 
 fn choose_list(tab: BrowserTab, bytes: [u8]) {
