@@ -31,7 +31,8 @@ pub type RowCredit = blank | given(Credit) | unreadable(side: Side?)
 // What could be read of one row. Each part that's none has a fault to explain it.
 pub data Entry { row: Int, title: Text?, usage: Usage?, span: Span?, credit: RowCredit }
 
-pub data Listing { entries: List<Entry> = [], faults: List<Fault> = [] }
+// `ignored` names each column that isn't read, as the preview does.
+pub data Listing { entries: List<Entry> = [], faults: List<Fault> = [], ignored: List<Text> = [] }
 
 // Has only the columns that the list has.
 type Cells = Map<Column, Text>
@@ -46,6 +47,8 @@ pub fn read_listing(text: Str, rate: Rate) -> Listing {
   } else {
     Map()
   }
+
+  if headings is some(found) { listing.ignored = ignored_columns(found, rows[1..]) }
 
   // Anywhere else, the apostrophe of a title such as "'80s Montage" belongs to it.
   is_own_csv = headings is some(found) and found.any(heading => matches(heading, total_heading))
@@ -96,6 +99,28 @@ fn Listing.find_columns(edit self, row: Int, headings: [Text]) -> Map<Column, In
   }
 
   positions
+}
+
+// A column with no heading goes by its number, and is only worth naming if it has some text.
+fn ignored_columns(headings: [Text], rows: [Row]) -> List<Text> {
+  var filled = Set<Int>()
+  for row in rows {
+    :cells(texts) = row.content else continue
+    for position, text in texts {
+      if not text.is_empty() { filled.add(position) }
+    }
+  }
+
+  named = headings
+    .filter(
+      heading => not looks_blank(heading) and not Column.all.any(it => matches(heading, it.heading))
+    )
+    .map(heading => "“{heading}”")
+  unnamed = filled.keys()
+    .sorted()
+    .filter(position => looks_blank(headings.get(position) else ""))
+    .map(position => "column {position + 1} (no heading)")
+  named + unnamed
 }
 
 fn cell(cells: Cells, column: Column) -> Str { cells.get(column) else "" }

@@ -16,7 +16,7 @@ test "columns are found in any order and capitals, and others are ignored" {
     ",00:00:03:00,MX2,Galop,,00:00:02:00",
   ])
   zoe = Credit { name: "Zoë", role: :sub_publisher, society: "PRS", share: 12.5 }
-  expect listing.faults == []
+  expect listing.faults == [] and listing.ignored == ["“Track”", "column 10 (no heading)"]
   expect listing.entries == [
     Entry {
       row: 2,
@@ -33,6 +33,12 @@ test "columns are found in any order and capitals, and others are ignored" {
       credit: :blank,
     },
   ]
+}
+
+test "an ignored column is named if it has a heading or any text, even in a list with errors" {
+  expect read(["Title,,Start,End,Share,,", "Waltz,MX1,00000100,00000200,,,"]).ignored
+    == ["“Title”", "“Share”", "column 2 (no heading)"]
+  expect read([Column.all.map(column => column.heading.upper_ascii()).join(",")]).ignored == []
 }
 
 test "each use goes by its name or its code" {

@@ -58,7 +58,8 @@ pub fn preview_of(listing: Listing, episode: Episode, choices: Choices) -> Previ
   if errors.is_empty() and pieces.is_empty() { errors.push("The list has no cues.") }
   Preview {
     errors,
-    warnings: pieces.filter_map(piece => warning(piece, episode)),
+    warnings: ignored_warning(listing.ignored)
+      + pieces.filter_map(piece => warning(piece, episode)),
     new_pieces: new_pieces.map(piece => show_piece(piece, choices)),
     cues: show_cues(arrived, trial, episode),
     standing: if faults.is_empty() and not pieces.is_empty() { standing(trial) } else { none },
@@ -170,6 +171,12 @@ fn credit_errors(new_pieces: [Piece], choices: Choices) -> List<Text> {
 
   if not uncredited.is_empty() { errors.push("No credits yet for {uncredited.join(", ")}.") }
   errors
+}
+
+fn ignored_warning(columns: [Text]) -> List<Text> {
+  if columns.is_empty() { return [] }
+  subject = if columns.size == 1 { "This column is" } else { "These columns are" }
+  ["{subject} ignored: {columns.join(", ")}."]
 }
 
 fn warning(piece: Piece, episode: Episode) -> Text? {

@@ -193,6 +193,23 @@ test "every error is listed at once, and a sound row isn't imported without the 
   expect tab.stored(:unsent, "episode") == saved
 }
 
+test "the preview names the columns that it ignores, and the list can still be imported" {
+  set_time_limit(120s)
+  (heading, warning, usage) = each(
+    ("Usage", "These columns are ignored: “Usage”, “Notes”.", "Background instrumental"),
+    ("Use", "This column is ignored: “Notes”.", "Visual vocal"),
+  )
+  tab = open_tab("/")
+  draft_import(
+    tab,
+    ["Jam Today!,VV,01:00:31:00,01:00:32:00,reprise"],
+    "Composition,{heading},Start,End,Notes",
+  )
+  expect tab.texts(css("#import-warnings li")) == [warning]
+  tab.click("Import")
+  expect tab.is_visible("Imported 1 cue.") and cells(tab, "cues", 3)[1] == usage
+}
+
 fn give_credits(tab: BrowserTab, button: Str, source: Str) {
   tab.click(button)
   copy_credits(tab, source)
