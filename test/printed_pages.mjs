@@ -83,12 +83,59 @@ const names = [
   [{ title: "W".repeat(200) }, `${"W".repeat(200)} · Otter & Pickle · Episode 107`],
 ];
 
+const credit = (name, role, society, share) => ({ name, role, society, share });
+const lament = {
+  title: "Sneaky Lament Reveal",
+  writers: {
+    credits: [credit("Marisol Vega-Hernández", "composer", "ASCAP", 66.67), credit("Theo Okafor", "lyricist", "BMI", 33.33)],
+  },
+  publishers: {
+    credits: [
+      credit("Riverbank Animation Music Publishing LLC", "publisher", "ASCAP", 66.67),
+      credit("Brine Songs", "publisher", "BMI", 33.33),
+    ],
+  },
+};
+
+// An episode of 22 minutes, with a cue of 10 seconds every 15.
+function withLaments(sample) {
+  const cues = Array.from({ length: 70 }, (_, index) => {
+    const start = 86_400 + 360 * index;
+    return [index + 2, { composition_id: 1, usage: "visual_vocal", span: { start, end: start + 240 } }];
+  });
+  const picture = { start: 86_400, end: 86_400 + 22 * 1440 };
+  return { ...sample, picture, compositions: [[1, lament]], cues, recuts: [], next_id: 72 };
+}
+
+function expectWideCredits(pages) {
+  const runs = pages.flat(), text = textOf(runs);
+  const twoDigits = number => String(number).padStart(2, "0");
+  const time = seconds => `01:${twoDigits(Math.floor(seconds / 60))}:${twoDigits(seconds % 60)}:00`;
+  for (let index = 0; index < 70; index++) {
+    const row = [
+      `${index + 1} Sneaky Lament Reveal VV ${time(15 * index)} ${time(15 * index + 10)} 00:00:10:00 240 frames`,
+      "Marisol Vega-Hernández Composer, ASCAP 66.67% Theo Okafor Lyricist, BMI 33.33%",
+      "Riverbank Animation Music Publishing LLC Publisher, ASCAP 66.67% Brine Songs Publisher, BMI 33.33%",
+    ];
+    assert(text.includes(squeeze(row.join(""))), `cue ${index + 1} isn't whole`);
+  }
+
+  // A run is never more than a line. Chromium would shrink the type of a sheet that was too wide.
+  for (const [words, points] of [["Marisol Vega-Hernández", 10.2], ["Theo Okafor", 10.2], ["Lyricist, BMI", 8.16]]) {
+    const lines = runs.filter(run => run.text === words);
+    assert.equal(lines.length, 70, `${words} isn't on one line`);
+    assert(lines.every(run => run.top - run.bottom > points - 0.01), `${words} is in smaller type`);
+  }
+}
+
 await withPage(process.env.SITE, async page => {
   const { key, sample } = await readSample(page);
 
   const pages = await print(page, key, withCues(sample, 62, { title: `Zoë's "Big" Jam` }));
   assert(pages.length > 5);
   expectNamed(pages, `Zoë's "Big" Jam · Otter & Pickle · Episode 107 Draft: 2 cues queried`);
+
+  for (const paper of [letter, a4]) expectWideCredits(await print(page, key, withLaments(sample), paper));
 
   // Each sheet is longer than the last, so the pages break in different places.
   let added = 0;

@@ -23,7 +23,7 @@ dd { margin: 0; font-weight: 600; overflow-wrap: anywhere }
 .grand-total { max-width: none; margin-top: 0; padding-top: 0.5rem; border-top: 2px solid var(--ink); font-weight: 800; text-align: end }
 
 @media screen {
-  .running-head, .printing-date { display: none }
+  .running-head, .printing-date, .end-below { display: none }
   .sheet { padding: clamp(0.75rem, 2.5vw, 2rem); border: 1px solid var(--border); box-shadow: 0 2px 10px #0002 }
 }
 
@@ -33,4 +33,14 @@ dd { margin: 0; font-weight: 600; overflow-wrap: anywhere }
   .running-head { display: table-header-group; break-inside: avoid }
   .running-head p { display: flex; justify-content: space-between; gap: 2rem; max-width: none; margin: 0; padding-bottom: 0.6rem; font-size: 0.85rem; overflow-wrap: anywhere }
   .standing { white-space: nowrap }
+}
+
+/* On paper a cue's end goes below its start, and the credits get all the width that's left. */
+@media print {
+  .cues :global(:is(td, th)) { padding-inline: 0.35rem }
+  .cues :global(tr > :nth-child(-n + 6)) { width: 0 }
+  .cues :global(td.wrap:nth-child(2)) { min-width: 7.25rem }
+  .cues :global(th:nth-child(4))::after { content: " / End" }
+  .cues :global(tr > :nth-child(5)) { display: none }
+  .cues :global(td.wrap:nth-child(n + 7)) { min-width: 15.25rem; border-inline-start: 1px solid var(--border) }
 }

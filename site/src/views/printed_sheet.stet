@@ -39,7 +39,7 @@ view Sheet() {
       <p class="stamp" class.final={desk.standing == :ready}>{stamp(desk.standing)}</p>
     </header>
     <Particulars/>
-    <section>
+    <section class="cues">
       <h3>"Cues"</h3>
       <Cues/>
       <p class="hint">{usage_key()}</p>
@@ -109,7 +109,10 @@ view Cues() {
         "number" => "{line.number}"
         "title" => <MarkedTitle title={line.title} status={line.status}/>
         "usage" => "{line.usage.code}"
-        "span.start" => <span class="timecode">{desk.rate.write(line.span.start)}</span>
+        "span.start" => {
+          <span class="timecode">{desk.rate.write(line.span.start)}</span>
+          <div class="timecode end-below">{desk.rate.write(line.span.end)}</div>
+        }
         "span.end" => <span class="timecode">{desk.rate.write(line.span.end)}</span>
         "length" => <Length frames={line.length}/>
         "writers" => <Credits credits={line.writers}/>

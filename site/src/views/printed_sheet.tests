@@ -107,6 +107,25 @@ test "a printout has the whole sheet and nothing else, whatever is on the screen
   }
 }
 
+test "on paper a cue's end is below its start, and a long name doesn't push anything off" {
+  set_time_limit(120s)
+  tab = open_tab("/")
+  show(tab, "Compositions")
+  tab.click("Edit Jam Today!")
+  for field in ["Title", "Name of writer 1", "Name of publisher 1"] {
+    tab.type(field, "W".repeat(90))
+  }
+
+  tab.click("Save composition")
+
+  // This is the width between the margins of a sheet of Letter, which is narrower than A4.
+  tab.resize(965, 725)
+  tab.set_printing(true)
+  expect cells(tab, "sheet-cues", 4)[4] == "01:04:24:00 01:04:36:12"
+  expect not tab.overflows_horizontally(css("html"))
+    and not tab.overflows_horizontally(css("#sheet-cues"))
+}
+
 test "only a printout has a running head and a date, which is the local day of printing" {
   tab = open_blank_tab()
   tab.set_time_zone("Asia/Tokyo")
