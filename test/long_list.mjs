@@ -1,5 +1,6 @@
 #!/usr/bin/env node
-// Imports lists of a thousand rows into the built page, and times each step.
+// Imports lists of a thousand rows into the built page, gives every composition a late credit, and
+// times each step.
 import assert from "node:assert/strict";
 import { withPage } from "./support/chromium.mjs";
 
@@ -82,6 +83,32 @@ async function giveSharedCredits(page) {
   await appears(page, "dialog:not(:has(#import-errors)) #import-stamp");
 }
 
+async function creditAll(page, name) {
+  await click(page, "Compositions");
+  await appears(page, "#compositions");
+  await timed(`${name}, late credit's form`, async () => {
+    await click(page, "Add a credit");
+    await appears(page, "#credited");
+  });
+  await timed(`${name}, late credit's shares`, async () => {
+    await type(page, "Name of new credit", "Zed");
+    await type(page, "Share of new credit", "10");
+    await page.run(() => document.querySelector("#credited thead input").click());
+    await appears(page, "#credited td:last-child .credits");
+  });
+  await timed(`${name}, late credit's next keystroke`, async () => {
+    await type(page, "Share of new credit", "10.5");
+    await page.until(() => document.querySelector("#credited").innerText.includes("10.50%"));
+  });
+  await timed(`${name}, late credit saved`, async () => {
+    await click(page, "Save credit");
+    await appears(page, "body:not(:has(dialog))");
+  });
+}
+
+const countCredited = page =>
+  page.run(() => document.querySelector("#compositions").textContent.split("Zed Composer 10.50%").length - 1);
+
 const readSheet = page =>
   page.run(() => ({
     stamp: document.querySelector(".stamp").textContent,
@@ -122,5 +149,8 @@ for (const { name, rows, lastEnd, expected } of lists) {
       await page.until(() => !window.isOld && document.querySelector(".sheet") !== null);
     });
     assert.deepEqual(await readSheet(page), { stamp: "All cues confirmed", ...expected });
+
+    await creditAll(page, name);
+    assert.equal(await countCredited(page), expected.compositions);
   });
 }
