@@ -240,7 +240,20 @@ pub fn Episode.add_credit(edit self, ids: [Int], added: Credit) {
   }
 
   var credited = Map<Int, Composition>(), blocked = List<(Text, Obstacle)>()
-  for id in ids {
+  for done, id in ids {
+    invariant blocked.is_empty() == every seen in ids[..done] { credited.has(seen) }
+    invariant every seen in ids[..done] {
+      @compositions.get(seen) is some(it)
+        and credited.has(seen) == (with_credit(it, added) succeeds)
+    }
+
+    invariant every seen, now in credited {
+      ids.has(seen)
+        and @compositions.get(seen) is some(it)
+        and with_credit(it, added) returns now
+        and gains(it, added, now)
+    }
+
     was = @compositions.get(id) else fail Refusal.no_such_composition
     credited[id] = with_credit(was, added) catch obstacle {
       blocked.push((was.title, obstacle))
@@ -249,7 +262,19 @@ pub fn Episode.add_credit(edit self, ids: [Int], added: Credit) {
   }
 
   if not blocked.is_empty() { fail Refusal.credit_blocked(blocked) }
-  for id, composition in credited { @compositions[id] = composition }
+  for id, composition in credited {
+    invariant @compositions.keys() == before.compositions.keys()
+    invariant every key, was in before.compositions {
+      @compositions.get(key)
+        == if credited.has(key) and not _rest.has(key) { credited[key] } else { was }
+    }
+
+    @compositions[id] = composition
+  }
+
+  prove every at, it in @compositions.values() {
+    it.title == before.compositions.values()[at].title
+  }
 }
 
 spec fn Episode.differs_only_in_cue(self, before: Episode, id: Int) -> Bool {

@@ -7,7 +7,18 @@ pub type Obstacle = already_credited | no_room
 
 pub fn with_credit(before: Composition, added: Credit) -> Composition {
   require not unicode.trim(added.name).is_empty()
+  spec is_credited = any other in before.credits(added.role.side) {
+    other.role == added.role and title_key(other.name) == title_key(added.name)
+  }
+
+  spec split = if added.role.side == :writers { before.writers } else { before.publishers }
   claim if succeeds { gains(before, added, result) }
+  claim if is_credited or added.share == 100 { fails }
+
+  // Nothing else is refused, unless no shares at all would do.
+  claim if fails and not is_credited {
+    every shares: List<Share> { not makes_room(split, added.share, shares) }
+  }
 
   side = added.role.side
   (others, key) = (before.credits(side), title_key(added.name))
@@ -43,6 +54,7 @@ pub spec fn gains(before: Composition, added: Credit, after: Composition) -> Boo
     and every at, credit in was {
       now[at] == Credit { ..credit, share: now[at].share }
         and is_in_proportion(credit.share, now[at].share, added.share)
+        and now[at].share <= credit.share
     }
 }
 
@@ -65,14 +77,30 @@ fn shrink(split: Split, taken: Share) -> List<Share>? {
     every at, credit in split.credits { shares[at] <= credit.share }
   }
 
+  claim if result is none {
+    every shares: List<Share> { not makes_room(split, taken, shares) }
+  }
+
   // The exact shares are in millionths of a percent, and the rounded ones in hundredths.
   left = 100_00 - taken.units
   if left == 0 { return none }
   exact = split.credits.map(credit => credit.share.units * left)
-  var rounded = exact.map(share => share.ceil_div(100_00))
+  var rounded = List<Int>()
+  for at, share in exact {
+    invariant rounded.size == at
+    invariant rounded.sum() * 100_00 >= split.credits[..at].sum(credit => credit.share.units) * left
+    invariant every done, units in rounded { 0 <= units * 100_00 - exact[done] < 100_00 }
+
+    rounded.push(share.ceil_div(100_00))
+  }
 
   // Those that gained most by rounding up give a hundredth back, and in a tie the last listed does.
   while rounded.sum() > left {
+    invariant rounded.size == exact.size and rounded.sum() >= left
+    invariant every at, units in rounded {
+      units >= 1 and -100_00 <= units * 100_00 - exact[at] < 100_00
+    }
+
     giver = try List
       .filled_by(exact.size, at => Int(at))
       .filter(at => rounded[at] > 1 and rounded[at] * 100_00 >= exact[at])

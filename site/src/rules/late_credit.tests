@@ -50,3 +50,27 @@ test "a name that reads the same can't have the same role again, whatever its so
   expect with_credit(before, Credit { ..again, role: :arranger }) succeeds
   expect with_credit(before, Credit { ..again, name: "Zoe O'Day" }) succeeds
 }
+
+type Weight = Int where 0 <= it <= 3000
+
+// The claims only cover calls that return, so this looks for a panic too.
+test "unless a share gets tiny, those nearest to the next hundredth are rounded up" (
+  weights: [Weight; 6],
+  taken: Share,
+) {
+  parts = Percent(99.94).split_by_weights(weights.map(weight => Int(weight))) else return
+  writers = split_of(parts.map(part => Share(part + 0.01)))
+  exact = writers.credits.map(credit => credit.share.units * (100_00 - taken.units))
+  before = Composition("Waltz", writers, all_to("Acme", :publisher))
+  added = Credit { name: "Bo", role: :arranger, society: "", share: taken }
+  after = with_credit(before, added) catch :no_room {
+    expect exact.any(share => share < 100_00)
+    return
+  }
+
+  if exact.any(share => share < 100_00) { return }
+  var expected = exact.map(share => share / 100_00)
+  nearest = [0, 1, 2, 3, 4, 5].sorted_by(at => -(exact[at] % 100_00))
+  for at in nearest[..100_00 - taken.units - expected.sum()] { expected[at] += 1 }
+  expect after.writers.credits.map(credit => credit.share.units) == expected + [taken.units]
+}
