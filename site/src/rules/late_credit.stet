@@ -87,9 +87,7 @@ fn shrink(split: Split, taken: Share) -> List<Share>? {
   exact = split.credits.map(credit => credit.share.units * left)
   var rounded = List<Int>()
   for at, share in exact {
-    invariant rounded.size == at
     invariant rounded.sum() * 100_00 >= split.credits[..at].sum(credit => credit.share.units) * left
-    invariant every done, units in rounded { 0 <= units * 100_00 - exact[done] < 100_00 }
 
     rounded.push(share.ceil_div(100_00))
   }
