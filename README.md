@@ -18,7 +18,7 @@ The first visit opens a made-up episode that has just been trimmed. Play with th
 4. **Mend any doubled cues** on their composition's red card. It says how many frames they share, and lets you edit or remove each.
 5. **Cue sheet** prints the cues and each composition's total time, or downloads them as CSV. While any cue is queried or doubled, both mark it, and the printout is stamped as a draft.
 
-Every printed page gives the episode's title, series and number, the stamp's words, and its place, as in "Page 2 of 14". The first also gives the date of printing. The writers and publishers get all the width that the other columns can spare. **Print from Chromium,** version 131 or later, since other browsers may leave these out. The page's number is in the bottom margin, so keep the default margins. Chromium stops repeating the heading once it fills a quarter of the page, which takes over 800 characters of ordinary text.
+Every printed page gives the episode's title, series and number, the stamp's words, and its place, as in "Page 2 of 14". The first also gives the date of printing. On paper each cue's end is below its start, so that the writers and publishers get over half of the width. **Print from Chromium,** version 131 or later, since other browsers may leave these out. The page's number is in the bottom margin, so keep the default margins. Chromium stops repeating the heading once it fills a quarter of the page, which takes over 800 characters of ordinary text.
 
 The browser keeps one episode, and saves it at each change. **Episode → Save a copy** makes a file that you can open again. Undo goes back 200 changes, until the page is reloaded or another tab changes the episode.
 
@@ -60,12 +60,14 @@ Where the ticket was silent:
 - **Each ticked composition shows its old and new shares.** Saving gives exactly those, in all of them or in none. One Undo takes it back.
 - **Nothing is saved** if nothing is ticked, if the share is 100, or if a ticked composition already has that name in that role. Names match as titles do, and the message names each such composition.
 
+With 1,000 compositions, the form takes about a second to open, and another to save.
+
 Where the ticket was silent:
 
 - **Nobody's share shrinks to nothing.** If the others can't each keep 0.01 and stay within 0.01 of their proportion, nothing is saved, and the message names each such composition. Two writers can't share what a newcomer's 99.99 leaves.
 - The odd hundredths go to the shares that are nearest to earning them, and in a tie to those listed first.
-- Shrinking can make two credits identical, if they differed only by a little in their shares. They stay two rows.
-- The list follows another tab's change of shares. The form closes if that tab removes or renames a composition.
+- Shrinking can make two credits identical, if they differed only by a little in their shares. They stay two rows, until the composition's form next asks for one.
+- The list follows another tab's change of shares. The form closes if that tab removes or renames a composition, and one that it adds isn't ticked.
 
 ## Settled by the owner
 
@@ -102,6 +104,9 @@ The rules are in site/src/rules, which has no vars or views. These are proved fo
 - **Merging a list's rows loses no frame of music and makes none up,** for any composition and use. Joined cues of one composition and use never overlap or meet. Without joining, they're just the listed times, once each.
 - **A cue timed to an earlier cut arrives with the times and query that it would have had** if it had been entered then, and the same recuts recorded.
 - **A cue is marked to be skipped exactly if the episode had one** with that composition, use and times. Importing the same cues again adds none. That a list's titles then find the same compositions is only tested.
+- **A late credit goes to all of the chosen compositions or to none.** In each it comes last on its side, exactly as given. The others there keep their names, roles, societies and order. None grows or vanishes, and each is within 0.01 of its proportion. No other composition, side, cue, query or recut changes.
+- **A late credit is refused exactly if it has to be:** a chosen composition is gone, has that name in that role, or has no shares that would do. A share of 100 is always refused.
+- **Credits that a form accepts have no identical pair.**
 - **Every cue lies within the picture, and has a composition.**
 - **The sheet's list has each cue once,** numbered in order of start, with its own use, times and length, and its own composition's title, writers and publishers. It's marked as queried or doubled exactly if it is.
 - **Each composition has one total,** with its own title and credits, and the count and summed frames of its cues. It's marked as queried or doubled exactly if one of them is.
@@ -112,14 +117,14 @@ The claims at the top of site/src/app.stet cover every handler on the page, incl
 - **Only four things replace the whole episode:** Undo, Redo, beginning a new episode, and opening a copy. Anything else that's saved is an edit, or takes the place of an unreadable text as that's discarded.
 - **Only three edits clear a query:** answering on its card, saving its cue's form, and removing the cue, from a card or the list. Each clears no query but that of the cue that it's given.
 - **No other edit loses a cue,** gives it another composition or use, or changes its length without a query.
-- **No edit changes or removes a composition,** except from its form or its list.
+- **No edit changes or removes a composition,** except from its form or its list, or by a late credit that it was chosen for.
 - **A copy is only opened over the untouched sample, or after a yes to a question about the episode that it's to replace.** That no other tab has changed that episode since is checked as the copy is saved.
 - **An unreadable text is only discarded after a yes to a question about that text,** and only from keys that were just seen to hold it. That a save sets such a text aside, and doesn't write over it, is only tested.
 - **No edit changes the rate while there's a cue or a recut.**
 
 ### Where the proofs stop
 
-They cover calls that return, and not a panic or running out of memory. Those about handlers rest on Stet's experimental model of a page. They say which view may take an action, but not which of its buttons does. The claims and the code share their idea of a blank name and of the same title.
+They cover calls that return, and not a panic or running out of memory. Those about handlers rest on Stet's experimental model of a page. They say which view may take an action, but not which of its buttons does. The claims and the code share their idea of a blank name and of the same title or name.
 
 These are only tested:
 
@@ -127,10 +132,11 @@ These are only tested:
 - That titles which read the same match, and that the forms refuse a name that shows nothing.
 - That the forms pass on what was typed, and that each button acts on its own cue, with its own answer.
 - All that's made from the sheet's lines and totals: the tables, the timeline, the recut's preview and diagram, the printout and the CSV.
-- Reading a cue list: its cells, errors and row numbers, matching its titles, whose credits each composition gets, and whether a row is within an earlier cut's picture.
+- Reading a cue list: its cells, errors, ignored columns and row numbers, matching its titles, whose credits each composition gets, and whether a row is within an earlier cut's picture.
 - That an import is given just what its preview showed, that any error stops it, and that copied credits are those of the chosen composition. test/long_list.mjs runs a thousand rows through the built page.
+- That a late credit goes to the compositions that were ticked, with the shares that were shown, though the form and the save do use one function. Also the refusal when nothing is ticked, which compositions a refusal names, and who gets an odd hundredth.
 - Which cues a doubled cue's card pairs it with, and how many frames they share.
-- Each printed page's heading and number, and the date. test/printed_pages.mjs reads them from Chromium's PDFs, on Letter and A4.
+- Each printed page's heading and number, the date, and that names of ordinary length fit on a line. test/printed_pages.mjs reads them from Chromium's PDFs, on Letter and A4.
 - That every unreadable text is offered and downloads unchanged, and that discarding one leaves the open episode as it was.
 - That a change is saved, that Undo and Redo bring back the right episode, and working in two tabs.
 - The questions before unsaved work is lost, and the warning on a new episode's form.
@@ -152,4 +158,4 @@ The page uses Stet's look, data table, undo, dialogs, toasts, tabs, menus, toolt
 - extra/diff_view compares text, and a recut's before and after are spans of time.
 - The data table's grid would edit a cue list cell by cell, but a list with broken quoting or a missing column has to be corrected as text.
 - extra/sortable and extra/panes have no job here, since timecode orders the cues and the page is one column.
-- The combobox's MultiSelect has no place for each writer's role, society and share.
+- The combobox's MultiSelect has no place for each writer's role, society and share, or for a ticked composition's old and new shares.
