@@ -1,6 +1,6 @@
 /* A long list scrolls by itself, to keep the credit and the form's buttons within reach. */
 .ticks { min-width: 0 }
-.ticks :global(.whole-table) { max-height: max(12rem, 92dvh - 20rem); overflow: auto; border: 1.5px solid var(--ink); border-radius: var(--radius) }
+.ticks :global(.whole-table) { max-height: max(12rem, 92dvh - 23rem); overflow: auto; border: 1.5px solid var(--ink); border-radius: var(--radius) }
 
 /* Each new share is level with the old one. */
 @media (width > 40rem) {

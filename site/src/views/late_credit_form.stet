@@ -29,6 +29,13 @@ pub view LateCreditForm(on.close) {
     selectable: true,
   )
 
+  // An old refusal would contradict the shares that are now shown.
+  task forget_problem {
+    restart on @row, @table.selected
+
+    @problem = none
+  }
+
   fn save() {
     added = read_late_credit(@row)
     ids = desk.totals_by_title

@@ -104,6 +104,7 @@ test "a name that has the role already stops it all, and the ticks stay for anot
 
   tab.type("Name of new credit", "Kenji Sato")
   tab.type("Role of new credit", "Arranger")
+  expect problem(tab) == ""
   tab.click("Save credit")
   expect writers(tab)[1] == "Kenji Sato Composer, ASCAP 90% Kenji Sato Arranger 10%"
   expect writers(tab).map(it => it.contains("Arranger")) == [false, true, false, true, true]
