@@ -89,63 +89,80 @@ Where the ticket was silent:
 
 ## The rules, and what's proved
 
-The rules are in site/src/rules, which has no vars or views. These are proved for every input:
+The rules are in site/src/rules, which has no vars or views. Those below are proved for every input. The proofs begin once a form or a cue list has been read, and end before the sheet is drawn. Reading and drawing are only tested.
 
-- **Time is counted in whole frames.** Times and lengths are integers. At each rate, the frames of a day and its valid timecodes match one to one.
+**Times and credits**
+
+- **Time is counted in whole frames.** At each rate, every frame of a day has one timecode, and every valid timecode has one frame.
 - **Writers' shares and publishers' shares each total exactly 100%,** for every composition. An even split totals 100% too, and its shares differ by at most 0.01.
-- **Every composition has a title of its own.** Each of its writers and publishers has a name, and a role that belongs to that side.
-- **A cue that crosses a recut is queried.** It crosses exactly if it loses a frame, or has a scene put between two of its frames. A cue wholly after the recut moves by the recut's length and keeps its own, and one before it is unchanged.
+- **Every composition has a title of its own.** Each writer has a name and a writer's role, and each publisher has a name and a publisher's role.
+- **A typed list of writers or publishers is refused if it has two identical credits.** An episode can still have such a pair, if it was saved with one, or if a late credit shrinks two shares to the same figure.
+- **Every cue lies within the picture, and has a composition.**
+- **An edit changes only what it names.** That covers adding, changing or removing a cue or a composition, and correcting the picture. A valid edit is accepted, and any other is refused and changes nothing.
+- **A new episode keeps all of the compositions or none,** as asked.
+
+**Recuts and queries**
+
+- **A cue that crosses a recut is queried.** To cross is to lose a frame, or to have a scene put between two of its frames. A cue wholly after the recut moves by the recut's length and keeps its own length. One before it is unchanged.
 - **A recut does no silent harm.** Music stays over the same pictures. No cue is lost or added, none changes length without a query, no query is cleared, and no credit changes. A recut that's refused changes nothing.
 - **A query remembers the times that its cue had just before it was queried,** however many recuts then cross the cue or move it.
-- **The times offered for a query are right.** The old length begins at the cue's start, and is offered whenever it differs and fits, unless the cue was trimmed away. A split is offered when one inserted scene is all that has crossed the cue, and leaves out exactly that scene, wherever it has since moved. Both add up to the length that was last confirmed.
-- **Settling a query gives the cue just those times,** with the same composition and use. A split's second half becomes one more such cue. Nothing else changes.
-- **An edit changes only what it names.** That covers adding, changing or removing a cue or a composition, and correcting the picture. Each is accepted exactly if it's valid, and one that's refused changes nothing. A new episode keeps all of the compositions or none, as asked.
-- **An import is all or nothing, and only adds.** It adds exactly the compositions and cues that it's given, and changes no cue, query, composition or recut that was there. It's accepted exactly if the titles are free, and each cue has a composition and is within the picture.
-- **Merging a list's rows loses no frame of music and makes none up,** for any composition and use. Joined cues of one composition and use never overlap or meet. Without joining, they're just the listed times, once each.
-- **A cue timed to an earlier cut arrives with the times and query that it would have had** if it had been entered then, and the same recuts recorded.
-- **A cue is marked to be skipped exactly if the episode had one** with that composition, use and times. Importing the same cues again adds none. That a list's titles then find the same compositions is only tested.
-- **A late credit goes to all of the chosen compositions or to none.** In each it comes last on its side, exactly as given. The others there keep their names, roles, societies and order. None grows or vanishes, and each is within 0.01 of its proportion. No other composition, side, cue, query or recut changes.
-- **A late credit is refused exactly if it has to be:** a chosen composition is gone, has that name in that role, or has no shares that would do. A share of 100 is always refused.
-- **Credits that a form accepts have no identical pair.**
-- **Every cue lies within the picture, and has a composition.**
-- **The sheet's list has each cue once,** numbered in order of start, with its own use, times and length, and its own composition's title, writers and publishers. It's marked as queried or doubled exactly if it is.
-- **Each composition has one total,** with its own title and credits, and the count and summed frames of its cues. It's marked as queried or doubled exactly if one of them is.
+- **Keep old length gives back the last confirmed length,** from the cue's new start. It's offered whenever that's another length and fits in the picture, unless the cue was trimmed away.
+- **Split around scene leaves out exactly the new scene,** wherever it has since moved, so the two halves add up to the last confirmed length. It's offered when one inserted scene is all that has crossed the cue.
+- **Settling a query gives the cue just the times that were offered,** with the same composition and use. A split's second half becomes a cue of its own. Nothing else changes.
+
+**Imports**
+
+- **An import adds all of the cues and compositions that it's handed, or none.** It changes no cue, query, composition or recut that was there. It's accepted exactly if the new titles are free, and each cue has a composition and is within the picture. That every row of the list gets that far isn't proved, and REVIEWS.md has a list where one doesn't.
+- **Merging clips loses no frame of music and makes none up,** for any composition and use. Joined cues of one composition and use never overlap or meet. Without joining, each clip keeps its times, and identical ones count once.
+- **A cue timed to an earlier cut gets the times and query that it would have had** if it had been entered before those recuts.
+- **A cue is marked to be skipped exactly if the episode had one** with that composition, use and times. Importing the same cues again adds none.
+
+**Late credits**
+
+- **A late credit goes to all of the chosen compositions or to none.** In each it comes last among the writers, or the publishers, exactly as given. No other composition, cue, query or recut changes.
+- **The others on that side shrink in proportion.** They keep their names, roles, societies and order. No share grows or vanishes, and each is within 0.01 of its proportion. The other side doesn't change.
+- **A late credit is refused for just three reasons.** A chosen composition has been removed, or already has that name in that role, or can't leave each of the others at least 0.01 and in proportion. So a share of 100 is always refused.
+
+**The sheet**
+
+- **The sheet lists each cue once,** numbered in order of start, with its own use, times and length, and its own composition's title, writers and publishers. It's marked as queried or doubled exactly if it is.
+- **Each composition has one total,** with its own title and credits, how many cues it has, and the sum of their frames. It's marked as queried or doubled exactly if one of them is.
 - **The sheet is ready exactly if it has cues, and none is queried or doubled.** So a ready sheet never pays one composition twice for the same frame. A draft's counts of queried and doubled cues are exact.
 
-The claims at the top of site/src/app.stet cover every handler on the page, including any that's added later:
+**Every button and key**
 
-- **Only four things replace the whole episode:** Undo, Redo, beginning a new episode, and opening a copy. Anything else that's saved is an edit, or takes the place of an unreadable text as that's discarded.
-- **Only three edits clear a query:** answering on its card, saving its cue's form, and removing the cue, from a card or the list. Each clears no query but that of the cue that it's given.
+These claims are at the top of site/src/app.stet, and cover any control that's added later too.
+
+- **Only four things replace the whole episode:** Undo, Redo, beginning a new episode, and opening a copy. Discarding an unreadable text may save the open episode again. Every other change is an edit.
+- **Only three edits clear a query:** answering on its card, saving its cue's form, and removing the cue. Each clears the query of that one cue alone.
 - **No other edit loses a cue,** gives it another composition or use, or changes its length without a query.
-- **No edit changes or removes a composition,** except from its form or its list, or by a late credit that it was chosen for.
-- **A copy is only opened over the untouched sample, or after a yes to a question about the episode that it's to replace.** That no other tab has changed that episode since is checked as the copy is saved.
-- **An unreadable text is only discarded after a yes to a question about that text,** and only from keys that were just seen to hold it. That a save sets such a text aside, and doesn't write over it, is only tested.
+- **Only three edits change or remove a composition:** saving the composition form, Remove in the list of compositions, and a late credit.
 - **No edit changes the rate while there's a cue or a recut.**
+- **Opening a copy asks first, unless it replaces the untouched sample.** It's proved that this step can't be bypassed. That the step tells the sample from your own work, and takes no for an answer, is only tested.
+- **An unreadable text is only discarded after a yes to a question about that text.** It's only erased from a place that was just seen to hold it.
 
 ### Where the proofs stop
 
-They cover calls that return, and not a panic or running out of memory. Those about handlers rest on Stet's experimental model of a page. They say which view may take an action, but not which of its buttons does. The claims and the code share their idea of a blank name and of the same title or name.
+They don't cover a crash, or running out of memory. Those about buttons and keys rest on Stet's experimental model of a page. They say which form, card or list may take an action, but not which of its buttons does. The proofs also take the code's word for when a name is blank, and when two titles or names are the same.
 
 These are only tested:
 
-- Reading and writing timecodes and shares as text, and that the drop-frame numbering is the standard one.
-- That titles which read the same match, and that the forms refuse a name that shows nothing.
-- That the forms pass on what was typed, and that each button acts on its own cue, with its own answer.
-- All that's made from the sheet's lines and totals: the tables, the timeline, the recut's preview and diagram, the printout and the CSV.
-- Reading a cue list: its cells, errors, ignored columns and row numbers, matching its titles, whose credits each composition gets, and whether a row is within an earlier cut's picture.
-- That an import is given just what its preview showed, that any error stops it, and that copied credits are those of the chosen composition. test/long_list.mjs runs a thousand rows through the built page.
-- That a late credit goes to the compositions that were ticked, with the shares that were shown, though the form and the save do use one function. Also the refusal when nothing is ticked, which compositions a refusal names, and who gets an odd hundredth.
-- Which cues a doubled cue's card pairs it with, and how many frames they share.
-- Each printed page's heading and number, the date, and that names of ordinary length fit on a line. test/printed_pages.mjs reads them from Chromium's PDFs, on Letter and A4.
-- That every unreadable text is offered and downloads unchanged, and that discarding one leaves the open episode as it was.
-- That a change is saved, that Undo and Redo bring back the right episode, and working in two tabs.
-- The questions before unsaved work is lost, and the warning on a new episode's form.
+- **Text.** Reading and writing timecodes and shares, and that the drop-frame numbering is the standard one. That titles which read the same match, and that a name which shows nothing is refused.
+- **Forms and buttons.** That a form accepts what's valid and passes on what was typed, and that each button acts on its own cue or composition, with its own answer.
+- **All that's shown or printed:** the stamp, the tables, the timeline, the recut's preview and diagram, the printout and the CSV. So is a doubled cue's card, with the cues that it names and the frames they share.
+- **Each printed page's** heading and number, the date, and that names of ordinary length fit on a line. test/printed_pages.mjs reads them from Chromium's PDFs, on Letter and A4.
+- **Reading a cue list.** That each row becomes a clip with its own composition, use and times, and whose credits each composition gets. Also the errors, ignored columns and row numbers, and whether a row is within an earlier cut's picture.
+- **Importing it.** That the import follows your choices of **Timed to** and **Join clips**, that it's handed just what its preview showed, and that any error stops it. test/long_list.mjs runs a thousand rows through the built page.
+- **A late credit's form.** That the credit goes to the compositions that were ticked, with the shares that were shown. Also the refusal when nothing is ticked, which compositions a refusal names, and who gets an odd hundredth.
+- **Copied credits** are those of the chosen composition.
+- **Saving.** That a change is saved, that Undo and Redo bring back the right episode, and working in two tabs. Also the questions before unsaved work is lost, and the warning on a new episode's form.
+- **Unreadable texts.** That a save sets one aside and doesn't write over it, that each is offered and downloads unchanged, and that discarding one leaves the open episode as it was.
 
 These are checked as the page runs:
 
-- **A saved episode or a copy is checked each time it's read.** It's refused if it breaks a rule above about shares, titles, names or roles, or if a cue is outside the picture or has no composition. If that's the browser's own episode, it's offered for download. Titles that only look alike, and names that only look blank, are still read, but have to be changed before their composition can be saved again.
+- **A saved episode or a copy is checked each time it's read.** It's refused if a side's shares don't total 100%, if it breaks the rule above on titles, names and roles, or if a cue is outside the picture or has no composition. If that's the browser's own episode, it's offered for download. Titles that only look alike, and names that only look blank, are still read, but have to be changed before their composition can be saved again.
 - **A copy is checked further.** It's refused if it has an unknown field, no title, no ids left to give out, or a query that doesn't follow from its recuts. It has no checksum, so an edit that leaves it consistent, such as deleting a query, goes unnoticed.
-- **A save is refused if another tab has saved first.** A browser has no lock, so two saves within a few milliseconds may still lose one.
+- **A save is refused if another tab has saved first,** and so is opening a copy. A browser has no lock, so two saves within a few milliseconds may still lose one.
 - Each share is from 0.01% to 100%, no span ends before it starts, and a recut or a confirmed cue has at least one frame. Where that isn't proved, it's checked as the value is made.
 
 ## The code
