@@ -31,11 +31,12 @@ The page asks before Escape or leaving would lose what's typed in a form, and be
 **Import a cue list** takes the music editor's spreadsheet, pasted or from a UTF-8 file. It takes the page's own CSV too.
 
 - **Row 1 names the columns,** in any order and capitals. Composition, Start and End are needed. Use, Role, Name, Society, Share %, Frame rate and Status are optional. Other columns, blank rows and spaces around cells are ignored. Tabs divide the cells if row 1 has one, and otherwise commas do.
+- **A cell that may hide a cue stops the import.** Two stray quotation marks, such as dittos, make one cell of all that's between them. So a cell that runs over several lines is an error if it holds a time that stands alone between dividers or line breaks. The error names the row where it begins, and the column of its quotation mark. Other cells with line breaks are imported.
 - **Times and shares are read as in the forms.** Uses and roles go by name, or uses by code. A blank use is background instrumental.
 - **Rows become cues in three steps.** Those with the same composition, use and times are one cue, and with **Join clips** so are those of one composition and use that overlap or meet. If the list is timed to the cut before a recut, its cues then pass through that recut and all later ones, as if entered back then. Last, a cue is skipped if the episode already had one with that composition, use and times. The rest are added, even if doubled.
 - **An existing composition keeps its credits,** and the preview warns if the list gives it others. A new one is spelled as in its first row, and takes the credits in its rows, where identical ones count once. Those with none share one set that you type or copy, unless you give them their own.
 - **The preview** has each cue's final times and rows, whether it will be skipped, queried or doubled, each new composition's credits, and the sheet's stamp. It names the columns that are ignored, which doesn't stop the import.
-- **Any error stops the whole import,** and all are listed, by row or by composition. They are a missing column, broken quoting, an unknown use or role, anything that the forms would refuse, a cue outside its cut's picture, a new composition's side that doesn't total 100%, a Frame rate that isn't the episode's as the page writes it, and a Status that begins "Queried".
+- **Any error stops the whole import,** and all are listed, by row or by composition. They are a missing column, broken quoting, a cell that may hide a cue, an unknown use or role, anything that the forms would refuse, a cue outside its cut's picture, a new composition's side that doesn't total 100%, a Frame rate that isn't the episode's as the page writes it, and a Status that begins "Queried".
 
 An import is all or nothing, only adds, and gives exactly what the preview showed. Importing the same list again with the same choices adds nothing. One Undo takes it back.
 
@@ -46,6 +47,8 @@ Where the ticket was silent:
 - Two columns with the same known name are an error, since either could be meant. Blank rows may come before the names. A row with text only in ignored columns counts as blank.
 - An ignored column with no heading is named by its number, if it has any text. The page's own CSV has ignored columns too, such as Length.
 - A quotation mark in the middle of a cell is text. A line break in a cell becomes a space. After a row with broken quoting, the next line counts as the next row.
+- A real note is refused too if a time stands alone in it, even at its start or end, so put a word beside that time. A cell that's only a time and a line break is read. A time here is any four numbers with a colon or semicolon, or points or digits that make a time at some rate. Rows with no such time can still be taken into a cell, and a ditto mark never copies the cell above. Each line of a refused cell counts as a row.
+- A line that has two times, and nothing under Start or End, gets a warning that names its row. That's how a cue looks if its cells have slipped, or if a stray quotation mark closes just before its times. It doesn't stop the import, since a sound list can look the same.
 - A credit needs a role, and a role alone is no credit. "Queried" is matched in any capitals, but a Frame rate has to be exact, as in `24 fps`.
 - The `'` that the CSV puts before a title such as `007` is only taken off if the list still has the column "Composition's total frames". In any other list, `'80s Montage` keeps its apostrophe.
 - A composition that still has two identical credits doesn't come back from its CSV, since the two count once and fall short of 100%.
@@ -112,7 +115,7 @@ The rules are in site/src/rules, which has no vars or views. Those below are pro
 
 **Imports**
 
-- **An import adds all of the cues and compositions that it's handed, or none.** It changes no cue, query, composition or recut that was there. It's accepted exactly if the new titles are free, and each cue has a composition and is within the picture. That every row of the list gets that far isn't proved, and REVIEWS.md has a list where one doesn't.
+- **An import adds all of the cues and compositions that it's handed, or none.** It changes no cue, query, composition or recut that was there. It's accepted exactly if the new titles are free, and each cue has a composition and is within the picture. That every row of the list gets that far, or is pointed out, is only tested.
 - **Merging clips loses no frame of music and makes none up,** for any composition and use. Joined cues of one composition and use never overlap or meet. Without joining, each clip keeps its times, and identical ones count once.
 - **A cue timed to an earlier cut gets the times and query that it would have had** if it had been entered before those recuts.
 - **A cue is marked to be skipped exactly if the episode had one** with that composition, use and times. Importing the same cues again adds none.

@@ -6,7 +6,7 @@ import ../rules/composition { Credit, Role, Share, Side }
 import ../rules/cue { Usage }
 import ../rules/names { looks_blank }
 import ../rules/span { Span }
-import ../rules/timecode { Rate }
+import ../rules/timecode { Rate, looks_like_time }
 import ../spreadsheet { total_heading }
 import ./cells { Row, split_rows }
 
@@ -31,8 +31,14 @@ pub type RowCredit = blank | given(Credit) | unreadable(side: Side?)
 // What could be read of one row. Each part that's none has a fault to explain it.
 pub data Entry { row: Int, title: Text?, usage: Usage?, span: Span?, credit: RowCredit }
 
-// `ignored` names each column that isn't read, as the preview does.
-pub data Listing { entries: List<Entry> = [], faults: List<Fault> = [], ignored: List<Text> = [] }
+// `ignored` names each column that isn't read, as the preview does. `stray_rows` has the number of
+// each row that may hold a cue in those columns.
+pub data Listing {
+  entries: List<Entry> = [],
+  faults: List<Fault> = [],
+  ignored: List<Text> = [],
+  stray_rows: List<Int> = [],
+}
 
 // Has only the columns that the list has.
 type Cells = Map<Column, Text>
@@ -49,6 +55,10 @@ pub fn read_listing(text: Str, rate: Rate) -> Listing {
   }
 
   if headings is some(found) { listing.ignored = ignored_columns(found, rows[1..]) }
+  if positions.get(:start) is some(start) and positions.get(:end) is some(end) {
+    listing.stray_rows =
+      rows.filter(row => has_stray_times(row, [start, end])).map(row => row.number)
+  }
 
   // Anywhere else, the apostrophe of a title such as "'80s Montage" belongs to it.
   is_own_csv = headings is some(found) and found.any(heading => matches(heading, total_heading))
@@ -80,8 +90,13 @@ fn Listing.attempt<T: Owned>(edit self, row: Int, read: fn() -> T fails Problem)
 }
 
 fn Listing.cells_of(edit self, row: Row) -> List<Text>? {
-  if row.content is :cells(texts) { return texts }
-  @note(row.number, "The quoting is broken. A cell that begins with \" has to end with one.")
+  reason = match row.content {
+    :cells(texts) => return texts
+    :broken_quoting => "The quoting is broken. A cell that begins with \" has to end with one."
+    :hidden_time(position, time) => "The quotation mark (\") in column {position + 1} begins a cell that runs over several lines, and may hide a cue at {time}. Delete that mark and the one that closes it. If it's a real note, put a word beside the time."
+  }
+
+  @note(row.number, reason)
   none
 }
 
@@ -121,6 +136,34 @@ fn ignored_columns(headings: [Text], rows: [Row]) -> List<Text> {
     .filter(position => looks_blank(headings.get(position) else ""))
     .map(position => "column {position + 1} (no heading)")
   named + unnamed
+}
+
+// Whether one of the row's lines has two times, and nothing in the columns where times are read.
+// That's how a cue looks if its cells have slipped, or a quotation mark has joined it to the row
+// above.
+fn has_stray_times(row: Row, time_columns: [Int]) -> Bool {
+  :cells(texts) = row.content else return false
+  var from = 0
+  for to in row.line_breaks + [texts.size] {
+    is_read = time_columns.any(at => from <= at < to and not texts[at].is_empty())
+    times = if is_read { 0 } else { texts[from..to].sum(text => count_times(text)) }
+
+    // One of the two may be in the cell that ends on this line, but a note may well have both.
+    if times >= 2 or (times == 1 and from > 0 and count_times(texts[from - 1]) > 0) { return true }
+    from = to + 1
+  }
+
+  false
+}
+
+// A damaged row may be all in one cell, so this counts a time whatever is beside it.
+fn count_times(text: Str) -> Size {
+  var spaced = ""
+  for char in text.chars {
+    spaced.push_char(if char is '0'..='9' | ':' | ';' | '.' { char } else { ' ' })
+  }
+
+  spaced.words().list().count(word => looks_like_time(word))
 }
 
 fn cell(cells: Cells, column: Column) -> Str { cells.get(column) else "" }

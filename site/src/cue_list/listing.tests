@@ -64,6 +64,21 @@ test "broken quoting is an error in its row, even if that's the first" {
     == ["2: {reason}", "3: The end has to come after the start."]
 }
 
+test "a line with two times is pointed out if neither is read, and stops nothing" {
+  (row, is_stray) = each(
+    ("A,00000100,00000200,\"\n\",00000300,00000400", true),
+    (",,,B,00000300,00000400", true),
+    (",,,Total,00000300", false),
+    ("A,00000100,00000200,soft,00000300,00000400", false),
+    ("A,00000100,00000200,\"soft\nloud\",00000300", false),
+    ("A,00000100,00000200,\"hits\nat 00000110 and 00000120\"", false),
+    (",,,\"Look out\nB,00000300 or so\",00000400", true),
+    ("\"A\nB\",00000100,00000200", false),
+  )
+  listing = read(["Composition,Start,End,Notes", row])
+  expect listing.faults == [] and listing.stray_rows == if is_stray { [2] } else { [] }
+}
+
 test "every mistake in a row is noted" {
   header = "Composition,Use,Start,End,Role,Name,Share %,Frame rate,Status"
   expect faults([header, "\u{200b},XX,1:30,,Singer,\u{2060},33.333,24,\"Queried, doubled\""]) == [

@@ -58,7 +58,8 @@ pub fn preview_of(listing: Listing, episode: Episode, choices: Choices) -> Previ
   if errors.is_empty() and pieces.is_empty() { errors.push("The list has no cues.") }
   Preview {
     errors,
-    warnings: ignored_warning(listing.ignored)
+    warnings: listing.stray_rows.map(stray_warning)
+      + ignored_warning(listing.ignored)
       + pieces.filter_map(piece => warning(piece, episode)),
     new_pieces: new_pieces.map(piece => show_piece(piece, choices)),
     cues: show_cues(arrived, trial, episode),
@@ -171,6 +172,10 @@ fn credit_errors(new_pieces: [Piece], choices: Choices) -> List<Text> {
 
   if not uncredited.is_empty() { errors.push("No credits yet for {uncredited.join(", ")}.") }
   errors
+}
+
+fn stray_warning(row: Int) -> Text {
+  "Row {row} has times outside Start and End, which won't be imported. If they're a cue's, look for a stray quotation mark (\") or cells that have slipped."
 }
 
 fn ignored_warning(columns: [Text]) -> List<Text> {

@@ -117,6 +117,13 @@ pub fn Rate.read_length(self, text: Str) -> Frames {
   count
 }
 
+// Whether this was meant as a time, even a mistaken one. A catalog number can have a time's shape
+// by chance, so one without colons has to exist at some rate.
+pub fn looks_like_time(text: Str) -> Bool {
+  code = parse(text) else return false
+  text.has(':') or text.has(';') or Rate.fps_30.fault_in(code) is none
+}
+
 fn parse(text: Str) -> Timecode? {
   if text.size is 7 | 8 and text.parse_digits(10) is some(digits) {
     return Timecode {
