@@ -1,0 +1,81 @@
+import test_tabs { BrowserTab, css, open_tab, wait }
+import ./steps { cells, open_file }
+
+with test_tabs
+
+const unsaved =
+  "Your changes aren't saved in this browser. Its storage may be full. Each new change tries again."
+
+const overtaken = "Your changes can't be saved here, since another tab has saved meanwhile. Save a copy, and then reload."
+
+fn warning(tab: BrowserTab) -> Text { tab.texts(css(".unsaved p")).join("") }
+
+fn cue_count(tab: BrowserTab) -> Size { cells(tab, "cues", 1).size }
+
+// Saves a copy from the warning, and opens it in another browser.
+fn open_copy_of(tab: BrowserTab) -> BrowserTab {
+  tab.click("Save a copy")
+  other = open_tab("/", browser: "other")
+  open_file(other, tab.downloads()[0].text())
+  other
+}
+
+test "a warning that can't be dismissed offers a copy, until the changes are saved" {
+  set_time_limit(120s)
+  tab = open_tab("/")
+  tab.set_storage_full(true)
+  expect warning(tab) == ""
+  for number in [8, 7] {
+    tab.click("Remove cue {number}")
+    expect warning(tab) == unsaved
+  }
+
+  tab.press("escape")
+  wait(1m)
+  expect warning(tab) == unsaved and tab.texts(css(".unsaved button")) == ["Save a copy"]
+  expect cue_count(open_copy_of(tab)) == 6
+
+  tab.set_storage_full(false)
+  tab.click("Remove cue 6")
+  expect warning(tab) == ""
+  tab.reload()
+  expect cue_count(tab) == 5
+}
+
+test "the warning says that another tab has saved, and neither tab's work is written over" {
+  set_time_limit(120s)
+  (first, second) = (open_tab("/"), open_tab("/"))
+  first.set_storage_full(true)
+  first.click("Remove cue 8")
+  first.set_storage_full(false)
+  second.click("Remove cue 1")
+  wait(1s)
+  expect warning(first) == overtaken
+  first.click("Remove cue 7")
+  expect cue_count(first) == 6 and warning(first) == overtaken
+  expect cells(open_copy_of(first), "cues", 4) == cells(first, "cues", 4)
+
+  for tab in [second, open_tab("/")] {
+    expect warning(tab) == "" and cue_count(tab) == 7
+    expect cells(tab, "cues", 2)[0].starts_with("Tiptoe to the Pantry")
+  }
+}
+
+test "the warning is in view wherever the page is scrolled to, and is never printed" {
+  set_time_limit(120s)
+  (width, height) = each((1280, 720), (360, 640))
+  tab = open_tab("/")
+  tab.resize(width, height)
+  tab.set_storage_full(true)
+  tab.click("Remove cue 8")
+  for distance in [-9000.0, 400.0, 9000.0] {
+    tab.scroll_by(css("html"), 0.0, distance)
+    box = tab.bounding_box(css(".unsaved"))
+    expect box.x >= 0.0 and box.x + box.width <= F64(width)
+    expect box.y > 0.0 and (box.y + box.height - F64(height)).abs() < 1.0
+  }
+
+  expect not tab.bounding_box(css(".unsaved")).overlaps(tab.bounding_box(css(".workspace")))
+  tab.set_printing(true)
+  expect warning(tab) == ""
+}
