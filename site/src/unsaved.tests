@@ -1,5 +1,9 @@
+import json
+import random
 import test_tabs { BrowserTab, css, open_tab, wait }
-import ./steps { cells, open_file }
+import ./rules/episode { Episode }
+import ./sample { sample_details }
+import ./steps { cells, choose, open_file }
 
 with test_tabs
 
@@ -78,4 +82,49 @@ test "the warning is in view wherever the page is scrolled to, and is never prin
   expect not tab.bounding_box(css(".unsaved")).overlaps(tab.bounding_box(css(".workspace")))
   tab.set_printing(true)
   expect warning(tab) == ""
+}
+
+type Happening = rename | undo | redo | reload | damage | clear
+
+fn shown_title(tab: BrowserTab) -> Text { tab.texts(css("h1")).join("") }
+
+// The title that a tab would have if it were opened now.
+fn saved_title(tab: BrowserTab) -> Text {
+  saved = json.try_decode<Episode>(tab.stored(:unsent, "episode") else "")
+  saved?.details.title else sample_details.title
+}
+
+test "whatever happens, a tab warns exactly if what it shows isn't saved, and rightly says why" {
+  set_time_limit(240s)
+  var rng = random.new(each(1, 2, 3, 4))
+  tabs = [open_tab("/"), open_tab("/")]
+  var happenings = List.filled(12, Happening.rename) + List.filled(4, Happening.undo)
+  for _ in 0..2 { happenings.extend(Happening.all) }
+  rng.shuffle(edit happenings)
+
+  for step, happening in happenings {
+    (tab, is_full) = (tabs[rng.below(2)], rng.below(3) == 0)
+    tab.set_storage_full(is_full and happening != :damage)
+    (was_overtaken, was_saved) = (warning(tab) == overtaken, saved_title(tab))
+    match happening {
+      :rename => {
+        choose(tab, "Edit details…")
+        tab.type("Episode title", "{step}")
+        tab.click("Save details")
+        expect shown_title(tab) == "{step}"
+        expect saved_title(tab) == if is_full or was_overtaken { was_saved } else { "{step}" }
+      }
+      :undo => if tab.is_enabled("Undo") { tab.click("Undo") }
+      :redo => if tab.is_enabled("Redo") { tab.click("Redo") }
+      :reload => tab.reload()
+      :damage | :clear => for either in tabs {
+        either.store(:unsent, "episode", if happening == :damage { "\{" } else { none })
+      }
+    }
+
+    wait(1s)
+    for either in tabs {
+      expect (warning(either) == "") == (shown_title(either) == saved_title(either))
+    }
+  }
 }
