@@ -22,6 +22,8 @@ Every printed page gives the episode's title, series and number, the stamp's wor
 
 The browser keeps one episode, and saves it at each change. **Episode → Save a copy** makes a file that you can open again. Undo goes back 200 changes, until the page is reloaded or another tab changes the episode.
 
+While a tab has changes that aren't saved, as when storage is full, a warning stays at the foot of the window, or of an open form. It can't be dismissed, offers **Save a copy**, and is never printed. Each new change tries again, and the warning goes once the browser has what the tab shows. If another tab has saved meanwhile, this one stops saving, so that neither's work is written over. The warning then says so, and advises saving a copy and reloading. It says the same if the stored episode was cleared or damaged meanwhile.
+
 If the browser's episode can't be read, the page says so and shows the sample. It offers that text for download, exactly as it was stored, until you choose **Discard** and say yes. Each different text has its own offer. A discarded one can come back if another tab still has changes that it couldn't save over it.
 
 The page asks before Escape or leaving would lose what's typed in a form, and before leaving changes that couldn't be saved. It doesn't ask before Escape closes a form that only its buttons changed. Another tab's change closes a form only if it outdates it, as a recut does a cue's times.
@@ -158,7 +160,7 @@ These are only tested:
 - **Importing it.** That the import follows your choices of **Timed to** and **Join clips**, that it's handed just what its preview showed, and that any error stops it. test/long_list.mjs runs a thousand rows through the built page.
 - **A late credit's form.** That the credit goes to the compositions that were ticked, with the shares that were shown. Also the refusal when nothing is ticked, which compositions a refusal names, and who gets an odd hundredth.
 - **Copied credits** are those of the chosen composition.
-- **Saving.** That a change is saved, that Undo and Redo bring back the right episode, and working in two tabs. Also the questions before unsaved work is lost, and the warning on a new episode's form.
+- **Saving.** That a change is saved, that Undo and Redo bring back the right episode, and working in two tabs. Also the warning about unsaved changes, the questions before unsaved work is lost, and the warning on a new episode's form.
 - **Unreadable texts.** That a save sets one aside and doesn't write over it, that each is offered and downloads unchanged, and that discarding one leaves the open episode as it was.
 
 These are checked as the page runs:
@@ -170,7 +172,7 @@ These are checked as the page runs:
 
 ## The code
 
-In site/src, desk.stet holds the open episode and makes every change to it, and unread.stet has the texts that couldn't be read. The `entry` files read what's typed, cue_list/ reads a list and previews its import, and views/ draws the page.
+In site/src, desk.stet holds the open episode and makes every change to it, unsaved.stet knows when that isn't saved, and unread.stet has the texts that couldn't be read. The `entry` files read what's typed, cue_list/ reads a list and previews its import, and views/ draws the page.
 
 The page uses Stet's look, data table, undo, dialogs, toasts, tabs, menus, tooltips, shortcuts, combobox, file button and icons. It leaves these:
 
@@ -178,4 +180,5 @@ The page uses Stet's look, data table, undo, dialogs, toasts, tabs, menus, toolt
 - extra/diff_view compares text, and a recut's before and after are spans of time.
 - The data table's grid would edit a cue list cell by cell, but a list with broken quoting or a missing column has to be corrected as text.
 - extra/sortable and extra/panes have no job here, since timecode orders the cues and the page is one column.
+- A toast can be dismissed, so the warning about unsaved changes isn't one.
 - The combobox's MultiSelect has no place for each writer's role, society and share, or for a ticked composition's old and new shares.

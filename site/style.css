@@ -26,7 +26,7 @@
 @media screen { :root:has(:modal) { overflow: hidden } }
 html { scroll-padding-top: 4rem }
 body { margin: 0 }
-.app { min-height: 100dvh; background: var(--paper) }
+.app { display: flex; flex-direction: column; min-height: 100dvh; background: var(--paper) }
 h2, h3 { margin: 0; font-weight: 800 }
 
 .top-bar, .app > main { padding-inline: max(1rem, (100% - 74rem) / 2) }
@@ -53,6 +53,16 @@ button.primary { border: 2px solid var(--ink); box-shadow: 2px 2px 0 var(--ink);
 .fault-cards h2 { display: flex; flex-wrap: wrap; align-items: center; gap: 0.3rem 0.75rem; font-size: 1.1rem }
 .fault-cards button { border: 1.5px solid var(--ink); background: white; color: var(--ink); font-weight: 600 }
 .fault-cards button:hover { box-shadow: 2px 2px 0 var(--ink) }
+
+/* The warning about unsaved changes keeps to the foot of the window, or of an open form. */
+.unsaved { position: sticky; bottom: 0; z-index: 10; display: flex; align-items: center; justify-content: space-between; gap: 0.75rem; padding: 0.5rem 0.75rem; background: var(--doubled); color: var(--ink) }
+.unsaved p { max-width: none; margin: 0; font-size: 0.85rem; font-weight: 700; line-height: 1.3 }
+.unsaved button { flex: none; border: 1.5px solid var(--ink); background: white; color: var(--ink); font-weight: 600 }
+.app > .unsaved { margin-top: auto; padding-inline: max(1rem, (100% - 74rem) / 2); border-top: 2px solid var(--ink) }
+dialog > .unsaved { margin-top: 1rem; border: 2px solid var(--ink); border-radius: var(--radius) }
+:root:has(.app > .unsaved) { scroll-padding-bottom: 6rem }
+:root:has(.app > .unsaved) .toasts { --toasts-inset: auto 1rem 6rem auto }
+dialog:has(> .unsaved) { scroll-padding-bottom: 9rem }
 
 /* A long data table has fixed columns, which it sets inline. These size theirs to fit. */
 .whole-table { margin-inline: 0; padding-inline: 0 }

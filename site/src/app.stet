@@ -24,6 +24,7 @@ import ./views/queries { Queries }
 import ./views/recut_form { RecutForm }
 import ./views/timeline { Timeline }
 import ./views/top_bar { TopBar }
+import ./views/unsaved_warning { UnsavedWarning }
 import ./views/workspace { Workspace }
 
 // These claims cover every handler on the page, including any that's added later.
@@ -136,6 +137,9 @@ view Page() {
       <Queries/>
       <Workspace/>
     </main>
+
+    // An open form would cover this, and so draws its own.
+    if forms.current is none { <UnsavedWarning/> }
     <OpenForm/>
     <dialog.ConfirmDialog/>
     <toasts.ToastList/>

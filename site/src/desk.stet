@@ -1,6 +1,5 @@
 // The episode that's open, which is saved in the browser at every change.
 import locale
-import router
 import storage
 import extra/undo
 import widgets/toasts
@@ -18,14 +17,24 @@ import ./sample { sample_details, sample_episode }
 
 pub const storage_key = "episode"
 
-live store =
-  storage.slot(storage_key, sample_episode(), area: :unsent, on.outside_change: follow_other_tab())
+live store = storage.slot(
+  storage_key,
+  sample_episode(),
+  area: :unsent,
+  shows_notice: false,
+  on.outside_change: follow_other_tab(),
+)
 
 var history = undo.History<Episode>.new(max_steps: 200)
 
 // The slot doesn't say what it held before another tab's change.
 var last_seen = copy @store.value
 
+// After a save has failed, the slot only saves over the text that storage held then. It doesn't
+// say what that was.
+pub var text_to_replace: Text? = none
+
+pub live has_failed = @store.has_failed
 pub live is_damaged = @store.is_unreadable
 pub live can_undo = @history.can_undo()
 pub live can_redo = @history.can_redo()
@@ -38,13 +47,6 @@ pub live totals = sheet.totals(@episode)
 pub live totals_by_title = by_title(@totals)
 pub live music_frames = sheet.music_frames(@episode)
 pub live standing = sheet.standing(@episode)
-
-// After a save has failed, this tab has the only copy of the changes.
-task guard_unsaved_changes {
-  run while @store.has_failed
-
-  await router.ask_before_leaving("Leave, and lose the changes that couldn't be saved?")
-}
 
 fn by_title(take totals: List<Total>) -> List<Total> {
   locale.sort_by(edit totals, total => total.title)
@@ -81,6 +83,7 @@ fn save_undoable(before: Episode, changed: Episode) {
 
 // Another tab may have saved a moment ago, before this one has heard of it.
 fn save(seen: Episode, changed: Episode) {
+  if not @store.has_failed { @text_to_replace = Storage.get(:unsent, storage_key) }
   @store.change(saved => {
     if saved != seen {
       fail Problem { message: "The episode just changed in another tab." }
@@ -94,7 +97,10 @@ fn save(seen: Episode, changed: Episode) {
 
 // Erasing an unreadable text from the episode's key would bring back the sample, so the episode
 // that was open is saved in its place.
-pub fn keep_open(open: Episode) { @store.set(open) }
+pub fn keep_open(open: Episode) {
+  @text_to_replace = none
+  @store.set(open)
+}
 
 pub fn step_back() {
   var restored = copy @episode

@@ -3,14 +3,14 @@ import random
 import test_tabs { BrowserTab, css, open_tab, wait }
 import ./rules/episode { Episode }
 import ./sample { sample_details }
-import ./steps { cells, choose, open_file }
+import ./steps { cells, choose, draft_trim, open_file }
 
 with test_tabs
 
-const unsaved =
-  "Your changes aren't saved in this browser. Its storage may be full. Each new change tries again."
+const unsaved = "Your changes aren't saved. This browser's storage may be full."
 
-const overtaken = "Your changes can't be saved here, since another tab has saved meanwhile. Save a copy, and then reload."
+const overtaken =
+  "Your changes aren't saved, and another tab has saved meanwhile. Save a copy, then reload."
 
 fn warning(tab: BrowserTab) -> Text { tab.texts(css(".unsaved p")).join("") }
 
@@ -84,7 +84,43 @@ test "the warning is in view wherever the page is scrolled to, and is never prin
   expect warning(tab) == ""
 }
 
-type Happening = rename | undo | redo | reload | damage | clear
+test "an open form has the warning too, and keeps its typing while a copy is saved" {
+  set_time_limit(120s)
+  tab = open_tab("/")
+  tab.resize(360, 640)
+  tab.set_storage_full(true)
+  tab.click("Remove cue 8")
+  draft_trim(tab, "01:00:31:00", "01:00:32:00")
+  box = tab.bounding_box(css("dialog .unsaved"))
+  expect warning(tab) == unsaved and box.y + box.height <= 640.0
+  expect cue_count(open_copy_of(tab)) == 7 and tab.value("End") == "01:00:32:00"
+  tab.set_printing(true)
+  expect warning(tab) == ""
+}
+
+test "discarding an unreadable text isn't taken for another tab's save" {
+  tab = open_tab("/")
+  tab.store(:unsent, "episode", "one")
+  tab.set_storage_full(true)
+  tab.click("Remove cue 8")
+  tab.click("Discard unreadable episode 1")
+  tab.click("Discard for good")
+  tab.click("Remove cue 1")
+  expect warning(tab) == unsaved
+}
+
+test "a tab can't save either if the stored episode is damaged or cleared meanwhile" {
+  tab = open_tab("/")
+  tab.click("Remove cue 8")
+  tab.set_storage_full(true)
+  tab.click("Remove cue 7")
+  tab.set_storage_full(false)
+  tab.store(:unsent, "episode", each(some("one"), none))
+  tab.click("Remove cue 1")
+  expect warning(tab) == overtaken and cue_count(tab) == 5
+}
+
+type Happening = rename | undo | redo | reload | damage | discard | clear
 
 fn shown_title(tab: BrowserTab) -> Text { tab.texts(css("h1")).join("") }
 
@@ -94,9 +130,9 @@ fn saved_title(tab: BrowserTab) -> Text {
   saved?.details.title else sample_details.title
 }
 
-test "whatever happens, a tab warns exactly if what it shows isn't saved, and rightly says why" {
+test "whatever happens, a tab warns exactly if it isn't saved or can't be, and rightly says why" {
   set_time_limit(240s)
-  var rng = random.new(each(1, 2, 3, 4))
+  var rng = random.new(each(1, 2, 3))
   tabs = [open_tab("/"), open_tab("/")]
   var happenings = List.filled(12, Happening.rename) + List.filled(4, Happening.undo)
   for _ in 0..2 { happenings.extend(Happening.all) }
@@ -117,6 +153,10 @@ test "whatever happens, a tab warns exactly if what it shows isn't saved, and ri
       :undo => if tab.is_enabled("Undo") { tab.click("Undo") }
       :redo => if tab.is_enabled("Redo") { tab.click("Redo") }
       :reload => tab.reload()
+      :discard => if tab.is_visible("Discard unreadable episode 1") {
+        tab.click("Discard unreadable episode 1")
+        tab.click("Discard for good")
+      }
       :damage | :clear => for either in tabs {
         either.store(:unsent, "episode", if happening == :damage { "\{" } else { none })
       }
@@ -124,7 +164,8 @@ test "whatever happens, a tab warns exactly if what it shows isn't saved, and ri
 
     wait(1s)
     for either in tabs {
-      expect (warning(either) == "") == (shown_title(either) == saved_title(either))
+      is_saved = shown_title(either) == saved_title(either)
+      expect warning(either) == overtaken or warning(either) == if is_saved { "" } else { unsaved }
     }
   }
 }

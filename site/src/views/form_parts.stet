@@ -2,6 +2,7 @@
 import router
 import widgets/dialog
 import ../rules/timecode { Rate }
+import ./unsaved_warning { UnsavedWarning }
 
 // A stray click outside, Escape or reload can't lose what has been typed.
 pub view FormDialog(
@@ -42,6 +43,7 @@ pub view FormDialog(
         <button class="primary">{submit_label}</button>
       </footer>
     </form>
+    <UnsavedWarning/>
   </dialog.AlertDialog>
 }
 

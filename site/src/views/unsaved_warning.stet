@@ -1,0 +1,16 @@
+import ../transfer
+import ../unsaved { Trouble }
+
+pub view UnsavedWarning() {
+  trouble = unsaved.trouble else return
+
+  <div class="unsaved" role="alert">
+    <p>{explain(trouble)}</p>
+    <button type="button" on.click={transfer.save_copy()}>"Save a copy"</button>
+  </div>
+}
+
+table explain(trouble: Trouble) -> Str {
+  :not_saved => "Your changes aren't saved. This browser's storage may be full."
+  :overtaken => "Your changes aren't saved, and another tab has saved meanwhile. Save a copy, then reload."
+}
