@@ -46,3 +46,30 @@ test "what's written reads back as the same frame" (rate: Rate, count: Frames) {
   frame = count % rate.frames_per_day()
   expect rate.read(rate.write(frame)) == frame
 }
+
+// The 27 ways to put a colon, a semicolon or a point in each of a timecode's gaps.
+fn notations() -> List<[Str; 3]> {
+  marks = [":", ";", "."]
+  List.filled_by(27, way => [marks[way / 9], marks[way / 3 % 3], marks[way % 3]])
+}
+
+test "in any notation, a time is read as its writer meant it, or refused" (
+  rate: Rate,
+  count: Frames,
+) {
+  for marks in notations() {
+    // Whoever writes a semicolon is counting in drop-frame.
+    writer = if marks.has(";") { Rate.fps_29_97_df } else { rate }
+    frame = count % writer.frames_per_day()
+    Timecode { hours, minutes, seconds, frames } = writer.timecode_of(frame)
+    text = "{hours}{marks[0]}{minutes}{marks[1]}{seconds}{marks[2]}{frames}"
+
+    // Only a number pad has points throughout. Among other marks, one may be a decimal point.
+    if writer == rate and marks.count(mark => mark == ".") is 0 | 3 {
+      expect rate.read(text) == frame and rate.read_length(text) == frame
+    } else {
+      expect rate.read(text) fails _
+      expect rate.read_length(text) fails _
+    }
+  }
+}
