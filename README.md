@@ -89,6 +89,7 @@ Where the ticket was silent:
 
 - A cue that's trimmed away stays queried, with no length, until it's given new times or removed.
 - The rates are 23.976, 24, 25, 30, and 29.97 with or without drop-frame. The rate is fixed once there's a cue or a recut. A length is written as the timecode that many frames after zero, so in drop-frame it's the frame counts that add up exactly, and a scene of one minute is typed as `00:01:00;02` or `1800f`.
+- A time or a length is refused if it mixes points with colons or semicolons, as `01:00:31.5` does, or has a semicolon at any rate but drop-frame. The message says why. Points alone, digits alone and colons alone always count frames at the episode's rate, so `1.0.31.5` is frame 5, and a drop-frame list that has only colons isn't noticed in a non-drop episode, or the reverse. Choosing another rate in a drop-frame episode's form turns its semicolons into colons.
 - Two compositions can't be given the same title, whatever its capitals, the width of its gaps, its invisible characters or the curl of its quotation marks.
 - In the CSV, typed text that a spreadsheet would change, such as episode `0107` or `1-07`, has a `'` before it.
 
@@ -152,7 +153,7 @@ They don't cover a crash, or running out of memory. Those about buttons and keys
 
 These are only tested:
 
-- **Text.** Reading and writing timecodes and shares, and that the drop-frame numbering is the standard one. That titles which read the same match, and that a name which shows nothing is refused.
+- **Text.** Reading and writing timecodes and shares, which notations are refused, and that the drop-frame numbering is the standard one. That titles which read the same match, and that a name which shows nothing is refused.
 - **Forms and buttons.** That a form accepts what's valid and passes on what was typed, and that each button acts on its own cue or composition, with its own answer.
 - **All that's shown or printed:** the stamp, the tables, the timeline, the recut's preview and diagram, the printout and the CSV. So is a doubled cue's card, with the cues that it names and the frames they share.
 - **Each printed page's** heading and number, the date, and that names of ordinary length fit on a line. test/printed_pages.mjs reads them from Chromium's PDFs, on Letter and A4.

@@ -31,6 +31,8 @@ pub fn read_length(rate: Rate, text: Str) -> Frames {
 fn misread(rate: Rate, label: Str, fault: Misreading) -> Problem {
   reason = match fault {
     :malformed => "give hours, minutes, seconds and frames, as in 01:02:03:04."
+    :mixed_marks => "don't mix points with colons or semicolons, since a point may mean part of a second. Give frames, as in 01:02:03:04."
+    :not_drop_frame => "a semicolon marks drop-frame timecode, and this episode is at {rate.label}."
     :no_such_time => "hours go up to 23, and minutes and seconds up to 59."
     :no_such_frame => "at {rate.label}, frames go from 00 to {rate.per_second - 1}."
     :dropped_frame => "drop-frame timecode skips frames 00 and 01 of that minute."

@@ -19,7 +19,13 @@ pub type Frames = Int where 0 <= it <= max_frames
 
 pub data Timecode { hours: Int, minutes: Int, seconds: Int, frames: Int }
 
-pub type Misreading = malformed | no_such_time | no_such_frame | dropped_frame
+pub type Misreading =
+  | malformed
+  | mixed_marks
+  | not_drop_frame
+  | no_such_time
+  | no_such_frame
+  | dropped_frame
 
 // Drop-frame timecode keeps up with the clock by skipping frame numbers 00 and 01 at the start of
 // each minute, except every tenth. No picture is dropped.
@@ -104,7 +110,10 @@ pub fn Rate.write(self, frame: Size) -> Text {
 // Reads 01:02:03:04, or 1.2.3.4 or 01020304 from a number pad. All four parts are needed, since
 // 1:30 could mean a minute and a half or a second and 30 frames.
 pub fn Rate.read(self, text: Str) -> Frames {
+  // Among colons, a point may begin part of a second.
+  if text.has('.') and (text.has(':') or text.has(';')) { fail Misreading.mixed_marks }
   code = parse(text.trim()) else fail Misreading.malformed
+  if text.has(';') and not @drops_frames { fail Misreading.not_drop_frame }
   if @fault_in(code) is some(fault) { fail fault }
   @frame_at(code)
 }

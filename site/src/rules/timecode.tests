@@ -3,12 +3,18 @@ expect Rate.fps_25.read("10:00:00:24") == 900_024
 expect Rate.fps_24.write(89_356) == "01:02:03:04"
 
 test "a timecode can be typed on a number pad" {
-  expect Rate.fps_24.read(each("01020304", "1020304", "1.2.3.4", " 01:02:03;04 ")) == 89_356
+  expect Rate.fps_24.read(each("01020304", "1020304", "1.2.3.4", " 01:02:03:04 ")) == 89_356
 }
 
 test "a timecode needs four whole numbers" {
-  text = each("", "1:30", "0130", "1:2:3", "1:2:3:4:5", "1:2::4", "-1:0:0:0", "1:0:0:1.5", "soon")
+  text = each("", "1:30", "0130", "1:2:3", "1:2:3:4:5", "1:2::4", "-1:0:0:0", "soon")
   expect Rate.fps_24.read(text) fails :malformed
+}
+
+test "another notation is refused for what it is" {
+  expect Rate.fps_24.read(" 01:02:03;04 ") fails :not_drop_frame
+  rate = each(Rate.all)
+  expect rate.read(each("1:0:0:1.5", "01:00:31.5", "0:02.5", "1.0.31;05")) fails :mixed_marks
 }
 
 test "a frame that doesn't exist is refused" {

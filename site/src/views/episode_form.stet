@@ -17,6 +17,15 @@ pub view EpisodeForm(is_new: Bool, on.close) {
   var problem: Text? = none
   live is_rate_fixed = not is_new and desk.episode.is_rate_fixed()
 
+  // The form writes drop-frame times with a semicolon, which any other rate would refuse.
+  fn change_rate(chosen: Rate) {
+    if @rate.drops_frames and not chosen.drops_frames {
+      (@start, @end) = (@start.replace(";", ":"), @end.replace(";", ":"))
+    }
+
+    @rate = chosen
+  }
+
   fn save() {
     names = read_details(@details)
     picture = read_span(@rate, @start, @end)
@@ -44,7 +53,7 @@ pub view EpisodeForm(is_new: Bool, on.close) {
     <NameFields details={edit @details}/>
     <label>
       "Frame rate"
-      <select disabled={@is_rate_fixed} value={edit @rate}>
+      <select disabled={@is_rate_fixed} value={@rate} on.change={change_rate(value)}>
         for choice in Rate.all { <option value={choice.name}>{choice.label}</option> }
       </select>
     </label>
