@@ -40,6 +40,15 @@ pub fn read_stamp(tab: BrowserTab) -> Text {
 
 pub fn show(tab: BrowserTab, section: Str) { tab.click(role(:tab, section)) }
 
+// Renames a composition, and goes back to the list of cues.
+pub fn rename(tab: BrowserTab, title: Str, new_title: Str) {
+  show(tab, "Compositions")
+  tab.click("Edit {title}")
+  tab.type("Title", new_title)
+  tab.click("Save composition")
+  show(tab, "Cues")
+}
+
 pub fn copy_credits(tab: BrowserTab, title: Str) {
   tab.click("Copy credits from…")
   tab.click(role(:menuitem, title))

@@ -5,10 +5,10 @@ import ../rules/examples { episode_with }
 import ../rules/episode { Episode }
 import ../rules/span { Span }
 import ../rules/timecode { Rate }
-import ../sample { sample_details }
+import ../sample { sample_details, sample_episode }
 import ../steps {
   cells, choose, copy_credits, double_sato, draft_import, draft_insert, open_file, problem,
-  read_stamp, settle_sample, show,
+  read_stamp, rename, settle_sample, show,
 }
 
 with test_tabs
@@ -305,6 +305,42 @@ test "a new composition needs credits, and one Undo takes back the whole import"
   writers = cells(tab, "compositions", 2)
   expect writers[0] == "Marisol Vega Composer, ASCAP 50% Kenji Sato Composer, ASCAP 50%"
   expect writers[4] == teacart_writers
+}
+
+test "a title that autocorrect has changed is the same piece" {
+  set_time_limit(120s)
+  (title, corrected) = each(
+    ("Wait...", "Wait…"),
+    ("Jam - Reprise", "Jam – Reprise"),
+    ("Jam - Reprise", "Jam — Reprise"),
+    (`"Jam"`, "„Jam“"),
+  )
+  tab = open_tab("/")
+  rename(tab, "Jam Today!", title)
+  draft_import(tab, ["{corrected},VV,01:01:55:00,01:03:05:06"])
+  expect previewed(tab) == ["2 | {title} | VV | 01:01:55:00 | 01:03:05:06 | Skipped"]
+  tab.click("Import")
+  expect sizes(tab) == (8, 5)
+
+  show(tab, "Compositions")
+  tab.click("Add composition")
+  tab.type("Title", corrected)
+  tab.click("Save composition")
+  expect problem(tab).starts_with("“{title}” is already listed.")
+}
+
+test "a copy with both spellings opens unchanged, and each row goes to the one that it spells" {
+  set_time_limit(120s)
+  saved = json.encode(sample_episode())
+    .replace("Jam Today!", "Wait...")
+    .replace("Lament for Tuba", "Wait…")
+  tab = open_tab("/")
+  open_file(tab, saved)
+  tab.reload()
+  expect tab.stored(:unsent, "episode") == saved
+  draft_import(tab, ["Wait…,VV,01:00:31:00,01:00:32:00", "Wait...,VV,01:00:33:00,01:00:35:00"])
+  tab.click("Import")
+  expect total_frames(tab, "Wait…") == "324" and total_frames(tab, "Wait...") == "1,734"
 }
 
 test "a list's credits go to a new composition, and only get a warning for an existing one" {
