@@ -1,0 +1,99 @@
+// Each place where titles or names are matched, with the spellings that autocorrect gives them.
+import json
+import test_tabs { open_tab, role }
+import ./credit_entry { read_split, rows_of }
+import ./cue_list/listing { read_listing }
+import ./cue_list/pieces { Piece, pieces_of }
+import ./rules/composition { Composition, Credit, Split }
+import ./rules/episode { Episode }
+import ./rules/examples { all_to, episode_with, tune }
+import ./rules/late_credit { with_credit }
+import ./rules/saved_copy { read_copy }
+import ./sample { sample_episode }
+import ./steps { cells, show }
+
+table Mark    | typed: Str | meant: Str {
+  dots        | "..."      | "..."
+  ellipsis    | "…"        | "..."
+  hyphen      | "-"        | "-"
+  en_dash     | "–"        | "-"
+  em_dash     | "—"        | "-"
+  double      | "\""       | "\""
+  low_double  | "„"        | "\""
+  left_double | "“"        | "\""
+  single      | "'"        | "'"
+  low_single  | "‚"        | "'"
+  left_single | "‘"        | "'"
+  comma       | ","        | ","
+  point       | "."        | "."
+}
+
+fn spell(mark: Mark) -> Text { "Jo{mark.typed}Ann{mark.typed}" }
+
+fn half_to(name: Str) -> Credit { Credit { name, role: :composer, society: "", share: 50 } }
+
+fn pieces_in(episode: Episode, rows: [Text]) -> List<Piece> {
+  text = "Composition\tRole\tName\tShare %\n{rows.join("\n")}"
+  pieces_of(read_listing(text, :fps_24).entries, episode)
+}
+
+test "two titles are one piece exactly if their marks mean the same" {
+  (first, second) = (each(Mark.all), each(Mark.all))
+  is_same = first.meant == second.meant
+  var episode = episode_with([])
+  expect (pieces_in(episode, [spell(first), spell(second)]).size == 1) == is_same
+
+  id = episode.add_composition(tune(spell(first)))
+  expect (pieces_in(episode, [spell(second)])[0].id == id) == is_same
+  expect (episode.check_title(spell(second), none) succeeds) != is_same
+}
+
+test "two names are one person exactly if their marks mean the same" {
+  (first, second) = (each(Mark.all), each(Mark.all))
+  is_same = first.meant == second.meant
+  waltz = Composition("Waltz", all_to(spell(first), :composer), all_to("Acme", :publisher))
+  halves = [half_to(spell(first)), half_to(spell(second))]
+  expect (with_credit(waltz, halves[1]) succeeds) != is_same
+  expect (read_split(:writers, rows_of(halves)) succeeds) != is_same
+
+  listed = pieces_in(episode_with([]), halves.map(half => "Reel\tComposer\t{half.name}\t50"))
+  expect listed[0].credits(:writers) == if is_same { halves[..1] } else { halves }
+
+  rows = ["Waltz\tComposer\t{spell(second)}\t100", "Waltz\tPublisher\tAcme\t100"]
+  expect pieces_in(episode_with([]), rows)[0].contradicts(waltz) != is_same
+}
+
+test "an episode with both spellings opens unchanged, and a row goes to the one that it spells" {
+  (first, second) = (each(Mark.all), each(Mark.all))
+  if first == second { return }
+  saved = json.encode(sample_episode())
+    .replace(`"Jam Today!"`, json.encode(spell(first)))
+    .replace(`"Lament for Tuba"`, json.encode(spell(second)))
+  episode = read_copy(saved) else panic("the copy didn't open")
+  expect json.encode(episode) == saved
+  expect pieces_in(episode, [spell(second), spell(first)]).map(piece => piece.id) == [5, 3]
+}
+
+test "a search or a suggestion finds either spelling, and shows the one that was entered"
+    with test_tabs {
+  set_time_limit(120s)
+  (entered, typed) = each(("‚Wait…‘–„Go“", `'Wait...'-"Go"`), (`'Wait...'-"Go"`, "‚Wait…‘—„Go“"))
+  (title, name) = ("Song{entered}", "Name{entered}")
+  saved = json.encode(sample_episode())
+    .replace(`"Lament for Tuba"`, json.encode(title))
+    .replace(`"Kenji Sato"`, json.encode(name))
+  tab = open_tab("/")
+  tab.store(:unsent, "episode", saved)
+  tab.type("Search cues", "Song{typed} Name{typed}")
+  expect cells(tab, "cues", 2) == ["{title} {name}"]
+
+  show(tab, "Compositions")
+  tab.type("Search compositions", "Song{typed} Name{typed}")
+  expect cells(tab, "compositions", 1) == [title]
+  expect cells(tab, "compositions", 2) == ["{name} Composer, ASCAP 100%"]
+  expect tab.is_visible("Edit {title}")
+
+  tab.click("Add composition")
+  tab.type("Name of writer 1", typed)
+  expect tab.is_visible(role(:option, "{name} ASCAP"))
+}
