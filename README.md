@@ -82,7 +82,7 @@ Where the ticket was silent:
 - **Correcting the picture's start or end isn't a recut.** It moves no cue and queries none, even if the picture really was edited.
 - **Only Undo takes back a recut or a removal.** After a reload, a mistaken recut needs an opposite one, and both stay in the log.
 - **Shares are exact to a hundredth of a percent.** Thirds are 33.34, 33.33 and 33.33. A piece with no publisher still needs a row, such as "Public domain" at 100%.
-- **The forms refuse two identical credits,** and advise one row with their sum. That's taken to mean the very same name, role, society and share, as in an import. A saved episode with such a pair still opens.
+- **The forms refuse two identical credits,** and advise one row with their sum. That's taken to mean the very same name, role, society and share, apart from autocorrect's marks, as in an import. A saved episode with such a pair still opens.
 - **"Save and confirm" clears a cue's query,** whatever was changed.
 
 ## Where the brief was silent
@@ -90,7 +90,9 @@ Where the ticket was silent:
 - A cue that's trimmed away stays queried, with no length, until it's given new times or removed.
 - The rates are 23.976, 24, 25, 30, and 29.97 with or without drop-frame. The rate is fixed once there's a cue or a recut. A length is written as the timecode that many frames after zero, so in drop-frame it's the frame counts that add up exactly, and a scene of one minute is typed as `00:01:00;02` or `1800f`.
 - A time or a length is refused if it mixes points with colons or semicolons, as `01:00:31.5` does, or has a semicolon at any rate but drop-frame. The message says why. Points alone, digits alone and colons alone always count frames at the episode's rate, so `1.0.31.5` is frame 5, and a drop-frame list that has only colons isn't noticed in a non-drop episode, or the reverse. Choosing another rate in a drop-frame episode's form turns its semicolons into colons.
-- Two compositions can't be given the same title, whatever its capitals, the width of its gaps, its invisible characters or the curl of its quotation marks.
+- Two compositions can't be given the same title, whatever its capitals, the width of its gaps, its invisible characters or what autocorrect did to its marks.
+- Wherever titles or names are matched or searched, `…` matches `...`, en and em dashes match a hyphen, and curled and low quotation marks match straight ones. Nothing else of autocorrect's is undone, so `--` doesn't match a dash, nor `«` a quotation mark, and a space beside a dash still counts.
+- A saved episode with two spellings of one title still opens, and they stay two compositions, whose cues aren't marked as doubling each other. An imported row goes to the one that's spelled as it is, capitals aside, or else to the one that the preview names.
 - In the CSV, typed text that a spreadsheet would change, such as episode `0107` or `1-07`, has a `'` before it.
 
 ## The rules, and what's proved

@@ -54,7 +54,7 @@ pub fn read_split(side: Side, rows: [CreditRow]) -> Split {
 }
 
 fn check_listed_once(credit: Credit, credits: [Credit]) {
-  count = credits.count(other => other == credit)
+  count = credits.count(other => other.in_plain_marks() == credit.in_plain_marks())
   if count == 1 { return }
   sum = write_percent(Percent.units(credit.share.units * count))
   fail Problem {

@@ -16,7 +16,7 @@ pub fn pieces_of(entries: [Entry], episode: Episode) -> List<Piece> {
   var ids =
     Map.of(episode.compositions.keys(), id => (title_key(episode.compositions[id].title), id))
 
-  // An episode that was saved long ago may have two titles that only look alike.
+  // A saved episode may have two titles that only look alike.
   exact_ids = Map.of(
     episode.compositions.keys(),
     id => (unicode.name_key(episode.compositions[id].title), id),
@@ -43,10 +43,12 @@ pub fn Piece.has_credits(self) -> Bool { @entries.any(entry => entry.credit != :
 
 // Identical credits count once.
 pub fn Piece.credits(self, side: Side) -> List<Credit> {
-  var credits = List<Credit>()
+  var credits = List<Credit>(), seen = List<Credit>()
   for entry in @entries {
     :given(credit) = entry.credit else continue
-    if credit.role.side == side and not credits.has(credit) { credits.push(credit) }
+    if credit.role.side != side or seen.has(credit.in_plain_marks()) { continue }
+    seen.push(credit.in_plain_marks())
+    credits.push(credit)
   }
 
   credits
@@ -76,7 +78,8 @@ pub fn Piece.credit_set(self) -> CreditSet? {
 // Whether the list gives credits that aren't the composition's, order aside.
 pub fn Piece.contradicts(self, composition: Composition) -> Bool {
   @has_credits() and Side.all.any(side => {
-    (listed, kept) = (@credits(side), composition.credits(side))
+    listed = @credits(side).map(credit => credit.in_plain_marks())
+    kept = composition.credits(side).map(credit => credit.in_plain_marks())
     @is_readable(side) and not (listed.all(it => kept.has(it)) and kept.all(it => listed.has(it)))
   })
 }

@@ -1,11 +1,14 @@
 import icons { Icon }
-import extra/data_table { column }
+import extra/data_table { Query, column }
 import ../desk
 import ../forms
+import ../rules/names { with_plain_marks }
+import ../rules/sheet { Total }
 import ./parts { Credits, Length, RowButtons, StatusTags, Title }
-import ./whole_table { WholeTable }
+import ./whole_table { WholeTable, plain_query }
 
 pub view CompositionTable() {
+  var query = Query {}
   live columns = [
     column("title", "Composition", cell_class: "wrap headline"),
     column("writers", "Writers", sortable: false, cell_class: "wrap full-line"),
@@ -15,11 +18,13 @@ pub view CompositionTable() {
     data_table.actions_column("Actions", width: 88),
   ]
   live table = data_table.table(
-    desk.totals,
+    desk.totals.map(plain_total),
     total => "{total.composition_id}",
     @columns,
+    @query,
     default_sort: "title",
     is_paged: false,
+    on.query: @query = plain_query(value),
   )
 
   <div class="row">
@@ -40,21 +45,31 @@ pub view CompositionTable() {
     empty="No compositions yet. Enter each piece once, however often it's heard."
   >
     view cell(total, field) {
+      piece = desk.episode.compositions.get(total.composition_id) else return
       match field {
-        "title" => <Title composition_id={total.composition_id} title={total.title}/>
-        "writers" => <Credits credits={total.writers}/>
-        "publishers" => <Credits credits={total.publishers}/>
+        "title" => <Title composition_id={total.composition_id} title={piece.title}/>
+        "writers" => <Credits credits={piece.writers.credits}/>
+        "publishers" => <Credits credits={piece.publishers.credits}/>
         "cue_count" => {
           <StatusTags status={total.status}/>
           "{total.cue_count}"
         }
         "frames" => <Length frames={total.frames}/>
         else => <RowButtons
-          name={total.title}
+          name={piece.title}
           on.edit={forms.open(:composition(total.composition_id))}
           on.remove={desk.remove_composition(total.composition_id)}
         />
       }
     }
   </WholeTable>
+}
+
+fn plain_total(total: Total) -> Total {
+  Total {
+    ..total,
+    title: with_plain_marks(total.title),
+    writers: total.writers.map(credit => credit.in_plain_marks()),
+    publishers: total.publishers.map(credit => credit.in_plain_marks()),
+  }
 }

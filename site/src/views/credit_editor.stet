@@ -6,6 +6,7 @@ import widgets/menus { Menu, MenuItem }
 import ../credit_entry { CreditRow, describe_total, next_row, rows_of, typed_total }
 import ../desk
 import ../rules/composition { Role, Side, even_shares, read_share, write_percent }
+import ../rules/names { with_plain_marks }
 import ./parts { tint_at }
 
 pub view CreditEditor(edit writers: List<CreditRow>, edit publishers: List<CreditRow>) {
@@ -128,11 +129,14 @@ pub view CreditFields(
 // Offers the names and societies that are already on the sheet, so that each is spelled one way.
 fn known_names(roles: [Role], typed: Str) -> List<(Text, Text)> {
   var known = List<(Text, Text)>()
+  sought = with_plain_marks(typed)
   for _, piece in desk.episode.compositions {
     for credit in piece.writers.credits + piece.publishers.credits {
       if not roles.has(credit.role) { continue }
       pair = (credit.name, credit.society)
-      if text_search.contains(credit.name, typed) and not known.has(pair) { known.push(pair) }
+      if text_search.contains(with_plain_marks(credit.name), sought) and not known.has(pair) {
+        known.push(pair)
+      }
     }
   }
 

@@ -1,12 +1,14 @@
 import icons { Icon }
-import extra/data_table { column }
+import extra/data_table { Query, column }
 import ../desk
 import ../forms
+import ../rules/names { with_plain_marks }
 import ../rules/sheet { CueLine, overlapping }
 import ./parts { Length, RowButtons, StatusTags, Title }
-import ./whole_table { WholeTable }
+import ./whole_table { WholeTable, plain_query }
 
 pub view CueTable() {
+  var query = Query {}
   live columns = [
     column("number", "Cue"),
     column("title", "Composition", cell_class: "wrap headline", also_shows: ["writers"]),
@@ -18,11 +20,13 @@ pub view CueTable() {
     data_table.actions_column("Actions", width: 88),
   ]
   live table = data_table.table(
-    desk.lines,
+    desk.lines.map(plain_line),
     line => "{line.id}",
     @columns,
+    @query,
     default_sort: "number",
     is_paged: false,
+    on.query: @query = plain_query(value),
   )
 
   <div class="row">
@@ -44,8 +48,9 @@ pub view CueTable() {
       match field {
         "number" => <b>"{line.number}"</b>
         "title" => {
-          <Title composition_id={line.composition_id} title={line.title}/>
-          <small class="aside">{line.writers.map(writer => writer.name).join(", ")}</small>
+          piece = desk.episode.compositions.get(line.composition_id) else return
+          <Title composition_id={line.composition_id} title={piece.title}/>
+          <small class="aside">{piece.writers.credits.map(writer => writer.name).join(", ")}</small>
         }
         "usage" => "{line.usage.label}"
         "span.start" => <span class="timecode">{desk.rate.write(line.span.start)}</span>
@@ -60,6 +65,14 @@ pub view CueTable() {
       }
     }
   </WholeTable>
+}
+
+fn plain_line(line: CueLine) -> CueLine {
+  CueLine {
+    ..line,
+    title: with_plain_marks(line.title),
+    writers: line.writers.map(credit => credit.in_plain_marks()),
+  }
 }
 
 view Status(line: CueLine) {
