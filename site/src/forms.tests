@@ -1,11 +1,13 @@
 // What becomes of each open form when another tab changes the episode.
 import json
-import test_tabs { css, open_tab }
+import test_tabs { BrowserTab, css, open_tab, wait }
 import ./rules/answer { settle }
 import ./rules/episode { Episode }
 import ./rules/examples { cue_at, frames, trim, tune }
 import ./sample { sample_episode }
-import ./steps { Entry, fill_in }
+import ./steps {
+  Entry, cells, choose, copy_credits, draft_credit, draft_import, fill_in, rename, show,
+}
 
 with test_tabs
 
@@ -74,4 +76,67 @@ test "a form is outdated when another tab takes back this tab's own recut" {
   fill_in(tab, :cue)
   tab.store(:unsent, "episode", json.encode(sample_episode()))
   expect tab.count(css("dialog")) == 0
+}
+
+fn is_closed_with_reason(tab: BrowserTab) -> Bool {
+  wait(1s)
+  tab.count(css("dialog")) == 0
+    and tab.is_visible("The episode changed in another tab, so the form was closed.")
+}
+
+test "an import keeps its list and credits when another tab corrects Prepared by" {
+  set_time_limit(120s)
+  (first, second) = (open_tab("/"), open_tab("/"))
+  draft_import(first, ["New One,01:00:31:00,01:00:32:00"], "Composition,Start,End")
+  first.click("Give shared credits")
+  copy_credits(first, "Lament for Tuba")
+  first.click("Save credits")
+
+  choose(second, "Edit details…")
+  second.type("Prepared by", "Nora A. Quill")
+  second.click("Save details")
+  expect not is_closed_with_reason(first)
+  expect cells(first, "import-compositions", 2) == ["Kenji Sato Composer, ASCAP 100%"]
+  first.click("Import")
+  wait(1s)
+  for tab in [first, second] {
+    expect cells(tab, "cues", 1).size == 9
+    show(tab, "Cue sheet")
+    expect tab.texts(css(".particulars dd")).has("Nora A. Quill")
+  }
+}
+
+test "a new cue outlasts another composition's renaming, but not its own or a recut" {
+  set_time_limit(120s)
+  (first, second) = (open_tab("/"), open_tab("/"))
+  fill_in(first, :new_cue)
+  rename(second, "Lament for Tuba", "Dirge")
+  expect not is_closed_with_reason(first) and first.value("Start") == "01:00:31:00"
+  if each(true, false) {
+    rename(second, "Jam Today!", "Jam Tomorrow")
+  } else {
+    fill_in(second, :recut)
+    second.click("Record recut")
+  }
+
+  expect is_closed_with_reason(first)
+}
+
+test "credits that were meant for one episode don't go to the next, which another tab begins" {
+  set_time_limit(120s)
+  (first, second) = (open_tab("/"), open_tab("/"))
+  if each(true, false) {
+    draft_credit(first, "Ada Quill", "Arranger", "", "10", ["Lament for Tuba"])
+  } else {
+    show(first, "Compositions")
+    first.click("Edit Lament for Tuba")
+  }
+
+  choose(second, "New episode…")
+  second.type("Episode title", "Pilot")
+  second.type("End of picture", "01:11:00:00")
+  second.click("Keep the compositions, to use again")
+  second.click("Begin episode")
+  expect is_closed_with_reason(first)
+  expect cells(first, "compositions", 2)[1] == "Kenji Sato Composer, ASCAP 100%"
 }
