@@ -2,7 +2,7 @@
 import json
 import test_tabs { BrowserTab, css, open_tab, wait }
 import ./rules/answer { settle }
-import ./rules/episode { Episode }
+import ./rules/episode { Details, Episode }
 import ./rules/examples { cue_at, frames, trim, tune }
 import ./sample { sample_episode }
 import ./steps {
@@ -11,11 +11,20 @@ import ./steps {
 
 with test_tabs
 
-// The filled-in forms are about cue 2 and "Jam Today!", which have these ids.
+// The filled-in forms are about cue 2 and "Jam Today!", which have these ids. Cue 2 is of "Tiptoe
+// to the Pantry".
 const cue_id = 7
 const composition_id = 3
 
-type Change = other_entries | its_cue | its_composition | recut | picture | episode_title
+type Change =
+  | other_entries
+  | its_cue
+  | its_composition
+  | other_title
+  | recut
+  | picture
+  | episode_title
+  | makers
 
 fn sample_after(change: Change) -> Episode {
   var theirs = sample_episode()
@@ -28,9 +37,11 @@ fn sample_after(change: Change) -> Episode {
     }
     :its_cue => theirs.replace_cue(cue_id, cue_at(86_400, 86_500))
     :its_composition => theirs.replace_composition(composition_id, tune("Waltz"))
+    :other_title => theirs.replace_composition(5, tune("Waltz"))
     :recut => theirs.record(trim(86_424, 86_448))
     :picture => theirs.set_picture(theirs.rate, frames(0, 100_000))
     :episode_title => theirs.details.title = "Finale"
+    :makers => theirs.details = Details { ..theirs.details, company: "Weir", prepared_by: "Bo" }
   }
 
   theirs
@@ -38,16 +49,18 @@ fn sample_after(change: Change) -> Episode {
 
 // Whether saving the form could now undo the change, or mean something other than what was typed.
 table outdates(entry: Entry, change: Change) -> Bool {
-  :new_episode     | _                                    => true
-  :new_composition | _                                    => false
-  :composition     | :its_composition                     => true
-  :composition     | _                                    => false
-  :late_credit     | :its_composition                     => true
-  :late_credit     | _                                    => false
-  _                | :recut or :picture or :episode_title => true
-  :cue or :new_cue | :its_composition                     => true
-  :cue             | :its_cue                             => true
-  _                | _                                    => false
+  :new_episode     | _                                => true
+  :new_composition | _                                => false
+  _                | :episode_title                   => true
+  :composition     | :its_composition                 => true
+  :composition     | _                                => false
+  :late_credit     | :its_composition or :other_title => true
+  :late_credit     | _                                => false
+  _                | :recut or :picture               => true
+  :details         | :makers                          => true
+  :new_cue         | :its_composition                 => true
+  :cue             | :its_cue                         => true
+  _                | _                                => false
 }
 
 test "a form only closes if it's outdated, and otherwise saves as if it had been opened afterward" {
@@ -139,4 +152,15 @@ test "credits that were meant for one episode don't go to the next, which anothe
   second.click("Begin episode")
   expect is_closed_with_reason(first)
   expect cells(first, "compositions", 2)[1] == "Kenji Sato Composer, ASCAP 100%"
+}
+
+test "an edit of a cue closes if the composition that it had, or the one now chosen, is renamed" {
+  set_time_limit(120s)
+  (title, closes) =
+    each(("Tiptoe to the Pantry", true), ("Jam Today!", true), ("Lament for Tuba", false))
+  tab = open_tab("/")
+  fill_in(tab, :cue)
+  tab.type("Composition", "Jam Today!")
+  tab.store(:unsent, "episode", json.encode(sample_episode()).replace(title, "Waltz"))
+  expect is_closed_with_reason(tab) == closes
 }
