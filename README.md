@@ -26,7 +26,20 @@ While a tab has changes that aren't saved, as when storage is full, a warning st
 
 If the browser's episode can't be read, the page says so and shows the sample. It offers that text for download, exactly as it was stored, until you choose **Discard** and say yes. Each different text has its own offer. A discarded one can come back if another tab still has changes that it couldn't save over it.
 
-The page asks before Escape or leaving would lose what's typed in a form, and before leaving changes that couldn't be saved. It doesn't ask before Escape closes a form that only its buttons changed. Another tab's change closes a form only if it outdates it, as a recut does a cue's times.
+The page asks before Escape or leaving would lose what's typed in a form, and before leaving changes that couldn't be saved. It doesn't ask before Escape closes a form that only its buttons changed.
+
+Another tab's change closes a form, and says so, only if it may outdate it:
+
+| The other tab changes | These forms close |
+|-|-|
+| The episode's title, series or number, which may mean another episode | All but a new composition's |
+| The rate, the picture or the recuts | A cue's, an import's, a recut's and the details |
+| **Prepared by** or **Production company** | The details |
+| A composition's title, or removes it | Its own, a late credit's, and that of a cue which has it or has chosen it |
+| A composition's credits | Its own |
+| A cue | Its own |
+
+A new episode's form closes at any change. The page only knows an episode by its title, series and number. So correcting one of those closes forms too, and a late credit or a composition's form stays open over a new episode that has the same three and keeps the compositions. A tab with unsaved changes doesn't follow other tabs, so its forms stay open.
 
 ## Importing a cue list
 

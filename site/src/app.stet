@@ -157,6 +157,11 @@ view OpenForm() {
     :new_episode => <EpisodeForm is_new={true} on.close={forms.close()}/>
     :cue_list => <ImportForm on.close={forms.close()}/>
     :recut => <RecutForm on.close={forms.close()}/>
-    :cue(id) => <CueForm id={id} on.close={forms.close()}/>
+    :cue(id, composition_id) => <CueForm
+      id={id}
+      composition_id={composition_id}
+      on.choose={forms.open(:cue(id, value))}
+      on.close={forms.close()}
+    />
   }
 }

@@ -1,9 +1,10 @@
 // Which form is open over the page.
 import ./rules/episode { Episode }
 
-// A form with no id makes a new entry.
+// A form with no id makes a new entry. A cue's `composition_id` is the one that's chosen in its
+// form.
 pub type Form =
-  | cue(id: Int?)
+  | cue(id: Int?, composition_id: Int?)
   | composition(id: Int?)
   | late_credit
   | cue_list
@@ -37,19 +38,36 @@ pub fn Form.outlasts(self, was: Episode, now: Episode) -> Bool {
     and was.compositions == now.compositions
   claim if has_same_music and not may_be_another { result or self is :details | :new_episode }
 
-  is_same_film = was.details == now.details
+  // A cue isn't saved to a composition that has been renamed or removed since it was chosen.
+  claim if result and self is :cue(_, some(chosen)) {
+    was.compositions.get(chosen)?.title == now.compositions.get(chosen)?.title
+  }
+
+  is_same_episode = was.details.title == now.details.title
+    and was.details.series == now.details.series
+    and was.details.number == now.details.number
+  is_same_film = is_same_episode
     and was.rate == now.rate
     and was.picture == now.picture
     and was.recuts == now.recuts
-  keeps_titles = was.compositions.all((id, piece) => now.compositions.get(id)?.title == piece.title)
 
   match self {
     :composition(none) => true
-    :composition(some(id)) => was.compositions.get(id) == now.compositions.get(id)
-    :late_credit => keeps_titles
-    :cue(none) => is_same_film and keeps_titles
-    :cue(some(id)) => is_same_film and keeps_titles and was.cues.get(id) == now.cues.get(id)
-    :cue_list | :recut | :details => is_same_film
+    :composition(some(id)) =>
+      is_same_episode and was.compositions.get(id) == now.compositions.get(id)
+    :late_credit => is_same_episode and was.compositions.all((id, _) => keeps_title(id, was, now))
+    :cue(none, chosen) => is_same_film and keeps_title(chosen, was, now)
+    :cue(some(id), chosen) => is_same_film
+      and keeps_title(chosen, was, now)
+      and keeps_title(was.cues.get(id)?.composition_id, was, now)
+      and was.cues.get(id) == now.cues.get(id)
+    :cue_list | :recut => is_same_film
+    :details => is_same_film and was.details == now.details
     :new_episode => false
   }
+}
+
+fn keeps_title(composition_id: Int?, was: Episode, now: Episode) -> Bool {
+  id = composition_id else return true
+  was.compositions.get(id)?.title == now.compositions.get(id)?.title
 }

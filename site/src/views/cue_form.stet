@@ -6,9 +6,8 @@ import ./composition_form { CompositionForm }
 import ./form_parts { FormDialog, TimeField }
 import ./parts { frame_count }
 
-pub view CueForm(id: Int?, on.close) {
+pub view CueForm(id: Int?, composition_id: Int?, on.choose: Int?, on.close) {
   live saved = if id is some(cue_id) { desk.episode.cues.get(cue_id) } else { none }
-  var composition_id: Int? = @saved?.composition_id
   var usage = @saved?.usage else Usage.background_instrumental
   var start = @saved.map(cue => desk.rate.write(cue.span.start)) else ""
   var end = @saved.map(cue => desk.rate.write(cue.span.end)) else ""
@@ -17,7 +16,7 @@ pub view CueForm(id: Int?, on.close) {
 
   fn save() {
     cue = Cue {
-      composition_id: @composition_id
+      composition_id: composition_id
         else fail Problem { message: "Choose the composition that's heard." },
       usage: @usage,
       span: read_span(desk.rate, @start, @end),
@@ -37,7 +36,7 @@ pub view CueForm(id: Int?, on.close) {
     <div class="picker">
       <label>
         "Composition"
-        <select value={edit @composition_id}>
+        <select value={composition_id} on.change={on.choose(value)}>
           <option value="">"Choose…"</option>
           for choice in desk.totals_by_title {
             <option value="{choice.composition_id}">{choice.title}</option>
@@ -59,7 +58,7 @@ pub view CueForm(id: Int?, on.close) {
     <p class="hint">{length_hint(desk.episode, @start, @end)}</p>
   </FormDialog>
   if @is_composing {
-    <CompositionForm id={none} on.save={@composition_id = value} on.close={@is_composing = false}/>
+    <CompositionForm id={none} on.save={on.choose(value)} on.close={@is_composing = false}/>
   }
 }
 

@@ -34,7 +34,7 @@ pub view CueTable() {
     <button class="end" on.click={forms.open(:cue_list)}>
       <Icon name={icons.clipboard_paste}/>"Import a cue list"
     </button>
-    <button on.click={forms.open(:cue(none))}>
+    <button on.click={forms.open(:cue(none, none))}>
       <Icon name={icons.plus}/>"Add cue"
     </button>
   </div>
@@ -59,7 +59,7 @@ pub view CueTable() {
         "status" => <Status line={line}/>
         else => <RowButtons
           name="cue {line.number}"
-          on.edit={forms.open(:cue(line.id))}
+          on.edit={forms.open(:cue(line.id, line.composition_id))}
           on.remove={desk.remove_cue(line.id)}
         />
       }

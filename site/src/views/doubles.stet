@@ -47,7 +47,7 @@ view DoubledCue(line: CueLine) {
     <button
       class="small"
       aria-label="Edit doubled cue {line.number}"
-      on.click={forms.open(:cue(line.id))}
+      on.click={forms.open(:cue(line.id, line.composition_id))}
     >
       "Edit"
     </button>

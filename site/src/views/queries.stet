@@ -43,7 +43,7 @@ view QueryCard(line: CueLine, cue: Cue, query: Query) {
       <button
         class="small"
         aria-label="Enter other times, cue {line.number}"
-        on.click={forms.open(:cue(line.id))}
+        on.click={forms.open(:cue(line.id, line.composition_id))}
       >
         "Enter other times"
       </button>

@@ -57,7 +57,7 @@ view Clip(line: CueLine, lane: Int) {
     style.width="{percent_of(@picture, line.length)}%"
     aria-label="Cue {line.number}, {line.title}"
     data-tip="Cue {line.number}: {line.title}, {write_span(desk.rate, line.span)}"
-    on.click={forms.open(:cue(line.id))}
+    on.click={forms.open(:cue(line.id, line.composition_id))}
   >
     <span><b>"{line.number}"</b> " {line.title}"</span>
   </button>
