@@ -59,7 +59,7 @@ A thousand rows are previewed in under half a second. Importing them takes about
 
 Where the ticket was silent:
 
-- Two columns with the same known name are an error, since either could be meant. Blank rows may come before the names. A row with text only in ignored columns counts as blank.
+- Two columns with the same known name are an error, since either could be meant. Blank rows may come before the names. A row with text only in ignored columns counts as blank, though it may get the warning below.
 - An ignored column with no heading is named by its number, if it has any text. The page's own CSV has ignored columns too, such as Length.
 - A quotation mark in the middle of a cell is text. A line break in a cell becomes a space. After a row with broken quoting, the next line counts as the next row.
 - A real note is refused too if a time stands alone in it, even at its start or end, so put a word beside that time. A cell that's only a time and a line break is read. A time here is any four numbers with a colon or semicolon, or points or digits that make a time at some rate. Rows with no such time can still be taken into a cell, and a ditto mark never copies the cell above. Each line of a refused cell counts as a row.
@@ -84,8 +84,7 @@ Where the ticket was silent:
 
 - **Nobody's share shrinks to nothing.** If the others can't each keep 0.01 and stay within 0.01 of their proportion, nothing is saved, and the message names each such composition. Two writers can't share what a newcomer's 99.99 leaves.
 - The odd hundredths go to the shares that are nearest to earning them, and in a tie to those listed first.
-- Shrinking can make two credits identical, if they differed only by a little in their shares. They stay two rows, until the composition's form next asks for one.
-- The list follows another tab's change of shares. The form closes if that tab removes or renames a composition, and one that it adds isn't ticked.
+- The list follows another tab's change of shares. A composition that it adds isn't ticked.
 
 ## Settled by the owner
 
@@ -97,6 +96,10 @@ Where the ticket was silent:
 - **Shares are exact to a hundredth of a percent.** Thirds are 33.34, 33.33 and 33.33. A piece with no publisher still needs a row, such as "Public domain" at 100%.
 - **The forms refuse two identical credits,** and advise one row with their sum. That's taken to mean the very same name, role, society and share, apart from autocorrect's marks, as in an import. A saved episode with such a pair still opens.
 - **"Save and confirm" clears a cue's query,** whatever was changed.
+- **A late credit may leave two identical credits,** if they differed only by a little in their shares. They stay two rows, until the composition's form next asks for one.
+- **Join clips starts ticked for any list,** and a cue that was settled with other times is offered again. The preview shows what would be doubled.
+- **A long word in a title may break on paper.**
+- **The CSV doesn't mark a date or time in words,** such as `March 1`, so a spreadsheet may change it.
 
 ## Where the brief was silent
 
@@ -106,7 +109,7 @@ Where the ticket was silent:
 - Two compositions can't be given the same title, whatever its capitals, the width of its gaps, its invisible characters or what autocorrect did to its marks.
 - Wherever titles or names are matched or searched, `…` matches `...`, en and em dashes match a hyphen, and curled and low quotation marks match straight ones. Nothing else of autocorrect's is undone, so `--` doesn't match a dash, nor `«` a quotation mark, and a space beside a dash still counts.
 - A saved episode with two spellings of one title still opens, and they stay two compositions, whose cues aren't marked as doubling each other. An imported row goes to the one that's spelled as it is, capitals aside, or else to the one that the preview names.
-- In the CSV, typed text that a spreadsheet would change, such as episode `0107` or `1-07`, has a `'` before it.
+- In the CSV, typed text that a spreadsheet would take for a formula, or for a number or a date in figures, such as episode `0107` or `1-07`, has a `'` before it.
 
 ## The rules, and what's proved
 
@@ -150,6 +153,14 @@ The rules are in site/src/rules, which has no vars or views. Those below are pro
 - **Each composition has one total,** with its own title and credits, how many cues it has, and the sum of their frames. It's marked as queried or doubled exactly if one of them is.
 - **The sheet is ready exactly if it has cues, and none is queried or doubled.** So a ready sheet never pays one composition twice for the same frame. A draft's counts of queried and doubled cues are exact.
 
+**Another tab's change**
+
+These are about the rule that says whether a form stays open. That the page asks it at each change, with the right episodes and the chosen composition, is only tested, and so is the rest of the table above.
+
+- **Only a new composition's form outlasts a change of the episode's title, series or number.**
+- **A change of just Prepared by or Production company closes the details and a new episode's form, and no other.**
+- **A cue's form never outlasts the renaming or removal of the composition that's chosen in it.**
+
 **Every button and key**
 
 These claims are at the top of site/src/app.stet, and cover any control that's added later too.
@@ -168,11 +179,11 @@ They don't cover a crash, or running out of memory. Those about buttons and keys
 
 These are only tested:
 
-- **Text.** Reading and writing timecodes and shares, which notations are refused, and that the drop-frame numbering is the standard one. That titles which read the same match, and that a name which shows nothing is refused.
+- **Text.** Reading and writing timecodes and shares, which notations are refused, and that the drop-frame numbering is the standard one. That titles and names which read the same match, autocorrected or not, and that a name which shows nothing is refused.
 - **Forms and buttons.** That a form accepts what's valid and passes on what was typed, and that each button acts on its own cue or composition, with its own answer.
 - **All that's shown or printed:** the stamp, the tables, the timeline, the recut's preview and diagram, the printout and the CSV. So is a doubled cue's card, with the cues that it names and the frames they share.
 - **Each printed page's** heading and number, the date, and that names of ordinary length fit on a line. test/printed_pages.mjs reads them from Chromium's PDFs, on Letter and A4.
-- **Reading a cue list.** That each row becomes a clip with its own composition, use and times, and whose credits each composition gets. Also the errors, ignored columns and row numbers, and whether a row is within an earlier cut's picture.
+- **Reading a cue list.** That each row becomes a clip with its own composition, use and times, and whose credits each composition gets. Also the errors, that no row with a cue's times goes missing without an error or a warning, ignored columns and row numbers, and whether a row is within an earlier cut's picture.
 - **Importing it.** That the import follows your choices of **Timed to** and **Join clips**, that it's handed just what its preview showed, and that any error stops it. test/long_list.mjs runs a thousand rows through the built page.
 - **A late credit's form.** That the credit goes to the compositions that were ticked, with the shares that were shown. Also the refusal when nothing is ticked, which compositions a refusal names, and who gets an odd hundredth.
 - **Copied credits** are those of the chosen composition.
