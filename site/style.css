@@ -61,7 +61,7 @@ button.primary { border: 2px solid var(--ink); box-shadow: 2px 2px 0 var(--ink);
 .app > .unsaved { margin-top: auto; padding-inline: max(1rem, (100% - 74rem) / 2); border-top: 2px solid var(--ink) }
 dialog > .unsaved { margin-top: 1rem; border: 2px solid var(--ink); border-radius: var(--radius) }
 :root:has(.app > .unsaved) { scroll-padding-bottom: 6rem }
-:root:has(.app > .unsaved) .toasts { --toasts-inset: auto 1rem 6rem auto }
+.toasts.above-warning { --toasts-inset: auto 1rem 6rem auto }
 dialog:has(> .unsaved) { scroll-padding-bottom: 9rem }
 
 /* A long data table has fixed columns, which it sets inline. These size theirs to fit. */

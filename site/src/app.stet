@@ -11,6 +11,7 @@ import ./rules/episode { Episode }
 import ./sample
 import ./transfer
 import ./unread
+import ./unsaved
 import ./views/composition_form { CompositionForm }
 import ./views/composition_table { CompositionTable }
 import ./views/cue_form { CueForm }
@@ -142,7 +143,7 @@ view Page() {
     if forms.current is none { <UnsavedWarning/> }
     <OpenForm/>
     <dialog.ConfirmDialog/>
-    <toasts.ToastList/>
+    <toasts.ToastList class.above-warning={unsaved.trouble is not none}/>
     <tooltips.Tooltips/>
   </div>
 }

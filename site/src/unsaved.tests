@@ -80,6 +80,10 @@ test "the warning is in view wherever the page is scrolled to, and is never prin
   }
 
   expect not tab.bounding_box(css(".unsaved")).overlaps(tab.bounding_box(css(".workspace")))
+  draft_trim(tab, "01:00:31:00", "01:00:32:00")
+  tab.click("Record recut")
+  wait(1s)
+  expect not tab.bounding_box(css(".unsaved")).overlaps(tab.bounding_box(css(".toast")))
   tab.set_printing(true)
   expect warning(tab) == ""
 }
