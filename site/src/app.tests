@@ -1,7 +1,7 @@
 import json
 import test_tabs { css, open_tab }
 import ./rules/examples { cue_at, episode_with }
-import ./steps { add_cue, cells, draft_insert, show }
+import ./steps { add_cue, cells, draft_import, draft_insert, headings, show }
 
 with test_tabs
 
@@ -9,32 +9,51 @@ test "the first visit shows the sample, as its trim of 12 seconds left it" {
   tab = open_tab("/")
   expect tab.texts(css(".figures dd")) == ["00:06:48:00", "00:05:45:00", "24 fps"]
   expect tab.is_visible("Hold it! 2 cues to confirm.")
-  expect cells(tab, "cues", 4) == [
+  expect cells(tab, "cues", "Start") == [
     "01:00:00:00", "01:00:42:12", "01:01:55:00", "01:03:20:00", "01:04:24:00", "01:04:53:00",
     "01:05:26:00", "01:06:18:00",
   ]
-  expect cells(tab, "cues", 5) == [
+  expect cells(tab, "cues", "End") == [
     "01:00:30:00", "01:01:38:00", "01:03:05:06", "01:04:24:00", "01:04:36:12", "01:05:29:18",
     "01:06:12:00", "01:06:48:00",
   ]
-  expect cells(tab, "cues", 6)[1..3] == ["00:00:55:12 1,332 frames", "00:01:10:06 1,686 frames"]
-  expect cells(tab, "cues", 7)[2..6]
+  expect cells(tab, "cues", "Length")[1..3]
+    == ["00:00:55:12 1,332 frames", "00:01:10:06 1,686 frames"]
+  expect cells(tab, "cues", "Status")[2..6]
     == ["Confirmed", "Queried", "Queried", "Confirmed Overlaps cue 7"]
+}
+
+test "each list has its columns in order" {
+  set_time_limit(120s)
+  tab = open_tab("/")
+  expect headings(tab, "cues")
+    == ["Cue", "Composition", "Use", "Start", "End", "Length", "Status", "Actions"]
+  draft_import(tab, ["Bonk,BI,01050000,01050100"])
+  expect headings(tab, "import-compositions") == ["Composition", "Writers", "Publishers", "Credits"]
+  tab.click("Cancel")
+
+  show(tab, "Cue sheet")
+  expect headings(tab, "sheet-totals") == ["Composition", "Heard in cues", "Total time", "Frames"]
+  show(tab, "Compositions")
+  expect headings(tab, "compositions")
+    == ["Composition", "Writers", "Publishers", "Cues", "Total time", "Actions"]
+  tab.click("Add a credit")
+  expect headings(tab, "credited")[1..] == ["Composition", "Writers now", "With the new credit"]
 }
 
 test "a search finds cues by title or by writer, and they keep their numbers" {
   tab = open_tab("/")
   tab.type("Search cues", "tiptoe")
-  expect cells(tab, "cues", 1) == ["2", "6"]
+  expect cells(tab, "cues", "Cue") == ["2", "6"]
   tab.type("Search cues", "okafor")
-  expect cells(tab, "cues", 1) == ["1", "3", "8"]
+  expect cells(tab, "cues", "Cue") == ["1", "3", "8"]
 }
 
 test "sorting by status keeps doubled cues apart from confirmed ones" {
   tab = open_tab("/")
   add_cue(tab, "Runaway Teacart", "01:04:00:00", "01:04:10:00")
   tab.click("Status")
-  expect cells(tab, "cues", 1) == ["1", "2", "3", "7", "8", "9", "5", "6", "4"]
+  expect cells(tab, "cues", "Cue") == ["1", "2", "3", "7", "8", "9", "5", "6", "4"]
 }
 
 test "the page fits a phone, and its lists fit a tablet" {
@@ -59,8 +78,8 @@ test "an episode of 200 cues is recut and printed in full" {
   tab.click("Record recut")
   expect tab.is_visible("Recut recorded: 99 shifted, 1 queried.")
   tab.set_printing(true)
-  expect cells(tab, "sheet-cues", 1).size == 200
-  expect cells(tab, "sheet-totals", 4) == ["807"]
+  expect cells(tab, "sheet-cues", "Cue").size == 200
+  expect cells(tab, "sheet-totals", "Frames") == ["807"]
 }
 
 test "clicking and typing at random never breaks the page" {

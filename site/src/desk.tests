@@ -3,7 +3,7 @@ import random
 import test_tabs { becomes_true, css, open_tab, wait }
 import ./rules/examples { trim }
 import ./steps {
-  add_cue, cells, choose, download_unread, draft_trim, figures, fill_in, open_file, show,
+  add_cue, cells, choose, cue_count, download_unread, draft_trim, figures, fill_in, open_file, show,
 }
 
 with test_tabs
@@ -11,11 +11,11 @@ with test_tabs
 test "Undo takes back a recut with its shifts and queries, and Redo makes it again" {
   tab = open_tab("/")
   expect tab.is_disabled("Undo") and tab.is_disabled("Redo")
-  (ends, statuses) = (cells(tab, "cues", 5), cells(tab, "cues", 7))
+  (ends, statuses) = (cells(tab, "cues", "End"), cells(tab, "cues", "Status"))
   draft_trim(tab, "01:00:10:00", "01:02:00:00")
   tab.click("Record recut")
   tab.click("Undo")
-  expect cells(tab, "cues", 5) == ends and cells(tab, "cues", 7) == statuses
+  expect cells(tab, "cues", "End") == ends and cells(tab, "cues", "Status") == statuses
   tab.click("Redo")
   tab.reload()
   expect figures(tab)[0] == "00:04:58:00"
@@ -27,11 +27,11 @@ test "the keys undo and redo, but not behind an open form" {
   tab.click("Edit cue 1")
   tab.press_in("Cancel", "ctrl+z")
   tab.click("Cancel")
-  expect cells(tab, "cues", 1).size == 7
+  expect cue_count(tab) == 7
   tab.press("ctrl+z")
-  expect cells(tab, "cues", 1).size == 8
+  expect cue_count(tab) == 8
   tab.press("ctrl+shift+z")
-  expect cells(tab, "cues", 1).size == 7
+  expect cue_count(tab) == 7
 }
 
 test "saving a form unchanged leaves nothing to undo" {
@@ -46,10 +46,10 @@ test "Undo can't erase another tab's work" {
   second = open_tab("/")
   first.click("Remove cue 8")
   second.click("Remove cue 1")
-  expect becomes_true(2s, () => cells(first, "cues", 1).size == 6)
+  expect becomes_true(2s, () => cue_count(first) == 6)
   expect first.is_disabled("Undo")
   second.click("Undo")
-  expect cells(second, "cues", 1).size == 7
+  expect cue_count(second) == 7
 }
 
 test "a tab that hasn't yet heard of another's recut can't save over its query" {
@@ -77,7 +77,7 @@ test "a form with times from before another tab's recut can't confirm its cue" {
   tab.store(:unsent, "episode", json.encode(theirs), is_heard: false)
   tab.click("Save cue")
   expect tab.is_visible("The episode changed in another tab, so the form was closed.")
-  expect tab.count(css("dialog")) == 0 and cells(tab, "cues", 7)[0] == "Queried"
+  expect tab.count(css("dialog")) == 0 and cells(tab, "cues", "Status")[0] == "Queried"
 }
 
 test "work goes on while the browser's storage is full, and is saved once there's room" {
@@ -88,7 +88,7 @@ test "work goes on while the browser's storage is full, and is saved once there'
   tab.set_storage_full(false)
   tab.click("Remove cue 6")
   tab.reload()
-  expect cells(tab, "cues", 1).size == 5
+  expect cue_count(tab) == 5
 }
 
 test "work on the rest of the episode leaves the queries as they were" {

@@ -44,7 +44,7 @@ test "a scene's length can't have part of a second" {
 test "points alone, digits alone and colons alone all count frames" {
   tab = open_tab("/")
   add_cue(tab, "Jam Today!", each("1.0.31.5", "01003105", "01:00:31:5"), "01:00:33:00")
-  expect cells(tab, "cues", 4)[1] == "01:00:31:05"
+  expect cells(tab, "cues", "Start")[1] == "01:00:31:05"
 }
 
 fn open_ten_minutes(rate: Rate) -> BrowserTab {
@@ -71,7 +71,7 @@ test "a drop-frame episode reads a list with semicolons or colons" {
   tab = open_ten_minutes(:fps_29_97_df)
   draft_import(tab, ["Jam Today!,BI,{each("01:00:50;00,01:01:10;00", "01:00:50:00,01:01:10:00")}"])
   tab.click("Import")
-  expect cells(tab, "cues", 6) == ["00:00:19;28 598 frames"]
+  expect cells(tab, "cues", "Length") == ["00:00:19;28 598 frames"]
 }
 
 test "an empty drop-frame episode is given another rate without retyping its times" {

@@ -6,7 +6,7 @@ import ./rules/episode { Details, Episode }
 import ./rules/examples { cue_at, frames, trim, tune }
 import ./sample { sample_episode }
 import ./steps {
-  Entry, cells, choose, copy_credits, draft_credit, draft_import, fill_in, rename, show,
+  Entry, cells, choose, copy_credits, cue_count, draft_credit, draft_import, fill_in, rename, show,
 }
 
 with test_tabs
@@ -109,11 +109,11 @@ test "an import keeps its list and credits when another tab corrects Prepared by
   second.type("Prepared by", "Nora A. Quill")
   second.click("Save details")
   expect not is_closed_with_reason(first)
-  expect cells(first, "import-compositions", 2) == ["Kenji Sato Composer, ASCAP 100%"]
+  expect cells(first, "import-compositions", "Writers") == ["Kenji Sato Composer, ASCAP 100%"]
   first.click("Import")
   wait(1s)
   for tab in [first, second] {
-    expect cells(tab, "cues", 1).size == 9
+    expect cue_count(tab) == 9
     show(tab, "Cue sheet")
     expect tab.texts(css(".particulars dd")).has("Nora A. Quill")
   }
@@ -151,7 +151,7 @@ test "credits that were meant for one episode don't go to the next, which anothe
   second.click("Keep the compositions, to use again")
   second.click("Begin episode")
   expect is_closed_with_reason(first)
-  expect cells(first, "compositions", 2)[1] == "Kenji Sato Composer, ASCAP 100%"
+  expect cells(first, "compositions", "Writers")[1] == "Kenji Sato Composer, ASCAP 100%"
 }
 
 test "an edit of a cue closes if the composition that it had, or the one now chosen, is renamed" {

@@ -85,12 +85,12 @@ test "a search or a suggestion finds either spelling, and shows the one that was
   tab = open_tab("/")
   tab.store(:unsent, "episode", saved)
   tab.type("Search cues", "Song{typed} Name{typed}")
-  expect cells(tab, "cues", 2) == ["{title} {name}"]
+  expect cells(tab, "cues", "Composition") == ["{title} {name}"]
 
   show(tab, "Compositions")
   tab.type("Search compositions", "Song{typed} Name{typed}")
-  expect cells(tab, "compositions", 1) == [title]
-  expect cells(tab, "compositions", 2) == ["{name} Composer, ASCAP 100%"]
+  expect cells(tab, "compositions", "Composition") == [title]
+  expect cells(tab, "compositions", "Writers") == ["{name} Composer, ASCAP 100%"]
   expect tab.is_visible("Edit {title}")
 
   tab.click("Add composition")

@@ -1,10 +1,25 @@
 // What the page tests have in common.
 import test_tabs { BrowserTab, css, role, wait }
 
-// Returns the texts down one column of a table, counting from 1.
-pub fn cells(tab: BrowserTab, table_id: Str, number: Int) -> List<Text> {
-  tab.texts(css("#{table_id} tbody tr[aria-rowindex] > :nth-child({number})"))
+// Returns the texts down the column that has this heading.
+pub fn cells(tab: BrowserTab, table_id: Str, heading: Str) -> List<Text> {
+  rows = "#{table_id} tbody tr[aria-rowindex]"
+  texts = tab.texts(css("{rows} > [data-label='{heading}']"))
+  if texts.is_empty() and tab.count(css(rows)) > 0 { panic("the table has no such column") }
+  texts
 }
+
+pub fn headings(tab: BrowserTab, table_id: Str) -> List<Text> {
+  tab.texts(css("#{table_id} thead th"))
+}
+
+// Writes each row as it reads across the page, as in "2 | Waltz | BI".
+pub fn table_rows(tab: BrowserTab, table_id: Str) -> List<Text> {
+  columns = headings(tab, table_id).map(heading => cells(tab, table_id, heading))
+  List.filled_by(columns[0].size, row => columns.map(column => column[row]).join(" | "))
+}
+
+pub fn cue_count(tab: BrowserTab) -> Size { cells(tab, "cues", "Cue").size }
 
 // The picture's length, the music's length and the frame rate.
 pub fn figures(tab: BrowserTab) -> List<Text> { tab.texts(css(".figures dd")) }

@@ -1,7 +1,7 @@
 import json
 import test_tabs { becomes_true, css, open_tab }
 import ./sample { sample_episode }
-import ./steps { add_cue, begin_episode, cells, choose, open_file, show }
+import ./steps { add_cue, begin_episode, choose, cue_count, open_file, show }
 
 with test_tabs
 
@@ -53,7 +53,7 @@ test "a saved copy opens with its queries, after asking to replace one's own wor
   expect tab.texts(css("h1")) == ["Pilot"]
   open_file(tab, saved)
   tab.click("Open")
-  expect tab.is_visible("Hold it! 2 cues to confirm.") and cells(tab, "cues", 1).size == 8
+  expect tab.is_visible("Hold it! 2 cues to confirm.") and cue_count(tab) == 8
   tab.click("Undo")
   expect tab.texts(css("h1")) == ["Pilot"]
 }
@@ -130,16 +130,16 @@ test "an unreadable episode can be downloaded until one agrees to discard it" {
   tab.click("Discard for good")
   expect not tab.is_visible("Download unreadable episode 1")
   tab.reload()
-  expect not tab.is_visible("Download unreadable episode 1") and cells(tab, "cues", 1).size == 7
+  expect not tab.is_visible("Download unreadable episode 1") and cue_count(tab) == 7
 }
 
 test "a copy doesn't replace cues that were added to the sample without asking" {
   tab = open_tab("/")
   add_cue(tab, "Jam Today!", "01:00:31:00", "01:00:32:00")
   open_file(tab, json.encode(sample_episode()))
-  expect cells(tab, "cues", 1).size == 9
+  expect cue_count(tab) == 9
   tab.click("Open")
-  expect cells(tab, "cues", 1).size == 8
+  expect cue_count(tab) == 8
 }
 
 test "agreeing to replace one episode doesn't replace the next, which another tab has begun" {

@@ -1,7 +1,7 @@
 import json
 import test_tabs { BrowserTab, css, open_tab }
 import ./sample { sample_episode }
-import ./steps { cells, download_unread }
+import ./steps { cue_count, download_unread }
 
 with test_tabs
 
@@ -32,7 +32,7 @@ test "discarding a text before any change ends the warning too, even if storage 
   tab.click("Discard for good")
   expect tab.count(css("main .alert")) == 0
   tab.reload()
-  expect tab.count(css("main .alert")) == 0 and cells(tab, "cues", 1).size == 8
+  expect tab.count(css("main .alert")) == 0 and cue_count(tab) == 8
 }
 
 test "discarding a text that was written over the open episode keeps that episode" {
@@ -41,9 +41,9 @@ test "discarding a text that was written over the open episode keeps that episod
   tab.store(:unsent, "episode", "one")
   tab.click("Discard unreadable episode 1")
   tab.click("Discard for good")
-  expect cells(tab, "cues", 1).size == 7
+  expect cue_count(tab) == 7
   tab.reload()
-  expect cells(tab, "cues", 1).size == 7 and download_unread(tab) == []
+  expect cue_count(tab) == 7 and download_unread(tab) == []
 }
 
 test "a yes discards only the text that was asked about, wherever another tab has moved it" {
@@ -78,7 +78,7 @@ test "a tab with changes that it couldn't save offers the text too, and keeps th
   tab.click("Discard unreadable episode 1")
   tab.click("Discard for good")
   tab.reload()
-  expect download_unread(tab) == [] and cells(tab, "cues", 1).size == 6
+  expect download_unread(tab) == [] and cue_count(tab) == 6
 }
 
 test "discarding a text that left no room to save doesn't bring it back, and saves the waiting changes" {
@@ -90,7 +90,7 @@ test "discarding a text that left no room to save doesn't bring it back, and sav
   tab.click("Discard for good")
   expect download_unread(tab) == []
   tab.reload()
-  expect download_unread(tab) == [] and cells(tab, "cues", 1).size == 7
+  expect download_unread(tab) == [] and cue_count(tab) == 7
 }
 
 test "a text that's discarded while storage stays full doesn't come back with a later save" {
@@ -102,5 +102,5 @@ test "a text that's discarded while storage stays full doesn't come back with a 
   tab.set_storage_full(false)
   tab.click("Remove cue 1")
   tab.reload()
-  expect download_unread(tab) == [] and cells(tab, "cues", 1).size == 6
+  expect download_unread(tab) == [] and cue_count(tab) == 6
 }

@@ -3,7 +3,7 @@ import random
 import test_tabs { BrowserTab, css, open_tab, wait }
 import ./rules/episode { Episode }
 import ./sample { sample_details }
-import ./steps { cells, choose, draft_trim, open_file }
+import ./steps { cells, choose, cue_count, draft_trim, open_file }
 
 with test_tabs
 
@@ -13,8 +13,6 @@ const overtaken =
   "Your changes aren't saved, and another tab has saved meanwhile. Save a copy, then reload."
 
 fn warning(tab: BrowserTab) -> Text { tab.texts(css(".unsaved p")).join("") }
-
-fn cue_count(tab: BrowserTab) -> Size { cells(tab, "cues", 1).size }
 
 // Saves a copy from the warning, and opens it in another browser.
 fn open_copy_of(tab: BrowserTab) -> BrowserTab {
@@ -57,11 +55,11 @@ test "the warning says that another tab has saved, and neither tab's work is wri
   expect warning(first) == overtaken
   first.click("Remove cue 7")
   expect cue_count(first) == 6 and warning(first) == overtaken
-  expect cells(open_copy_of(first), "cues", 4) == cells(first, "cues", 4)
+  expect cells(open_copy_of(first), "cues", "Start") == cells(first, "cues", "Start")
 
   for tab in [second, open_tab("/")] {
     expect warning(tab) == "" and cue_count(tab) == 7
-    expect cells(tab, "cues", 2)[0].starts_with("Tiptoe to the Pantry")
+    expect cells(tab, "cues", "Composition")[0].starts_with("Tiptoe to the Pantry")
   }
 }
 

@@ -9,7 +9,7 @@ with test_tabs
 test "each composition shows its shares and its total time" {
   tab = open_tab("/")
   show(tab, "Compositions")
-  expect cells(tab, "compositions", 1) == [
+  expect cells(tab, "compositions", "Composition") == [
     "Jam Today!",
     "Lament for Tuba",
     "Otter & Pickle Theme",
@@ -23,8 +23,8 @@ test "each composition shows its shares and its total time" {
     "Riverbank Tunes Publisher, ASCAP 66.67%",
     "Brine Songs Publisher, BMI 33.33%",
   ]
-  expect cells(tab, "compositions", 4) == ["1", "Queried 1", "2", "Queried 2", "2"]
-  expect cells(tab, "compositions", 5)[2..]
+  expect cells(tab, "compositions", "Cues") == ["1", "Queried 1", "2", "Queried 2", "2"]
+  expect cells(tab, "compositions", "Total time")[2..]
     == ["00:01:00:00 1,440 frames", "00:01:50:00 2,640 frames", "00:01:32:06 2,214 frames"]
 }
 
@@ -60,7 +60,7 @@ test "two identical credits are refused, but one person can have two roles" {
 
   tab.type("Role of writer 2", "Arranger")
   tab.click("Save composition")
-  expect cells(tab, "compositions", 2)[1]
+  expect cells(tab, "compositions", "Writers")[1]
     == "Kenji Sato Composer, ASCAP 50% Kenji Sato Arranger, ASCAP 50%"
 }
 
@@ -73,7 +73,7 @@ test "an episode that has two identical credits still opens, from a copy or the 
   open_file(tab, json.encode(episode))
   tab.reload()
   show(tab, "Compositions")
-  expect cells(tab, "compositions", 2)[1]
+  expect cells(tab, "compositions", "Writers")[1]
     == "Kenji Sato Composer, ASCAP 50% Kenji Sato Composer, ASCAP 50%"
   tab.click("Edit Lament for Tuba")
   tab.click("Save composition")
@@ -120,8 +120,8 @@ test "a composition can be entered in the middle of a cue, which keeps what was 
 
   tab.type("End", "01:00:32:00")
   tab.click("Save cue")
-  expect cells(tab, "cues", 2)[1] == "Boing Theo Okafor"
-  expect cells(tab, "cues", 6)[1] == "00:00:01:00 24 frames"
+  expect cells(tab, "cues", "Composition")[1] == "Boing Theo Okafor"
+  expect cells(tab, "cues", "Length")[1] == "00:00:01:00 24 frames"
 }
 
 test "a composition can only be removed once no cue uses it" {
@@ -131,7 +131,7 @@ test "a composition can only be removed once no cue uses it" {
   tab.click("Remove Lament for Tuba")
   tab.click("Remove Jam Today!")
   expect tab.is_visible("A cue still uses that composition.")
-  expect cells(tab, "compositions", 1)[..2] == ["Jam Today!", "Otter & Pickle Theme"]
+  expect cells(tab, "compositions", "Composition")[..2] == ["Jam Today!", "Otter & Pickle Theme"]
 }
 
 test "a change of credit shows on the sheet for every cue of that composition" {
@@ -145,8 +145,8 @@ test "a change of credit shows on the sheet for every cue of that composition" {
   tab.click("Save composition")
   show(tab, "Cue sheet")
   for row in [1, 5] {
-    expect cells(tab, "sheet-cues", 7)[row] == "Marisol Vega Arranger, PRS 100%"
-    expect cells(tab, "sheet-cues", 8)[row] == "Riverbank Tunes Publisher 100%"
+    expect cells(tab, "sheet-cues", "Writers")[row] == "Marisol Vega Arranger, PRS 100%"
+    expect cells(tab, "sheet-cues", "Publishers")[row] == "Riverbank Tunes Publisher 100%"
   }
 }
 
@@ -190,10 +190,10 @@ test "copied credits replace those typed, and changing them leaves their source 
   tab.click("Split writers evenly")
   tab.click("Save composition")
 
-  writers = cells(tab, "compositions", 2)
+  writers = cells(tab, "compositions", "Writers")
   expect writers[0] == "Marisol Vega Composer, ASCAP 50% Kenji Sato Composer, ASCAP 50%"
   expect writers[4] == "Marisol Vega Composer, ASCAP 75% Kenji Sato Composer, ASCAP 25%"
-  expect cells(tab, "compositions", 3)[0] == "Riverbank Tunes Publisher, ASCAP 100%"
+  expect cells(tab, "compositions", "Publishers")[0] == "Riverbank Tunes Publisher, ASCAP 100%"
 }
 
 test "Escape closes the list of credits to copy, and keeps the form" {

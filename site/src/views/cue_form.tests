@@ -1,5 +1,5 @@
 import test_tabs { becomes_true, css, open_tab }
-import ../steps { add_cue, cells, figures, problem }
+import ../steps { add_cue, cells, cue_count, figures, problem }
 
 with test_tabs
 
@@ -14,8 +14,8 @@ test "a new cue takes its place in order, adds to the music, and outlasts a relo
   expect tab.is_visible("That's 00:00:02:02, or 50 frames.")
   tab.click("Save cue")
   tab.reload()
-  expect cells(tab, "cues", 3)[..3] == ["Main title theme", "Logo", "Background instrumental"]
-  expect cells(tab, "cues", 6)[1] == "00:00:02:02 50 frames"
+  expect cells(tab, "cues", "Use")[..3] == ["Main title theme", "Logo", "Background instrumental"]
+  expect cells(tab, "cues", "Length")[1] == "00:00:02:02 50 frames"
   expect figures(tab)[1] == "00:05:47:02"
 }
 
@@ -40,7 +40,7 @@ test "a mistaken cue is explained, and nothing is saved" {
 
   tab.press("escape")
   tab.click("Discard")
-  expect cells(tab, "cues", 1).size == 8
+  expect cue_count(tab) == 8
   tab.click("Add cue")
   expect tab.value("Start") == ""
 }
@@ -49,19 +49,19 @@ test "saving a queried cue confirms it, and canceling doesn't" {
   tab = open_tab("/")
   tab.click("Edit cue 4")
   tab.click("Cancel")
-  expect cells(tab, "cues", 7)[3] == "Queried"
+  expect cells(tab, "cues", "Status")[3] == "Queried"
 
   tab.click("Edit cue 4")
   tab.type("End", "01:04:20:00")
   tab.click("Save and confirm")
-  expect cells(tab, "cues", 6)[3] == "00:01:00:00 1,440 frames"
-  expect cells(tab, "cues", 7)[3..5] == ["Confirmed", "Queried"]
+  expect cells(tab, "cues", "Length")[3] == "00:01:00:00 1,440 frames"
+  expect cells(tab, "cues", "Status")[3..5] == ["Confirmed", "Queried"]
 }
 
 test "removing a cue renumbers the rest" {
   tab = open_tab("/")
   tab.click("Remove cue 1")
-  expect cells(tab, "cues", 1) == ["1", "2", "3", "4", "5", "6", "7"]
+  expect cells(tab, "cues", "Cue") == ["1", "2", "3", "4", "5", "6", "7"]
   expect figures(tab)[1] == "00:05:15:00"
 }
 

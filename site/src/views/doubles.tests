@@ -15,7 +15,7 @@ fn expect_ready(tab: BrowserTab, jam_today_frames: Str) {
   expect tab.is_visible("Ready to deliver!") and tab.count(css(".doubles, .doubled")) == 0
   show(tab, "Cue sheet")
   expect tab.texts(css(".stamp")) == ["All cues confirmed"]
-  expect cells(tab, "sheet-totals", 4)[0] == jam_today_frames
+  expect cells(tab, "sheet-totals", "Frames")[0] == jam_today_frames
   show(tab, "Cues")
 }
 
@@ -34,7 +34,7 @@ test "a cue that was entered twice is doubled until one is removed, even in a co
   expect read_stamp(elsewhere) == "Draft: 2 cues doubled"
 
   tab.click("Remove doubled cue 4")
-  expect cells(tab, "cues", 3)[2] == "Visual vocal"
+  expect cells(tab, "cues", "Use")[2] == "Visual vocal"
   expect_ready(tab, "1,686")
   tab.click("Undo")
   expect read_stamp(tab) == "Draft: 2 cues doubled"

@@ -38,8 +38,9 @@ test "in drop-frame, a cue that's shifted over a minute keeps its frames" {
   add_cue(tab, "Jam Today!", "01:00:50:00", "01:00:59:00")
   draft_insert(tab, "01:00:00:00", "00:00:05:00")
   tab.click("Record recut")
-  expect cells(tab, "cues", 4) == ["01:00:55;00"] and cells(tab, "cues", 5) == ["01:01:04;02"]
-  expect cells(tab, "cues", 6) == ["00:00:09;00 270 frames"]
+  expect cells(tab, "cues", "Start") == ["01:00:55;00"]
+    and cells(tab, "cues", "End") == ["01:01:04;02"]
+  expect cells(tab, "cues", "Length") == ["00:00:09;00 270 frames"]
 }
 
 test "details can be corrected, but not so as to strand a cue" {
@@ -68,7 +69,7 @@ test "a new episode can keep every composition, and Undo brings back the old one
   tab.click("Keep the compositions, to use again")
   tab.click("Begin episode")
   expect tab.texts(css("#compositions li")) == credits
-  expect cells(tab, "compositions", 4) == ["0", "0", "0", "0", "0"]
+  expect cells(tab, "compositions", "Cues") == ["0", "0", "0", "0", "0"]
   tab.click("Undo")
   expect tab.is_visible("Hold it! 2 cues to confirm.")
 }

@@ -7,16 +7,11 @@ import ../rules/span { Span }
 import ../rules/timecode { Rate }
 import ../sample { sample_details, sample_episode }
 import ../steps {
-  cells, choose, copy_credits, double_sato, draft_import, draft_insert, open_file, problem,
-  read_stamp, rename, settle_sample, show,
+  cells, choose, copy_credits, cue_count, double_sato, draft_import, draft_insert, open_file,
+  problem, read_stamp, rename, settle_sample, show, table_rows,
 }
 
 with test_tabs
-
-fn previewed(tab: BrowserTab) -> List<Text> {
-  columns = [1, 2, 3, 4, 5, 6].map(number => cells(tab, "import-cues", number))
-  List.filled_by(columns[0].size, row => columns.map(column => column[row]).join(" | "))
-}
 
 fn errors(tab: BrowserTab) -> List<Text> { tab.texts(css("#import-errors li")) }
 
@@ -26,7 +21,7 @@ fn previewed_stamp(tab: BrowserTab) -> Text { tab.texts(css("#import-stamp")).jo
 fn total_frames(tab: BrowserTab, title: Str) -> Text {
   show(tab, "Cue sheet")
   row = tab.texts(css("#sheet-totals .piece")).find(title) else panic("there's no such total")
-  frames = cells(tab, "sheet-totals", 4)[row]
+  frames = cells(tab, "sheet-totals", "Frames")[row]
   show(tab, "Cues")
   frames
 }
@@ -34,9 +29,9 @@ fn total_frames(tab: BrowserTab, title: Str) -> Text {
 // How many cues and compositions the episode has.
 fn sizes(tab: BrowserTab) -> (Int, Int) {
   show(tab, "Compositions")
-  compositions = cells(tab, "compositions", 1).size
+  compositions = cells(tab, "compositions", "Composition").size
   show(tab, "Cues")
-  (cells(tab, "cues", 1).size, compositions)
+  (cue_count(tab), compositions)
 }
 
 fn open_settled_sample() -> BrowserTab {
@@ -57,14 +52,14 @@ test "clips of one composition and use are joined where they overlap or meet" {
   set_time_limit(120s)
   tab = open_settled_sample()
   draft_import(tab, tuba_clips)
-  expect previewed(tab) == [
+  expect table_rows(tab, "import-cues") == [
     "2–4 | Lament for Tuba | BI | 01:01:40:00 | 01:01:48:00 | Confirmed",
     "5 | Lament for Tuba | BI | 01:01:48:01 | 01:01:50:00 | Confirmed",
     "6 | Lament for Tuba | VI | 01:01:50:00 | 01:01:51:00 | Confirmed",
   ]
   expect previewed_stamp(tab) == "All cues confirmed"
   tab.click("Import")
-  expect tab.is_visible("Imported 3 cues.") and cells(tab, "cues", 1).size == 11
+  expect tab.is_visible("Imported 3 cues.") and cue_count(tab) == 11
   expect read_stamp(tab) == "All cues confirmed" and total_frames(tab, "Lament for Tuba") == "563"
 }
 
@@ -73,12 +68,12 @@ test "clips that aren't joined are added even if they're doubled" {
   tab = open_settled_sample()
   draft_import(tab, tuba_clips)
   tab.click("Join clips")
-  expect cells(tab, "import-cues", 1) == ["2", "4", "3", "5", "6"]
-  expect cells(tab, "import-cues", 6)
+  expect cells(tab, "import-cues", "Rows") == ["2", "4", "3", "5", "6"]
+  expect cells(tab, "import-cues", "Status")
     == ["Doubled", "Doubled", "Confirmed", "Confirmed", "Confirmed"]
   expect previewed_stamp(tab) == "Draft: 2 cues doubled"
   tab.click("Import")
-  expect cells(tab, "cues", 1).size == 13
+  expect cue_count(tab) == 13
   expect read_stamp(tab) == "Draft: 2 cues doubled"
     and total_frames(tab, "Lament for Tuba") == "587"
 }
@@ -102,7 +97,7 @@ test "a list timed to an earlier cut is shifted and queried, and a second import
   expect tab.stored(:unsent, "episode") is none
 
   tab.type("Timed to", first_cut)
-  expect previewed(tab) == [
+  expect table_rows(tab, "import-cues") == [
     "2 | Runaway Teacart | BI | 01:03:20:00 | 01:04:24:00 | Skipped",
     "3 | Jam Today! | BV | 01:04:20:00 | 01:04:28:00 | Queried",
     "4 | Tiptoe to the Pantry | BI | 01:04:24:00 | 01:04:24:00 | Queried Trimmed away",
@@ -116,7 +111,7 @@ test "a list timed to an earlier cut is shifted and queried, and a second import
   saved = tab.stored(:unsent, "episode")
   draft_import(tab, before_the_trim)
   tab.type("Timed to", first_cut)
-  expect cells(tab, "import-cues", 6) == List.filled(4, "Skipped")
+  expect cells(tab, "import-cues", "Status") == List.filled(4, "Skipped")
   tab.click("Import")
   expect tab.stored(:unsent, "episode") == saved
 
@@ -124,7 +119,8 @@ test "a list timed to an earlier cut is shifted and queried, and a second import
   other = open_tab("/", browser: "other")
   open_file(other, tab.downloads()[0].text())
   other.click("Keep old length, cue 5")
-  expect (cells(other, "cues", 4)[4], cells(other, "cues", 5)[4]) == ("01:04:20:00", "01:04:40:00")
+  expect (cells(other, "cues", "Start")[4], cells(other, "cues", "End")[4])
+    == ("01:04:20:00", "01:04:40:00")
 }
 
 test "a list passes through every recut since its cut" {
@@ -134,7 +130,7 @@ test "a list passes through every recut since its cut" {
   tab.click("Record recut")
   draft_import(tab, before_the_trim)
   tab.type("Timed to", first_cut)
-  expect previewed(tab) == [
+  expect table_rows(tab, "import-cues") == [
     "2 | Runaway Teacart | BI | 01:03:22:00 | 01:04:26:00 | Skipped",
     "3 | Jam Today! | BV | 01:04:22:00 | 01:04:30:00 | Queried",
     "4 | Tiptoe to the Pantry | BI | 01:04:26:00 | 01:04:26:00 | Queried Trimmed away",
@@ -143,24 +139,24 @@ test "a list passes through every recut since its cut" {
 
   tab.type("Timed to", "The cut before recut 2 (Inserted scene, 01:00:35:00 to 01:00:37:00)")
   expect errors(tab) == ["Row 5: That's outside the picture as it was before recut 2."]
-  expect cells(tab, "import-cues", 5) == ["01:04:34:00", "01:04:42:00", "01:04:32:00"]
+  expect cells(tab, "import-cues", "End") == ["01:04:34:00", "01:04:42:00", "01:04:32:00"]
   tab.type("Timed to", "The current cut")
-  expect cells(tab, "import-cues", 5) == ["01:04:32:00", "01:04:40:00", "01:04:30:00"]
+  expect cells(tab, "import-cues", "End") == ["01:04:32:00", "01:04:40:00", "01:04:30:00"]
 
   tab.type("Timed to", first_cut)
   tab.click("Import")
   tab.click("Keep old length, cue 5")
-  expect cells(tab, "cues", 5)[4] == "01:04:42:00"
+  expect cells(tab, "cues", "End")[4] == "01:04:42:00"
 }
 
 test "a row with a queried cue's times is skipped, and doesn't confirm it" {
   set_time_limit(120s)
   tab = open_tab("/")
   draft_import(tab, ["Runaway Teacart,BI,01:03:20:00,01:04:24:00"])
-  expect cells(tab, "import-cues", 6) == ["Skipped"]
+  expect cells(tab, "import-cues", "Status") == ["Skipped"]
   tab.click("Import")
   expect tab.is_visible("Nothing was added. The episode has all of those cues.")
-  expect cells(tab, "cues", 7)[3] == "Queried" and tab.is_disabled("Undo")
+  expect cells(tab, "cues", "Status")[3] == "Queried" and tab.is_disabled("Undo")
 
   draft_import(tab, ["Runaway Teacart,BI,01:03:20:00,01:04:23:00"])
   expect previewed_stamp(tab) == "Draft: 2 cues queried, 2 doubled"
@@ -207,7 +203,7 @@ test "the preview names the columns that it ignores, and the list can still be i
   )
   expect tab.texts(css("#import-warnings li")) == [warning]
   tab.click("Import")
-  expect tab.is_visible("Imported 1 cue.") and cells(tab, "cues", 3)[1] == usage
+  expect tab.is_visible("Imported 1 cue.") and cells(tab, "cues", "Use")[1] == usage
 }
 
 // Pastes a list of three cues that have these notes.
@@ -286,12 +282,13 @@ test "a new composition needs credits, and one Undo takes back the whole import"
   tab.click("Import")
   expect problem(tab) == "Nothing was imported. No credits yet for “Boing, Boing”."
   give_credits(tab, "Give shared credits", "Runaway Teacart")
-  expect cells(tab, "import-compositions", 2) == [teacart_writers]
-  expect cells(tab, "import-compositions", 3) == ["Riverbank Tunes Publisher, ASCAP 100%"]
+  expect cells(tab, "import-compositions", "Writers") == [teacart_writers]
+  expect cells(tab, "import-compositions", "Publishers")
+    == ["Riverbank Tunes Publisher, ASCAP 100%"]
   tab.click("Import")
   expect tab.is_visible("Imported 3 cues and 1 composition.")
   expect sizes(tab) == (11, 6) and read_stamp(tab) == "All cues confirmed"
-  expect cells(tab, "cues", 3)[1] == "Background instrumental"
+  expect cells(tab, "cues", "Use")[1] == "Background instrumental"
   expect total_frames(tab, "Boing, Boing") == "156" and total_frames(tab, "Jam Today!") == "1,746"
 
   tab.click("Undo")
@@ -302,7 +299,7 @@ test "a new composition needs credits, and one Undo takes back the whole import"
   tab.type("Share of writer 1", "50")
   tab.type("Share of writer 2", "50")
   tab.click("Save composition")
-  writers = cells(tab, "compositions", 2)
+  writers = cells(tab, "compositions", "Writers")
   expect writers[0] == "Marisol Vega Composer, ASCAP 50% Kenji Sato Composer, ASCAP 50%"
   expect writers[4] == teacart_writers
 }
@@ -318,7 +315,8 @@ test "a title that autocorrect has changed is the same piece" {
   tab = open_tab("/")
   rename(tab, "Jam Today!", title)
   draft_import(tab, ["{corrected},VV,01:01:55:00,01:03:05:06"])
-  expect previewed(tab) == ["2 | {title} | VV | 01:01:55:00 | 01:03:05:06 | Skipped"]
+  expect table_rows(tab, "import-cues")
+    == ["2 | {title} | VV | 01:01:55:00 | 01:03:05:06 | Skipped"]
   tab.click("Import")
   expect sizes(tab) == (8, 5)
 
@@ -359,19 +357,19 @@ test "a list's credits go to a new composition, and only get a warning for an ex
   tab.type("Cue list", sound.replace("66.67", "66.66"))
   tab.click("Import")
   expect errors(tab) == ["“Sting”: Writers' shares total 99.99%, which is 0.01% short."]
-  expect cells(tab, "cues", 1).size == 8
+  expect cue_count(tab) == 8
 
   tab.type("Cue list", sound)
   expect tab.texts(css("#import-warnings li"))
     == ["The list gives “Jam Today!” other credits. It will keep those that it has."]
-  expect cells(tab, "import-compositions", 4) == ["From the list"]
+  expect cells(tab, "import-compositions", "Credits") == ["From the list"]
   tab.click("Import")
   expect sizes(tab) == (11, 6)
   expect total_frames(tab, "Sting") == "48" and total_frames(tab, "Jam Today!") == "1,710"
   show(tab, "Compositions")
-  expect cells(tab, "compositions", 2)[4]
+  expect cells(tab, "compositions", "Writers")[4]
     == "Kenji Sato Composer, ASCAP 66.67% Theo Okafor Arranger, BMI 33.33%"
-  expect cells(tab, "compositions", 3)[4] == "Brine Songs Publisher, BMI 100%"
+  expect cells(tab, "compositions", "Publishers")[4] == "Brine Songs Publisher, BMI 100%"
   expect tab.texts(css("#compositions li b"))[..5]
     == ["33.34%", "33.33%", "33.33%", "66.67%", "33.33%"]
 }
@@ -392,7 +390,7 @@ test "any new composition can have its own credits, and every choice outlasts a 
   expect errors(tab)[1] == "No credits yet for “Bonk”."
   give_credits(tab, "Give shared credits", "Runaway Teacart")
   give_credits(tab, "Give own credits, Bonk", "Lament for Tuba")
-  expect cells(tab, "import-compositions", 2)
+  expect cells(tab, "import-compositions", "Writers")
     == ["Kenji Sato Composer, ASCAP 100%", "Zed Composer 100%"]
   tab.click("Use shared credits, Bonk")
 
@@ -402,8 +400,9 @@ test "any new composition can have its own credits, and every choice outlasts a 
   ]
   tab.type("Cue list", corrected.join("\n"))
   tab.click("Import")
-  expect cells(tab, "cues", 2)[5..8] == ["Bonk Marisol Vega, Kenji Sato", "ZIP Zed", "ZIP Zed"]
-  expect cells(tab, "cues", 4)[5] == "01:04:48:00"
+  expect cells(tab, "cues", "Composition")[5..8]
+    == ["Bonk Marisol Vega, Kenji Sato", "ZIP Zed", "ZIP Zed"]
+  expect cells(tab, "cues", "Start")[5] == "01:04:48:00"
 }
 
 test "two identical credits are refused in an import's shared credits, or a composition's own" {
@@ -455,7 +454,7 @@ test "the page's own CSV gives the same cues, titles, credits and totals, at its
   choose_list(same_rate, exported.bytes)
   same_rate.click("Import")
   expect sizes(same_rate) == (8, 5) and download_csv(same_rate) == exported
-  expect cells(same_rate, "cues", 2) == cells(tab, "cues", 2)
+  expect cells(same_rate, "cues", "Composition") == cells(tab, "cues", "Composition")
 
   other_rate = open_empty_episode(:fps_25, "01:06:48:00")
   other_rate.click("Import a cue list")
@@ -500,7 +499,7 @@ test "Escape asks before it loses credits that were given to a file's compositio
   give_credits(tab, "Give shared credits", "Runaway Teacart")
   tab.press("escape")
   tab.click("Keep editing")
-  expect cells(tab, "import-compositions", 2) == [teacart_writers]
+  expect cells(tab, "import-compositions", "Writers") == [teacart_writers]
 }
 
 test "the form closes if another tab takes back the recut that the list is timed to" {
@@ -523,10 +522,10 @@ test "the preview follows a cue that another tab adds" {
   second.click("Import")
   expect becomes_true(
     2s,
-    () => cells(first, "import-cues", 6) == ["Confirmed", "Skipped", "Confirmed"],
+    () => cells(first, "import-cues", "Status") == ["Confirmed", "Skipped", "Confirmed"],
   )
   first.click("Import")
-  expect becomes_true(2s, () => cells(second, "cues", 1).size == 11)
+  expect becomes_true(2s, () => cue_count(second) == 11)
   expect read_stamp(second) == "Draft: 2 cues queried"
 }
 
@@ -548,7 +547,7 @@ test "sorting the preview imports nothing" {
   tab = open_tab("/")
   draft_import(tab, tuba_clips)
   tab.click(css("#import-cues th button", text: "Start"))
-  expect cells(tab, "import-cues", 1) == ["6", "5", "2–4"] and tab.is_disabled("Undo")
+  expect cells(tab, "import-cues", "Rows") == ["6", "5", "2–4"] and tab.is_disabled("Undo")
 }
 
 test "the preview fits a phone" {

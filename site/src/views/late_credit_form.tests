@@ -11,13 +11,11 @@ const tuba = "Lament for Tuba"
 const teacart = "Runaway Teacart"
 const tiptoe = "Tiptoe to the Pantry"
 
-fn writers(tab: BrowserTab) -> List<Text> { cells(tab, "compositions", 2) }
+fn writers(tab: BrowserTab) -> List<Text> { cells(tab, "compositions", "Writers") }
 
-fn publishers(tab: BrowserTab) -> List<Text> { cells(tab, "compositions", 3) }
+fn publishers(tab: BrowserTab) -> List<Text> { cells(tab, "compositions", "Publishers") }
 
-fn old_shares(tab: BrowserTab) -> List<Text> { cells(tab, "credited", 3) }
-
-fn new_shares(tab: BrowserTab) -> List<Text> { cells(tab, "credited", 4) }
+fn new_shares(tab: BrowserTab) -> List<Text> { cells(tab, "credited", "With the new credit") }
 
 fn open_compositions() -> BrowserTab {
   tab = open_tab("/")
@@ -40,7 +38,7 @@ test "the ticked compositions get the shares that were shown, and one Undo takes
   (old_writers, old_publishers) = (writers(tab), publishers(tab))
   queries = tab.texts(css(".query"))
   draft_ada(tab)
-  expect old_shares(tab) == old_writers
+  expect cells(tab, "credited", "Writers now") == old_writers
   expect new_shares(tab) == List<Text>.filled(3, "No change") + with_ada
   tab.click("Save credit")
   expect tab.is_visible("Credited Ada Quill in 2 compositions.")
@@ -48,7 +46,7 @@ test "the ticked compositions get the shares that were shown, and one Undo takes
   expect queries.size == 2 and tab.texts(css(".query")) == queries
 
   show(tab, "Cue sheet")
-  expect cells(tab, "sheet-cues", 7).map(credits => credits.contains("Ada Quill"))
+  expect cells(tab, "sheet-cues", "Writers").map(credits => credits.contains("Ada Quill"))
     == [false, true, false, true, false, true, true, false]
   tab.click("Download CSV")
   expect tab.downloads()[0].text().lines().size == 1 + 29
@@ -82,7 +80,7 @@ test "one control ticks them all, and a publisher changes no writer" {
   draft_credit(tab, "Heron Music", "Sub-publisher", "", "25%", [])
   tab.click("Select all rows shown")
   tab.click("Select Jam Today!")
-  expect old_shares(tab) == old_publishers
+  expect cells(tab, "credited", "Publishers now") == old_publishers
   shown = new_shares(tab)
   tab.click("Save credit")
 

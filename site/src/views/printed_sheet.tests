@@ -1,5 +1,7 @@
 import test_tabs { css, open_blank_tab, open_tab, wait }
-import ../steps { add_cue, cells, confirm_cue, draft_trim, read_stamp, settle_sample, show }
+import ../steps {
+  add_cue, cells, confirm_cue, draft_trim, read_stamp, settle_sample, show, table_rows,
+}
 
 with test_tabs
 
@@ -16,8 +18,8 @@ test "the sheet has every cue with its credits, and a total for each composition
     "24 fps",
     "Nora Quill",
   ]
-  expect cells(tab, "sheet-cues", 3) == ["MT", "BI", "VV", "BI", "VI", "BI", "BI", "ET"]
-  expect List.filled_by(8, index => cells(tab, "sheet-cues", index + 1)[4]) == [
+  expect cells(tab, "sheet-cues", "Use") == ["MT", "BI", "VV", "BI", "VI", "BI", "BI", "ET"]
+  expect table_rows(tab, "sheet-cues")[4].split_text(" | ").list() == [
     "5",
     "Lament for Tuba Queried",
     "VI",
@@ -27,10 +29,10 @@ test "the sheet has every cue with its credits, and a total for each composition
     "Kenji Sato Composer, ASCAP 100%",
     "Riverbank Tunes Publisher, ASCAP 100%",
   ]
-  expect cells(tab, "sheet-totals", 2) == ["3", "5", "1, 8", "4, 7", "2, 6"]
-  expect cells(tab, "sheet-totals", 3)
+  expect cells(tab, "sheet-totals", "Heard in cues") == ["3", "5", "1, 8", "4, 7", "2, 6"]
+  expect cells(tab, "sheet-totals", "Total time")
     == ["00:01:10:06", "00:00:12:12", "00:01:00:00", "00:01:50:00", "00:01:32:06"]
-  expect cells(tab, "sheet-totals", 4) == ["1,686", "300", "1,440", "2,640", "2,214"]
+  expect cells(tab, "sheet-totals", "Frames") == ["1,686", "300", "1,440", "2,640", "2,214"]
   expect tab.texts(css(".grand-total")) == ["All music: 00:05:45:00 (8,280 frames) in 8 cues"]
 }
 
@@ -39,7 +41,7 @@ test "the sheet is a draft until its queries are settled, and leaves out unused 
   tab.click("Remove cue 5")
   show(tab, "Cue sheet")
   expect tab.texts(css(".stamp")) == ["Draft: 1 cue queried"]
-  expect cells(tab, "sheet-totals", 1)
+  expect cells(tab, "sheet-totals", "Composition")
     == ["Jam Today!", "Otter & Pickle Theme", "Runaway Teacart Queried", "Tiptoe to the Pantry"]
   tab.click("Confirm new times, cue 4")
   expect tab.texts(css(".stamp")) == ["All cues confirmed"]
@@ -60,7 +62,8 @@ test "an old length that runs into the same composition's next cue makes the she
   draft_trim(tab, "01:02:00:00", "01:02:02:00")
   tab.click("Record recut")
   tab.click("Keep old length, cue 3")
-  expect cells(tab, "cues", 5)[2] == "01:03:05:06" and cells(tab, "cues", 4)[3] == "01:03:03:06"
+  expect cells(tab, "cues", "End")[2] == "01:03:05:06"
+    and cells(tab, "cues", "Start")[3] == "01:03:03:06"
   expect read_stamp(tab) == "Draft: 2 cues doubled"
 }
 
@@ -69,18 +72,18 @@ test "a doubled cue and its total are marked wherever they show, and still count
   add_cue(tab, "Runaway Teacart", "01:04:00:00", "01:04:10:00")
   expect tab.texts(css(".bubble")) == ["Hold it! 2 cues to confirm, 2 doubled."]
   expect tab.texts(css(".clip.doubled b")) == ["4", "5"]
-  expect cells(tab, "cues", 7)[3..7] == [
+  expect cells(tab, "cues", "Status")[3..7] == [
     "Queried Doubled Overlaps cue 5",
     "Doubled Overlaps cue 4",
     "Queried",
     "Confirmed Overlaps cue 8",
   ]
   show(tab, "Compositions")
-  expect cells(tab, "compositions", 4) == ["1", "Queried 1", "2", "Queried Doubled 3", "2"]
+  expect cells(tab, "compositions", "Cues") == ["1", "Queried 1", "2", "Queried Doubled 3", "2"]
 
   show(tab, "Cue sheet")
   expect tab.texts(css(".stamp")) == ["Draft: 2 cues queried, 2 doubled"]
-  expect cells(tab, "sheet-cues", 2)[3..8] == [
+  expect cells(tab, "sheet-cues", "Composition")[3..8] == [
     "Runaway Teacart Queried Doubled",
     "Runaway Teacart Doubled",
     "Lament for Tuba Queried",
@@ -91,9 +94,9 @@ test "a doubled cue and its total are marked wherever they show, and still count
   confirm_cue(tab, 4)
   confirm_cue(tab, 6)
   expect tab.texts(css(".stamp")) == ["Draft: 2 cues doubled"]
-  expect cells(tab, "sheet-totals", 1)[2..]
+  expect cells(tab, "sheet-totals", "Composition")[2..]
     == ["Otter & Pickle Theme", "Runaway Teacart Doubled", "Tiptoe to the Pantry"]
-  expect cells(tab, "sheet-totals", 4)[3] == "2,880"
+  expect cells(tab, "sheet-totals", "Frames")[3] == "2,880"
 }
 
 test "a printout has the whole sheet and nothing else, whatever is on the screen" {
@@ -101,7 +104,7 @@ test "a printout has the whole sheet and nothing else, whatever is on the screen
   tab.type("Search cues", "tuba")
   expect tab.is_visible(css(".film")) and not tab.is_visible(css(".sheet"))
   tab.set_printing(true)
-  expect tab.is_visible(css(".sheet")) and cells(tab, "sheet-cues", 1).size == 8
+  expect tab.is_visible(css(".sheet")) and cells(tab, "sheet-cues", "Cue").size == 8
   for selector in [".film", ".query", ".masthead", "#cues", "button"] {
     expect not tab.is_visible(css(selector))
   }
@@ -121,7 +124,7 @@ test "on paper a cue's end is below its start, and a long name doesn't push anyt
   // This is the width between the margins of a sheet of Letter, which is narrower than A4.
   tab.resize(965, 725)
   tab.set_printing(true)
-  expect cells(tab, "sheet-cues", 4)[4] == "01:04:24:00 01:04:36:12"
+  expect cells(tab, "sheet-cues", "Start")[4] == "01:04:24:00 01:04:36:12"
   expect not tab.overflows_horizontally(css("html"))
     and not tab.overflows_horizontally(css("#sheet-cues"))
 }

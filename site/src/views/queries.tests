@@ -1,5 +1,5 @@
 import test_tabs { css, open_tab }
-import ../steps { cells, draft_insert, draft_trim, figures }
+import ../steps { cells, cue_count, draft_insert, draft_trim, figures }
 
 with test_tabs
 
@@ -18,7 +18,7 @@ test "the sheet is ready once every query has been answered" {
   expect tab.is_visible("Hold it! 1 cue to confirm.")
   tab.click("Keep old length, cue 5")
   expect tab.is_visible("Ready to deliver!") and tab.count(css(".query")) == 0
-  expect cells(tab, "cues", 5)[3..5] == ["01:04:24:00", "01:04:42:12"]
+  expect cells(tab, "cues", "End")[3..5] == ["01:04:24:00", "01:04:42:12"]
 }
 
 test "a cue that's split around a new scene is paid for the same time as before" {
@@ -27,8 +27,8 @@ test "a cue that's split around a new scene is paid for the same time as before"
   tab.click("Record recut")
   expect figures(tab)[1] == "00:05:50:00"
   tab.click("Split around scene, cue 1")
-  expect cells(tab, "cues", 4)[..2] == ["01:00:00:00", "01:00:15:00"]
-  expect cells(tab, "cues", 5)[..2] == ["01:00:10:00", "01:00:35:00"]
+  expect cells(tab, "cues", "Start")[..2] == ["01:00:00:00", "01:00:15:00"]
+  expect cells(tab, "cues", "End")[..2] == ["01:00:10:00", "01:00:35:00"]
   expect figures(tab)[1] == "00:05:45:00"
 }
 
@@ -42,7 +42,7 @@ test "a cue that was trimmed away can't be confirmed as it is" {
   expect tab.is_visible("The end has to come after the start.")
   tab.click("Cancel")
   tab.click("Take off the sheet, cue 2")
-  expect cells(tab, "cues", 1).size == 7
+  expect cue_count(tab) == 7
 }
 
 test "a confirmed cue is queried again by the next recut, even after a reload" {

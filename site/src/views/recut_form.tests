@@ -5,7 +5,7 @@ with test_tabs
 
 test "a trim is previewed, and then shifts later cues and queries those that it crosses" {
   tab = open_tab("/")
-  lengths = cells(tab, "cues", 6)
+  lengths = cells(tab, "cues", "Length")
   draft_trim(tab, "01:00:40:00", "01:01:56:01")
   expect tab.is_visible("The picture will be 1,825 frames shorter, and end at 01:05:31:23.")
   expect tab.texts(css(".tallies li"))
@@ -18,16 +18,17 @@ test "a trim is previewed, and then shifts later cues and queries those that it 
   tab.click("Record recut")
   expect tab.is_visible("Recut recorded: 5 shifted, 2 queried.")
   expect tab.is_visible("Hold it! 4 cues to confirm.")
-  expect cells(tab, "cues", 4)[..4] == ["01:00:00:00", "01:00:40:00", "01:00:40:00", "01:02:03:23"]
-  expect cells(tab, "cues", 6)[3..] == lengths[3..]
+  expect cells(tab, "cues", "Start")[..4]
+    == ["01:00:00:00", "01:00:40:00", "01:00:40:00", "01:02:03:23"]
+  expect cells(tab, "cues", "Length")[3..] == lengths[3..]
 }
 
 test "an inserted scene moves later cues by its length, and is logged" {
   tab = open_tab("/")
   draft_insert(tab, "01:00:30:00", each("37f", "00:00:01:13"))
   tab.click("Record recut")
-  expect cells(tab, "cues", 5)[..2] == ["01:00:30:00", "01:01:39:13"]
-  expect cells(tab, "cues", 7)[..2] == ["Confirmed", "Confirmed"]
+  expect cells(tab, "cues", "End")[..2] == ["01:00:30:00", "01:01:39:13"]
+  expect cells(tab, "cues", "Status")[..2] == ["Confirmed", "Confirmed"]
   show(tab, "Recuts")
   expect tab.texts(css("#recuts li")) == [
     "1 Trim, 01:04:24:00 to 01:04:36:00 Network note: lose the teacart crash 288 frames shorter",
