@@ -1,5 +1,8 @@
-import test_tabs { BrowserTab, css, open_tab }
-import ./steps { add_cue, cells, choose, draft_import, draft_insert, draft_trim, figures, problem }
+import test_tabs { BrowserTab, open_tab }
+import ./steps {
+  add_cue, begin_episode, cells, choose, draft_episode, draft_import, draft_insert, draft_trim,
+  figures, import_errors, problem,
+}
 
 with test_tabs
 
@@ -8,8 +11,6 @@ const mixed = "don't mix points with colons or semicolons, since a point may mea
 fn semicolon(rate_label: Str) -> Text {
   "a semicolon marks drop-frame timecode, and this episode is at {rate_label}."
 }
-
-fn import_errors(tab: BrowserTab) -> List<Text> { tab.texts(css("#import-errors li")) }
 
 test "a time in another notation is refused in a cue, a recut and a list, with the reason" {
   set_time_limit(120s)
@@ -49,12 +50,7 @@ test "points alone, digits alone and colons alone all count frames" {
 
 fn open_ten_minutes(rate: Rate) -> BrowserTab {
   tab = open_tab("/")
-  choose(tab, "New episode…")
-  tab.type("Episode title", "Pilot")
-  tab.type("Frame rate", rate.label)
-  tab.type("End of picture", "01:10:00:00")
-  tab.click("Keep the compositions, to use again")
-  tab.click("Begin episode")
+  begin_episode(tab, "Pilot", rate, end: "01:10:00:00", keeps_compositions: true)
   tab
 }
 
@@ -84,9 +80,11 @@ test "an empty drop-frame episode is given another rate without retyping its tim
 
 test "nor does the episode that follows a drop-frame one need its times retyped" {
   tab = open_ten_minutes(:fps_29_97_df)
-  choose(tab, "New episode…")
-  tab.type("End of picture", "01050500")
-  tab.type("Episode title", "Finale")
+  draft_episode(tab, "Finale", end: "01050500")
+
+  // Leaving the field writes the end in drop-frame, before the rate is changed.
+  tab.focus("Episode title")
+  expect tab.value("End of picture") == "01:05:05;00"
   tab.type("Frame rate", "25 fps")
   tab.click("Begin episode")
   expect figures(tab) == ["00:05:05:00", "00:00:00:00", "25 fps"]

@@ -6,7 +6,8 @@ import ./rules/episode { Details, Episode }
 import ./rules/examples { cue_at, frames, trim, tune }
 import ./sample { sample_episode }
 import ./steps {
-  Entry, cells, choose, copy_credits, cue_count, draft_credit, draft_import, fill_in, rename, show,
+  Entry, begin_episode, cells, choose, copy_credits, cue_count, draft_credit, draft_import, fill_in,
+  rename, show,
 }
 
 with test_tabs
@@ -145,11 +146,7 @@ test "credits that were meant for one episode don't go to the next, which anothe
     first.click("Edit Lament for Tuba")
   }
 
-  choose(second, "New episode…")
-  second.type("Episode title", "Pilot")
-  second.type("End of picture", "01:11:00:00")
-  second.click("Keep the compositions, to use again")
-  second.click("Begin episode")
+  begin_episode(second, "Pilot", keeps_compositions: true)
   expect is_closed_with_reason(first)
   expect cells(first, "compositions", "Writers")[1] == "Kenji Sato Composer, ASCAP 100%"
 }

@@ -2,10 +2,8 @@
 import json
 import test_tabs { open_tab, role }
 import ./credit_entry { read_split, rows_of }
-import ./cue_list/listing { read_listing }
-import ./cue_list/pieces { Piece, pieces_of }
-import ./rules/composition { Composition, Credit, Split }
-import ./rules/episode { Episode }
+import ./cue_list/lists { pieces_in }
+import ./rules/composition { Composition, Credit }
 import ./rules/examples { all_to, episode_with, tune }
 import ./rules/late_credit { with_credit }
 import ./rules/saved_copy { read_copy }
@@ -28,23 +26,21 @@ table Mark    | typed: Str | meant: Str {
   point       | "."        | "."
 }
 
+// One of the marks is a comma.
+const divider = "\t"
+
 fn spell(mark: Mark) -> Text { "Jo{mark.typed}Ann{mark.typed}" }
 
 fn half_to(name: Str) -> Credit { Credit { name, role: :composer, society: "", share: 50 } }
-
-fn pieces_in(episode: Episode, rows: [Text]) -> List<Piece> {
-  text = "Composition\tRole\tName\tShare %\n{rows.join("\n")}"
-  pieces_of(read_listing(text, :fps_24).entries, episode)
-}
 
 test "two titles are one piece exactly if their marks mean the same" {
   (first, second) = (each(Mark.all), each(Mark.all))
   is_same = first.meant == second.meant
   var episode = episode_with([])
-  expect (pieces_in(episode, [spell(first), spell(second)]).size == 1) == is_same
+  expect (pieces_in(episode, [spell(first), spell(second)], divider).size == 1) == is_same
 
   id = episode.add_composition(tune(spell(first)))
-  expect (pieces_in(episode, [spell(second)])[0].id == id) == is_same
+  expect (pieces_in(episode, [spell(second)], divider)[0].id == id) == is_same
   expect (episode.check_title(spell(second), none) succeeds) != is_same
 }
 
@@ -56,11 +52,12 @@ test "two names are one person exactly if their marks mean the same" {
   expect (with_credit(waltz, halves[1]) succeeds) != is_same
   expect (read_split(:writers, rows_of(halves)) succeeds) != is_same
 
-  listed = pieces_in(episode_with([]), halves.map(half => "Reel\tComposer\t{half.name}\t50"))
+  half_rows = halves.map(half => "Reel\tComposer\t{half.name}\t\t50")
+  listed = pieces_in(episode_with([]), half_rows, divider)
   expect listed[0].credits(:writers) == if is_same { halves[..1] } else { halves }
 
-  rows = ["Waltz\tComposer\t{spell(second)}\t100", "Waltz\tPublisher\tAcme\t100"]
-  expect pieces_in(episode_with([]), rows)[0].contradicts(waltz) != is_same
+  rows = ["Waltz\tComposer\t{spell(second)}\t\t100", "Waltz\tPublisher\tAcme\t\t100"]
+  expect pieces_in(episode_with([]), rows, divider)[0].contradicts(waltz) != is_same
 }
 
 test "an episode with both spellings opens unchanged, and a row goes to the one that it spells" {
@@ -71,7 +68,7 @@ test "an episode with both spellings opens unchanged, and a row goes to the one 
     .replace(`"Lament for Tuba"`, json.encode(spell(second)))
   episode = read_copy(saved) else panic("the copy didn't open")
   expect json.encode(episode) == saved
-  expect pieces_in(episode, [spell(second), spell(first)]).map(piece => piece.id) == [5, 3]
+  expect pieces_in(episode, [spell(second), spell(first)], divider).map(piece => piece.id) == [5, 3]
 }
 
 test "a search or a suggestion finds either spelling, and shows the one that was entered"

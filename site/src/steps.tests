@@ -1,5 +1,6 @@
 // What the page tests have in common.
-import test_tabs { BrowserTab, css, role, wait }
+import test_tabs { BrowserTab, css, open_tab, role, wait }
+import ./rules/timecode { Rate }
 
 // Returns the texts down the column that has this heading.
 pub fn cells(tab: BrowserTab, table_id: Str, heading: Str) -> List<Text> {
@@ -26,6 +27,10 @@ pub fn figures(tab: BrowserTab) -> List<Text> { tab.texts(css(".figures dd")) }
 
 pub fn problem(tab: BrowserTab) -> Text { tab.texts(css("form [role=alert]")).join("") }
 
+pub fn import_errors(tab: BrowserTab) -> List<Text> { tab.texts(css("#import-errors li")) }
+
+pub fn import_warnings(tab: BrowserTab) -> List<Text> { tab.texts(css("#import-warnings li")) }
+
 pub fn add_cue(tab: BrowserTab, title: Str, start: Str, end: Str) {
   tab.click("Add cue")
   tab.type("Composition", title)
@@ -40,9 +45,11 @@ pub fn confirm_cue(tab: BrowserTab, number: Int) {
   wait(1s)
 }
 
-pub fn settle_sample(tab: BrowserTab) {
+pub fn open_settled_sample() -> BrowserTab {
+  tab = open_tab("/")
   confirm_cue(tab, 4)
   confirm_cue(tab, 5)
+  tab
 }
 
 // Reads the sheet's stamp, and goes back to the list of cues.
@@ -133,10 +140,25 @@ pub fn download_unread(tab: BrowserTab) -> List<Text> {
   tab.downloads()[earlier..].map(file => file.text()).sorted()
 }
 
-pub fn begin_episode(tab: BrowserTab, title: Str) {
+// Fills in the form, and leaves it open. With no rate, the form keeps the open episode's.
+pub fn draft_episode(tab: BrowserTab, title: Str, rate: Rate? = none, end: Str = "01:11:00:00") {
   choose(tab, "New episode…")
   tab.type("Episode title", title)
-  tab.type("End of picture", "01:11:00:00")
+  if rate is some(chosen) { tab.type("Frame rate", chosen.label) }
+  tab.type("End of picture", end)
+}
+
+// Without `keeps_compositions`, the form's box is left as it starts.
+pub fn begin_episode(
+  tab: BrowserTab,
+  title: Str,
+  rate: Rate? = none,
+  end: Str = "01:11:00:00",
+  keeps_compositions: Bool = false,
+) {
+  draft_episode(tab, title, rate, end)
+  keep = "Keep the compositions, to use again"
+  if keeps_compositions and not tab.is_checked(keep) { tab.click(keep) }
   tab.click("Begin episode")
 }
 
@@ -190,10 +212,6 @@ pub fn fill_in(tab: BrowserTab, entry: Entry) {
       choose(tab, "Edit details…")
       tab.type("End of picture", "01:08:00:00")
     }
-    :new_episode => {
-      choose(tab, "New episode…")
-      tab.type("Episode title", "Pilot")
-      tab.type("End of picture", "01:11:00:00")
-    }
+    :new_episode => draft_episode(tab, "Pilot")
   }
 }

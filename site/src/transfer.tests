@@ -43,10 +43,7 @@ test "a saved copy opens with its queries, after asking to replace one's own wor
   tab = open_tab("/")
   choose(tab, "Save a copy")
   saved = tab.downloads()[0].text()
-  tab.click("Begin your own")
-  tab.type("Episode title", "Pilot")
-  tab.type("End of picture", "01:11:00:00")
-  tab.click("Begin episode")
+  begin_episode(tab, "Pilot")
 
   open_file(tab, saved)
   tab.click("Cancel")

@@ -1,14 +1,9 @@
 import json
 import ../rules/examples { episode_with }
 import ../sample { sample_episode }
-import ./listing { read_listing }
+import ./lists { pieces_in }
 
-fn pieces_in(episode: Episode, rows: [Str]) -> List<Piece> {
-  text = "Composition,Role,Name,Society,Share %\n{rows.join("\n")}"
-  pieces_of(read_listing(text, :fps_24).entries, episode)
-}
-
-fn only_piece(rows: [Str]) -> Piece {
+fn only_piece(rows: [Text]) -> Piece {
   [piece] = pieces_in(sample_episode(), rows) else panic("the rows have several titles")
   piece
 }

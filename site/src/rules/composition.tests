@@ -1,8 +1,4 @@
-import ./examples { all_to }
-
-fn split_of(shares: [Share]) -> Split {
-  Split(shares.map(share => Credit { name: "Ada", role: :composer, society: "", share }))
-}
+import ./examples { all_to, split_of }
 
 test "shares have to total exactly 100%" {
   expect split_of([33.34, 33.33, 33.33]).credits.size == 3

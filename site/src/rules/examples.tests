@@ -1,5 +1,5 @@
 // Short ways for the rules' tests to write their values.
-import ./composition { Composition, Credit, Role, Split }
+import ./composition { Composition, Credit, Role, Share, Split }
 import ./cue { Cue }
 import ./episode { Details, Episode }
 import ./recut { Recut }
@@ -17,6 +17,10 @@ pub fn cue_at(start: Int, end: Int, composition_id: Int = 1) -> Cue {
 
 pub fn all_to(name: Str, role: Role) -> Split {
   Split([Credit { name, role, society: "", share: 100 }])
+}
+
+pub fn split_of(shares: [Share]) -> Split {
+  Split(shares.map(share => Credit { name: "Ada", role: :composer, society: "", share }))
 }
 
 pub fn tune(title: Str) -> Composition {

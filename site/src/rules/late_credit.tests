@@ -1,9 +1,5 @@
 import ./composition { Role }
-import ./examples { all_to, tune }
-
-fn split_of(shares: [Share]) -> Split {
-  Split(shares.map(share => Credit { name: "Ada", role: :composer, society: "", share }))
-}
+import ./examples { all_to, split_of, tune }
 
 fn shrunk(shares: [Share], taken: Share) -> List<Share>? { shrink(split_of(shares), taken) }
 

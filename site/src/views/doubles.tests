@@ -1,13 +1,9 @@
 import test_tabs { BrowserTab, css, open_tab }
-import ../steps { add_cue, cells, choose, draft_trim, open_file, read_stamp, settle_sample, show }
+import ../steps {
+  add_cue, cells, choose, draft_trim, open_file, open_settled_sample, read_stamp, show,
+}
 
 with test_tabs
-
-fn open_settled_sample() -> BrowserTab {
-  tab = open_tab("/")
-  settle_sample(tab)
-  tab
-}
 
 fn shared(tab: BrowserTab) -> List<Text> { tab.texts(css(".doubles li b")) }
 

@@ -1,5 +1,7 @@
 import test_tabs { css, open_tab, role }
-import ../steps { Entry, add_cue, cells, choose, draft_insert, figures, fill_in, problem, show }
+import ../steps {
+  Entry, add_cue, begin_episode, cells, choose, draft_insert, figures, fill_in, problem, show,
+}
 
 with test_tabs
 
@@ -25,12 +27,7 @@ test "an episode of one's own starts with nothing of the sample's" {
 
 test "in drop-frame, a cue that's shifted over a minute keeps its frames" {
   tab = open_tab("/")
-  choose(tab, "New episode…")
-  tab.type("Episode title", "Pilot")
-  tab.type("Frame rate", "29.97 fps drop-frame")
-  tab.type("End of picture", "01:11:00:00")
-  tab.click("Keep the compositions, to use again")
-  tab.click("Begin episode")
+  begin_episode(tab, "Pilot", rate: :fps_29_97_df, end: "01:11:00:00", keeps_compositions: true)
   expect problem(tab) == "End: drop-frame timecode skips frames 00 and 01 of that minute."
   tab.type("End of picture", "01:10:00:00")
   tab.click("Begin episode")
@@ -63,11 +60,7 @@ test "a new episode can keep every composition, and Undo brings back the old one
   tab = open_tab("/")
   show(tab, "Compositions")
   credits = tab.texts(css("#compositions li"))
-  choose(tab, "New episode…")
-  tab.type("Episode title", "Pilot")
-  tab.type("End of picture", "01:11:00:00")
-  tab.click("Keep the compositions, to use again")
-  tab.click("Begin episode")
+  begin_episode(tab, "Pilot", keeps_compositions: true)
   expect tab.texts(css("#compositions li")) == credits
   expect cells(tab, "compositions", "Cues") == ["0", "0", "0", "0", "0"]
   tab.click("Undo")

@@ -7,13 +7,11 @@ import ../rules/span { Span }
 import ../rules/timecode { Rate }
 import ../sample { sample_details, sample_episode }
 import ../steps {
-  cells, choose, copy_credits, cue_count, double_sato, draft_import, draft_insert, open_file,
-  problem, read_stamp, rename, settle_sample, show, table_rows,
+  cells, choose, copy_credits, cue_count, double_sato, draft_import, draft_insert, import_errors,
+  import_warnings, open_file, open_settled_sample, problem, read_stamp, rename, show, table_rows,
 }
 
 with test_tabs
-
-fn errors(tab: BrowserTab) -> List<Text> { tab.texts(css("#import-errors li")) }
 
 fn previewed_stamp(tab: BrowserTab) -> Text { tab.texts(css("#import-stamp")).join("") }
 
@@ -32,12 +30,6 @@ fn sizes(tab: BrowserTab) -> (Int, Int) {
   compositions = cells(tab, "compositions", "Composition").size
   show(tab, "Cues")
   (cue_count(tab), compositions)
-}
-
-fn open_settled_sample() -> BrowserTab {
-  tab = open_tab("/")
-  settle_sample(tab)
-  tab
 }
 
 const tuba_clips: [Str] = [
@@ -93,7 +85,7 @@ test "a list timed to an earlier cut is shifted and queried, and a second import
   draft_import(tab, before_the_trim)
   tab.click("Import")
   outside = "Row 5: That's outside the picture, which runs from 01:00:00:00 to 01:06:48:00."
-  expect errors(tab) == [outside] and problem(tab) == "Nothing was imported. {outside}"
+  expect import_errors(tab) == [outside] and problem(tab) == "Nothing was imported. {outside}"
   expect tab.stored(:unsent, "episode") is none
 
   tab.type("Timed to", first_cut)
@@ -138,7 +130,7 @@ test "a list passes through every recut since its cut" {
   ]
 
   tab.type("Timed to", "The cut before recut 2 (Inserted scene, 01:00:35:00 to 01:00:37:00)")
-  expect errors(tab) == ["Row 5: That's outside the picture as it was before recut 2."]
+  expect import_errors(tab) == ["Row 5: That's outside the picture as it was before recut 2."]
   expect cells(tab, "import-cues", "End") == ["01:04:34:00", "01:04:42:00", "01:04:32:00"]
   tab.type("Timed to", "The current cut")
   expect cells(tab, "import-cues", "End") == ["01:04:32:00", "01:04:40:00", "01:04:30:00"]
@@ -177,7 +169,7 @@ test "every error is listed at once, and a sound row isn't imported without the 
     "Jam Today!,BV,01:00:40:00,01:00:40:00",
     "Jam Today!,BV,01:06:47:00,01:06:48:01",
   ])
-  expect errors(tab) == [
+  expect import_errors(tab) == [
     "Row 3: Start: at 24 fps, frames go from 00 to 23.",
     "Row 5: “XX” isn't a use. Give the name or code of one: BI, BV, VI, VV, MT, ET, LG.",
     "Row 6: Give the composition a title.",
@@ -201,7 +193,7 @@ test "the preview names the columns that it ignores, and the list can still be i
     ["Jam Today!,VV,01:00:31:00,01:00:32:00,reprise"],
     "Composition,{heading},Start,End,Notes",
   )
-  expect tab.texts(css("#import-warnings li")) == [warning]
+  expect import_warnings(tab) == [warning]
   tab.click("Import")
   expect tab.is_visible("Imported 1 cue.") and cells(tab, "cues", "Use")[1] == usage
 }
@@ -223,8 +215,8 @@ test "quotation marks that would hide a cue stop the import, at the row of the f
   (notes, row) = each((["reprise", `"`, `"`], 3), ([`"Look out`, "", `the 12"`], 2))
   tab = open_tab("/")
   draft_noted(tab, notes, divider: each(",", "\t"))
-  expect errors(tab).size == 1
-  expect errors(tab)[0].starts_with("Row {row}: The quotation mark (\") in column 4 ")
+  expect import_errors(tab).size == 1
+  expect import_errors(tab)[0].starts_with("Row {row}: The quotation mark (\") in column 4 ")
   tab.click("Import")
   expect problem(tab).starts_with("Nothing was imported.")
   expect tab.stored(:unsent, "episode") is none
@@ -251,8 +243,8 @@ test "a real note of two lines is imported, even if it mentions a time" {
     ],
     "Composition,Start,End,Notes",
   )
-  expect errors(tab) == []
-  expect tab.texts(css("#import-warnings li")) == ["This column is ignored: “Notes”."]
+  expect import_errors(tab) == []
+  expect import_warnings(tab) == ["This column is ignored: “Notes”."]
   tab.click("Import")
   expect tab.is_visible("Imported 2 cues.")
 }
@@ -356,11 +348,11 @@ test "a list's credits go to a new composition, and only get a warning for an ex
   sound = tab.value("Cue list")
   tab.type("Cue list", sound.replace("66.67", "66.66"))
   tab.click("Import")
-  expect errors(tab) == ["“Sting”: Writers' shares total 99.99%, which is 0.01% short."]
+  expect import_errors(tab) == ["“Sting”: Writers' shares total 99.99%, which is 0.01% short."]
   expect cue_count(tab) == 8
 
   tab.type("Cue list", sound)
-  expect tab.texts(css("#import-warnings li"))
+  expect import_warnings(tab)
     == ["The list gives “Jam Today!” other credits. It will keep those that it has."]
   expect cells(tab, "import-compositions", "Credits") == ["From the list"]
   tab.click("Import")
@@ -387,7 +379,7 @@ test "any new composition can have its own credits, and every choice outlasts a 
   expect tab.is_visible("Give publisher 1 a name.")
   tab.type("Name of publisher 1", "Spring Music")
   tab.click("Save credits")
-  expect errors(tab)[1] == "No credits yet for “Bonk”."
+  expect import_errors(tab)[1] == "No credits yet for “Bonk”."
   give_credits(tab, "Give shared credits", "Runaway Teacart")
   give_credits(tab, "Give own credits, Bonk", "Lament for Tuba")
   expect cells(tab, "import-compositions", "Writers")
@@ -414,7 +406,7 @@ test "two identical credits are refused in an import's shared credits, or a comp
   double_sato(tab)
   tab.click("Save credits")
   expect problem(tab) == "Kenji Sato has 2 identical credits. Give one row with their sum, 100%."
-  expect errors(tab) == ["No credits yet for “Bonk”."]
+  expect import_errors(tab) == ["No credits yet for “Bonk”."]
 }
 
 fn choose_list(tab: BrowserTab, bytes: [u8]) {
@@ -459,7 +451,7 @@ test "the page's own CSV gives the same cues, titles, credits and totals, at its
   other_rate = open_empty_episode(:fps_25, "01:06:48:00")
   other_rate.click("Import a cue list")
   choose_list(other_rate, exported.bytes)
-  expect errors(other_rate) == List.filled_by(25, index => {
+  expect import_errors(other_rate) == List.filled_by(25, index => {
     "Row {index + 2}: The frame rate is “24 fps”, and this episode's is “25 fps”."
   })
 }
@@ -470,7 +462,7 @@ test "a CSV with queried cues is refused" {
   tab.click("Import a cue list")
   choose_list(tab, download_csv(open_tab("/")).bytes)
   tab.click("Import")
-  expect errors(tab) == [13, 14, 15, 16, 17].map(row => {
+  expect import_errors(tab) == [13, 14, 15, 16, 17].map(row => {
     "Row {row}: This cue is queried, so nobody has confirmed its times."
   })
 

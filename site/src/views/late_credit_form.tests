@@ -2,7 +2,7 @@ import json
 import test_tabs { BrowserTab, becomes_true, css, open_tab, role }
 import ../rules/episode { Details }
 import ../sample { sample_episode }
-import ../steps { cells, draft_credit, problem, show }
+import ../steps { cells, draft_credit, fill_in, problem, show }
 
 with test_tabs
 
@@ -172,7 +172,7 @@ test "ticking them all doesn't tick a composition that another tab adds afterwar
   (first, second) = (open_tab("/"), open_tab("/"))
   draft_credit(first, "Ada", "Arranger", "", "10", [])
   first.click("Select all rows shown")
-  steps.fill_in(second, :new_composition)
+  fill_in(second, :new_composition)
   second.click("Save composition")
   expect becomes_true(2s, () => new_shares(first)[0] == "No change")
   first.click("Save credit")

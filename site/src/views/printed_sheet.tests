@@ -1,6 +1,6 @@
 import test_tabs { css, open_blank_tab, open_tab, wait }
 import ../steps {
-  add_cue, cells, confirm_cue, draft_trim, read_stamp, settle_sample, show, table_rows,
+  add_cue, cells, confirm_cue, draft_trim, open_settled_sample, read_stamp, show, table_rows,
 }
 
 with test_tabs
@@ -48,16 +48,14 @@ test "the sheet is a draft until its queries are settled, and leaves out unused 
 }
 
 test "a cue that's entered twice makes the sheet a draft" {
-  tab = open_tab("/")
-  settle_sample(tab)
+  tab = open_settled_sample()
   add_cue(tab, "Jam Today!", "01:01:55:00", "01:03:05:06")
   expect read_stamp(tab) == "Draft: 2 cues doubled"
   expect tab.texts(css(".bubble")) == ["Hold it! 2 cues doubled."]
 }
 
 test "an old length that runs into the same composition's next cue makes the sheet a draft" {
-  tab = open_tab("/")
-  settle_sample(tab)
+  tab = open_settled_sample()
   add_cue(tab, "Jam Today!", "01:03:05:06", "01:03:15:00")
   draft_trim(tab, "01:02:00:00", "01:02:02:00")
   tab.click("Record recut")
