@@ -1,13 +1,13 @@
 // What becomes of each open form when another tab changes the episode.
 import json
-import test_tabs { BrowserTab, css, open_tab, wait }
+import test_tabs { BrowserTab, becomes_true, css, open_tab, wait }
 import ./rules/answer { settle }
 import ./rules/episode { Details, Episode }
 import ./rules/examples { cue_at, frames, trim, tune }
 import ./sample { sample_episode }
 import ./steps {
-  Entry, begin_episode, cells, choose, copy_credits, cue_count, draft_credit, draft_import, fill_in,
-  rename, show,
+  Entry, add_cue, begin_episode, cells, choose, copy_credits, cue_count, draft_credit, draft_import,
+  figures, fill_in, rename, show,
 }
 
 with test_tabs
@@ -160,4 +160,35 @@ test "an edit of a cue closes if the composition that it had, or the one now cho
   tab.type("Composition", "Jam Today!")
   tab.store(:unsent, "episode", json.encode(sample_episode()).replace(title, "Waltz"))
   expect is_closed_with_reason(tab) == closes
+}
+
+test "a form with times from before another tab's recut can't confirm its cue" {
+  tab = open_tab("/")
+  tab.click("Edit cue 1")
+  var theirs = sample_episode()
+  theirs.record(trim(86_424, 86_448))
+  tab.store(:unsent, "episode", json.encode(theirs), is_heard: false)
+  tab.click("Save cue")
+  expect tab.is_visible("The episode changed in another tab, so the form was closed.")
+  expect tab.count(css("dialog")) == 0 and cells(tab, "cues", "Status")[0] == "Queried"
+}
+
+test "a half-typed composition outlasts confirming a cue in another tab" {
+  first = open_tab("/")
+  second = open_tab("/")
+  fill_in(first, :new_composition)
+  second.click("Confirm new times, cue 4")
+  expect becomes_true(2s, () => first.texts(css(".bubble")) == ["Hold it! 1 cue to confirm."])
+  expect first.value("Title") == "Boing"
+}
+
+test "a form closes when another tab changes the episode under it" {
+  first = open_tab("/")
+  second = open_tab("/")
+  first.click("Edit cue 2")
+  second.click("Remove cue 2")
+  expect becomes_true(2s, () => first.count(css("dialog")) == 0)
+
+  add_cue(first, "Jam Today!", "01:00:31:00", "01:00:32:00")
+  expect becomes_true(2s, () => figures(second)[1] == "00:04:50:12")
 }

@@ -126,20 +126,6 @@ pub fn open_file(tab: BrowserTab, text: Str) {
   tab.type(css("input[type=file]"), "copy.json")
 }
 
-// Presses every button that offers an unreadable episode, and returns what they gave, sorted.
-pub fn download_unread(tab: BrowserTab) -> List<Text> {
-  earlier = tab.downloads().size
-  var number = 1
-  while tab.is_visible("Download unreadable episode {number}") {
-    // A browser only takes so many downloads in a second.
-    wait(1s)
-    tab.click("Download unreadable episode {number}")
-    number += 1
-  }
-
-  tab.downloads()[earlier..].map(file => file.text()).sorted()
-}
-
 // Fills in the form, and leaves it open. With no rate, the form keeps the open episode's.
 pub fn draft_episode(tab: BrowserTab, title: Str, rate: Rate? = none, end: Str = "01:11:00:00") {
   choose(tab, "New episode…")

@@ -89,47 +89,6 @@ test "a copy that the page couldn't have written isn't opened" {
   expect tab.is_disabled("Undo")
 }
 
-test "the page says so if the browser's saved episode is damaged" {
-  tab = open_tab("/")
-  tab.store(:unsent, "episode", "\{")
-  tab.reload()
-  expect tab.is_visible(
-    "The episode saved in this browser couldn't be read. If you have a saved copy, open that."
-  )
-}
-
-test "an episode in the browser that breaks a rule is set aside, and not erased" {
-  tab = open_tab("/")
-  broken = json.encode(sample_episode()).replace("Kenji Sato", "")
-  tab.store(:unsent, "episode", broken)
-  tab.reload()
-  expect tab.has_text(css("main .alert"), "The episode saved in this browser couldn't be read.")
-  tab.click("Remove cue 1")
-  expect tab.stored(:unsent, "episode.unread") == broken
-}
-
-test "an unreadable episode can be downloaded until one agrees to discard it" {
-  tab = open_tab("/")
-  broken = json.encode(sample_episode()).replace("33.34", "33.35")
-  tab.store(:unsent, "episode", broken)
-  tab.reload()
-  expect tab.has_text(css("main .alert"), "The episode saved in this browser couldn't be read.")
-  tab.click("Download unreadable episode 1")
-
-  tab.click("Remove cue 8")
-  tab.reload()
-  tab.click("Discard unreadable episode 1")
-  tab.click("Keep it")
-  tab.click("Download unreadable episode 1")
-  expect tab.downloads().map(file => file.text()) == [broken, broken]
-
-  tab.click("Discard unreadable episode 1")
-  tab.click("Discard for good")
-  expect not tab.is_visible("Download unreadable episode 1")
-  tab.reload()
-  expect not tab.is_visible("Download unreadable episode 1") and cue_count(tab) == 7
-}
-
 test "a copy doesn't replace cues that were added to the sample without asking" {
   tab = open_tab("/")
   add_cue(tab, "Jam Today!", "01:00:31:00", "01:00:32:00")

@@ -1,7 +1,8 @@
 import json
-import test_tabs { BrowserTab, css, open_tab }
+import random
+import test_tabs { BrowserTab, css, open_tab, wait }
 import ./sample { sample_episode }
-import ./steps { cue_count, download_unread }
+import ./steps { begin_episode, choose, cue_count, open_file }
 
 with test_tabs
 
@@ -10,6 +11,55 @@ fn open_with(stored: [(Text, Text)]) -> BrowserTab {
   for (key, text) in stored { tab.store(:unsent, key, text) }
   tab.reload()
   tab
+}
+
+// Presses every button that offers an unreadable episode, and returns what they gave, sorted.
+fn download_unread(tab: BrowserTab) -> List<Text> {
+  earlier = tab.downloads().size
+  var number = 1
+  while tab.is_visible("Download unreadable episode {number}") {
+    // A browser only takes so many downloads in a second.
+    wait(1s)
+    tab.click("Download unreadable episode {number}")
+    number += 1
+  }
+
+  tab.downloads()[earlier..].map(file => file.text()).sorted()
+}
+
+test "the page says so if the browser's saved episode is damaged" {
+  tab = open_with([("episode", "\{")])
+  expect tab.is_visible(
+    "The episode saved in this browser couldn't be read. If you have a saved copy, open that."
+  )
+}
+
+test "an episode in the browser that breaks a rule is set aside, and not erased" {
+  broken = json.encode(sample_episode()).replace("Kenji Sato", "")
+  tab = open_with([("episode", broken)])
+  expect tab.has_text(css("main .alert"), "The episode saved in this browser couldn't be read.")
+  tab.click("Remove cue 1")
+  expect tab.stored(:unsent, "episode.unread") == broken
+}
+
+test "an unreadable episode can be downloaded until one agrees to discard it" {
+  broken = json.encode(sample_episode()).replace("33.34", "33.35")
+  tab = open_with([("episode", broken)])
+  expect tab.has_text(css("main .alert"), "The episode saved in this browser couldn't be read.")
+  tab.click("Download unreadable episode 1")
+
+  tab.click("Remove cue 8")
+  tab.reload()
+  tab.click("Discard unreadable episode 1")
+  tab.click("Keep it")
+  tab.click("Download unreadable episode 1")
+  expect tab.downloads().map(file => file.text()) == [broken, broken]
+
+  tab.click("Discard unreadable episode 1")
+  tab.click("Discard for good")
+  expect not tab.is_visible("Download unreadable episode 1")
+  tab.reload()
+  expect not tab.is_visible("Download unreadable episode 1") and cue_count(tab) == 7
 }
 
 test "each text that's already set aside is offered once, and discarded under all of its keys" {
@@ -103,4 +153,60 @@ test "a text that's discarded while storage stays full doesn't come back with a 
   tab.click("Remove cue 1")
   tab.reload()
   expect download_unread(tab) == [] and cue_count(tab) == 6
+}
+
+type Happening = damage | rename | undo | new_episode | open_copy | reload | keep | discard
+
+test "whatever happens, both tabs offer just the unreadable texts that nobody agreed to discard" {
+  set_time_limit(240s)
+  var rng = random.new(each(1, 2, 3))
+  sound = json.encode(sample_episode())
+  damaged = ["", "null", "\u{feff} Zoë\r\n\u{0}🎺 ", sound.first_bytes(900), sound + "}"]
+  tabs = [open_tab("/"), open_tab("/")]
+  var happenings = List.filled(3, Happening.damage)
+  for _ in 0..3 { happenings.extend(Happening.all) }
+  rng.shuffle(edit happenings)
+
+  var owed = Set<Text>()
+  for step, happening in happenings {
+    tab = tabs[rng.below(2)]
+    tab.set_storage_full(happening != :damage and rng.below(4) == 0)
+    wait(1s)
+    match happening {
+      :damage => {
+        // Whatever does the damage would itself wipe out a text that's still under this key.
+        if tab.stored(:unsent, "episode") is some(held) and owed.has(held) {
+          tab.reload()
+          begin_episode(tab, "{step}")
+        }
+
+        text = damaged[rng.below(damaged.size)]
+        tab.store(:unsent, "episode", text)
+        owed.add(text)
+      }
+      :rename => {
+        choose(tab, "Edit details…")
+        tab.type("Episode title", "{step}")
+        tab.click("Save details")
+      }
+      :undo => if tab.is_enabled("Undo") { tab.click("Undo") }
+      :new_episode => begin_episode(tab, "{step}")
+      :open_copy => {
+        open_file(tab, sound)
+        if tab.is_visible("Open") { tab.click("Open") }
+      }
+      :reload => tab.reload()
+      :keep | :discard => {
+        if owed.size == 0 { continue }
+        number = 1 + rng.below(owed.size)
+        tab.click("Download unreadable episode {number}")
+        chosen = tab.downloads().last()?.text() else panic("nothing was downloaded")
+        tab.click("Discard unreadable episode {number}")
+        tab.click(if happening == :keep { "Keep it" } else { "Discard for good" })
+        if happening == :discard { _ = owed.swap_remove(chosen) }
+      }
+    }
+
+    for either in tabs { expect download_unread(either) == owed.keys().sorted() }
+  }
 }

@@ -2,7 +2,8 @@ import json
 import random
 import test_tabs { BrowserTab, css, open_tab, wait }
 import ./rules/episode { Episode }
-import ./sample { sample_details }
+import ./rules/examples { trim }
+import ./sample { sample_details, sample_episode }
 import ./steps { cells, choose, cue_count, draft_trim, open_file }
 
 with test_tabs
@@ -120,6 +121,49 @@ test "a tab can't save either if the stored episode is damaged or cleared meanwh
   tab.store(:unsent, "episode", each(some("one"), none))
   tab.click("Remove cue 1")
   expect warning(tab) == overtaken and cue_count(tab) == 5
+}
+
+test "work goes on while the browser's storage is full, and is saved once there's room" {
+  tab = open_tab("/")
+  tab.set_storage_full(true)
+  tab.click("Remove cue 8")
+  tab.click("Remove cue 7")
+  tab.set_storage_full(false)
+  tab.click("Remove cue 6")
+  tab.reload()
+  expect cue_count(tab) == 5
+}
+
+test "the browser asks before leaving changes that couldn't be saved, and not once they are" {
+  tab = open_tab("/")
+  tab.set_storage_full(true)
+  tab.click("Remove cue 8")
+  tab.set_storage_full(false)
+  tab.click("Remove cue 1")
+  tab.reload()
+  expect tab.browser_messages().is_empty()
+
+  tab.set_storage_full(true)
+  tab.click("Remove cue 3")
+  tab.reload()
+  expect tab.browser_messages() == ["Leave site?"]
+}
+
+test "a tab that hasn't yet heard of another's recut can't save over its query" {
+  tab = open_tab("/")
+  tab.click("Remove cue 8")
+  tab.click("Remove cue 7")
+  tab.click("Undo")
+
+  // This takes a second out of cue 1.
+  var theirs = sample_episode()
+  theirs.record(trim(86_424, 86_448))
+  tab.store(:unsent, "episode", json.encode(theirs), is_heard: false)
+  tab.click(each("Remove cue 2", "Confirm new times, cue 4", "Undo", "Redo"))
+  expect tab.is_visible("The episode just changed in another tab.")
+  expect tab.stored(:unsent, "episode") == json.encode(theirs)
+  expect tab.is_visible("Hold it! 3 cues to confirm.")
+  expect tab.is_disabled("Undo") and tab.is_disabled("Redo")
 }
 
 type Happening = rename | undo | redo | reload | damage | discard | clear

@@ -1,5 +1,5 @@
-import test_tabs { becomes_true, css, open_tab }
-import ../steps { add_cue, cells, cue_count, figures, problem }
+import test_tabs { open_tab }
+import ../steps { cells, cue_count, figures, problem }
 
 with test_tabs
 
@@ -63,15 +63,4 @@ test "removing a cue renumbers the rest" {
   tab.click("Remove cue 1")
   expect cells(tab, "cues", "Cue") == ["1", "2", "3", "4", "5", "6", "7"]
   expect figures(tab)[1] == "00:05:15:00"
-}
-
-test "a form closes when another tab changes the episode under it" {
-  first = open_tab("/")
-  second = open_tab("/")
-  first.click("Edit cue 2")
-  second.click("Remove cue 2")
-  expect becomes_true(2s, () => first.count(css("dialog")) == 0)
-
-  add_cue(first, "Jam Today!", "01:00:31:00", "01:00:32:00")
-  expect becomes_true(2s, () => figures(second)[1] == "00:04:50:12")
 }
