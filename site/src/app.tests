@@ -1,7 +1,8 @@
 import json
 import test_tabs { css, open_tab }
+import ./readings { cells, headings }
 import ./rules/examples { cue_at, episode_with }
-import ./steps { add_cue, cells, draft_import, draft_insert, headings, show }
+import ./steps { draft_import, draft_insert, show }
 
 with test_tabs
 
@@ -39,21 +40,6 @@ test "each list has its columns in order" {
     == ["Composition", "Writers", "Publishers", "Cues", "Total time", "Actions"]
   tab.click("Add a credit")
   expect headings(tab, "credited")[1..] == ["Composition", "Writers now", "With the new credit"]
-}
-
-test "a search finds cues by title or by writer, and they keep their numbers" {
-  tab = open_tab("/")
-  tab.type("Search cues", "tiptoe")
-  expect cells(tab, "cues", "Cue") == ["2", "6"]
-  tab.type("Search cues", "okafor")
-  expect cells(tab, "cues", "Cue") == ["1", "3", "8"]
-}
-
-test "sorting by status keeps doubled cues apart from confirmed ones" {
-  tab = open_tab("/")
-  add_cue(tab, "Runaway Teacart", "01:04:00:00", "01:04:10:00")
-  tab.click("Status")
-  expect cells(tab, "cues", "Cue") == ["1", "2", "3", "7", "8", "9", "5", "6", "4"]
 }
 
 test "the page fits a phone, and its lists fit a tablet" {

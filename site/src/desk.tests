@@ -1,5 +1,6 @@
 import test_tabs { css, open_tab }
-import ./steps { add_cue, choose, draft_trim, figures, show }
+import ./readings { figures }
+import ./steps { add_cue, choose, draft_trim, show }
 
 with test_tabs
 

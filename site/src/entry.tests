@@ -1,7 +1,7 @@
 import test_tabs { BrowserTab, open_tab }
+import ./readings { cells, figures, import_errors, problem }
 import ./steps {
-  add_cue, begin_episode, cells, choose, draft_episode, draft_import, draft_insert, draft_trim,
-  figures, import_errors, problem,
+  add_cue, begin_episode, choose, draft_episode, draft_import, draft_insert, draft_trim,
 }
 
 with test_tabs

@@ -1,13 +1,14 @@
 // What becomes of each open form when another tab changes the episode.
 import json
 import test_tabs { BrowserTab, becomes_true, css, open_tab, wait }
+import ./readings { cells, cue_count, figures }
 import ./rules/answer { settle }
 import ./rules/episode { Details, Episode }
 import ./rules/examples { cue_at, frames, trim, tune }
 import ./sample { sample_episode }
 import ./steps {
-  Entry, add_cue, begin_episode, cells, choose, copy_credits, cue_count, draft_credit, draft_import,
-  figures, fill_in, rename, show,
+  Entry, add_cue, begin_episode, choose, copy_credits, draft_credit, draft_import, fill_in, rename,
+  show,
 }
 
 with test_tabs

@@ -1,5 +1,6 @@
 import test_tabs { becomes_true, open_tab }
-import ./steps { cells, cue_count, draft_trim, figures }
+import ./readings { cells, cue_count, figures }
+import ./steps { draft_trim }
 
 with test_tabs
 

@@ -3,12 +3,13 @@ import json
 import test_tabs { open_tab, role }
 import ./credit_entry { read_split, rows_of }
 import ./cue_list/lists { pieces_in }
+import ./readings { cells, problem, sizes, table_rows, total_frames }
 import ./rules/composition { Composition, Credit }
 import ./rules/examples { all_to, episode_with, tune }
 import ./rules/late_credit { with_credit }
 import ./rules/saved_copy { read_copy }
 import ./sample { sample_episode }
-import ./steps { cells, show }
+import ./steps { draft_import, open_file, rename, show }
 
 table Mark    | typed: Str | meant: Str {
   dots        | "..."      | "..."
@@ -93,4 +94,42 @@ test "a search or a suggestion finds either spelling, and shows the one that was
   tab.click("Add composition")
   tab.type("Name of writer 1", typed)
   expect tab.is_visible(role(:option, "{name} ASCAP"))
+}
+
+test "a title that autocorrect has changed is the same piece" with test_tabs {
+  set_time_limit(120s)
+  (title, corrected) = each(
+    ("Wait...", "Wait…"),
+    ("Jam - Reprise", "Jam – Reprise"),
+    ("Jam - Reprise", "Jam — Reprise"),
+    (`"Jam"`, "„Jam“"),
+  )
+  tab = open_tab("/")
+  rename(tab, "Jam Today!", title)
+  draft_import(tab, ["{corrected},VV,01:01:55:00,01:03:05:06"])
+  expect table_rows(tab, "import-cues")
+    == ["2 | {title} | VV | 01:01:55:00 | 01:03:05:06 | Skipped"]
+  tab.click("Import")
+  expect sizes(tab) == (8, 5)
+
+  show(tab, "Compositions")
+  tab.click("Add composition")
+  tab.type("Title", corrected)
+  tab.click("Save composition")
+  expect problem(tab).starts_with("“{title}” is already listed.")
+}
+
+test "a copy with both spellings opens unchanged, and each row goes to the one that it spells"
+    with test_tabs {
+  set_time_limit(120s)
+  saved = json.encode(sample_episode())
+    .replace("Jam Today!", "Wait...")
+    .replace("Lament for Tuba", "Wait…")
+  tab = open_tab("/")
+  open_file(tab, saved)
+  tab.reload()
+  expect tab.stored(:unsent, "episode") == saved
+  draft_import(tab, ["Wait…,VV,01:00:31:00,01:00:32:00", "Wait...,VV,01:00:33:00,01:00:35:00"])
+  tab.click("Import")
+  expect total_frames(tab, "Wait…") == "324" and total_frames(tab, "Wait...") == "1,734"
 }

@@ -1,35 +1,6 @@
-// What the page tests have in common.
+// The steps that several page tests take.
 import test_tabs { BrowserTab, css, open_tab, role, wait }
 import ./rules/timecode { Rate }
-
-// Returns the texts down the column that has this heading.
-pub fn cells(tab: BrowserTab, table_id: Str, heading: Str) -> List<Text> {
-  rows = "#{table_id} tbody tr[aria-rowindex]"
-  texts = tab.texts(css("{rows} > [data-label='{heading}']"))
-  if texts.is_empty() and tab.count(css(rows)) > 0 { panic("the table has no such column") }
-  texts
-}
-
-pub fn headings(tab: BrowserTab, table_id: Str) -> List<Text> {
-  tab.texts(css("#{table_id} thead th"))
-}
-
-// Writes each row as it reads across the page, as in "2 | Waltz | BI".
-pub fn table_rows(tab: BrowserTab, table_id: Str) -> List<Text> {
-  columns = headings(tab, table_id).map(heading => cells(tab, table_id, heading))
-  List.filled_by(columns[0].size, row => columns.map(column => column[row]).join(" | "))
-}
-
-pub fn cue_count(tab: BrowserTab) -> Size { cells(tab, "cues", "Cue").size }
-
-// The picture's length, the music's length and the frame rate.
-pub fn figures(tab: BrowserTab) -> List<Text> { tab.texts(css(".figures dd")) }
-
-pub fn problem(tab: BrowserTab) -> Text { tab.texts(css("form [role=alert]")).join("") }
-
-pub fn import_errors(tab: BrowserTab) -> List<Text> { tab.texts(css("#import-errors li")) }
-
-pub fn import_warnings(tab: BrowserTab) -> List<Text> { tab.texts(css("#import-warnings li")) }
 
 pub fn add_cue(tab: BrowserTab, title: Str, start: Str, end: Str) {
   tab.click("Add cue")
@@ -50,14 +21,6 @@ pub fn open_settled_sample() -> BrowserTab {
   confirm_cue(tab, 4)
   confirm_cue(tab, 5)
   tab
-}
-
-// Reads the sheet's stamp, and goes back to the list of cues.
-pub fn read_stamp(tab: BrowserTab) -> Text {
-  show(tab, "Cue sheet")
-  words = tab.texts(css(".stamp")).join("")
-  show(tab, "Cues")
-  words
 }
 
 pub fn show(tab: BrowserTab, section: Str) { tab.click(role(:tab, section)) }
@@ -103,6 +66,31 @@ pub fn draft_import(tab: BrowserTab, rows: [Str], header: Str = "Composition,Use
   tab.click("Import a cue list")
   tab.paste("Cue list", "{header}\n{rows.join("\n")}")
 }
+
+pub fn choose_list(tab: BrowserTab, bytes: [u8]) {
+  tab.add_file("list.csv", "text/csv", bytes)
+  tab.click("Choose a file")
+  tab.type(css("dialog input[type=file]"), "list.csv")
+}
+
+// Copies a composition's credits in the form that this button of an import opens.
+pub fn give_credits(tab: BrowserTab, button: Str, source: Str) {
+  tab.click(button)
+  copy_credits(tab, source)
+  tab.click("Save credits")
+}
+
+// The choice of Timed to that comes before the sample's trim.
+pub const first_cut = "The cut before recut 1 (Trim, 01:04:24:00 to 01:04:36:00)"
+
+// The first three join up. All five are in a gap between the sample's cues.
+pub const tuba_clips: [Str] = [
+  "Lament for Tuba,BI,01:01:40:00,01:01:44:00",
+  "Lament for Tuba,BI,01:01:46:00,01:01:48:00",
+  "Lament for Tuba,BI,01:01:43:00,01:01:46:00",
+  "Lament for Tuba,BI,01:01:48:01,01:01:50:00",
+  "Lament for Tuba,VI,01:01:50:00,01:01:51:00",
+]
 
 // Opens the form, types the credit, and ticks those compositions.
 pub fn draft_credit(tab: BrowserTab, name: Str, job: Str, society: Str, share: Str, titles: [Str]) {

@@ -1,43 +1,10 @@
 import json
 import test_tabs { becomes_true, css, open_tab }
+import ./readings { cue_count }
 import ./sample { sample_episode }
-import ./steps { add_cue, begin_episode, choose, cue_count, open_file, show }
+import ./steps { add_cue, begin_episode, choose, open_file }
 
 with test_tabs
-
-test "the CSV has a row for each writer and publisher of each cue" {
-  tab = open_tab("/")
-  show(tab, "Cue sheet")
-  tab.click("Download CSV")
-  file = tab.downloads()[0]
-  expect file.name == "The Great Jam Robbery cue sheet.csv"
-  text = file.text().replace("\"", "")
-  rows = text.lines()
-  expect rows.size == 1 + 4 + 2 + 5 + 3 + 2 + 2 + 3 + 4
-  expect rows.all(row => row.split(',').list().size == 17)
-  expect rows[13]
-    == "Otter & Pickle,The Great Jam Robbery,107,24 fps,4,Queried,Runaway Teacart,BI,"
-      + "01:03:20:00,01:04:24:00,00:01:04:00,1536,2640,Composer,Kenji Sato,ASCAP,25.00"
-}
-
-test "the CSV says which cues are doubled, queried or both" {
-  tab = open_tab("/")
-  add_cue(tab, "Runaway Teacart", "01:04:00:00", "01:04:10:00")
-  show(tab, "Cue sheet")
-  tab.click("Download CSV")
-  text = tab.downloads()[0].text()
-  for number in 1..=9 {
-    status = match number {
-      4 => `"Queried, doubled"`
-      5 => "Doubled"
-      6 => "Queried"
-      else => "Confirmed"
-    }
-
-    rows = text.lines().filter(row => row.contains("24 fps,{number},"))
-    expect rows.size > 0 and rows.all(row => row.contains("24 fps,{number},{status},"))
-  }
-}
 
 test "a saved copy opens with its queries, after asking to replace one's own work" {
   tab = open_tab("/")

@@ -1,8 +1,9 @@
 import json
 import random
 import test_tabs { BrowserTab, css, open_tab, wait }
+import ./readings { cue_count }
 import ./sample { sample_episode }
-import ./steps { begin_episode, choose, cue_count, open_file }
+import ./steps { begin_episode, choose, open_file }
 
 with test_tabs
 

@@ -1,10 +1,11 @@
 import json
 import random
 import test_tabs { BrowserTab, css, open_tab, wait }
+import ./readings { cells, cue_count }
 import ./rules/episode { Episode }
 import ./rules/examples { trim }
 import ./sample { sample_details, sample_episode }
-import ./steps { cells, choose, cue_count, draft_trim, open_file }
+import ./steps { choose, draft_trim, open_file }
 
 with test_tabs
 

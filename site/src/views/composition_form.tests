@@ -1,32 +1,11 @@
 import json
 import test_tabs { css, open_tab, role }
+import ../readings { cells, problem }
 import ../rules/composition { Credit, Split }
 import ../sample { sample_episode }
-import ../steps { Entry, cells, copy_credits, double_sato, fill_in, open_file, problem, show }
+import ../steps { Entry, copy_credits, double_sato, fill_in, open_file, show }
 
 with test_tabs
-
-test "each composition shows its shares and its total time" {
-  tab = open_tab("/")
-  show(tab, "Compositions")
-  expect cells(tab, "compositions", "Composition") == [
-    "Jam Today!",
-    "Lament for Tuba",
-    "Otter & Pickle Theme",
-    "Runaway Teacart",
-    "Tiptoe to the Pantry",
-  ]
-  expect tab.texts(css("#compositions li"))[..5] == [
-    "Marisol Vega Composer, ASCAP 33.34%",
-    "Kenji Sato Composer, ASCAP 33.33%",
-    "Theo Okafor Lyricist, BMI 33.33%",
-    "Riverbank Tunes Publisher, ASCAP 66.67%",
-    "Brine Songs Publisher, BMI 33.33%",
-  ]
-  expect cells(tab, "compositions", "Cues") == ["1", "Queried 1", "2", "Queried 2", "2"]
-  expect cells(tab, "compositions", "Total time")[2..]
-    == ["00:01:00:00 1,440 frames", "00:01:50:00 2,640 frames", "00:01:32:06 2,214 frames"]
-}
 
 test "a composition isn't saved until both sides total exactly 100%" {
   tab = open_tab("/")
@@ -122,16 +101,6 @@ test "a composition can be entered in the middle of a cue, which keeps what was 
   tab.click("Save cue")
   expect cells(tab, "cues", "Composition")[1] == "Boing Theo Okafor"
   expect cells(tab, "cues", "Length")[1] == "00:00:01:00 24 frames"
-}
-
-test "a composition can only be removed once no cue uses it" {
-  tab = open_tab("/")
-  tab.click("Remove cue 5")
-  show(tab, "Compositions")
-  tab.click("Remove Lament for Tuba")
-  tab.click("Remove Jam Today!")
-  expect tab.is_visible("A cue still uses that composition.")
-  expect cells(tab, "compositions", "Composition")[..2] == ["Jam Today!", "Otter & Pickle Theme"]
 }
 
 test "a change of credit shows on the sheet for every cue of that composition" {

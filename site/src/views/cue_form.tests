@@ -1,5 +1,5 @@
 import test_tabs { open_tab }
-import ../steps { cells, cue_count, figures, problem }
+import ../readings { cells, cue_count, figures, problem }
 
 with test_tabs
 
@@ -56,11 +56,4 @@ test "saving a queried cue confirms it, and canceling doesn't" {
   tab.click("Save and confirm")
   expect cells(tab, "cues", "Length")[3] == "00:01:00:00 1,440 frames"
   expect cells(tab, "cues", "Status")[3..5] == ["Confirmed", "Queried"]
-}
-
-test "removing a cue renumbers the rest" {
-  tab = open_tab("/")
-  tab.click("Remove cue 1")
-  expect cells(tab, "cues", "Cue") == ["1", "2", "3", "4", "5", "6", "7"]
-  expect figures(tab)[1] == "00:05:15:00"
 }

@@ -1,7 +1,6 @@
 import test_tabs { BrowserTab, css, open_tab }
-import ../steps {
-  add_cue, cells, choose, draft_trim, open_file, open_settled_sample, read_stamp, show,
-}
+import ../readings { cells, read_stamp }
+import ../steps { add_cue, choose, draft_trim, open_file, open_settled_sample, show }
 
 with test_tabs
 

@@ -1,7 +1,6 @@
 import test_tabs { css, open_tab, role }
-import ../steps {
-  Entry, add_cue, begin_episode, cells, choose, draft_insert, figures, fill_in, problem, show,
-}
+import ../readings { cells, figures, problem }
+import ../steps { Entry, add_cue, begin_episode, choose, draft_insert, fill_in, show }
 
 with test_tabs
 

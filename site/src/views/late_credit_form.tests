@@ -1,8 +1,9 @@
 import json
 import test_tabs { BrowserTab, becomes_true, css, open_tab, role }
+import ../readings { cells, problem }
 import ../rules/episode { Details }
 import ../sample { sample_episode }
-import ../steps { cells, draft_credit, fill_in, problem, show }
+import ../steps { draft_credit, fill_in, show }
 
 with test_tabs
 

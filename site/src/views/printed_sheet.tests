@@ -1,7 +1,6 @@
 import test_tabs { css, open_blank_tab, open_tab, wait }
-import ../steps {
-  add_cue, cells, confirm_cue, draft_trim, open_settled_sample, read_stamp, show, table_rows,
-}
+import ../readings { cells, read_stamp, table_rows }
+import ../steps { add_cue, confirm_cue, draft_trim, open_settled_sample, show }
 
 with test_tabs
 

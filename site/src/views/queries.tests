@@ -1,5 +1,6 @@
 import test_tabs { css, open_tab }
-import ../steps { cells, cue_count, draft_insert, draft_trim, figures }
+import ../readings { cells, cue_count, figures }
+import ../steps { draft_insert, draft_trim }
 
 with test_tabs
 

@@ -1,5 +1,6 @@
 import test_tabs { css, open_tab }
-import ../steps { cells, draft_insert, draft_trim, figures, problem, show }
+import ../readings { cells, figures, problem }
+import ../steps { draft_insert, draft_trim, show }
 
 with test_tabs
 
