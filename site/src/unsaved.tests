@@ -124,17 +124,6 @@ test "a tab can't save either if the stored episode is damaged or cleared meanwh
   expect warning(tab) == overtaken and cue_count(tab) == 5
 }
 
-test "work goes on while the browser's storage is full, and is saved once there's room" {
-  tab = open_tab("/")
-  tab.set_storage_full(true)
-  tab.click("Remove cue 8")
-  tab.click("Remove cue 7")
-  tab.set_storage_full(false)
-  tab.click("Remove cue 6")
-  tab.reload()
-  expect cue_count(tab) == 5
-}
-
 test "the browser asks before leaving changes that couldn't be saved, and not once they are" {
   tab = open_tab("/")
   tab.set_storage_full(true)

@@ -17,6 +17,8 @@ fn expect_ready(tab: BrowserTab, jam_today_frames: Str) {
 test "a cue that was entered twice is doubled until one is removed, even in a copy" {
   tab = open_settled_sample()
   add_cue(tab, "Jam Today!", "01:01:55:00", "01:03:05:06")
+  expect tab.texts(css(".bubble")) == ["Hold it! 2 cues doubled."]
+  expect read_stamp(tab) == "Draft: 2 cues doubled"
   expect tab.texts(css(".doubles h2")) == ["Doubled Jam Today!"]
   expect shared(tab)
     == ["Cue 3 shares 1,686 frames with cue 4.", "Cue 4 shares 1,686 frames with cue 3."]
@@ -57,6 +59,9 @@ test "after a trim, the old length doubles the next cue, and the new times don't
   draft_trim(tab, "01:02:00:00", "01:02:02:00")
   tab.click("Record recut")
   tab.click("Keep old length, cue 3")
+  expect cells(tab, "cues", "End")[2] == "01:03:05:06"
+  expect cells(tab, "cues", "Start")[3] == "01:03:03:06"
+  expect read_stamp(tab) == "Draft: 2 cues doubled"
   expect shared(tab) == ["Cue 3 shares 48 frames with cue 4.", "Cue 4 shares 48 frames with cue 3."]
   tab.click("Undo")
   tab.click("Confirm new times, cue 3")

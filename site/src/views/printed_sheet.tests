@@ -1,6 +1,6 @@
 import test_tabs { css, open_blank_tab, open_tab, wait }
-import ../readings { cells, read_stamp, table_rows }
-import ../steps { add_cue, confirm_cue, draft_trim, open_settled_sample, show }
+import ../readings { cells, table_rows }
+import ../steps { add_cue, confirm_cue, show }
 
 with test_tabs
 
@@ -44,24 +44,6 @@ test "the sheet is a draft until its queries are settled, and leaves out unused 
     == ["Jam Today!", "Otter & Pickle Theme", "Runaway Teacart Queried", "Tiptoe to the Pantry"]
   tab.click("Confirm new times, cue 4")
   expect tab.texts(css(".stamp")) == ["All cues confirmed"]
-}
-
-test "a cue that's entered twice makes the sheet a draft" {
-  tab = open_settled_sample()
-  add_cue(tab, "Jam Today!", "01:01:55:00", "01:03:05:06")
-  expect read_stamp(tab) == "Draft: 2 cues doubled"
-  expect tab.texts(css(".bubble")) == ["Hold it! 2 cues doubled."]
-}
-
-test "an old length that runs into the same composition's next cue makes the sheet a draft" {
-  tab = open_settled_sample()
-  add_cue(tab, "Jam Today!", "01:03:05:06", "01:03:15:00")
-  draft_trim(tab, "01:02:00:00", "01:02:02:00")
-  tab.click("Record recut")
-  tab.click("Keep old length, cue 3")
-  expect cells(tab, "cues", "End")[2] == "01:03:05:06"
-    and cells(tab, "cues", "Start")[3] == "01:03:03:06"
-  expect read_stamp(tab) == "Draft: 2 cues doubled"
 }
 
 test "a doubled cue and its total are marked wherever they show, and still count in full" {
