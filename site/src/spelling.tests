@@ -9,7 +9,7 @@ import ./rules/examples { all_to, episode_with, tune }
 import ./rules/late_credit { with_credit }
 import ./rules/saved_copy { read_copy }
 import ./sample { sample_episode }
-import ./steps { draft_import, open_file, rename, show }
+import ./steps { double_sato, draft_credit, draft_import, open_file, rename, show }
 
 table Mark    | typed: Str | meant: Str {
   dots        | "..."      | "..."
@@ -132,4 +132,39 @@ test "a copy with both spellings opens unchanged, and each row goes to the one t
   draft_import(tab, ["Wait…,VV,01:00:31:00,01:00:32:00", "Wait...,VV,01:00:33:00,01:00:35:00"])
   tab.click("Import")
   expect total_frames(tab, "Wait…") == "324" and total_frames(tab, "Wait...") == "1,734"
+}
+
+test "capitals make no other person for a late credit, but do make another credit in a form"
+    with test_tabs {
+  set_time_limit(120s)
+  tab = open_tab("/")
+  draft_credit(tab, "KENJI SATO", "Composer", "ASCAP", "50", ["Lament for Tuba"])
+  tab.click("Save credit")
+  expect problem(tab) == "That name already has that role in “Lament for Tuba”."
+  tab.click("Cancel")
+
+  tab.click("Edit Lament for Tuba")
+  double_sato(tab)
+  tab.type("Name of writer 2", "KENJI SATO")
+  tab.click("Save composition")
+  expect cells(tab, "compositions", "Writers")[1]
+    == "Kenji Sato Composer, ASCAP 50% KENJI SATO Composer, ASCAP 50%"
+}
+
+test "a dash matches one hyphen, but not two, nor a dash between spaces" with test_tabs {
+  set_time_limit(120s)
+  tab = open_tab("/")
+  rename(tab, "Jam Today!", "Jam—Reprise")
+  draft_import(
+    tab,
+    [
+      "jam-reprise,01:00:31:00,01:00:32:00",
+      "Jam--Reprise,01:00:33:00,01:00:34:00",
+      "Jam — Reprise,01:00:35:00,01:00:36:00",
+    ],
+    "Composition,Start,End",
+  )
+  expect cells(tab, "import-cues", "Composition")
+    == ["Jam—Reprise", "Jam--Reprise", "Jam — Reprise"]
+  expect cells(tab, "import-compositions", "Composition") == ["Jam--Reprise", "Jam — Reprise"]
 }

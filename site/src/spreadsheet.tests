@@ -66,6 +66,16 @@ test "the CSV has a row for each writer and publisher of each cue" with test_tab
       + "01:03:20:00,01:04:24:00,00:01:04:00,1536,2640,Composer,Kenji Sato,ASCAP,25.00"
 }
 
+test "the CSV begins with a byte-order mark, and then its headings" with test_tabs {
+  tab = open_tab("/")
+  expect download_csv(tab).lines()[0]
+    == "Series,Episode,Episode number,Frame rate,Cue,Status,Composition,Use,Start,End,"
+      + "Length,Frames,Composition's total frames,Role,Name,Society,Share %"
+
+  // Reading the file as lines of text drops the mark.
+  expect tab.downloads()[0].body.starts_with("\u{feff}Series,")
+}
+
 test "the CSV says which cues are doubled, queried or both" with test_tabs {
   tab = open_tab("/")
   add_cue(tab, "Runaway Teacart", "01:04:00:00", "01:04:10:00")

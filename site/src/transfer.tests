@@ -6,6 +6,12 @@ import ./steps { add_cue, begin_episode, choose, open_file }
 
 with test_tabs
 
+test "a copy is named after its episode" {
+  tab = open_tab("/")
+  choose(tab, "Save a copy")
+  expect tab.downloads().map(file => file.name) == ["The Great Jam Robbery cue sheet.json"]
+}
+
 test "a saved copy opens with its queries, after asking to replace one's own work" {
   tab = open_tab("/")
   choose(tab, "Save a copy")

@@ -65,6 +65,30 @@ test "the warning says that another tab has saved, and neither tab's work is wri
   }
 }
 
+test "a tab with unsaved changes keeps its form through another's recut, and saves nothing over it" {
+  set_time_limit(120s)
+  (first, second) = (open_tab("/"), open_tab("/"))
+  first.set_storage_full(true)
+  first.click("Remove cue 8")
+  first.set_storage_full(false)
+  first.click("Edit cue 2")
+  first.type("End", "01:01:40:00")
+  draft_trim(second, "01:00:31:00", "01:00:32:00")
+  second.click("Record recut")
+  wait(1s)
+  expect first.value("End") == "01:01:40:00" and warning(first) == overtaken
+
+  first.click("Save cue")
+  wait(1s)
+  expect cue_count(first) == 7 and cells(first, "cues", "Length")[1] == "00:00:57:12 1,380 frames"
+  expect warning(first) == overtaken
+  expect cue_count(second) == 8 and cells(second, "cues", "Length")[1] == "00:00:55:12 1,332 frames"
+
+  first.reload()
+  expect cue_count(first) == 8 and cells(first, "cues", "Start")[1] == "01:00:41:12"
+  expect warning(first) == ""
+}
+
 test "the warning is in view wherever the page is scrolled to, and is never printed" {
   set_time_limit(120s)
   (width, height) = each((1280, 720), (360, 640))

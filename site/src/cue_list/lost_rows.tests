@@ -53,3 +53,26 @@ test "a real note of two lines is imported, even if it mentions a time" with tes
   tab.click("Import")
   expect tab.is_visible("Imported 2 cues.")
 }
+
+test "times outside Start and End get the first warning, and don't stop the import" with test_tabs {
+  set_time_limit(120s)
+  tab = open_tab("/")
+  draft_import(
+    tab,
+    [
+      "Jam Today!,01:00:31:00,01:00:32:00,Composer,Kenji Sato,100,reprise",
+      ",,,,,,Lament for Tuba 01:00:35:00 01:00:40:00",
+    ],
+    "Composition,Start,End,Role,Name,Share %,Notes",
+  )
+  expect import_errors(tab) == []
+  expect import_warnings(tab) == [
+    "Row 3 has times outside Start and End, which won't be imported. If they're a cue's, look for a stray quotation mark (\") or cells that have slipped.",
+    "This column is ignored: “Notes”.",
+    "The list gives “Jam Today!” other credits. It will keep those that it has.",
+  ]
+  tab.click("Import")
+  expect tab.is_visible("Imported 1 cue.")
+  expect total_frames(tab, "Jam Today!") == "1,710"
+  expect total_frames(tab, "Lament for Tuba") == "300"
+}

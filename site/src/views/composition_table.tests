@@ -1,6 +1,6 @@
 import test_tabs { css, open_tab }
 import ../readings { cells }
-import ../steps { show }
+import ../steps { rename, show }
 
 with test_tabs
 
@@ -34,4 +34,20 @@ test "a composition can only be removed once no cue uses it" {
   tab.click("Remove Jam Today!")
   expect tab.is_visible("A cue still uses that composition.")
   expect cells(tab, "compositions", "Composition")[..2] == ["Jam Today!", "Otter & Pickle Theme"]
+}
+
+test "a search keeps the order that the compositions were sorted in" {
+  tab = open_tab("/")
+  rename(tab, "Lament for Tuba", "Tuba – Lament…")
+  show(tab, "Compositions")
+  tab.click("Total time")
+  expect cells(tab, "compositions", "Composition") == [
+    "Tuba – Lament…",
+    "Otter & Pickle Theme",
+    "Jam Today!",
+    "Tiptoe to the Pantry",
+    "Runaway Teacart",
+  ]
+  tab.type("Search compositions", "brine")
+  expect cells(tab, "compositions", "Composition") == ["Otter & Pickle Theme", "Jam Today!"]
 }

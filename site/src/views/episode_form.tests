@@ -1,5 +1,5 @@
 import test_tabs { css, open_tab, role }
-import ../readings { cells, figures, problem }
+import ../readings { cells, figures, problem, sizes }
 import ../steps { Entry, add_cue, begin_episode, choose, draft_insert, fill_in, show }
 
 with test_tabs
@@ -22,6 +22,33 @@ test "an episode of one's own starts with nothing of the sample's" {
   expect tab.texts(css(".stamp")) == ["Draft: no cues"]
   expect tab.texts(css(".particulars dd"))
     == ["Pilot", "00:11:00:00", "01:00:00:00 to 01:11:00:00", "24 fps"]
+}
+
+test "the episode after one's own starts with its series, makers, start and compositions" {
+  set_time_limit(120s)
+  tab = open_tab("/")
+  choose(tab, "Edit details…")
+  tab.type("Episode number", "108")
+  tab.click("Save details")
+  choose(tab, "New episode…")
+  for (label, text) in [
+    ("Series", "Otter & Pickle"),
+    ("Production company", "Riverbank Animation"),
+    ("Prepared by", "Nora Quill"),
+    ("Start of picture", "01:00:00:00"),
+    ("Episode title", ""),
+    ("Episode number", ""),
+    ("End of picture", ""),
+  ] {
+    expect tab.value(role(:field, label)) == text
+  }
+
+  tab.type("Episode title", "Finale")
+  tab.type("End of picture", "01:11:00:00")
+  tab.click("Begin episode")
+  expect sizes(tab) == (0, 5)
+  show(tab, "Recuts")
+  expect tab.is_visible("The picture hasn't been recut.")
 }
 
 test "in drop-frame, a cue that's shifted over a minute keeps its frames" {

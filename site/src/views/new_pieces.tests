@@ -1,5 +1,5 @@
 import csv
-import test_tabs { css, open_tab }
+import test_tabs { BrowserTab, css, open_tab }
 import ../readings {
   cells, cue_count, import_errors, import_warnings, problem, read_stamp, sizes, total_frames,
 }
@@ -113,6 +113,48 @@ test "any new composition can have its own credits, and every choice outlasts a 
   expect cells(tab, "cues", "Composition")[5..8]
     == ["Bonk Marisol Vega, Kenji Sato", "ZIP Zed", "ZIP Zed"]
   expect cells(tab, "cues", "Start")[5] == "01:04:48:00"
+}
+
+// Writes each row of an open form's credits as its name and its share.
+fn typed_credits(tab: BrowserTab) -> List<Text> {
+  var rows = List<Text>()
+  for noun in ["writer", "publisher"] {
+    var number = 1
+    while tab.is_visible("Remove {noun} {number}") {
+      rows.push("{tab.value("Name of {noun} {number}")}|{tab.value("Share of {noun} {number}")}")
+      number += 1
+    }
+  }
+
+  rows
+}
+
+test "a composition's own credits start as the shared ones, and outlast autocorrect" {
+  set_time_limit(120s)
+  tab = open_tab("/")
+  draft_import(
+    tab,
+    ["Bonk,01:00:31:00,01:00:32:00", "Zip...,01:00:33:00,01:00:34:00"],
+    "Composition,Start,End",
+  )
+  tab.click("Give shared credits")
+  expect typed_credits(tab) == ["|100", "|100"]
+  copy_credits(tab, "Runaway Teacart")
+  tab.click("Save credits")
+
+  tab.click("Give own credits, Zip...")
+  expect typed_credits(tab) == ["Marisol Vega|75", "Kenji Sato|25", "Riverbank Tunes|100"]
+  tab.click("Split writers evenly")
+  tab.click("Save credits")
+  tab.type("Cue list", tab.value("Cue list").replace("Zip...", "Zip…"))
+  tab.click("Import")
+
+  show(tab, "Compositions")
+  (titles, writers) =
+    (cells(tab, "compositions", "Composition"), cells(tab, "compositions", "Writers"))
+  expect titles[0] == "Bonk" and writers[0] == teacart_writers
+  expect titles[6] == "Zip…"
+  expect writers[6] == "Marisol Vega Composer, ASCAP 50% Kenji Sato Composer, ASCAP 50%"
 }
 
 test "two identical credits are refused in an import's shared credits, or a composition's own" {

@@ -35,6 +35,14 @@ test "the sheet has every cue with its credits, and a total for each composition
   expect tab.texts(css(".grand-total")) == ["All music: 00:05:45:00 (8,280 frames) in 8 cues"]
 }
 
+test "the sheet's key names only the uses that are heard" {
+  tab = open_tab("/")
+  show(tab, "Cue sheet")
+  expect tab.texts(css(".sheet .cues .hint")) == [
+    "BI: Background instrumental · VI: Visual instrumental · VV: Visual vocal · MT: Main title theme · ET: End title theme",
+  ]
+}
+
 test "the sheet is a draft until its queries are settled, and leaves out unused music" {
   tab = open_tab("/")
   tab.click("Remove cue 5")
