@@ -9,9 +9,9 @@ import ./printing
 import ./rules/cue { keeps_music, keeps_query }
 import ./rules/episode { Episode }
 import ./sample
+import ./saving
 import ./transfer
 import ./unread
-import ./unsaved
 import ./views/composition_form { CompositionForm }
 import ./views/composition_table { CompositionTable }
 import ./views/cue_form { CueForm }
@@ -80,9 +80,9 @@ claim before desk.save_edit(was, now) {
 
 // All that's saved is an edit, apart from Undo, Redo, a new episode, a copy that's opened, and the
 // open episode in place of a discarded text.
-claim never uses Storage.set except [desk.save, desk.keep_open, unread.erase]
+claim never uses Storage.set except [saving.save, saving.keep_open, saving.erase]
 
-claim never uses desk.save except [
+claim never uses saving.save except [
   desk.save_edit,
   desk.step_back,
   desk.step_forward,
@@ -92,7 +92,7 @@ claim never uses desk.save except [
 
 claim never uses desk.begin_episode except [EpisodeForm]
 claim never uses desk.replace_episode except [transfer.open_copy]
-claim never uses desk.keep_open except [unread.discard]
+claim never uses saving.keep_open except [unread.discard]
 claim never uses desk.step_back except [TopBar, run_shortcut]
 claim never uses desk.step_forward except [TopBar, run_shortcut]
 
@@ -103,7 +103,7 @@ claim before desk.replace_episode(replaced, _) {
 }
 
 // An unreadable text is only erased after a yes to a question about that very text.
-claim before unread.erase(_, text) { unread.may_discard(text, _) returned true }
+claim before saving.erase(_, text) { unread.may_discard(text, _) returned true }
 
 // No button prints without setting the printout's date.
 claim never uses Window.print except [printing.print]
@@ -143,7 +143,7 @@ view Page() {
     if forms.current is none { <UnsavedWarning/> }
     <OpenForm/>
     <dialog.ConfirmDialog/>
-    <toasts.ToastList class.above-warning={unsaved.trouble is not none}/>
+    <toasts.ToastList class.above-warning={saving.trouble is not none}/>
     <tooltips.Tooltips/>
   </div>
 }

@@ -1,6 +1,5 @@
 // The episode that's open, which is saved in the browser at every change.
 import locale
-import storage
 import extra/undo
 import widgets/toasts
 import ./entry { Problem, explain }
@@ -14,32 +13,14 @@ import ./rules/sheet { Total }
 import ./rules/span { Span }
 import ./rules/timecode { Rate }
 import ./sample { sample_details, sample_episode }
-
-pub const storage_key = "episode"
-
-live store = storage.slot(
-  storage_key,
-  sample_episode(),
-  area: :unsent,
-  shows_notice: false,
-  on.outside_change: follow_other_tab(),
-)
+import ./saving
 
 var history = undo.History<Episode>.new(max_steps: 200)
 
-// The slot doesn't say what it held before another tab's change.
-var last_seen = copy @store.value
-
-// After a save has failed, the slot only saves over the text that storage held then. It doesn't
-// say what that was.
-pub var text_to_replace: Text? = none
-
-pub live has_failed = @store.has_failed
-pub live is_damaged = @store.is_unreadable
 pub live can_undo = @history.can_undo()
 pub live can_redo = @history.can_redo()
 
-pub live episode = @store.value
+pub live episode = saving.episode
 pub live is_sample = @episode.details == sample_details
 pub live rate = @episode.rate
 pub live lines = sheet.cue_lines(@episode)
@@ -54,11 +35,10 @@ fn by_title(take totals: List<Total>) -> List<Total> {
 }
 
 // Undo would now erase the other tab's work, and an open form may hold times from before its recut.
-fn follow_other_tab() {
+pub fn follow_other_tab(was: Episode, now: Episode) {
   @history.clear()
-  was = replace(edit @last_seen, copy @episode)
   form = forms.current else return
-  if form.outlasts(was, @episode) { return }
+  if form.outlasts(was, now) { return }
   forms.close()
   toasts.show("The episode changed in another tab, so the form was closed.", kind: :warning)
 }
@@ -77,42 +57,21 @@ fn change<R: Owned>(make_change: fn(edit Episode) -> R fails Refusal) -> R {
 fn save_edit(before: Episode, changed: Episode) { save_undoable(before, changed) }
 
 fn save_undoable(before: Episode, changed: Episode) {
-  save(before, changed)
+  saving.save(before, changed)
   if changed != before { @history.record(before) }
-}
-
-// Another tab may have saved a moment ago, before this one has heard of it.
-fn save(seen: Episode, changed: Episode) {
-  if not @store.has_failed { @text_to_replace = Storage.get(:unsent, storage_key) }
-  @store.change(saved => {
-    if saved != seen {
-      fail Problem { message: "The episode just changed in another tab." }
-    }
-
-    saved = changed
-  })
-
-  @last_seen = changed
-}
-
-// Erasing an unreadable text from the episode's key would bring back the sample, so the episode
-// that was open is saved in its place.
-pub fn keep_open(open: Episode) {
-  @text_to_replace = none
-  @store.set(open)
 }
 
 pub fn step_back() {
   var restored = copy @episode
   if @history.undo(edit restored) {
-    save(copy @episode, restored) catch found { report(found) }
+    saving.save(copy @episode, restored) catch found { report(found) }
   }
 }
 
 pub fn step_forward() {
   var restored = copy @episode
   if @history.redo(edit restored) {
-    save(copy @episode, restored) catch found { report(found) }
+    saving.save(copy @episode, restored) catch found { report(found) }
   }
 }
 

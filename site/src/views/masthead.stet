@@ -2,13 +2,14 @@
 import ../desk
 import ../forms
 import ../rules/sheet { Standing }
+import ../saving
 import ./parts { held_up_cues, series_line }
 import ./unread_offers { UnreadOffers }
 
 pub view Masthead() {
   live details = desk.episode.details
 
-  if desk.is_damaged {
+  if saving.is_damaged {
     <p class="alert danger" role="alert">
       "The episode saved in this browser couldn't be read. If you have a saved copy, open that."
     </p>

@@ -1,8 +1,9 @@
 // A way to get at each episode that couldn't be read.
+import ../saving
 import ../unread
 
 pub view UnreadOffers() {
-  for index, text in unread.texts key text {
+  for index, text in saving.unread_texts key text {
     number = index + 1
     <div class="alert danger row">
       <span>

@@ -1,8 +1,8 @@
+import ../saving { Trouble }
 import ../transfer
-import ../unsaved { Trouble }
 
 pub view UnsavedWarning() {
-  trouble = unsaved.trouble else return
+  trouble = saving.trouble else return
 
   <div class="unsaved" role="alert">
     <p>{explain(trouble)}</p>
