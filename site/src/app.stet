@@ -5,6 +5,7 @@ import widgets/toasts
 import widgets/tooltips
 import ./desk
 import ./forms
+import ./history
 import ./printing
 import ./rules/cue { keeps_music, keeps_query }
 import ./rules/episode { Episode }
@@ -84,8 +85,8 @@ claim never uses Storage.set except [saving.save, saving.keep_open, saving.erase
 
 claim never uses saving.save except [
   desk.save_edit,
-  desk.step_back,
-  desk.step_forward,
+  history.step_back,
+  history.step_forward,
   desk.begin_episode,
   desk.replace_episode,
 ]
@@ -93,8 +94,8 @@ claim never uses saving.save except [
 claim never uses desk.begin_episode except [EpisodeForm]
 claim never uses desk.replace_episode except [transfer.open_copy]
 claim never uses saving.keep_open except [unread.discard]
-claim never uses desk.step_back except [TopBar, run_shortcut]
-claim never uses desk.step_forward except [TopBar, run_shortcut]
+claim never uses history.step_back except [TopBar, run_shortcut]
+claim never uses history.step_forward except [TopBar, run_shortcut]
 
 // A copy only replaces the sample as it came, or the very episode that one agreed to lose.
 claim before desk.replace_episode(replaced, _) {
@@ -117,8 +118,8 @@ const commands = [
 
 fn run_shortcut(shortcut: Shortcut) {
   match shortcut {
-    :undo => desk.step_back()
-    :redo => desk.step_forward()
+    :undo => history.step_back()
+    :redo => history.step_forward()
   }
 }
 

@@ -1,47 +1,21 @@
-// The episode that's open, which is saved in the browser at every change.
-import locale
-import extra/undo
-import widgets/toasts
-import ./entry { Problem, explain }
+// The episode that's open, and every way to edit or replace it.
+import ./entry { explain }
 import ./forms
+import ./history
+import ./notices { report }
 import ./rules/answer { Answer, settle }
 import ./rules/composition { Composition, Credit }
 import ./rules/cue { Cue }
 import ./rules/episode { Details, Episode, Refusal }
 import ./rules/recut { Recut }
-import ./rules/sheet { Total }
 import ./rules/span { Span }
 import ./rules/timecode { Rate }
-import ./sample { sample_details, sample_episode }
+import ./sample { sample_details }
 import ./saving
-
-var history = undo.History<Episode>.new(max_steps: 200)
-
-pub live can_undo = @history.can_undo()
-pub live can_redo = @history.can_redo()
 
 pub live episode = saving.episode
 pub live is_sample = @episode.details == sample_details
 pub live rate = @episode.rate
-pub live lines = sheet.cue_lines(@episode)
-pub live totals = sheet.totals(@episode)
-pub live totals_by_title = by_title(@totals)
-pub live music_frames = sheet.music_frames(@episode)
-pub live standing = sheet.standing(@episode)
-
-fn by_title(take totals: List<Total>) -> List<Total> {
-  locale.sort_by(edit totals, total => total.title)
-  totals
-}
-
-// Undo would now erase the other tab's work, and an open form may hold times from before its recut.
-pub fn follow_other_tab(was: Episode, now: Episode) {
-  @history.clear()
-  form = forms.current else return
-  if form.outlasts(was, now) { return }
-  forms.close()
-  toasts.show("The episode changed in another tab, so the form was closed.", kind: :warning)
-}
 
 // Every edit of the open episode goes through here. It fails with a Problem, and then nothing has
 // changed.
@@ -54,39 +28,20 @@ fn change<R: Owned>(make_change: fn(edit Episode) -> R fails Refusal) -> R {
 }
 
 // The claims in app.stet say how these two episodes may differ.
-fn save_edit(before: Episode, changed: Episode) { save_undoable(before, changed) }
-
-fn save_undoable(before: Episode, changed: Episode) {
-  saving.save(before, changed)
-  if changed != before { @history.record(before) }
-}
-
-pub fn step_back() {
-  var restored = copy @episode
-  if @history.undo(edit restored) {
-    saving.save(copy @episode, restored) catch found { report(found) }
-  }
-}
-
-pub fn step_forward() {
-  var restored = copy @episode
-  if @history.redo(edit restored) {
-    saving.save(copy @episode, restored) catch found { report(found) }
-  }
-}
+fn save_edit(before: Episode, changed: Episode) { history.save_undoable(before, changed) }
 
 pub fn begin_episode(details: Details, new_rate: Rate, picture: Span, keeps_compositions: Bool) {
   fresh = @episode.next(details, new_rate, picture, keeps_compositions) catch refusal {
     fail explain(refusal, @episode)
   }
 
-  save_undoable(copy @episode, fresh)
+  history.save_undoable(copy @episode, fresh)
 }
 
 // This fails if `replaced` is no longer the saved episode.
 pub fn replace_episode(replaced: Episode, opened: Episode) {
   forms.close()
-  save_undoable(replaced, opened)
+  history.save_undoable(replaced, opened)
 }
 
 pub fn correct_episode(details: Details, new_rate: Rate, picture: Span) {
@@ -152,6 +107,3 @@ pub fn answer_query(id: Int, answer: Answer) {
     report(found)
   }
 }
-
-// Shows a problem that no form is open to show.
-pub fn report(problem: Problem) { toasts.show(problem.message, kind: :error) }

@@ -1,4 +1,5 @@
 // Which form is open over the page.
+import widgets/toasts
 import ./rules/episode { Episode }
 
 // A form with no id makes a new entry. A cue's `composition_id` is the one that's chosen in its
@@ -17,6 +18,14 @@ pub var current: Form? = none
 pub fn open(form: Form) { @current = form }
 
 pub fn close() { @current = none }
+
+// `was` and `now` are the episode before and after another tab's change.
+pub fn close_if_outdated(was: Episode, now: Episode) {
+  form = @current else return
+  if form.outlasts(was, now) { return }
+  close()
+  toasts.show("The episode changed in another tab, so the form was closed.", kind: :warning)
+}
 
 // Whether a form that was filled in for `was` still means the same in `now`, so that saving it
 // can't undo the change between them.

@@ -10,8 +10,9 @@
 import json
 import router
 import storage
-import ./desk
 import ./entry { Problem }
+import ./forms
+import ./history
 import ./rules/episode { Episode }
 import ./sample { sample_episode }
 
@@ -57,9 +58,11 @@ pub fn save(seen: Episode, changed: Episode) {
   @last_seen = changed
 }
 
+// Undo would now erase the other tab's work, and an open form may hold times from before its recut.
 fn follow_other_tab() {
+  history.forget()
   was = replace(edit @last_seen, copy @episode)
-  desk.follow_other_tab(was, @episode)
+  forms.close_if_outdated(was, @episode)
 }
 
 // What's under the episode's key. The slot isn't asked, since it stops following storage while it

@@ -5,6 +5,7 @@ import widgets/dialog
 import widgets/toasts
 import ./desk
 import ./entry { Problem }
+import ./notices { report }
 import ./rules/episode { Episode }
 import ./rules/saved_copy { read_copy }
 import ./sample { is_untouched_sample }
@@ -24,14 +25,13 @@ pub action open_copy(file: File) {
   skip if running
 
   text = await Files.read_text(file)
-  opened = read_copy(text else "") else return desk.report(Problem {
-    message: "That file is damaged, or wasn't saved by this page.",
-  })
+  opened = read_copy(text else "")
+    else return report(Problem { message: "That file is damaged, or wasn't saved by this page." })
 
   // Another tab may change the episode while the question is open.
   current = copy desk.episode
   if not is_untouched_sample(current) and not await may_replace(current, opened) { return }
-  desk.replace_episode(current, opened) catch found { return desk.report(found) }
+  desk.replace_episode(current, opened) catch found { return report(found) }
   toasts.show("Opened “{opened.details.title}”.")
 }
 

@@ -2,6 +2,7 @@ import icons { Icon }
 import extra/data_table { Query, column }
 import ../desk
 import ../forms
+import ../open_sheet
 import ../rules/names { with_plain_marks }
 import ../rules/sheet { Total }
 import ./parts { Credits, Length, RowButtons, StatusTags, Title }
@@ -18,7 +19,7 @@ pub view CompositionTable() {
     data_table.actions_column("Actions", width: 88),
   ]
   live table = data_table.table(
-    desk.totals.map(plain_total),
+    open_sheet.totals.map(plain_total),
     total => "{total.composition_id}",
     @columns,
     @query,

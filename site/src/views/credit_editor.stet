@@ -5,16 +5,17 @@ import widgets/combobox { Combobox }
 import widgets/menus { Menu, MenuItem }
 import ../credit_entry { CreditRow, describe_total, next_row, rows_of, typed_total }
 import ../desk
+import ../open_sheet
 import ../rules/composition { Role, Side, even_shares, read_share, write_percent }
 import ../rules/names { with_plain_marks }
 import ./parts { tint_at }
 
 pub view CreditEditor(edit writers: List<CreditRow>, edit publishers: List<CreditRow>) {
-  if not desk.totals.is_empty() {
+  if not open_sheet.totals.is_empty() {
     <div class="row">
       <Menu class="small">
         view label() { <Icon name={icons.clipboard_copy}/>"Copy credits from…" }
-        for source in desk.totals_by_title {
+        for source in open_sheet.totals_by_title {
           <MenuItem
             on.click={
               (@writers, @publishers) = (rows_of(source.writers), rows_of(source.publishers))

@@ -1,5 +1,6 @@
 import ../desk
 import ../entry { Problem, read_span, write_span }
+import ../open_sheet
 import ../rules/cue { Cue, Usage }
 import ../rules/episode { Episode }
 import ./composition_form { CompositionForm }
@@ -38,7 +39,7 @@ pub view CueForm(id: Int?, composition_id: Int?, on.choose: Int?, on.close) {
         "Composition"
         <select value={composition_id} on.change={on.choose(value)}>
           <option value="">"Choose…"</option>
-          for choice in desk.totals_by_title {
+          for choice in open_sheet.totals_by_title {
             <option value="{choice.composition_id}">{choice.title}</option>
           }
         </select>

@@ -2,6 +2,7 @@ import icons { Icon }
 import extra/data_table { Query, column }
 import ../desk
 import ../forms
+import ../open_sheet
 import ../rules/names { with_plain_marks }
 import ../rules/sheet { CueLine, overlapping }
 import ./parts { Length, RowButtons, StatusTags, Title }
@@ -20,7 +21,7 @@ pub view CueTable() {
     data_table.actions_column("Actions", width: 88),
   ]
   live table = data_table.table(
-    desk.lines.map(plain_line),
+    open_sheet.lines.map(plain_line),
     line => "{line.id}",
     @columns,
     @query,
@@ -76,7 +77,7 @@ fn plain_line(line: CueLine) -> CueLine {
 }
 
 view Status(line: CueLine) {
-  live others = overlapping(line, desk.lines)
+  live others = overlapping(line, open_sheet.lines)
 
   if line.status == :confirmed {
     <span class="status success">"Confirmed"</span>

@@ -2,11 +2,12 @@
 import ../desk
 import ../entry { write_span }
 import ../forms
+import ../open_sheet
 import ../rules/sheet { CueLine, Total, doubles_of }
 import ./parts { Title, frame_count }
 
 pub view Doubles() {
-  live totals = desk.totals_by_title.filter(total => total.status.is_doubled)
+  live totals = open_sheet.totals_by_title.filter(total => total.status.is_doubled)
 
   if @totals.is_empty() { return }
   <section class="fault-cards" aria-label="Doubled cues">
@@ -23,7 +24,7 @@ view DoubleCard(total: Total) {
     </h2>
     <p>"It would be paid twice for the frames that these cues share."</p>
     <ul>
-      for line in desk.lines
+      for line in open_sheet.lines
           if line.composition_id == total.composition_id and line.status.is_doubled {
         <DoubledCue line={line}/>
       }
@@ -32,7 +33,7 @@ view DoubleCard(total: Total) {
 }
 
 view DoubledCue(line: CueLine) {
-  live shared = doubles_of(line, desk.lines)
+  live shared = doubles_of(line, open_sheet.lines)
     .map(double => "{frame_count(double.shared_frames)} with cue {double.number}")
     .join(", and ")
 

@@ -7,6 +7,7 @@ import ../cue_list/pieces { CreditSet }
 import ../cue_list/preview { Additions, Choices, preview_of }
 import ../desk
 import ../entry { write_span }
+import ../notices { report }
 import ../rules/names { title_key }
 import ./credits_form { CreditsForm }
 import ./form_parts { FormDialog }
@@ -31,9 +32,7 @@ pub view ImportForm(on.close) {
   fn import_list() {
     @has_tried = true
     additions = copy @preview.additions else return
-    desk.import_list(additions.compositions, additions.cues) catch found {
-      return desk.report(found)
-    }
+    desk.import_list(additions.compositions, additions.cues) catch found { return report(found) }
 
     toasts.show(summary(additions))
     on.close()

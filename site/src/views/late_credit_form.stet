@@ -4,6 +4,7 @@ import widgets/toasts
 import ../credit_entry { CreditRow, read_late_credit }
 import ../desk
 import ../entry { Problem, describe_obstacle }
+import ../open_sheet
 import ../rules/composition { Composition, Credit, Role }
 import ../rules/late_credit { Obstacle, with_credit }
 import ./credit_editor { CreditFields }
@@ -22,7 +23,7 @@ pub view LateCreditForm(on.close) {
     column("new", "With the new credit", cell_class: "wrap full-line", has_data: false),
   ]
   live table = data_table.table(
-    desk.totals_by_title,
+    open_sheet.totals_by_title,
     total => "{total.composition_id}",
     @columns,
     is_paged: false,
@@ -38,7 +39,7 @@ pub view LateCreditForm(on.close) {
 
   fn save() {
     added = read_late_credit(@row)
-    ids = desk.totals_by_title
+    ids = open_sheet.totals_by_title
       .map(total => total.composition_id)
       .filter(id => @table.selected.has("{id}"))
     if ids.is_empty() { fail Problem { message: "Tick at least one composition." } }

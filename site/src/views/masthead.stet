@@ -1,6 +1,7 @@
 // The episode's name, its main figures, and whether it can be delivered.
 import ../desk
 import ../forms
+import ../open_sheet
 import ../rules/sheet { Standing }
 import ../saving
 import ./parts { held_up_cues, series_line }
@@ -30,17 +31,19 @@ pub view Masthead() {
           <dt>"Picture"</dt>
           <dd class="timecode">{desk.rate.write(desk.episode.picture.length())}</dd>
         </div>
-        <div><dt>"Music"</dt><dd class="timecode">{desk.rate.write(desk.music_frames)}</dd></div>
+        <div>
+          <dt>"Music"</dt><dd class="timecode">{desk.rate.write(open_sheet.music_frames)}</dd>
+        </div>
         <div><dt>"Rate"</dt><dd>{desk.rate.label}</dd></div>
       </dl>
     </div>
     <div
       class="verdict"
-      class.is-ready={desk.standing == :ready}
-      class.is-held-up={desk.standing is :held_up(_, _)}
+      class.is-ready={open_sheet.standing == :ready}
+      class.is-held-up={open_sheet.standing is :held_up(_, _)}
     >
-      <p class="bubble" role="status">{verdict(desk.standing)}</p>
-      <Mascot is_worried={desk.standing is :held_up(_, _)}/>
+      <p class="bubble" role="status">{verdict(open_sheet.standing)}</p>
+      <Mascot is_worried={open_sheet.standing is :held_up(_, _)}/>
     </div>
   </header>
 }

@@ -1,6 +1,7 @@
 // Small pieces that several views draw.
 import icons { Icon }
 import ../desk
+import ../open_sheet
 import ../rules/composition { Credit, write_percent }
 import ../rules/episode { Details }
 import ../rules/sheet { Standing, Status }
@@ -9,7 +10,7 @@ import ../rules/sheet { Standing, Status }
 pub fn tint_at(position: Size) -> Int { (position + 1) % 8 }
 
 pub fn tint_of(composition_id: Int) -> Int {
-  tint_at(desk.totals.find_where(total => total.composition_id == composition_id) else 0)
+  tint_at(open_sheet.totals.find_where(total => total.composition_id == composition_id) else 0)
 }
 
 // A composition's title, with the color that it has on the timeline.

@@ -3,6 +3,7 @@ import locale
 import extra/data_table { column }
 import ../desk
 import ../entry { write_span }
+import ../open_sheet
 import ../printing
 import ../rules/cue { Usage }
 import ../rules/sheet { Status }
@@ -26,7 +27,9 @@ view RunningHead() {
         <b>{desk.episode.details.title}</b> if not @series.is_empty() { " · {@series}" }
       </span>
       " "
-      <b class="standing" class.final={desk.standing == :ready}>{stamp(desk.standing)}</b>
+      <b class="standing" class.final={open_sheet.standing == :ready}>
+        {stamp(open_sheet.standing)}
+      </b>
     </p>
   </div>
 }
@@ -36,7 +39,7 @@ view Sheet() {
     <header>
       <h2>"Music cue sheet"</h2>
       <p class="printing-date">"Printed {locale.moment_date(printing.printed_at, :long)}"</p>
-      <p class="stamp" class.final={desk.standing == :ready}>{stamp(desk.standing)}</p>
+      <p class="stamp" class.final={open_sheet.standing == :ready}>{stamp(open_sheet.standing)}</p>
     </header>
     <Particulars/>
     <section class="cues">
@@ -49,8 +52,8 @@ view Sheet() {
       <Totals/>
       <p class="grand-total">
         "All music: "
-        <span class="timecode">{desk.rate.write(desk.music_frames)}</span>
-        " ({frame_count(desk.music_frames)}) in {desk.lines.size.with_noun("cue", "cues")}"
+        <span class="timecode">{desk.rate.write(open_sheet.music_frames)}</span>
+        " ({frame_count(open_sheet.music_frames)}) in {open_sheet.lines.size.with_noun("cue", "cues")}"
       </p>
       <p class="hint">
         "Times are hours, minutes, seconds and frames. An end is the first frame without the music. "
@@ -61,7 +64,7 @@ view Sheet() {
 }
 
 fn usage_key() -> Text {
-  used = Usage.all.filter(usage => desk.lines.any(line => line.usage == usage))
+  used = Usage.all.filter(usage => open_sheet.lines.any(line => line.usage == usage))
   used.map(usage => "{usage.code}: {usage.label}").join(" · ")
 }
 
@@ -95,7 +98,7 @@ view Cues() {
     column("writers", "Writers", sortable: false, cell_class: "wrap"),
     column("publishers", "Publishers", sortable: false, cell_class: "wrap"),
   ]
-  live table = data_table.table(desk.lines, line => "{line.id}", @columns, is_paged: false)
+  live table = data_table.table(open_sheet.lines, line => "{line.id}", @columns, is_paged: false)
 
   <WholeTable
     rows={@table}
@@ -129,7 +132,7 @@ view Totals() {
     column("time", "Total time", numeric: true, has_data: false),
     column("frames", "Frames", sortable: false),
   ]
-  live heard = desk.totals_by_title.filter(total => total.cue_count > 0)
+  live heard = open_sheet.totals_by_title.filter(total => total.cue_count > 0)
   live table =
     data_table.table(@heard, total => "{total.composition_id}", @columns, is_paged: false)
 
@@ -152,7 +155,7 @@ view Totals() {
 }
 
 fn cue_numbers(composition_id: Int) -> Text {
-  desk.lines
+  open_sheet.lines
     .filter(line => line.composition_id == composition_id)
     .map(line => "{line.number}")
     .join(", ")

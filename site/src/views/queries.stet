@@ -2,6 +2,7 @@
 import ../desk
 import ../entry { write_span }
 import ../forms
+import ../open_sheet
 import ../rules/answer { Answer, outcome }
 import ../rules/cue { Cue, Query }
 import ../rules/recut { Recut }
@@ -9,9 +10,9 @@ import ../rules/sheet { CueLine }
 import ./parts { Title, frame_change, frame_count }
 
 pub view Queries() {
-  if not desk.lines.any(line => line.status.is_queried) { return }
+  if not open_sheet.lines.any(line => line.status.is_queried) { return }
   <section class="fault-cards" aria-label="Cues to confirm">
-    for line in desk.lines if line.status.is_queried {
+    for line in open_sheet.lines if line.status.is_queried {
       cue = desk.episode.cues.get(line.id) else continue
       query = cue.query else continue
       <QueryCard line={line} cue={cue} query={query}/>

@@ -1,5 +1,6 @@
 import widgets/toasts
 import ../desk
+import ../notices { report }
 import ../recut_entry { Preview, RecutDraft }
 import ../rules/recut { Kind }
 import ./form_parts { FormDialog, TimeField }
@@ -13,7 +14,7 @@ pub view RecutForm(on.close) {
   fn record() {
     @has_tried = true
     :ready(preview) = copy @reading else return
-    desk.record(preview.recut) catch found { return desk.report(found) }
+    desk.record(preview.recut) catch found { return report(found) }
     toasts.show(
       "Recut recorded: {preview.count(:after)} shifted, {preview.count(:across)} queried."
     )

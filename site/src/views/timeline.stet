@@ -3,6 +3,7 @@ import ../desk
 import ../entry { write_span }
 import ../forms
 import ../layout { lanes, percent_along, percent_of, splices, ticks }
+import ../open_sheet
 import ../rules/sheet { CueLine }
 import ./parts { tint_of }
 
@@ -39,11 +40,11 @@ pub view Timeline() {
 }
 
 view Film() {
-  live cue_lanes = lanes(desk.lines.map(line => line.span))
+  live cue_lanes = lanes(open_sheet.lines.map(line => line.span))
 
   <div class="film">
-    if desk.lines.is_empty() { <p class="silent">"A silent picture, so far"</p> }
-    for index, line in desk.lines { <Clip line={line} lane={@cue_lanes[index]}/> }
+    if open_sheet.lines.is_empty() { <p class="silent">"A silent picture, so far"</p> }
+    for index, line in open_sheet.lines { <Clip line={line} lane={@cue_lanes[index]}/> }
   </div>
 }
 

@@ -1,8 +1,8 @@
 import icons { Icon }
 import uploads { FileButton }
 import widgets/menus { Menu, MenuItem }
-import ../desk
 import ../forms
+import ../history
 import ../printing
 import ../transfer
 
@@ -15,8 +15,8 @@ pub view TopBar() {
       class="ghost icon"
       aria-label="Undo"
       data-tip="Undo"
-      disabled={not desk.can_undo}
-      on.click={desk.step_back()}
+      disabled={not history.can_undo}
+      on.click={history.step_back()}
     >
       <Icon name={icons.undo_2}/>
     </button>
@@ -24,8 +24,8 @@ pub view TopBar() {
       class="ghost icon"
       aria-label="Redo"
       data-tip="Redo"
-      disabled={not desk.can_redo}
-      on.click={desk.step_forward()}
+      disabled={not history.can_redo}
+      on.click={history.step_forward()}
     >
       <Icon name={icons.redo_2}/>
     </button>
