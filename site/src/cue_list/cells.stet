@@ -1,57 +1,39 @@
 // Divides a spreadsheet's text into rows and cells.
 import csv
 import unicode
-import ../rules/timecode { looks_like_time }
 
-// `number` is the one that a spreadsheet would show beside the row. `line_breaks` has the position
-// of each cell that runs over several lines.
-pub data Row { number: Int, content: Content, line_breaks: List<Int> = [] }
+pub data Grid { separator: csv.Separator = ',', rows: List<Row> = [] }
 
-// Two stray quotation marks, such as dittos, make one cell of all the rows between them. A time
-// that stands alone in that cell gives it away.
-pub type Content = cells(List<Text>) | broken_quoting | hidden_time(position: Int, time: Text)
+// `number` is the one that a spreadsheet would show beside the row.
+pub data Row { number: Int, content: Content }
 
-// Leaves out blank rows, and the spaces around each cell. A line break in a cell becomes a space,
-// since no form's field could hold it.
-pub fn split_rows(text: Str) -> List<Row> {
+pub type Content = cells(List<Cell>) | refused(reason: Text)
+
+// `written` is the cell as the list has it, and `text` is that tidied.
+pub data Cell { written: Text, text: Text }
+
+// Leaves out blank rows.
+pub fn divide(text: Str) -> Grid {
   lines = text.replace("\r\n", "\n").replace("\r", "\n").lines().map(line => Text(line))
-  var at = lines.find_where(line => not unicode.trim(line).is_empty()) else return []
+  var at = lines.find_where(line => not unicode.trim(line).is_empty()) else return Grid {}
   separator = separator_in(lines[at..])
   var rows = List<Row>(), number = at + 1
   while at < lines.size {
-    (cells, line_count) = first_row(lines[at..], separator)
-    row = row_of(number, cells, separator)
-    is_blank = row.content is :cells(texts) and texts.all(cell => cell.is_empty())
-    number += if row.content is :hidden_time(_, _) { line_count } else { 1 }
+    (found, line_count) = first_row(lines[at..], separator)
+    content = content_of(found)
+    is_blank = content is :cells(cells) and cells.all(cell => cell.text.is_empty())
+    if not is_blank { rows.push(Row { number, content }) }
+    number += 1
     at += line_count
-    if not is_blank { rows.push(row) }
   }
 
-  rows
+  Grid { separator, rows }
 }
 
-fn row_of(number: Int, found: List<Text>?, separator: csv.Separator) -> Row {
-  cells = found else return Row { number, content: :broken_quoting }
-  var line_breaks = List<Int>()
-  for position, cell in cells {
-    if not cell.has('\n') { continue }
-    line_breaks.push(position)
-
-    // A cell that has nothing else can't hold a row.
-    if looks_like_time(tidy(cell)) { continue }
-    if times_in(cell, separator).first() is some(time) {
-      return Row { number, content: :hidden_time(position, time) }
-    }
-  }
-
-  Row { number, content: :cells(cells.map(cell => tidy(cell))), line_breaks }
-}
-
-// Returns the times that stand alone between separators or line breaks.
-fn times_in(cell: Str, separator: csv.Separator) -> List<Text> {
-  cell.lines()
-    .flat_map(line => line.split(separator).list().map(part => tidy(part)))
-    .filter(part => looks_like_time(part))
+fn content_of(found: List<Text>?) -> Content {
+  cells = found
+    else return :refused("The quoting is broken. A cell that begins with \" has to end with one.")
+  :cells(cells.map(written => Cell { written, text: tidy(written) }))
 }
 
 // If the first heading has a line break, the row's first tab is on a later line.
@@ -78,4 +60,5 @@ fn first_row(lines: [Text], separator: csv.Separator) -> (List<Text>?, Int) {
   (none, 1)
 }
 
-fn tidy(cell: Str) -> Text { unicode.trim(cell).replace("\n", " ") }
+// Drops the spaces around a cell. A line break becomes a space, as no form's field could hold it.
+pub fn tidy(written: Str) -> Text { unicode.trim(written).replace("\n", " ") }

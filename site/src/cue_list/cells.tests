@@ -1,11 +1,6 @@
-// Writes each row as its number and its cells, as in "2: a|b".
-fn read(text: Str) -> List<Text> {
-  split_rows(text).map(row => match row.content {
-    :cells(cells) => "{row.number}: {cells.join("|")}"
-    :broken_quoting => "{row.number} is broken"
-    :hidden_time(position, time) => "{row.number} hides {time} at {position}"
-  })
-}
+import ./lists { outline }
+
+fn read(text: Str) -> List<Text> { outline(divide(text).rows) }
 
 test "tabs divide the cells if row 1 has one, and otherwise commas do" {
   expect read("a\tb,c\nd,e\t\tf") == ["1: a|b,c", "2: d,e||f"]
@@ -32,28 +27,6 @@ test "a quotation mark is text if it's doubled within quotes, or in the middle o
 test "broken quoting costs only its own row" {
   expect read("a,b\n\"c,d\ne,f\n\"g\"h,i\n\"j,k\",l\n\"m\nn")
     == ["1: a|b", "2 is broken", "3: e|f", "4 is broken", "5: j,k|l", "6 is broken", "7: n"]
-}
-
-test "a time that stands alone in a cell of several lines is pointed out, in any notation" {
-  time = each("01:00:35:00", "1.0.35.0", "01003500", "01:00:35;00", "01:00:35.5", "01:00:35:99")
-  cell = each("\nTuba, {time} ,", "soft\n{time}\nloud", "soft\n{time}", "{time},\n")
-  expect read("a,b\nc,\"{cell}\"")[1] == "2 hides {time} at 1"
-}
-
-test "each line of such a cell counts as a row" {
-  expect read("a,b\n01003100,\"\n01003200,\"\n01003300,\"\n01003400,\"\nc")
-    == ["1: a|b", "2 hides 01003200 at 1", "4 hides 01003400 at 1", "6: c"]
-}
-
-test "any other cell with a line break or a time is read" {
-  cell = each(
-    "soft\nhit at 01:00:31:12",
-    "hits\n01:00:31:12, 01:00:32:12",
-    "catalog\n98765432",
-    "01:00:31:12\t01:00:32:12",
-    "01:00:31:12\n",
-  )
-  expect read("a\tb\nc\t\"{cell}\"\nd")[1..] == ["2: c|{cell.trim().replace("\n", " ")}", "3: d"]
 }
 
 table Mark | text: Str {

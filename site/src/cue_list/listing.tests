@@ -16,7 +16,8 @@ test "columns are found in any order and capitals, and others are ignored" {
     ",00:00:03:00,MX2,Galop,,00:00:02:00",
   ])
   zoe = Credit { name: "Zoë", role: :sub_publisher, society: "PRS", share: 12.5 }
-  expect listing.faults == [] and listing.ignored == ["“Track”", "column 10 (no heading)"]
+  expect listing.faults == []
+  expect listing.warnings == ["These columns are ignored: “Track”, column 10 (no heading)."]
   expect listing.entries == [
     Entry {
       row: 2,
@@ -36,9 +37,9 @@ test "columns are found in any order and capitals, and others are ignored" {
 }
 
 test "an ignored column is named if it has a heading or any text, even in a list with errors" {
-  expect read(["Title,,Start,End,Share,,", "Waltz,MX1,00000100,00000200,,,"]).ignored
-    == ["“Title”", "“Share”", "column 2 (no heading)"]
-  expect read([Column.all.map(column => column.heading.upper_ascii()).join(",")]).ignored == []
+  expect read(["Title,,Start,End,Share,,", "Waltz,MX1,00000100,00000200,,,"]).warnings
+    == ["These columns are ignored: “Title”, “Share”, column 2 (no heading)."]
+  expect read([Column.all.map(column => column.heading.upper_ascii()).join(",")]).warnings == []
 }
 
 test "each use goes by its name or its code" {
@@ -62,21 +63,6 @@ test "broken quoting is an error in its row, even if that's the first" {
   expect faults(["\"Composition,Start,End", "A,1,2"]) == ["1: {reason}"]
   expect faults(["Composition,Start,End", "\"A,1,2", "B,00000200,00000100"])
     == ["2: {reason}", "3: The end has to come after the start."]
-}
-
-test "a line with two times is pointed out if neither is read, and stops nothing" {
-  (row, is_stray) = each(
-    ("A,00000100,00000200,\"\n\",00000300,00000400", true),
-    (",,,B,00000300,00000400", true),
-    (",,,Total,00000300", false),
-    ("A,00000100,00000200,soft,00000300,00000400", false),
-    ("A,00000100,00000200,\"soft\nloud\",00000300", false),
-    ("A,00000100,00000200,\"hits\nat 00000110 and 00000120\"", false),
-    (",,,\"Look out\nB,00000300 or so\",00000400", true),
-    ("\"A\nB\",00000100,00000200", false),
-  )
-  listing = read(["Composition,Start,End,Notes", row])
-  expect listing.faults == [] and listing.stray_rows == if is_stray { [2] } else { [] }
 }
 
 test "every mistake in a row is noted" {

@@ -58,9 +58,7 @@ pub fn preview_of(listing: Listing, episode: Episode, choices: Choices) -> Previ
   if errors.is_empty() and pieces.is_empty() { errors.push("The list has no cues.") }
   Preview {
     errors,
-    warnings: listing.stray_rows.map(stray_warning)
-      + ignored_warning(listing.ignored)
-      + pieces.filter_map(piece => warning(piece, episode)),
+    warnings: listing.warnings + pieces.filter_map(piece => credit_warning(piece, episode)),
     new_pieces: new_pieces.map(piece => show_piece(piece, choices)),
     cues: show_cues(arrived, trial, episode),
     standing: if faults.is_empty() and not pieces.is_empty() { standing(trial) } else { none },
@@ -174,17 +172,7 @@ fn credit_errors(new_pieces: [Piece], choices: Choices) -> List<Text> {
   errors
 }
 
-fn stray_warning(row: Int) -> Text {
-  "Row {row} has times outside Start and End, which won't be imported. If they're a cue's, look for a stray quotation mark (\") or cells that have slipped."
-}
-
-fn ignored_warning(columns: [Text]) -> List<Text> {
-  if columns.is_empty() { return [] }
-  subject = if columns.size == 1 { "This column is" } else { "These columns are" }
-  ["{subject} ignored: {columns.join(", ")}."]
-}
-
-fn warning(piece: Piece, episode: Episode) -> Text? {
+fn credit_warning(piece: Piece, episode: Episode) -> Text? {
   if not piece.contradicts(try episode.compositions.get(piece.id)) { return none }
   "The list gives “{piece.title}” other credits. It will keep those that it has."
 }

@@ -1,14 +1,11 @@
-import ../rules/examples { all_to, cue_at, episode_with, frames, trim }
+import ../rules/examples { cue_at, episode_with, frames, trim }
 import ./listing { read_listing }
+import ./lists { credits_to }
 
 // The examples' picture is from 00:00:41:16 to 00:01:23:08.
 fn preview(episode: Episode, rows: [Str], choices: Choices = Choices {}) -> Preview {
   text = "Composition,Start,End,Use,Role,Name,Share %\n{rows.join("\n")}"
   preview_of(read_listing(text, :fps_24), episode, choices)
-}
-
-fn credits_to(writer: Str) -> CreditSet {
-  CreditSet { writers: all_to(writer, :composer), publishers: all_to("Acme", :publisher) }
 }
 
 test "a list with no cues can't be imported" {
@@ -108,58 +105,4 @@ test "an import gives what its preview showed, and a second one adds nothing" (
     == List.filled_by(rows.size, index => index + 2)
   expect preview(after, rows.map(row => row[..]), choices).additions
     == Additions { compositions: [], cues: [] }
-}
-
-// The rows of a list with three cues, whose times are all different. Row 3 only names a reel.
-fn grid_of(headings: [Str]) -> List<List<Text>> {
-  List.filled_by(5, row => headings.map(heading => match (row, heading) {
-    (0, _) => Text(heading)
-    (2, "Reel") => "Reel 2"
-    (2, _) => ""
-    (_, "Composition") => "Waltz"
-    (_, "Start") => "00:01:0{row}:00"
-    (_, "End") => "00010{row}12"
-    else => "soft"
-  }))
-}
-
-// Whether the preview shows each of the grid's cues, or else says that something's wrong in a row.
-fn accounts_for_every_cue(lines: [Text]) -> Bool {
-  choices = Choices { shared_credits: credits_to("Shared") }
-  shown = preview_of(read_listing(lines.join("\n"), :fps_24), episode_with([]), choices)
-  (shown.errors + shown.warnings).any(words => words.starts_with("Row "))
-    or shown.cues.map(cue => cue.span.start).sorted() == [1464, 1512, 1536]
-}
-
-const layouts: [[Str]] = [
-  ["Reel", "Composition", "Start", "End", "Notes"],
-  ["Composition", "Start", "End", "Notes", "Reel"],
-  ["Start", "Reel", "End", "Composition", "Notes"],
-  ["Notes", "Reel", "Composition", "End", "Start"],
-]
-
-test "no row with a cue's times vanishes without a word, wherever two quotation marks stray" {
-  set_time_limit(120s)
-  (grid, divider) = (grid_of(each(layouts)), each(",", "\t"))
-  (opening, closing) = each((`"`, `"`), (`"Look out`, `the 12"`))
-  for last in 0..25 {
-    for first in 0..last {
-      var marked = copy grid
-      for (at, mark) in [(first, opening), (last, closing)] {
-        is_time = grid[0][at % 5] is "Start" | "End"
-        was = if is_time { grid[at / 5][at % 5] } else { "" }
-        marked[at / 5][at % 5] = if at == first { "{mark}{was}" } else { "{was}{mark}" }
-      }
-
-      lines = marked.map(cells => cells.join(divider))
-      expect accounts_for_every_cue(lines)
-    }
-  }
-}
-
-test "nor does a row whose cells have slipped, or are divided in the other way" {
-  (grid, (divider, other)) = (grid_of(each(layouts)), each((",", "\t"), ("\t", ",")))
-  var lines = grid.map(cells => cells.join(divider))
-  lines[3] = divider.repeat(each(0..=5)) + grid[3].join(each(divider, other))
-  expect accounts_for_every_cue(lines)
 }
