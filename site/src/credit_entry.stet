@@ -2,7 +2,7 @@
 import unicode
 import ./entry { Problem }
 import ./rules/composition { Credit, Percent, Role, Share, Side, Split, read_share, write_percent }
-import ./rules/names { looks_blank }
+import ./rules/names { credit_key, looks_blank }
 
 // `id` only tells a form's rows apart.
 pub data CreditRow { key id: Int, name: Text = "", role: Role, society: Text = "", share: Text }
@@ -54,7 +54,7 @@ pub fn read_split(side: Side, rows: [CreditRow]) -> Split {
 }
 
 fn check_listed_once(credit: Credit, credits: [Credit]) {
-  count = credits.count(other => other.in_plain_marks() == credit.in_plain_marks())
+  count = credits.count(other => credit_key(other) == credit_key(credit))
   if count == 1 { return }
   sum = write_percent(Percent.units(credit.share.units * count))
   fail Problem {

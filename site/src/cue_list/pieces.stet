@@ -1,9 +1,8 @@
 // Matches a cue list's titles to compositions, and gathers the credits that it gives each.
-import unicode
 import ../credit_entry { split_of }
 import ../rules/composition { Composition, Credit, Side, Split }
 import ../rules/episode { Episode }
-import ../rules/names { title_key }
+import ../rules/names { credit_key, spelling_key, title_key }
 import ./listing { Entry }
 
 pub data CreditSet { writers: Split, publishers: Split }
@@ -17,10 +16,8 @@ pub fn pieces_of(entries: [Entry], episode: Episode) -> List<Piece> {
     Map.of(episode.compositions.keys(), id => (title_key(episode.compositions[id].title), id))
 
   // A saved episode may have two titles that only look alike.
-  exact_ids = Map.of(
-    episode.compositions.keys(),
-    id => (unicode.name_key(episode.compositions[id].title), id),
-  )
+  exact_ids =
+    Map.of(episode.compositions.keys(), id => (spelling_key(episode.compositions[id].title), id))
 
   var pieces = Map<Int, Piece>(), new_count = 0
   for entry in entries {
@@ -31,7 +28,7 @@ pub fn pieces_of(entries: [Entry], episode: Episode) -> List<Piece> {
       new_count += 1
     }
 
-    id = exact_ids.get(unicode.name_key(title)) else ids[key]
+    id = exact_ids.get(spelling_key(title)) else ids[key]
     spelling = episode.compositions.get(id)?.title else title
     pieces.get_or_insert(id, Piece { id, title: spelling }).entries.push(entry)
   }
@@ -46,8 +43,8 @@ pub fn Piece.credits(self, side: Side) -> List<Credit> {
   var credits = List<Credit>(), seen = List<Credit>()
   for entry in @entries {
     :given(credit) = entry.credit else continue
-    if credit.role.side != side or seen.has(credit.in_plain_marks()) { continue }
-    seen.push(credit.in_plain_marks())
+    if credit.role.side != side or seen.has(credit_key(credit)) { continue }
+    seen.push(credit_key(credit))
     credits.push(credit)
   }
 
@@ -78,8 +75,8 @@ pub fn Piece.credit_set(self) -> CreditSet? {
 // Whether the list gives credits that aren't the composition's, order aside.
 pub fn Piece.contradicts(self, composition: Composition) -> Bool {
   @has_credits() and Side.all.any(side => {
-    listed = @credits(side).map(credit => credit.in_plain_marks())
-    kept = composition.credits(side).map(credit => credit.in_plain_marks())
+    listed = @credits(side).map(credit_key)
+    kept = composition.credits(side).map(credit_key)
     @is_readable(side) and not (listed.all(it => kept.has(it)) and kept.all(it => listed.has(it)))
   })
 }

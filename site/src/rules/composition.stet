@@ -1,7 +1,6 @@
 // A piece of music, and the people whom it pays.
 import json { Json }
 import unicode
-import ./names { with_plain_marks }
 
 // Percentages are exact to the hundredth, so 33.33 three times is 99.99 and is never rounded up.
 pub type Percent = Decimal(2)
@@ -22,11 +21,6 @@ pub table Role  | label: Str      | side: Side {
 
 // `society` is the one that collects their royalties, such as ASCAP, or is empty if they have none.
 pub data Credit { name: Text, role: Role, society: Text, share: Share }
-
-// Two credits are identical if this makes them equal.
-pub fn Credit.in_plain_marks(self) -> Credit {
-  Credit { ..self, name: with_plain_marks(@name), society: with_plain_marks(@society) }
-}
 
 pub data WrongTotal { total: Percent }
 

@@ -139,7 +139,8 @@ pub fn Episode.composition_of(self, cue: Cue) -> read Composition {
 }
 
 // This runs whenever an episode is read, so it only works out each key once. It asks less than
-// `is_title_free`, so that a saved episode isn't lost over two titles that only look alike.
+// `is_title_free`, so that a saved episode isn't lost over two titles that only look alike. It
+// doesn't use names.stet, so that no change there can set a saved episode aside.
 spec fn have_different_titles(compositions: [Composition]) -> Bool {
   keys = compositions.map(composition => unicode.name_key(composition.title))
   every later in 0..keys.size {

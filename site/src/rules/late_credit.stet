@@ -1,14 +1,14 @@
 // Makes room in a composition for a credit that's agreed after the others.
 import unicode
 import ./composition { Composition, Credit, Percent, Share, Split }
-import ./names { title_key }
+import ./names { person_key }
 
 pub type Obstacle = already_credited | no_room
 
 pub fn with_credit(before: Composition, added: Credit) -> Composition {
   require not unicode.trim(added.name).is_empty()
   spec is_credited = any other in before.credits(added.role.side) {
-    other.role == added.role and title_key(other.name) == title_key(added.name)
+    other.role == added.role and person_key(other.name) == person_key(added.name)
   }
 
   spec split = if added.role.side == :writers { before.writers } else { before.publishers }
@@ -21,8 +21,8 @@ pub fn with_credit(before: Composition, added: Credit) -> Composition {
   }
 
   side = added.role.side
-  (others, key) = (before.credits(side), title_key(added.name))
-  if others.any(other => other.role == added.role and title_key(other.name) == key) {
+  (others, key) = (before.credits(side), person_key(added.name))
+  if others.any(other => other.role == added.role and person_key(other.name) == key) {
     fail Obstacle.already_credited
   }
 

@@ -7,7 +7,7 @@ import ../credit_entry { CreditRow, describe_total, next_row, rows_of, typed_tot
 import ../desk
 import ../open_sheet
 import ../rules/composition { Role, Side, even_shares, read_share, write_percent }
-import ../rules/names { with_plain_marks }
+import ../rules/names { search_text }
 import ./parts { tint_at }
 
 pub view CreditEditor(edit writers: List<CreditRow>, edit publishers: List<CreditRow>) {
@@ -130,12 +130,12 @@ pub view CreditFields(
 // Offers the names and societies that are already on the sheet, so that each is spelled one way.
 fn known_names(roles: [Role], typed: Str) -> List<(Text, Text)> {
   var known = List<(Text, Text)>()
-  sought = with_plain_marks(typed)
+  sought = search_text(typed)
   for _, piece in desk.episode.compositions {
     for credit in piece.writers.credits + piece.publishers.credits {
       if not roles.has(credit.role) { continue }
       pair = (credit.name, credit.society)
-      if text_search.contains(with_plain_marks(credit.name), sought) and not known.has(pair) {
+      if text_search.contains(search_text(credit.name), sought) and not known.has(pair) {
         known.push(pair)
       }
     }

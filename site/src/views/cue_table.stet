@@ -3,31 +3,31 @@ import extra/data_table { Query, column }
 import ../desk
 import ../forms
 import ../open_sheet
-import ../rules/names { with_plain_marks }
 import ../rules/sheet { CueLine, overlapping }
 import ./parts { Length, RowButtons, StatusTags, Title }
-import ./whole_table { WholeTable, plain_query }
+import ./searchable { searchable, searchable_query }
+import ./whole_table { WholeTable }
 
 pub view CueTable() {
   var query = Query {}
   live columns = [
-    column("number", "Cue"),
+    column("shown.number", "Cue"),
     column("title", "Composition", cell_class: "wrap headline", also_shows: ["writers"]),
-    column("usage", "Use", cell_class: "wrap"),
-    column("span.start", "Start", cell_class: "times", searchable: false),
-    column("span.end", "End", cell_class: "times", searchable: false),
-    column("length", "Length", cell_class: "times", searchable: false),
-    column("status", "Status", searchable: false),
+    column("shown.usage", "Use", cell_class: "wrap"),
+    column("shown.span.start", "Start", cell_class: "times", searchable: false),
+    column("shown.span.end", "End", cell_class: "times", searchable: false),
+    column("shown.length", "Length", cell_class: "times", searchable: false),
+    column("shown.status", "Status", searchable: false),
     data_table.actions_column("Actions", width: 88),
   ]
   live table = data_table.table(
-    open_sheet.lines.map(plain_line),
-    line => "{line.id}",
+    open_sheet.lines.map(line => searchable(line, line.title, line.writers)),
+    row => "{row.shown.id}",
     @columns,
     @query,
-    default_sort: "number",
+    default_sort: "shown.number",
     is_paged: false,
-    on.query: @query = plain_query(value),
+    on.query: @query = searchable_query(value),
   )
 
   <div class="row">
@@ -45,19 +45,19 @@ pub view CueTable() {
     id="cues"
     empty="No cues yet. Add the first piece of music that's heard."
   >
-    view cell(line, field) {
+    view cell(row, field) {
+      line = row.shown
       match field {
-        "number" => <b>"{line.number}"</b>
+        "shown.number" => <b>"{line.number}"</b>
         "title" => {
-          piece = desk.episode.compositions.get(line.composition_id) else return
-          <Title composition_id={line.composition_id} title={piece.title}/>
-          <small class="aside">{piece.writers.credits.map(writer => writer.name).join(", ")}</small>
+          <Title composition_id={line.composition_id} title={line.title}/>
+          <small class="aside">{line.writers.map(writer => writer.name).join(", ")}</small>
         }
-        "usage" => "{line.usage.label}"
-        "span.start" => <span class="timecode">{desk.rate.write(line.span.start)}</span>
-        "span.end" => <span class="timecode">{desk.rate.write(line.span.end)}</span>
-        "length" => <Length frames={line.length}/>
-        "status" => <Status line={line}/>
+        "shown.usage" => "{line.usage.label}"
+        "shown.span.start" => <span class="timecode">{desk.rate.write(line.span.start)}</span>
+        "shown.span.end" => <span class="timecode">{desk.rate.write(line.span.end)}</span>
+        "shown.length" => <Length frames={line.length}/>
+        "shown.status" => <Status line={line}/>
         else => <RowButtons
           name="cue {line.number}"
           on.edit={forms.open(:cue(line.id, line.composition_id))}
@@ -66,14 +66,6 @@ pub view CueTable() {
       }
     }
   </WholeTable>
-}
-
-fn plain_line(line: CueLine) -> CueLine {
-  CueLine {
-    ..line,
-    title: with_plain_marks(line.title),
-    writers: line.writers.map(credit => credit.in_plain_marks()),
-  }
 }
 
 view Status(line: CueLine) {

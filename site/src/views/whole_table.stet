@@ -1,12 +1,5 @@
 import fields
-import extra/data_table { Query, table }
-import ../rules/names { with_plain_marks }
-
-// A table's own search tells … from three points. So a table that has one is given its query and
-// its rows in plain marks, and its cells draw the titles and names as they were entered.
-pub fn plain_query(query: Query) -> Query {
-  Query { ..query, search: with_plain_marks(query.search) }
-}
+import extra/data_table { table }
 
 // A data table that draws every row. An episode has dozens of cues and not thousands, so they can
 // scroll with the page, and none is missing from a printout.
