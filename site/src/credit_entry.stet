@@ -1,11 +1,35 @@
 // Writers and publishers as they're being typed, before their shares are known to add up.
 import unicode
 import ./entry { Problem }
-import ./rules/composition { Credit, Percent, Role, Share, Side, Split, read_share, write_percent }
+import ./rules/composition {
+  Credit, CreditSet, Percent, Role, Share, Side, Split, read_share, write_percent,
+}
 import ./rules/names { credit_key, looks_blank }
 
 // `id` only tells a form's rows apart.
 pub data CreditRow { key id: Int, name: Text = "", role: Role, society: Text = "", share: Text }
+
+// Both sides, as a form has them.
+pub data CreditDraft { writers: List<CreditRow>, publishers: List<CreditRow> }
+
+// With no credits to start from, each side has one row to fill in.
+pub fn CreditDraft.new(credits: CreditSet?) -> CreditDraft {
+  if credits is some(given) {
+    CreditDraft {
+      writers: rows_of(given.writers.credits),
+      publishers: rows_of(given.publishers.credits),
+    }
+  } else {
+    CreditDraft { writers: [next_row(:writers, [])], publishers: [next_row(:publishers, [])] }
+  }
+}
+
+pub fn CreditDraft.read(self) -> CreditSet {
+  CreditSet {
+    writers: read_split(:writers, @writers),
+    publishers: read_split(:publishers, @publishers),
+  }
+}
 
 pub fn rows_of(credits: [Credit]) -> List<CreditRow> {
   List.filled_by(credits.size, id => {

@@ -1,9 +1,10 @@
 // Short ways for the tests to read a cue list, with no page.
+import ../rules/composition { CreditSet }
 import ../rules/episode { Episode }
 import ../rules/examples { all_to }
 import ./cells { Row }
 import ./listing { read_listing }
-import ./pieces { CreditSet, Piece, pieces_of }
+import ./pieces { Piece, pieces_of }
 
 // The rows have no times, since those don't affect a piece's title or credits.
 pub fn pieces_in(episode: Episode, rows: [Text], divider: Str = ",") -> List<Piece> {

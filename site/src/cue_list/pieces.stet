@@ -1,11 +1,9 @@
 // Matches a cue list's titles to compositions, and gathers the credits that it gives each.
 import ../credit_entry { split_of }
-import ../rules/composition { Composition, Credit, Side, Split }
+import ../rules/composition { Composition, Credit, CreditSet, Side, Split }
 import ../rules/episode { Episode }
 import ../rules/names { credit_key, spelling_key, title_key }
 import ./listing { Entry }
-
-pub data CreditSet { writers: Split, publishers: Split }
 
 // A composition as the list has it. `id` is the one that it has in the episode, or would have.
 pub data Piece { id: Int, title: Text, entries: List<Entry> = [] }

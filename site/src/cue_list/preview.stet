@@ -2,14 +2,14 @@
 import fields
 import ../entry { explain }
 import ../rules/clips { Arrival, Clip, arrivals, cues_to_add, is_within_cut, merge }
-import ../rules/composition { Composition, Credit, Side, Split }
+import ../rules/composition { Composition, Credit, CreditSet, Side, Split }
 import ../rules/cue { Cue, Usage }
 import ../rules/episode { Episode }
 import ../rules/names { title_key }
 import ../rules/sheet { Standing, Status, cue_lines, standing }
 import ../rules/span { Span }
 import ./listing { Entry, Fault, Listing }
-import ./pieces { CreditSet, Piece, pieces_of }
+import ./pieces { Piece, pieces_of }
 
 pub data Choices {
   joins_clips: Bool = true,

@@ -39,6 +39,9 @@ pub fn Split.new(take credits: List<Credit>) -> Split {
   Split { credits }
 }
 
+// A composition's two sides, before or apart from its title.
+pub data CreditSet { writers: Split, publishers: Split }
+
 pub type Flaw = untitled | unnamed(side: Side) | wrong_role(side: Side)
 
 pub type Composition {
@@ -87,10 +90,24 @@ fn Split.check_side(self, side: Side) {
   }
 }
 
-pub fn Composition.credits(self, side: Side) -> [Credit] {
+pub fn Composition.credit_set(self) -> CreditSet {
+  CreditSet { writers: @writers, publishers: @publishers }
+}
+
+pub fn Composition.split_for(self, side: Side) -> read Split {
   match side {
-    :writers => @writers.credits
-    :publishers => @publishers.credits
+    :writers => @writers
+    :publishers => @publishers
+  }
+}
+
+pub fn Composition.credits(self, side: Side) -> [Credit] { @split_for(side).credits }
+
+// Fails as `new` does.
+pub fn Composition.with_split(self, side: Side, take split: Split) -> Composition {
+  match side {
+    :writers => Composition(@title, split, @publishers)
+    :publishers => Composition(@title, @writers, split)
   }
 }
 

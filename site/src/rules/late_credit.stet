@@ -26,14 +26,10 @@ pub fn with_credit(before: Composition, added: Credit) -> Composition {
     fail Obstacle.already_credited
   }
 
-  shares = shrink(if side == :writers { before.writers } else { before.publishers }, added.share)
-    else fail Obstacle.no_room
+  shares = shrink(before.split_for(side), added.share) else fail Obstacle.no_room
   var credits = List.filled_by(others.size, at => Credit { ..others[at], share: shares[at] })
   credits.push(added)
-  match side {
-    :writers => Composition(before.title, Split(credits), before.publishers)
-    :publishers => Composition(before.title, before.writers, Split(credits))
-  } catch _ {
+  before.with_split(side, Split(credits)) catch _ {
     panic("the shares total 100%, and the names and roles have been checked")
   }
 }

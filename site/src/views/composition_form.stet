@@ -1,8 +1,8 @@
 import unicode
-import ../credit_entry { CreditRow, next_row, read_split, rows_of }
+import ../credit_entry { CreditDraft }
 import ../desk
 import ../entry { explain, explain_flaw }
-import ../rules/composition { Composition, Flaw, Side }
+import ../rules/composition { Composition, Flaw }
 import ../rules/names { looks_blank }
 import ./credit_editor { CreditEditor }
 import ./form_parts { FormDialog }
@@ -11,16 +11,12 @@ import ./form_parts { FormDialog }
 pub view CompositionForm(id: Int?, on.save: Int, on.close) {
   live saved = if id is some(saved_id) { desk.episode.compositions.get(saved_id) } else { none }
   var title = @saved?.title else ""
-  var writers = first_rows(@saved, :writers)
-  var publishers = first_rows(@saved, :publishers)
+  var draft = CreditDraft(@saved.map(composition => composition.credit_set()))
   var problem: Text? = none
 
   fn save() {
-    composition = Composition(
-      read_title(@title, id),
-      read_split(:writers, @writers),
-      read_split(:publishers, @publishers),
-    ) catch Flaw(flaw) {
+    (checked_title, credits) = (read_title(@title, id), @draft.read())
+    composition = Composition(checked_title, credits.writers, credits.publishers) catch Flaw(flaw) {
       fail explain_flaw(flaw)
     }
 
@@ -37,12 +33,8 @@ pub view CompositionForm(id: Int?, on.save: Int, on.close) {
     on.close={on.close()}
   >
     <label>"Title" <input autocomplete="off" value={edit @title}/></label>
-    <CreditEditor writers={edit @writers} publishers={edit @publishers}/>
+    <CreditEditor draft={edit @draft}/>
   </FormDialog>
-}
-
-fn first_rows(saved: Composition?, side: Side) -> List<CreditRow> {
-  if saved is some(composition) { rows_of(composition.credits(side)) } else { [next_row(side, [])] }
 }
 
 // Saving checks the title too, but that would report the credits' mistakes before this one.

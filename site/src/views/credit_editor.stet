@@ -3,32 +3,30 @@ import icons { Icon }
 import text_search
 import widgets/combobox { Combobox }
 import widgets/menus { Menu, MenuItem }
-import ../credit_entry { CreditRow, describe_total, next_row, rows_of, typed_total }
+import ../credit_entry { CreditDraft, CreditRow, describe_total, next_row, typed_total }
 import ../desk
 import ../open_sheet
 import ../rules/composition { Role, Side, even_shares, read_share, write_percent }
 import ../rules/names { search_text }
 import ./parts { tint_at }
 
-pub view CreditEditor(edit writers: List<CreditRow>, edit publishers: List<CreditRow>) {
+pub view CreditEditor(edit draft: CreditDraft) {
+  fn copy_from(id: Int) {
+    @draft = CreditDraft(desk.episode.compositions[id].credit_set())
+  }
+
   if not open_sheet.totals.is_empty() {
     <div class="row">
       <Menu class="small">
         view label() { <Icon name={icons.clipboard_copy}/>"Copy credits from…" }
         for source in open_sheet.totals_by_title {
-          <MenuItem
-            on.click={
-              (@writers, @publishers) = (rows_of(source.writers), rows_of(source.publishers))
-            }
-          >
-            {source.title}
-          </MenuItem>
+          <MenuItem on.click={copy_from(source.composition_id)}>{source.title}</MenuItem>
         }
       </Menu>
     </div>
   }
-  <SideEditor side={:writers} rows={edit @writers}/>
-  <SideEditor side={:publishers} rows={edit @publishers}/>
+  <SideEditor side={:writers} rows={edit @draft.writers}/>
+  <SideEditor side={:publishers} rows={edit @draft.publishers}/>
 }
 
 view SideEditor(side: Side, edit rows: List<CreditRow>) {

@@ -3,11 +3,11 @@ import icons { Icon }
 import uploads { FileButton }
 import widgets/toasts
 import ../cue_list/listing { read_listing }
-import ../cue_list/pieces { CreditSet }
 import ../cue_list/preview { Additions, Choices, preview_of }
 import ../desk
 import ../entry { write_span }
 import ../notices { report }
+import ../rules/composition { CreditSet }
 import ../rules/names { title_key }
 import ./credits_form { CreditsForm }
 import ./form_parts { FormDialog }

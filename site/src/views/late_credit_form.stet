@@ -5,7 +5,7 @@ import ../credit_entry { CreditRow, read_late_credit }
 import ../desk
 import ../entry { Problem, describe_obstacle }
 import ../open_sheet
-import ../rules/composition { Composition, Credit, Role }
+import ../rules/composition { Composition, Credit, Role, Side }
 import ../rules/late_credit { Obstacle, with_credit }
 import ./credit_editor { CreditFields }
 import ./form_parts { FormDialog }
@@ -70,9 +70,7 @@ pub view LateCreditForm(on.close) {
         view cell(total, field) {
           match field {
             "title" => <b>{total.title}</b>
-            "old" => <Credits
-              credits={if @side == :writers { total.writers } else { total.publishers }}
-            />
+            "old" => <OldShares id={total.composition_id} side={@side}/>
             else => if @table.selected.has("{total.composition_id}") {
               <NewShares id={total.composition_id} credit={@credit}/>
             } else {
@@ -83,6 +81,12 @@ pub view LateCreditForm(on.close) {
       </WholeTable>
     </div>
   </FormDialog>
+}
+
+view OldShares(id: Int, side: Side) {
+  composition = desk.episode.compositions.get(id) else return
+
+  <Credits credits={composition.credits(side)}/>
 }
 
 type Outcome = waiting | blocked(Obstacle) | shares(List<Credit>)
