@@ -4,6 +4,7 @@ import ./rules/episode { Episode, Refusal }
 import ./rules/late_credit { Obstacle }
 import ./rules/span { Span }
 import ./rules/timecode { Frames, Misreading, Rate }
+import ./wording { write_span }
 
 pub data Problem { message: Text }
 
@@ -85,8 +86,4 @@ pub fn explain_flaw(flaw: Flaw) -> Problem {
   }
 
   Problem { message }
-}
-
-pub fn write_span(rate: Rate, span: Span) -> Text {
-  "{rate.write(span.start)} to {rate.write(span.end)}"
 }

@@ -1,11 +1,11 @@
 import ../desk
-import ../entry { Problem, read_span, write_span }
+import ../entry { Problem, read_span }
 import ../open_sheet
 import ../rules/cue { Cue, Usage }
 import ../rules/episode { Episode }
+import ../wording { frame_count, write_span }
 import ./composition_form { CompositionForm }
 import ./form_parts { FormDialog, TimeField }
-import ./parts { frame_count }
 
 pub view CueForm(id: Int?, composition_id: Int?, on.choose: Int?, on.close) {
   live saved = if id is some(cue_id) { desk.episode.cues.get(cue_id) } else { none }

@@ -1,10 +1,10 @@
 // A card for each composition that's paid twice for some frame. It has no way to confirm that.
 import ../desk
-import ../entry { write_span }
 import ../forms
 import ../open_sheet
 import ../rules/sheet { CueLine, Total, doubles_of }
-import ./parts { Title, frame_count }
+import ../wording { frame_count, write_span }
+import ./parts { Title }
 
 pub view Doubles() {
   live totals = open_sheet.totals_by_title.filter(total => total.status.is_doubled)

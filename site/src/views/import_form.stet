@@ -5,10 +5,10 @@ import widgets/toasts
 import ../cue_list/listing { read_listing }
 import ../cue_list/preview { Additions, Choices, preview_of }
 import ../desk
-import ../entry { write_span }
 import ../notices { report }
 import ../rules/composition { CreditSet }
 import ../rules/names { title_key }
+import ../wording { write_span }
 import ./credits_form { CreditsForm }
 import ./form_parts { FormDialog }
 import ./import_preview { ImportPreview }

@@ -2,7 +2,8 @@
 import extra/data_table { column }
 import ../cue_list/preview { ListedCue, Preview }
 import ../desk
-import ./parts { StatusTags, stamp }
+import ../wording { stamp }
+import ./parts { StatusTags }
 
 pub view ImportPreview(preview: Preview, children: view()) {
   <section class="preview" aria-label="What this import would do">

@@ -4,7 +4,7 @@ import ../forms
 import ../open_sheet
 import ../rules/sheet { Standing }
 import ../saving
-import ./parts { held_up_cues, series_line }
+import ../wording { held_up_cues, series_line }
 import ./unread_offers { UnreadOffers }
 
 pub view Masthead() {

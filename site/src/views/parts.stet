@@ -1,10 +1,10 @@
-// Small pieces that several views draw.
+// Small views that several others draw.
 import icons { Icon }
 import ../desk
 import ../open_sheet
 import ../rules/composition { Credit, write_percent }
-import ../rules/episode { Details }
-import ../rules/sheet { Standing, Status }
+import ../rules/sheet { Status }
+import ../wording { frame_count }
 
 // style.css has the classes tint-0 to tint-7.
 pub fn tint_at(position: Size) -> Int { (position + 1) % 8 }
@@ -30,35 +30,6 @@ pub view Length(frames: Size) {
     " "
     <small>{frame_count(frames)}</small>
   </span>
-}
-
-pub fn frame_count(frames: Int) -> Text {
-  if frames == 1 { "1 frame" } else { "{frames.with_commas()} frames" }
-}
-
-pub fn frame_change(frames: Int) -> Text {
-  if frames == 0 { return "the same length" }
-  "{frame_count(frames.abs())} {if frames < 0 { "shorter" } else { "longer" }}"
-}
-
-pub fn series_line(details: Details) -> Text {
-  number = if details.number.is_empty() { "" } else { "Episode {details.number}" }
-  [details.series, number].filter(part => not part.is_empty()).join(" · ")
-}
-
-// As in "2 cues queried, 3 doubled".
-pub fn held_up_cues(queried: Size, queried_words: Str, doubled: Size) -> Text {
-  if queried == 0 { return "{doubled.with_noun("cue", "cues")} doubled" }
-  queries = "{queried.with_noun("cue", "cues")} {queried_words}"
-  if doubled == 0 { queries } else { "{queries}, {doubled} doubled" }
-}
-
-pub fn stamp(standing: Standing) -> Text {
-  match standing {
-    :no_cues => "Draft: no cues"
-    :held_up(queried, doubled) => "Draft: {held_up_cues(queried, "queried", doubled)}"
-    :ready => "All cues confirmed"
-  }
 }
 
 pub view Credits(credits: [Credit]) {

@@ -2,12 +2,12 @@
 import locale
 import extra/data_table { column }
 import ../desk
-import ../entry { write_span }
 import ../open_sheet
 import ../printing
 import ../rules/cue { Usage }
 import ../rules/sheet { Status }
-import ./parts { Credits, Length, StatusTags, frame_count, series_line, stamp }
+import ../wording { frame_count, series_line, stamp, write_span }
+import ./parts { Credits, Length, StatusTags }
 import ./whole_table { WholeTable }
 
 pub view PrintedSheet() {

@@ -1,13 +1,13 @@
 // A card for each cue that a recut has crossed, with the ways to settle it.
 import ../desk
-import ../entry { write_span }
 import ../forms
 import ../open_sheet
 import ../rules/answer { Answer, outcome }
 import ../rules/cue { Cue, Query }
 import ../rules/recut { Recut }
 import ../rules/sheet { CueLine }
-import ./parts { Title, frame_change, frame_count }
+import ../wording { frame_change, frame_count, write_span }
+import ./parts { Title }
 
 pub view Queries() {
   if not open_sheet.lines.any(line => line.status.is_queried) { return }

@@ -1,6 +1,5 @@
 import ../desk
-import ../entry { write_span }
-import ./parts { frame_change }
+import ../wording { frame_change, write_span }
 
 pub view RecutLog() {
   if desk.episode.recuts.is_empty() {

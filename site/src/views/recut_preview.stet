@@ -1,7 +1,8 @@
 // What a recut would do, shown before it's recorded.
 import ../desk
 import ../recut_entry { Move, Preview }
-import ./parts { Title, frame_change }
+import ../wording { frame_change }
+import ./parts { Title }
 import ./recut_diagram { RecutDiagram }
 
 pub view RecutPreview(preview: Preview) {

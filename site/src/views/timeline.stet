@@ -1,10 +1,10 @@
 // The episode as a strip of film, with its cues laid along it and its splices marked.
 import ../desk
-import ../entry { write_span }
 import ../forms
 import ../layout { lanes, percent_along, percent_of, splices, ticks }
 import ../open_sheet
 import ../rules/sheet { CueLine }
+import ../wording { write_span }
 import ./parts { tint_of }
 
 const ticks_in_view = 8
