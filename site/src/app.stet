@@ -162,7 +162,7 @@ view OpenForm() {
     :cue(id, composition_id) => <CueForm
       id={id}
       composition_id={composition_id}
-      on.choose={forms.open(:cue(id, value))}
+      on.choose={forms.choose_composition(value)}
       on.close={forms.close()}
     />
   }

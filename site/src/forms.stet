@@ -17,6 +17,12 @@ pub var current: Form? = none
 
 pub fn open(form: Form) { @current = form }
 
+// A cue's form keeps its chosen composition here, so that `outlasts` can tell if another tab has
+// renamed or removed it.
+pub fn choose_composition(chosen: Int?) {
+  if @current is some(:cue(id, _)) { @current = :cue(id, chosen) }
+}
+
 pub fn close() { @current = none }
 
 // `was` and `now` are the episode before and after another tab's change.
@@ -30,7 +36,7 @@ pub fn close_if_outdated(was: Episode, now: Episode) {
 // Whether a form that was filled in for `was` still means the same in `now`, so that saving it
 // can't undo the change between them.
 pub fn Form.outlasts(self, was: Episode, now: Episode) -> Bool {
-  // What was typed for one episode never goes into what may be another, unless it's a new piece.
+  // Nothing that was typed for one episode goes into what may be another, but a new composition.
   spec may_be_another = was.details.title != now.details.title
     or was.details.series != now.details.series
     or was.details.number != now.details.number
@@ -55,7 +61,9 @@ pub fn Form.outlasts(self, was: Episode, now: Episode) -> Bool {
   is_same_episode = was.details.title == now.details.title
     and was.details.series == now.details.series
     and was.details.number == now.details.number
-  is_same_film = is_same_episode
+
+  // A time that was typed still names the same frame of the same picture.
+  has_same_times = is_same_episode
     and was.rate == now.rate
     and was.picture == now.picture
     and was.recuts == now.recuts
@@ -65,13 +73,13 @@ pub fn Form.outlasts(self, was: Episode, now: Episode) -> Bool {
     :composition(some(id)) =>
       is_same_episode and was.compositions.get(id) == now.compositions.get(id)
     :late_credit => is_same_episode and was.compositions.all((id, _) => keeps_title(id, was, now))
-    :cue(none, chosen) => is_same_film and keeps_title(chosen, was, now)
-    :cue(some(id), chosen) => is_same_film
+    :cue(none, chosen) => has_same_times and keeps_title(chosen, was, now)
+    :cue(some(id), chosen) => has_same_times
       and keeps_title(chosen, was, now)
       and keeps_title(was.cues.get(id)?.composition_id, was, now)
       and was.cues.get(id) == now.cues.get(id)
-    :cue_list | :recut => is_same_film
-    :details => is_same_film and was.details == now.details
+    :cue_list | :recut => has_same_times
+    :details => has_same_times and was.details == now.details
     :new_episode => false
   }
 }

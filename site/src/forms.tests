@@ -7,8 +7,8 @@ import ./rules/episode { Details, Episode }
 import ./rules/examples { cue_at, frames, trim, tune }
 import ./sample { sample_episode }
 import ./steps {
-  Entry, add_cue, begin_episode, choose, copy_credits, draft_credit, draft_import, fill_in, rename,
-  show,
+  FormKind, add_cue, begin_episode, choose, copy_credits, draft_credit, draft_import, fill_in,
+  rename, show,
 }
 
 with test_tabs
@@ -50,7 +50,7 @@ fn sample_after(change: Change) -> Episode {
 }
 
 // Whether saving the form could now undo the change, or mean something other than what was typed.
-table outdates(entry: Entry, change: Change) -> Bool {
+table outdates(form: FormKind, change: Change) -> Bool {
   :new_episode     | _                                => true
   :new_composition | _                                => false
   _                | :episode_title                   => true
@@ -67,19 +67,19 @@ table outdates(entry: Entry, change: Change) -> Bool {
 
 test "a form only closes if it's outdated, and otherwise saves as if it had been opened afterward" {
   set_time_limit(240s)
-  (entry, change) = (each(Entry.all), each(Change.all))
+  (form, change) = (each(FormKind.all), each(Change.all))
   theirs = json.encode(sample_after(change))
   tab = open_tab("/")
-  fill_in(tab, entry)
+  fill_in(tab, form)
   tab.store(:unsent, "episode", theirs)
-  expect (tab.count(css("dialog")) == 0) == outdates(entry, change)
-  if outdates(entry, change) { return }
+  expect (tab.count(css("dialog")) == 0) == outdates(form, change)
+  if outdates(form, change) { return }
 
   tab.press("enter")
   saved = tab.stored(:unsent, "episode")
   expect saved != theirs
   tab.store(:unsent, "episode", theirs)
-  fill_in(tab, entry)
+  fill_in(tab, form)
   tab.press("enter")
   expect tab.stored(:unsent, "episode") == saved
 }

@@ -19,16 +19,16 @@ pub data RecutDraft {
 // `line` is a cue as it is now, and `span` is where it would be.
 pub data Move { line: CueLine, place: Place, span: Span }
 
-pub data Preview { recut: Recut, old_picture: Span, new_picture: Span, moves: List<Move> }
+pub data PreviewedRecut { recut: Recut, old_picture: Span, new_picture: Span, moves: List<Move> }
 
 // Records the recut on a copy, so that the preview can't differ from the real thing.
-pub fn RecutDraft.preview(self, episode: Episode) -> Preview {
+pub fn RecutDraft.preview(self, episode: Episode) -> PreviewedRecut {
   recut = Recut { kind: @kind, span: @span(episode), note: unicode.trim(@note) }
   var trial = copy episode
   trial.record(recut) catch refusal { fail explain(refusal, episode) }
   moves = cue_lines(episode)
     .map(line => Move { line, place: recut.place_of(line.span), span: trial.cues[line.id].span })
-  Preview { recut, old_picture: episode.picture, new_picture: trial.picture, moves }
+  PreviewedRecut { recut, old_picture: episode.picture, new_picture: trial.picture, moves }
 }
 
 fn RecutDraft.span(self, episode: Episode) -> Span {
@@ -38,4 +38,6 @@ fn RecutDraft.span(self, episode: Episode) -> Span {
   Span { start, end: Frames.of(start + length) else fail explain(:past_midnight, episode) }
 }
 
-pub fn Preview.count(self, place: Place) -> Size { @moves.count(move => move.place == place) }
+pub fn PreviewedRecut.count(self, place: Place) -> Size {
+  @moves.count(move => move.place == place)
+}

@@ -26,7 +26,7 @@ pub fn is_untouched_sample(episode: Episode) -> Bool { episode == sample_episode
 
 fn build() -> Episode {
   var episode = Episode(sample_details, rate, between("01:00:00:00", "01:07:00:00"))
-  ids = compositions().map(piece => episode.add_composition(piece))
+  ids = compositions().map(it => episode.add_composition(it))
   [theme, tiptoe, song, chase, tuba] = ids else panic("there are five compositions")
   episode.add_cue(heard(theme, :main_title, "01:00:00:00", "01:00:30:00"))
   episode.add_cue(heard(tiptoe, :background_instrumental, "01:00:42:12", "01:01:38:00"))
@@ -44,19 +44,19 @@ fn build() -> Episode {
 
 fn compositions() -> List<Composition> {
   [
-    piece("Otter & Pickle Theme", [vega(50), okafor(50)], [riverbank(50), brine(50)]),
-    piece("Tiptoe to the Pantry", [vega(100)], [riverbank(100)]),
-    piece(
+    composed("Otter & Pickle Theme", [vega(50), okafor(50)], [riverbank(50), brine(50)]),
+    composed("Tiptoe to the Pantry", [vega(100)], [riverbank(100)]),
+    composed(
       "Jam Today!",
       [vega(33.34), sato(33.33), okafor(33.33)],
       [riverbank(66.67), brine(33.33)],
     ),
-    piece("Runaway Teacart", [vega(75), sato(25)], [riverbank(100)]),
-    piece("Lament for Tuba", [sato(100)], [riverbank(100)]),
+    composed("Runaway Teacart", [vega(75), sato(25)], [riverbank(100)]),
+    composed("Lament for Tuba", [sato(100)], [riverbank(100)]),
   ]
 }
 
-fn piece(title: Str, writers: [Credit], publishers: [Credit]) -> Composition {
+fn composed(title: Str, writers: [Credit], publishers: [Credit]) -> Composition {
   Composition(title, Split(writers), Split(publishers))
 }
 

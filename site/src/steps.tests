@@ -136,8 +136,7 @@ pub fn begin_episode(
   tab.click("Begin episode")
 }
 
-// Each thing that a form can enter.
-pub type Entry =
+pub type FormKind =
   | new_cue
   | cue
   | cue_list
@@ -149,8 +148,8 @@ pub type Entry =
   | new_episode
 
 // Opens a form over the sample, types a sound entry, and leaves the focus in a field.
-pub fn fill_in(tab: BrowserTab, entry: Entry) {
-  match entry {
+pub fn fill_in(tab: BrowserTab, form: FormKind) {
+  match form {
     :new_cue => {
       tab.click("Add cue")
       tab.type("Composition", "Jam Today!")

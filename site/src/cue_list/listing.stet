@@ -16,10 +16,10 @@ pub data Fault { row: Int, reason: Text }
 pub type RowCredit = blank | given(Credit) | unreadable(side: Side?)
 
 // What could be read of one row. Each part that's none has a fault to explain it.
-pub data Entry { row: Int, title: Text?, usage: Usage?, span: Span?, credit: RowCredit }
+pub data ListedRow { number: Int, title: Text?, usage: Usage?, span: Span?, credit: RowCredit }
 
 // A fault stops the import, and a warning doesn't.
-pub data Listing { entries: List<Entry> = [], faults: List<Fault> = [], warnings: List<Text> = [] }
+pub data Listing { rows: List<ListedRow> = [], faults: List<Fault> = [], warnings: List<Text> = [] }
 
 pub fn read_listing(text: Str, rate: Rate) -> Listing {
   rows = refuse_hidden_cues(divide(text))
@@ -78,7 +78,7 @@ fn Listing.read_row(edit self, row: Int, cells: Cells, rate: Rate) {
   usage = @attempt(row, () => read_usage(cell(cells, :usage)))
   span = @read_times(row, cells, rate)
   credit = @read_credit(row, cells)
-  @entries.push(Entry { row, title, usage, span, credit })
+  @rows.push(ListedRow { number: row, title, usage, span, credit })
 
   listed_rate = cell(cells, :frame_rate)
   if not listed_rate.is_empty() and listed_rate != rate.label {

@@ -18,16 +18,16 @@ test "columns are found in any order and capitals, and others are ignored" {
   zoe = Credit { name: "Zoë", role: :sub_publisher, society: "PRS", share: 12.5 }
   expect listing.faults == []
   expect listing.warnings == ["These columns are ignored: “Track”, column 10 (no heading)."]
-  expect listing.entries == [
-    Entry {
-      row: 2,
+  expect listing.rows == [
+    ListedRow {
+      number: 2,
       title: "'80s Montage",
       usage: :main_title,
       span: frames(24, 48),
       credit: :given(zoe),
     },
-    Entry {
-      row: 4,
+    ListedRow {
+      number: 4,
       title: "Galop",
       usage: :background_instrumental,
       span: frames(48, 72),
@@ -45,8 +45,7 @@ test "an ignored column is named if it has a heading or any text, even in a list
 test "each use goes by its name or its code" {
   usage = each(Usage.all)
   typed = each(usage.code, usage.label).lower_ascii()
-  expect read(["Composition,Start,End,Use", "A,00000100,00000200,{typed}"]).entries[0].usage
-    == usage
+  expect read(["Composition,Start,End,Use", "A,00000100,00000200,{typed}"]).rows[0].usage == usage
 }
 
 test "a missing or repeated column is one error, and the rest is still checked" {
@@ -89,7 +88,7 @@ test "a role alone is no credit, and a credit needs a role" {
     ("Composer,Ada,", RowCredit.unreadable(:writers), 1),
   )
   listing = read(["Composition,Start,End,Role,Name,Share %", "A,00000100,00000200,{typed}"])
-  expect listing.entries[0].credit == credit and listing.faults.size == fault_count
+  expect listing.rows[0].credit == credit and listing.faults.size == fault_count
 }
 
 test "the page's own CSV gives titles, names and societies as first typed" {
@@ -99,5 +98,5 @@ test "the page's own CSV gives titles, names and societies as first typed" {
   episode.replace_composition(1, Composition(typed, Split([credit]), all_to("Acme", :publisher)))
   listing = read_listing(to_csv(episode), :fps_24)
   expect listing.faults == []
-  expect listing.entries[0].title == typed and listing.entries[0].credit == :given(credit)
+  expect listing.rows[0].title == typed and listing.rows[0].credit == :given(credit)
 }

@@ -4,12 +4,12 @@ import ../rules/episode { Episode }
 import ../rules/examples { all_to }
 import ./cells { Row }
 import ./listing { read_listing }
-import ./pieces { Piece, pieces_of }
+import ./pieces { ListedPiece, pieces_of }
 
 // The rows have no times, since those don't affect a piece's title or credits.
-pub fn pieces_in(episode: Episode, rows: [Text], divider: Str = ",") -> List<Piece> {
+pub fn pieces_in(episode: Episode, rows: [Text], divider: Str = ",") -> List<ListedPiece> {
   header = ["Composition", "Role", "Name", "Society", "Share %"].join(divider)
-  pieces_of(read_listing("{header}\n{rows.join("\n")}", :fps_24).entries, episode)
+  pieces_of(read_listing("{header}\n{rows.join("\n")}", :fps_24).rows, episode)
 }
 
 // Writes each row as its number and its cells, as in "2: a|b", or else why it was refused.

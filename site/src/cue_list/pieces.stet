@@ -3,13 +3,13 @@ import ../credit_entry { split_of }
 import ../rules/composition { Composition, Credit, CreditSet, Side, Split }
 import ../rules/episode { Episode }
 import ../rules/names { credit_key, spelling_key, title_key }
-import ./listing { Entry }
+import ./listing { ListedRow }
 
 // A composition as the list has it. `id` is the one that it has in the episode, or would have.
-pub data Piece { id: Int, title: Text, entries: List<Entry> = [] }
+pub data ListedPiece { id: Int, title: Text, rows: List<ListedRow> = [] }
 
 // The pieces are in the order of their first rows.
-pub fn pieces_of(entries: [Entry], episode: Episode) -> List<Piece> {
+pub fn pieces_of(rows: [ListedRow], episode: Episode) -> List<ListedPiece> {
   var ids =
     Map.of(episode.compositions.keys(), id => (title_key(episode.compositions[id].title), id))
 
@@ -17,9 +17,9 @@ pub fn pieces_of(entries: [Entry], episode: Episode) -> List<Piece> {
   exact_ids =
     Map.of(episode.compositions.keys(), id => (spelling_key(episode.compositions[id].title), id))
 
-  var pieces = Map<Int, Piece>(), new_count = 0
-  for entry in entries {
-    title = entry.title else continue
+  var pieces = Map<Int, ListedPiece>(), new_count = 0
+  for row in rows {
+    title = row.title else continue
     key = title_key(title)
     if not ids.has(key) {
       ids[key] = episode.id_of_new(new_count)
@@ -28,19 +28,19 @@ pub fn pieces_of(entries: [Entry], episode: Episode) -> List<Piece> {
 
     id = exact_ids.get(spelling_key(title)) else ids[key]
     spelling = episode.compositions.get(id)?.title else title
-    pieces.get_or_insert(id, Piece { id, title: spelling }).entries.push(entry)
+    pieces.get_or_insert(id, ListedPiece { id, title: spelling }).rows.push(row)
   }
 
   pieces.values()
 }
 
-pub fn Piece.has_credits(self) -> Bool { @entries.any(entry => entry.credit != :blank) }
+pub fn ListedPiece.has_credits(self) -> Bool { @rows.any(row => row.credit != :blank) }
 
 // Identical credits count once.
-pub fn Piece.credits(self, side: Side) -> List<Credit> {
+pub fn ListedPiece.credits(self, side: Side) -> List<Credit> {
   var credits = List<Credit>(), seen = List<Credit>()
-  for entry in @entries {
-    :given(credit) = entry.credit else continue
+  for row in @rows {
+    :given(credit) = row.credit else continue
     if credit.role.side != side or seen.has(credit_key(credit)) { continue }
     seen.push(credit_key(credit))
     credits.push(credit)
@@ -50,18 +50,18 @@ pub fn Piece.credits(self, side: Side) -> List<Credit> {
 }
 
 // A side with an unreadable credit can't be judged as a whole, and its row has an error already.
-fn Piece.is_readable(self, side: Side) -> Bool {
-  not @entries.any(entry => entry.credit is :unreadable(on) and (on is none or on == side))
+fn ListedPiece.is_readable(self, side: Side) -> Bool {
+  not @rows.any(row => row.credit is :unreadable(on) and (on is none or on == side))
 }
 
-pub fn Piece.wrong_totals(self) -> List<Text> {
+pub fn ListedPiece.wrong_totals(self) -> List<Text> {
   Side.all.filter(side => @is_readable(side)).filter_map(side => {
     _ = split_of(side, @credits(side)) catch problem { return problem.message }
     none
   })
 }
 
-pub fn Piece.credit_set(self) -> CreditSet? {
+pub fn ListedPiece.credit_set(self) -> CreditSet? {
   CreditSet {
     writers: Split(@credits(:writers)),
     publishers: Split(@credits(:publishers)),
@@ -71,7 +71,7 @@ pub fn Piece.credit_set(self) -> CreditSet? {
 }
 
 // Whether the list gives credits that aren't the composition's, order aside.
-pub fn Piece.contradicts(self, composition: Composition) -> Bool {
+pub fn ListedPiece.contradicts(self, composition: Composition) -> Bool {
   @has_credits() and Side.all.any(side => {
     listed = @credits(side).map(credit_key)
     kept = composition.credits(side).map(credit_key)

@@ -3,7 +3,7 @@ import ../rules/examples { episode_with }
 import ../sample { sample_episode }
 import ./lists { pieces_in }
 
-fn only_piece(rows: [Text]) -> Piece {
+fn only_piece(rows: [Text]) -> ListedPiece {
   [piece] = pieces_in(sample_episode(), rows) else panic("the rows have several titles")
   piece
 }
@@ -11,7 +11,7 @@ fn only_piece(rows: [Text]) -> Piece {
 test "titles match as in the forms, and a new one is spelled as in its first row" {
   pieces =
     pieces_in(episode_with([]), ["Bo’s  Reel", "GALOP\u{200b}", "Polka", "bo's reel", ",Composer"])
-  expect pieces.map(piece => (piece.id, piece.title, piece.entries.map(entry => entry.row)))
+  expect pieces.map(piece => (piece.id, piece.title, piece.rows.map(row => row.number)))
     == [(3, "Bo’s  Reel", [2, 5]), (2, "Galop", [3]), (4, "Polka", [4])]
 }
 

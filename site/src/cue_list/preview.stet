@@ -8,8 +8,8 @@ import ../rules/episode { Episode }
 import ../rules/names { title_key }
 import ../rules/sheet { Standing, Status, cue_lines, standing }
 import ../rules/span { Span }
-import ./listing { Entry, Fault, Listing }
-import ./pieces { Piece, pieces_of }
+import ./listing { Fault, ListedRow, Listing }
+import ./pieces { ListedPiece, pieces_of }
 
 pub data Choices {
   joins_clips: Bool = true,
@@ -34,7 +34,7 @@ pub data Additions { compositions: List<Composition>, cues: List<Cue> }
 
 // While there are errors, this shows what it can of the sound rows, and has no additions. The
 // standing is none if it may yet change with a row's error.
-pub data Preview {
+pub data PreviewedImport {
   errors: List<Text>,
   warnings: List<Text>,
   new_pieces: List<NewPiece>,
@@ -43,8 +43,8 @@ pub data Preview {
   additions: Additions?,
 }
 
-pub fn preview_of(listing: Listing, episode: Episode, choices: Choices) -> Preview {
-  pieces = pieces_of(listing.entries, episode)
+pub fn preview_of(listing: Listing, episode: Episode, choices: Choices) -> PreviewedImport {
+  pieces = pieces_of(listing.rows, episode)
   new_pieces = pieces.filter(piece => not episode.compositions.has(piece.id))
   cut = choices.before_recut.map(number => number - 1) else episode.recuts.size
   clips = merge(sound_clips(pieces, episode, cut), choices.joins_clips)
@@ -52,11 +52,11 @@ pub fn preview_of(listing: Listing, episode: Episode, choices: Choices) -> Previ
   cues = cues_to_add(arrived)
   trial = try_out(episode, new_pieces, cues)
 
-  faults = listing.faults + outside_faults(listing.entries, episode, cut)
+  faults = listing.faults + outside_faults(listing.rows, episode, cut)
   var errors = faults.sorted_by(fault => fault.row).map(fault => "Row {fault.row}: {fault.reason}")
   errors.append(credit_errors(new_pieces, choices))
   if errors.is_empty() and pieces.is_empty() { errors.push("The list has no cues.") }
-  Preview {
+  PreviewedImport {
     errors,
     warnings: listing.warnings + pieces.filter_map(piece => credit_warning(piece, episode)),
     new_pieces: new_pieces.map(piece => show_piece(piece, choices)),
@@ -70,29 +70,29 @@ pub fn preview_of(listing: Listing, episode: Episode, choices: Choices) -> Previ
   }
 }
 
-fn outside_faults(entries: [Entry], episode: Episode, cut: Size) -> List<Fault> {
+fn outside_faults(rows: [ListedRow], episode: Episode, cut: Size) -> List<Fault> {
   reason = if cut == episode.recuts.size {
     explain(:outside_picture, episode).message
   } else {
     "That's outside the picture as it was before recut {cut + 1}."
   }
 
-  entries
-    .filter(entry => entry.span is some(span) and not is_within_cut(span, episode, cut))
-    .map(entry => Fault { row: entry.row, reason })
+  rows
+    .filter(row => row.span is some(span) and not is_within_cut(span, episode, cut))
+    .map(row => Fault { row: row.number, reason })
 }
 
-fn sound_clips(pieces: [Piece], episode: Episode, cut: Size) -> List<Clip> {
-  pieces.flat_map(piece => piece.entries.filter_map(entry => {
-    span = try entry.span
+fn sound_clips(pieces: [ListedPiece], episode: Episode, cut: Size) -> List<Clip> {
+  pieces.flat_map(piece => piece.rows.filter_map(row => {
+    span = try row.span
     if not is_within_cut(span, episode, cut) { return none }
-    Clip { rows: [entry.row], composition_id: piece.id, usage: try entry.usage, span }
+    Clip { rows: [row.number], composition_id: piece.id, usage: try row.usage, span }
   }))
 }
 
 // Makes the import on a copy, to see what the sheet would say of it. That doesn't depend on the
 // credits, which may not have been given yet, so the copy has stand-ins and is never saved.
-fn try_out(episode: Episode, new_pieces: [Piece], cues: [Cue]) -> Episode {
+fn try_out(episode: Episode, new_pieces: [ListedPiece], cues: [Cue]) -> Episode {
   var trial = copy episode
   {
     stand_ins =
@@ -127,12 +127,12 @@ fn show_cues(arrived: [Arrival], trial: Episode, before: Episode) -> List<Listed
   cues
 }
 
-fn source_of(piece: Piece, choices: Choices) -> Source {
+fn source_of(piece: ListedPiece, choices: Choices) -> Source {
   if piece.has_credits() { return :list }
   if choices.own_credits.has(title_key(piece.title)) { :own } else { :shared }
 }
 
-fn credits_for(piece: Piece, choices: Choices) -> CreditSet? {
+fn credits_for(piece: ListedPiece, choices: Choices) -> CreditSet? {
   match source_of(piece, choices) {
     :list => piece.credit_set()
     :own => choices.own_credits.get(title_key(piece.title))
@@ -140,7 +140,7 @@ fn credits_for(piece: Piece, choices: Choices) -> CreditSet? {
   }
 }
 
-fn compose(piece: Piece, choices: Choices) -> Composition {
+fn compose(piece: ListedPiece, choices: Choices) -> Composition {
   credits = credits_for(piece, choices) else panic("missing credits are an error")
   Composition(piece.title, credits.writers, credits.publishers) catch _ {
     panic("the title and the names have been checked")
@@ -148,7 +148,7 @@ fn compose(piece: Piece, choices: Choices) -> Composition {
 }
 
 // Credits from the list are shown even if they don't add up.
-fn show_piece(piece: Piece, choices: Choices) -> NewPiece {
+fn show_piece(piece: ListedPiece, choices: Choices) -> NewPiece {
   credits = credits_for(piece, choices)
   NewPiece {
     title: piece.title,
@@ -158,7 +158,7 @@ fn show_piece(piece: Piece, choices: Choices) -> NewPiece {
   }
 }
 
-fn credit_errors(new_pieces: [Piece], choices: Choices) -> List<Text> {
+fn credit_errors(new_pieces: [ListedPiece], choices: Choices) -> List<Text> {
   var errors = List<Text>(), uncredited = List<Text>()
   for piece in new_pieces {
     if piece.has_credits() {
@@ -172,7 +172,7 @@ fn credit_errors(new_pieces: [Piece], choices: Choices) -> List<Text> {
   errors
 }
 
-fn credit_warning(piece: Piece, episode: Episode) -> Text? {
+fn credit_warning(piece: ListedPiece, episode: Episode) -> Text? {
   if not piece.contradicts(try episode.compositions.get(piece.id)) { return none }
   "The list gives “{piece.title}” other credits. It will keep those that it has."
 }

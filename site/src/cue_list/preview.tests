@@ -3,7 +3,7 @@ import ./listing { read_listing }
 import ./lists { credits_to }
 
 // The examples' picture is from 00:00:41:16 to 00:01:23:08.
-fn preview(episode: Episode, rows: [Str], choices: Choices = Choices {}) -> Preview {
+fn preview(episode: Episode, rows: [Str], choices: Choices = Choices {}) -> PreviewedImport {
   text = "Composition,Start,End,Use,Role,Name,Share %\n{rows.join("\n")}"
   preview_of(read_listing(text, :fps_24), episode, choices)
 }

@@ -3,7 +3,7 @@ import test_tabs { css, open_tab, role }
 import ../readings { cells, problem }
 import ../rules/composition { Credit, Split }
 import ../sample { sample_episode }
-import ../steps { Entry, copy_credits, double_sato, fill_in, open_file, show }
+import ../steps { FormKind, copy_credits, double_sato, fill_in, open_file, show }
 
 with test_tabs
 
@@ -138,13 +138,13 @@ test "a piece can't be listed again with a second space in its title" {
 }
 
 test "a title or a name that shows nothing isn't accepted" {
-  (entry, field, message) = each(
-    (Entry.new_composition, "Title", "Give the composition a title."),
-    (Entry.new_composition, "Name of writer 1", "Give writer 1 a name."),
-    (Entry.new_episode, "Episode title", "Give the episode a title."),
+  (form, field, message) = each(
+    (FormKind.new_composition, "Title", "Give the composition a title."),
+    (FormKind.new_composition, "Name of writer 1", "Give writer 1 a name."),
+    (FormKind.new_episode, "Episode title", "Give the episode a title."),
   )
   tab = open_tab("/")
-  fill_in(tab, entry)
+  fill_in(tab, form)
   tab.type(field, "\u{200b} \u{2060}")
   tab.press("enter")
   expect problem(tab) == message

@@ -129,8 +129,8 @@ pub view CreditFields(
 fn known_names(roles: [Role], typed: Str) -> List<(Text, Text)> {
   var known = List<(Text, Text)>()
   sought = search_text(typed)
-  for _, piece in desk.episode.compositions {
-    for credit in piece.writers.credits + piece.publishers.credits {
+  for _, composition in desk.episode.compositions {
+    for credit in composition.writers.credits + composition.publishers.credits {
       if not roles.has(credit.role) { continue }
       pair = (credit.name, credit.society)
       if text_search.contains(search_text(credit.name), sought) and not known.has(pair) {

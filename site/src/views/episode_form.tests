@@ -1,6 +1,6 @@
 import test_tabs { css, open_tab, role }
 import ../readings { cells, figures, problem, sizes }
-import ../steps { Entry, add_cue, begin_episode, choose, draft_insert, fill_in, show }
+import ../steps { FormKind, add_cue, begin_episode, choose, draft_insert, fill_in, show }
 
 with test_tabs
 
@@ -99,7 +99,7 @@ test "a new episode warns of what it replaces once the sample has had any kind o
   expect tab.count(css("form .warning")) == 0
   tab.click("Cancel")
 
-  fill_in(tab, each(Entry.new_cue, :cue, :new_composition, :composition, :recut, :details))
+  fill_in(tab, each(FormKind.new_cue, :cue, :new_composition, :composition, :recut, :details))
   tab.press("enter")
   choose(tab, "New episode…")
   expect tab.count(css("form .warning"), showing: "This replaces “The Great Jam Robbery”.") == 1

@@ -1,11 +1,11 @@
 import test_tabs { css, open_tab, role }
-import ../steps { Entry, fill_in }
+import ../steps { FormKind, fill_in }
 
 with test_tabs
 
 test "in any form, Escape only discards what was typed after a yes" {
   tab = open_tab("/")
-  fill_in(tab, each(Entry.all))
+  fill_in(tab, each(FormKind.all))
   tab.press("escape")
   tab.click("Keep editing")
   expect tab.count(css("dialog")) == 1
@@ -17,7 +17,7 @@ test "in any form, Escape only discards what was typed after a yes" {
 test "in any form, the browser asks before leaving exactly if typing would be lost" {
   set_time_limit(120s)
   tab = open_tab("/")
-  fill_in(tab, each(Entry.all))
+  fill_in(tab, each(FormKind.all))
   closing_button: Text? = each(none, "Cancel", css("dialog .primary"))
   if closing_button is some(button) { tab.click(button) }
   tab.reload()

@@ -1,11 +1,11 @@
 // What an import would do, shown before anything changes.
 import extra/data_table { column }
-import ../cue_list/preview { ListedCue, Preview }
+import ../cue_list/preview { ListedCue, PreviewedImport }
 import ../desk
 import ../wording { stamp }
 import ./parts { StatusTags }
 
-pub view ImportPreview(preview: Preview, children: view()) {
+pub view ImportPreview(preview: PreviewedImport, children: view()) {
   <section class="preview" aria-label="What this import would do">
     if not preview.errors.is_empty() {
       <ul class="alert danger" id="import-errors" tabindex="0" aria-label="Errors">

@@ -1,6 +1,6 @@
 // The old cut above the new one, with a ribbon from each cue to where it would go.
 import ../layout { percent_along, percent_of }
-import ../recut_entry { Move, Preview }
+import ../recut_entry { Move, PreviewedRecut }
 import ../rules/span { Span }
 import ./parts { tint_of }
 
@@ -8,7 +8,7 @@ import ./parts { tint_of }
 const strip_height = 26
 const lower_top = 74
 
-pub view RecutDiagram(preview: Preview) {
+pub view RecutDiagram(preview: PreviewedRecut) {
   live is_trim = preview.recut.kind == :trim
   live longer = if @is_trim { preview.old_picture } else { preview.new_picture }
 

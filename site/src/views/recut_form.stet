@@ -1,7 +1,7 @@
 import widgets/toasts
 import ../desk
 import ../notices { report }
-import ../recut_entry { Preview, RecutDraft }
+import ../recut_entry { PreviewedRecut, RecutDraft }
 import ../rules/recut { Kind }
 import ./form_parts { FormDialog, TimeField }
 import ./recut_preview { RecutPreview }
@@ -56,7 +56,7 @@ pub view RecutForm(on.close) {
   </FormDialog>
 }
 
-type Reading = ready(Preview) | unready(message: Text)
+type Reading = ready(PreviewedRecut) | unready(message: Text)
 
 fn read_draft(draft: RecutDraft) -> Reading {
   :ready(draft.preview(desk.episode) catch found { return :unready(found.message) })

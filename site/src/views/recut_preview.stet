@@ -1,11 +1,11 @@
 // What a recut would do, shown before it's recorded.
 import ../desk
-import ../recut_entry { Move, Preview }
+import ../recut_entry { Move, PreviewedRecut }
 import ../wording { frame_change }
 import ./parts { Title }
 import ./recut_diagram { RecutDiagram }
 
-pub view RecutPreview(preview: Preview) {
+pub view RecutPreview(preview: PreviewedRecut) {
   <section class="preview" aria-label="What this recut would do">
     <RecutDiagram preview={preview}/>
     <p>
