@@ -1,14 +1,14 @@
 import json
 import test_tabs { css, open_tab }
-import ./readings { cells, headings }
+import ./readings { cells, figures, headings, table_rows }
 import ./rules/examples { cue_at, episode_with }
-import ./steps { draft_import, draft_insert, show }
+import ./steps { confirm_cue, draft_import, draft_insert, draft_trim, show }
 
 with test_tabs
 
 test "the first visit shows the sample, as its trim of 12 seconds left it" {
   tab = open_tab("/")
-  expect tab.texts(css(".figures dd")) == ["00:06:48:00", "00:05:45:00", "24 fps"]
+  expect figures(tab) == ["00:06:48:00", "00:05:45:00", "24 fps"]
   expect tab.is_visible("Hold it! 2 cues to confirm.")
   expect cells(tab, "cues", "Start") == [
     "01:00:00:00", "01:00:42:12", "01:01:55:00", "01:03:20:00", "01:04:24:00", "01:04:53:00",
@@ -22,6 +22,38 @@ test "the first visit shows the sample, as its trim of 12 seconds left it" {
     == ["00:00:55:12 1,332 frames", "00:01:10:06 1,686 frames"]
   expect cells(tab, "cues", "Status")[2..6]
     == ["Confirmed", "Queried", "Queried", "Confirmed Overlaps cue 7"]
+}
+
+test "the example in README.md runs as shown" {
+  set_time_limit(120s)
+  tab = open_tab("/")
+  tab.click("Begin your own")
+  tab.type("Episode title", "Pilot")
+  tab.type("End of picture", "01:02:00:00")
+  tab.click("Begin episode")
+  expect figures(tab) == ["00:02:00:00", "00:00:00:00", "24 fps"]
+
+  draft_import(tab, [
+    "Sunrise,MT,01:00:00:00,01:00:20:00",
+    "Chase,BI,01:00:30:00,01:01:00:00",
+    "Sunrise,ET,01:01:40:00,01:02:00:00",
+  ])
+  tab.click("Give shared credits")
+  tab.type("Name of writer 1", "Ada Quill")
+  tab.type("Name of publisher 1", "Acme Music")
+  tab.click("Save credits")
+  tab.click("Import")
+
+  draft_trim(tab, "01:00:40:00", "01:00:45:00")
+  tab.click("Record recut")
+  expect cells(tab, "cues", "Start")[2] == "01:01:35:00"
+  expect tab.texts(css(".query dd b")) == ["120 frames shorter"]
+
+  confirm_cue(tab, 2)
+  show(tab, "Cue sheet")
+  expect tab.texts(css(".stamp")) == ["All cues confirmed"]
+  expect table_rows(tab, "sheet-totals")
+    == ["Chase | 2 | 00:00:25:00 | 600", "Sunrise | 1, 3 | 00:00:40:00 | 960"]
 }
 
 test "each list has its columns in order" {
