@@ -1,6 +1,6 @@
 // A recut as it's being typed, and what it would do if it were recorded.
 import unicode
-import ./entry { Problem, explain, read_length, read_span, read_time }
+import ./entry { explain, read_length, read_span, read_time }
 import ./rules/episode { Episode }
 import ./rules/recut { Kind, Place, Recut }
 import ./rules/sheet { CueLine, cue_lines }
