@@ -179,7 +179,7 @@ These are only tested:
 - The odd hundredths go to the shares that are nearest to earning them, and in a tie to those listed first.
 - The list follows another tab's change of shares. A composition that the other tab adds isn't ticked.
 
-With 1,000 compositions, the form takes about a second to open, and another to save.
+With 1,000 compositions and as many cues, the form takes two or three seconds to open, and three or four to save.
 
 ### Saving and copies
 
